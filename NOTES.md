@@ -1,0 +1,19 @@
+# Notes
+
+## Open questions
+- **May a total go below zero?** SPEC.md mentions withdrawals, but no floor. It may, so a site that
+  refunds only what was pledged has to check that itself.
+- **Does a milestone fire again if withdrawals undo it, and the total then comes back?** No, since
+  SPEC.md says "exactly once". A stretch goal stays unlocked.
+- **How tight are quick bounds?** SPEC.md doesn't say. Bounds that reached all the way to a distant
+  milestone would tell a reader little, so each counter is opened with a `max_spread`, and the
+  allowances together stay within that as well as short of the milestone.
+
+## Rules that must always hold
+1. No addition or withdrawal is lost or counted twice.
+2. Each milestone fires exactly once, on the first addition that really reaches it, whatever is
+   withdrawn before or after.
+3. The allowances together are never enough to reach the next milestone unnoticed.
+4. Quick bounds always contain the true total.
+5. Most additions touch only their own thread's lock.
+6. Allowances follow each thread's recent activity, and shrink to nothing near a milestone.
