@@ -1,0 +1,99 @@
+// An exact total and its milestones. This is the only code that decides whether one has fired.
+
+must only panic explicitly
+
+// What an addition that reached at least one milestone is told.
+pub data Crossing {
+  milestones: List<Int>,  // The ones that it reached, lowest first.
+  total: Int,             // The exact total just after it.
+}
+
+pub type BadMilestone = repeated(Int) | already_reached(Int)
+
+BadMilestone is Shown {
+  fn text(self) -> Text {
+    match self {
+      :repeated(milestone) => "the milestone {milestone} is listed twice"
+      :already_reached(milestone) => "the milestone {milestone} isn't above the starting total"
+    }
+  }
+}
+
+// The total would no longer fit in an Int.
+pub data Overflow {}
+
+Overflow is Shown {
+  fn text(self) -> Text { "the total would no longer fit in an Int" }
+}
+
+// The milestones before `fired` have fired, and the rest are pending.
+pub type Tally {
+  pub readonly total: Int,
+  pub readonly milestones: List<Int>,
+  pub readonly fired: Size,
+} where fired <= milestones.size
+  claim every i in 0..@milestones.size {
+    every j in 0..i { @milestones[j] < @milestones[i] }
+  }
+
+  // No milestone is reached without firing.
+  claim every i in @fired..@milestones.size { @total < @milestones[i] }
+
+// Refuses a milestone that no addition could be the first to reach, since it would never fire.
+pub fn Tally.new(milestones: [Int], start: Int) -> Tally fails BadMilestone {
+  claim if succeeds {
+    result.total == start and result.fired == 0 and is_permutation(result.milestones, milestones)
+  }
+
+  sorted = milestones.sorted()
+  if sorted.first() is some(lowest) and lowest <= start { fail :already_reached(lowest) }
+  for i in 1..sorted.size {
+    invariant every j in 1..i { sorted[j - 1] < sorted[j] }
+
+    if sorted[i - 1] == sorted[i] { fail :repeated(sorted[i]) }
+  }
+
+  Tally { total: start, milestones: sorted, fired: 0 }
+}
+
+pub fn Tally.next_milestone(self) -> Int? { copy @milestones.get(@fired) }
+
+// Returns how far the total can move, up or down, without reaching a milestone or overflowing.
+pub fn Tally.room(self) -> i128 {
+  claim result >= 0
+  claim Int.min_value() <= @total - result and @total + result <= Int.max_value()
+  claim every i in @fired..@milestones.size { @total + result < @milestones[i] }
+
+  ceiling = if @next_milestone() is some(next) { i128(next) - 1 } else { i128(Int.max_value()) }
+  min(ceiling - @total, i128(@total) - Int.min_value())
+}
+
+// Changes the total, and fires each pending milestone that it then reaches.
+pub fn Tally.change(edit self, amount: Int) -> Crossing? fails Overflow {
+  claim fails == not (Int.min_value() <= old @total + amount <= Int.max_value())
+  claim if fails { identical(self, old self) } else { @total == old @total + amount }
+  claim @milestones == old @milestones and @fired >= old @fired
+
+  // The caller hears of just the milestones that fire, and its own amount carried the total there.
+  claim if succeeds {
+    match result {
+      none => @fired == old @fired
+      some(crossing) => {
+        @fired > old @fired
+          and crossing.milestones == @milestones[old @fired..@fired]
+          and crossing.total == @total
+      }
+    }
+  }
+
+  claim every i in old @fired..@fired { old @total < @milestones[i] <= @total }
+
+  total = @total.checked_add(amount) else fail Overflow {}
+  first = @fired
+  var end = first
+  while end < @milestones.size and @milestones[end] <= total { end += 1 }
+
+  @total = total
+  @fired = end
+  if end == first { none } else { Crossing { milestones: copy @milestones[first..end], total } }
+}
