@@ -59,14 +59,14 @@ fn blend(weight: Weight, need: Amount, all: i128) -> Weight {
 // thread that has been idle doesn't force a gather with its first change.
 pub fn Activity.divide(self, budget: Amount) -> List<Allowance> {
   claim result.size == @thread_count()
-  claim result.sum(allowance => allowance.up + allowance.down) <= budget
+  claim result.sum(allowance => allowance.up) + result.sum(allowance => allowance.down) <= budget
 
   even = whole / 8 / (2 * @threads.size)
   all = @threads.sum(weights => weights.up + weights.down + 2 * even)
   var allowances = List<Allowance>()
   allowances.reserve(@threads.size)
   for thread, weights in @threads {
-    spec dealt = allowances.sum(allowance => allowance.up + allowance.down)
+    spec dealt = allowances.sum(each => each.up) + allowances.sum(each => each.down)
     spec weighed = @threads[..thread].sum(each => each.up + each.down + 2 * even)
 
     invariant allowances.size == thread and dealt * all <= budget * weighed

@@ -69,7 +69,7 @@ pub fn Tally.room(self) -> i128 {
 }
 
 // Changes the total, and fires each pending milestone that it then reaches.
-pub fn Tally.change(edit self, amount: Int) -> Crossing? fails Overflow {
+pub fn Tally.change(edit self, amount: i128) -> Crossing? fails Overflow {
   claim fails == not (Int.min_value() <= old @total + amount <= Int.max_value())
   claim if fails { identical(self, old self) } else { @total == old @total + amount }
   claim @milestones == old @milestones and @fired >= old @fired
@@ -88,7 +88,7 @@ pub fn Tally.change(edit self, amount: Int) -> Crossing? fails Overflow {
 
   claim every i in old @fired..@fired { old @total < @milestones[i] <= @total }
 
-  total = @total.checked_add(amount) else fail Overflow {}
+  total = Int.of(amount + @total) else fail Overflow {}
   first = @fired
   var end = first
   while end < @milestones.size and @milestones[end] <= total { end += 1 }
