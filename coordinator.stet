@@ -21,6 +21,8 @@ pub fn Coordinator.new(take tally: Tally, max_spread: Amount, threads: Threads) 
   Coordinator { tally, max_spread, activity: Activity.new(threads) }
 }
 
+pub fn Coordinator.thread_count(self) -> Threads { @activity.thread_count() }
+
 // Returns the stripes that a counter starts with.
 pub fn Coordinator.first_stripes(self) -> List<Stripe> { @deal() }
 
@@ -37,7 +39,7 @@ pub fn Coordinator.gather(
   spender: Size,
   change: Change,
 ) -> Crossing? fails Overflow {
-  require spender < stripes.size, stripes.size == @activity.thread_count()
+  require spender < stripes.size, stripes.size == @thread_count()
 
   crossing = @tally.change(net_change(stripes) + change)
   @activity.record(needs(stripes, spender, change))

@@ -1,0 +1,28 @@
+test "only the addition that reaches a milestone is told" with Counters = for_threads(2) {
+  raised = open([1000, 2000], 10_000)
+  expect raised.add(0, 100) is none
+  raised.withdraw(1, 50)
+  expect raised.add(1, 949) is none
+  expect raised.bounds(0) == Bounds { low: 999, high: 999 }
+  expect raised.add(0, 1) == Crossing { milestones: [1000], total: 1000 }
+  expect raised.total() == 1000 and raised.report().next_milestone == 2000
+}
+
+test "counters don't affect each other" with Counters = for_threads(2) {
+  counters = List.filled_by(5, i => open([100], 50, start: 10 * i))
+  for thread, counter in counters { expect counter.add(thread, 59) is none }
+  expect counters.map(counter => counter.total()) == [59, 69, 79, 89, 99]
+}
+
+test "a milestone that could never fire is refused" with Counters = for_threads(2) {
+  expect open([5, 5], 10) fails :repeated(5)
+  expect open([5], 10, start: 5) fails :already_reached(5)
+}
+
+test "overflow is judged by the exact total" with Counters = for_threads(2) {
+  counter = open([], Int.max_value(), start: Int.max_value() - 100)
+  _ = counter.add(0, 10)
+  expect counter.add(1, 91) fails Overflow {}
+  expect counter.add(1, 90) succeeds
+  expect counter.total() == Int.max_value()
+}
