@@ -1,0 +1,137 @@
+// A plain counter, written from SPEC.md, and tests that the package can't be told apart from it.
+
+import concurrency_check { Call, Timing }
+import cores
+import milestones { Counter, Counters }
+import random
+import sim
+
+type Request = add(Int) | withdraw(Int) | total | bounds
+type Answer = reached(List<Int>, Int) | changed | overflow | total(Int) | bounds(Int, Int)
+
+data Plain { total: Int, pending: List<Int>, max_spread: Int }
+
+fn Plain.change(edit self, amount: Int) -> Answer {
+  @total = @total.checked_add(amount) else return :overflow
+  total = @total
+  reached = @pending.filter(milestone => milestone <= total).sorted()
+  @pending.retain(milestone => milestone > total)
+  if reached.is_empty() { :changed } else { :reached(reached, total) }
+}
+
+// Carries out the request, and says whether the package's answer to it was right.
+fn Plain.accepts(edit self, request: Request, answer: Answer) -> Bool {
+  match request {
+    :add(amount) => answer == @change(amount)
+    :withdraw(amount) => answer == @change(-amount)
+    :total => answer == :total(@total)
+    :bounds => {
+      :bounds(low, high) = answer else return false
+      low <= @total <= high
+        and i128(high) - low <= @max_spread
+        and @pending.all(milestone => high < milestone)
+    }
+  }
+}
+
+fn ask(counter: Counter, thread: Size, request: Request) -> Answer {
+  match request {
+    :add(amount) => {
+      crossing = counter.add(thread, amount) catch _ { return :overflow }
+      if crossing is some(it) { :reached(it.milestones, it.total) } else { :changed }
+    }
+    :withdraw(amount) => {
+      counter.withdraw(thread, amount) catch _ { return :overflow }
+      :changed
+    }
+    :total => :total(counter.total())
+    :bounds => {
+      bounds = counter.bounds(thread)
+      :bounds(bounds.low, bounds.high)
+    }
+  }
+}
+
+// Makes the changes one at a time, and checks every rule from every thread after each.
+fn compare(take plain: Plain, threads: milestones.Threads, changes: [(u8, Signed)]) {
+  var model = plain
+  with Counters = milestones.for_threads(threads) {
+    counter = milestones.open(model.pending, model.max_spread, model.total)
+    for (thread, amount) in changes {
+      request: Request = if amount < 0 { :withdraw(-amount) } else { :add(amount) }
+      expect model.accepts(request, ask(counter, thread, request))
+      expect model.accepts(:total, ask(counter, thread, :total))
+      for reader in 0..threads { expect model.accepts(:bounds, ask(counter, reader, :bounds)) }
+      expect counter.report().next_milestone == model.pending.min()
+    }
+  }
+}
+
+type FewThreads = Int where 1 <= it <= 5
+type Signed = Int where it > Int.min_value()
+
+test "a long campaign matches the plain counter" (threads: FewThreads, spread: u16, seed: Int) {
+  var rng = random.new(seed)
+  pending = Set.of(List.filled_by(6, _ => rng.between(1, 2000))).keys()
+  changes: List<(u8, Signed)> = List.filled_by(300, _ => {
+    amount = if rng.below(50) == 0 { rng.between(-400, 400) } else { rng.between(-10, 25) }
+    (u8(rng.below(7)), amount)
+  })
+
+  compare(Plain { total: 0, pending, max_spread: spread }, threads, changes)
+}
+
+test "any numbers match the plain counter" (
+  threads: FewThreads,
+  start: Int,
+  goals: List<Int>,
+  max_spread: milestones.Amount,
+  changes: List<(u8, Signed)>,
+) {
+  pending = Set.of(goals.filter(goal => goal > start)).keys()
+  compare(Plain { total: start, pending, max_spread }, threads, changes)
+}
+
+test "the ends of Int match the plain counter" {
+  most = Int.max_value()
+  amounts = [most, -most, most / 8, -most / 8, 1, -1]
+  plain = Plain {
+    total: each(-most - 1, -1, most - 2),
+    pending: [most - 1, most],
+    max_spread: most,
+  }
+
+  compare(plain, 2, [(0, each(amounts)), (1, each(amounts)), (0, each(amounts))])
+}
+
+fn random_request() -> Request {
+  match Sim.below(8) {
+    0 => :total
+    1 | 2 => :bounds
+    3 => :withdraw(Sim.below(12))
+    4 => :add(Sim.below(60))
+    else => :add(Sim.below(6))
+  }
+}
+
+test "threads that race get answers that some order of their calls explains" {
+  plain = Plain { total: 0, pending: [each(8, 70), 75, 300], max_spread: 200 }
+  with Counters = milestones.for_threads(each(2, 3)) {
+    counter = milestones.open(plain.pending, plain.max_spread)
+    var calls = simulate(only: [], () => {
+      scripts = List.filled_by(3, thread => (thread, List.filled_by(8, _ => random_request())))
+      cores.map(scripts, ((thread, requests)) => requests.map(request => {
+        concurrency_check.call(request, Timing {}, asked => ask(counter, thread, asked))
+      }))
+    })
+
+    calls.push([concurrency_check.call(Request.total, Timing {}, asked => ask(counter, 0, asked))])
+    history = concurrency_check.merge(calls)
+    expect history.all(call => call.result is not none)
+    expect concurrency_check.find_violation(plain, history, fits) is none
+  }
+}
+
+fn fits(edit plain: Plain, call: Call<Request, Answer>) -> Bool {
+  call.result is some(answer) and plain.accepts(call.request, answer)
+}
