@@ -10,24 +10,43 @@ import ./tally { Crossing, Overflow, Tally }
 // An amount that's added, or the negative of one that's withdrawn.
 pub type Change = Int where it > Int.min_value()
 
+pub type Exactly = changed(Crossing?) | declined
+
+// A gather takes every lock, so allowances are worth dealing only if they'd cover more changes than
+// this for each thread.
+const fewest_changes_worth_dealing = 4
+
 pub type Coordinator {
   pub readonly tally: Tally,  // It leaves out what the stripes have spent since the last gather.
   pub readonly max_spread: Amount,
+  pub readonly round: Bounds? = none,  // The same as each stripe's.
   pub readonly gathers: Int = 0,
+  pub readonly exact_changes: Int = 0,
   activity: Activity,
 }
 
+// A counter starts in an exact round.
 pub fn Coordinator.new(take tally: Tally, max_spread: Amount, threads: Threads) -> Coordinator {
   Coordinator { tally, max_spread, activity: Activity.new(threads) }
 }
 
 pub fn Coordinator.thread_count(self) -> Threads { @activity.thread_count() }
 
-// Returns the stripes that a counter starts with.
-pub fn Coordinator.first_stripes(self) -> List<Stripe> { @deal() }
+pub fn Coordinator.bounds(self) -> Bounds {
+  @round else Bounds { low: @tally.total, high: @tally.total }
+}
 
 pub fn Coordinator.exact_total(self, stripes: [Stripe]) -> Int {
   Int.of(net_change(stripes) + @tally.total) else panic("allowances keep the total within an Int")
+}
+
+// Makes a change without the stripes, which are all empty in an exact round. It declines in any
+// other round, and also once there's room to deal allowances again.
+pub fn Coordinator.change_exactly(edit self, change: Change) -> Exactly fails Overflow {
+  if @round is not none or @is_worth_dealing(change) { return :declined }
+  crossing = @tally.change(change)
+  @exact_changes += 1
+  :changed(crossing)
 }
 
 // Folds the stripes into the tally, along with a change that didn't fit in the stripe at `spender`,
@@ -44,7 +63,13 @@ pub fn Coordinator.gather(
   crossing = @tally.change(net_change(stripes) + change)
   @activity.record(needs(stripes, spender, change))
   @gathers += 1
-  stripes = @deal()
+  if @is_worth_dealing(change) {
+    stripes = @deal()
+  } else {
+    @round = none
+    stripes.fill(Stripe.exact())
+  }
+
   crossing
 }
 
@@ -52,13 +77,20 @@ pub fn Coordinator.gather(
 // from both sides as a milestone nears.
 fn Coordinator.budget(self) -> Amount { Int(min(@tally.room(), @max_spread)) }
 
-fn Coordinator.deal(self) -> List<Stripe> {
+// Takes the latest change as typical. If it isn't, the next one corrects that, at the cost of a
+// gather.
+fn Coordinator.is_worth_dealing(self, change: Change) -> Bool {
+  @budget() > i128(change.abs()) * @thread_count() * fewest_changes_worth_dealing
+}
+
+fn Coordinator.deal(edit self) -> List<Stripe> {
   allowances = @activity.divide(@budget())
   round = Bounds {
     low: @tally.total - allowances.sum(allowance => allowance.down),
     high: @tally.total + allowances.sum(allowance => allowance.up),
   }
 
+  @round = round
   allowances.map(allowance => Stripe.new(allowance, round))
 }
 

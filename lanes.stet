@@ -3,18 +3,22 @@
 
 part of milestones
 
+type Spending = spent | ran_out | round_is_exact
+
 // The first argument of each operation picks a lane, and the operation holds that lane's lock.
 pub port Counters {
   internal lane_count(lane: Int) -> Threads
   internal free_slot(lane: Int) -> Size
-  internal open_slot(lane: Int, counter: Counter, stripe: Stripe)
+  internal open_slot(lane: Int, counter: Counter)
 
-  internal spend(lane: Int, counter: Counter, change: Change) -> Bool
+  internal spend(lane: Int, counter: Counter, change: Change) -> Spending
   internal stripe(lane: Int, counter: Counter) -> Stripe
   internal set_stripe(lane: Int, counter: Counter, stripe: Stripe)
 
   // These go to the counter's home lane.
   internal set_coordinator(lane: Int, counter: Counter, take coordinator: Coordinator)
+  internal change_exactly(lane: Int, counter: Counter, change: Change) -> Exactly fails Overflow
+  internal bounds(lane: Int, counter: Counter) -> Bounds
   internal exact_total(lane: Int, counter: Counter, stripes: [Stripe]) -> Int
   internal report(lane: Int, counter: Counter, stripes: [Stripe]) -> Report
   internal gather(
@@ -38,12 +42,14 @@ pub Lane is Counters {
 
   fn free_slot(self, _lane: Int) -> Size { @slots.list.size }
 
-  fn open_slot(edit self, _lane: Int, _counter: Counter, stripe: Stripe) {
-    @slots.list.push(Slot { stripe })
+  fn open_slot(edit self, _lane: Int, _counter: Counter) {
+    @slots.list.push(Slot { stripe: Stripe.exact() })
   }
 
-  fn spend(edit self, _lane: Int, counter: Counter, change: Change) -> Bool {
-    @slots.of(counter).stripe.spend(change)
+  fn spend(edit self, _lane: Int, counter: Counter, change: Change) -> Spending {
+    edit stripe = @slots.of(counter).stripe
+    if stripe.spend(change) { return :spent }
+    if stripe.round is none { :round_is_exact } else { :ran_out }
   }
 
   fn stripe(self, _lane: Int, counter: Counter) -> Stripe { @slots.of(counter).stripe }
@@ -56,6 +62,13 @@ pub Lane is Counters {
     @slots.of(counter).coordinator = Box.of(coordinator)
   }
 
+  fn change_exactly(edit self, _lane: Int, counter: Counter, change: Change) -> Exactly
+      fails Overflow {
+    @slots.coordinator(counter).change_exactly(change)
+  }
+
+  fn bounds(self, _lane: Int, counter: Counter) -> Bounds { @slots.coordinator(counter).bounds() }
+
   fn exact_total(self, _lane: Int, counter: Counter, stripes: [Stripe]) -> Int {
     @slots.coordinator(counter).exact_total(stripes)
   }
@@ -67,6 +80,7 @@ pub Lane is Counters {
       next_milestone: coordinator.tally.next_milestone(),
       allowances: stripes.map(stripe => stripe.allowance),
       gathers: coordinator.gathers,
+      exact_changes: coordinator.exact_changes,
     }
   }
 

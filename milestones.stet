@@ -12,7 +12,7 @@ must only panic explicitly
 
 import hint
 import ./activity
-import ./coordinator { Change, Coordinator }
+import ./coordinator { Change, Coordinator, Exactly }
 import ./stripe { Stripe }
 import ./tally { Tally }
 
@@ -32,7 +32,8 @@ pub data Report {
   total: Int,
   next_milestone: Int?,
   allowances: List<Allowance>,  // What each thread was last dealt.
-  gathers: Int,                 // How many changes have taken every thread's lock.
+  gathers: Int,  // How many changes have taken every thread's lock.
+  exact_changes: Int,  // How many the coordinator took alone. All the rest used only a local lock.
 }
 
 // Returns the provider of `Counters`, which has a lock for each thread. Put its `with` around the
@@ -50,10 +51,9 @@ pub fn open(milestones: [Int], max_spread: Amount, start: Int = 0) -> Counter fa
     uses Counters {
   lane_count = Counters.lane_count(0)
   coordinator = Coordinator.new(Tally.new(milestones, start), max_spread, lane_count)
-  stripes = coordinator.first_stripes()
   atomic Counters {
     counter = Counter { slot: Counters.free_slot(0), lane_count }
-    for lane, stripe in stripes { Counters.open_slot(lane, counter, stripe) }
+    for lane in 0..lane_count { Counters.open_slot(lane, counter) }
     Counters.set_coordinator(counter.home(), counter, coordinator)
     counter
   }
@@ -76,10 +76,10 @@ pub fn Counter.total(self) -> Int uses Counters {
   atomic Counters { Counters.exact_total(@home(), self, @stripes()) }
 }
 
-// Returns a range that contains the total, using only this thread's lock. It narrows to a single
-// number as the total nears a milestone.
+// Returns a range that contains the total, using only this thread's lock. Near a milestone it asks
+// the coordinator instead, and the range is a single number.
 pub fn Counter.bounds(self, thread: Size) -> Bounds uses Counters {
-  Counters.stripe(thread, self).bounds()
+  Counters.stripe(thread, self).bounds() else Counters.bounds(@home(), self)
 }
 
 // Like `total`, this holds up every thread for a moment.
@@ -87,9 +87,17 @@ pub fn Counter.report(self) -> Report uses Counters {
   atomic Counters { Counters.report(@home(), self, @stripes()) }
 }
 
+// A round can end between any two of these calls, so each decides afresh whether it can take the
+// change.
 fn Counter.change(self, thread: Size, change: Change) -> Crossing? {
-  if Counters.spend(thread, self, change) { return none }
-  @gather(thread, change)
+  match Counters.spend(thread, self, change) {
+    :spent => none
+    :ran_out => @gather(thread, change)
+    :round_is_exact => match Counters.change_exactly(@home(), self, change) {
+      :changed(crossing) => crossing
+      :declined => @gather(thread, change)
+    }
+  }
 }
 
 fn Counter.gather(self, thread: Size, change: Change) -> Crossing? {
@@ -97,7 +105,7 @@ fn Counter.gather(self, thread: Size, change: Change) -> Crossing? {
 
   atomic Counters {
     // Threads tend to run out together, so another may have dealt again while this one waited.
-    if Counters.spend(thread, self, change) { return none }
+    if Counters.spend(thread, self, change) is :spent { return none }
 
     var stripes = @stripes()
     crossing = Counters.gather(@home(), self, edit stripes, thread % @lane_count, change)

@@ -12,19 +12,26 @@ pub data Bounds { low: Int, high: Int }
 
 pub type Stripe {
   pub readonly allowance: Allowance,
-  pub readonly round: Bounds,  // Where all the round's allowances together could take the total.
-  pub readonly net: Int,       // What was added in this round, less what was withdrawn.
+
+  // Where all the round's allowances together could take the total. It's none in an exact round,
+  // which has no allowances, since the coordinator takes each change itself.
+  pub readonly round: Bounds?,
+  pub readonly net: Int,  // What was added in this round, less what was withdrawn.
   lowest: Int,
   highest: Int,
 }
   where -allowance.down <= lowest <= net <= highest <= allowance.up,
     lowest <= 0 <= highest,
-    round.low + allowance.down + allowance.up <= round.high
+    if round is some(ends) { ends.low + allowance.down + allowance.up <= ends.high }
 
 pub fn Stripe.new(allowance: Allowance, round: Bounds) -> Stripe {
   require round.low + allowance.down + allowance.up <= round.high
 
   Stripe { allowance, round, net: 0, lowest: 0, highest: 0 }
+}
+
+pub fn Stripe.exact() -> Stripe {
+  Stripe { allowance: Allowance {}, round: none, net: 0, lowest: 0, highest: 0 }
 }
 
 // Records a change if the allowance covers it. A withdrawal frees room for additions, and the other
@@ -49,9 +56,10 @@ pub fn Stripe.spend(edit self, amount: Int) -> Bool {
 pub fn Stripe.used(self) -> Allowance { Allowance { up: @highest, down: -@lowest } }
 
 // Returns the round's bounds, narrowed by what this stripe knows of its own allowance.
-pub fn Stripe.bounds(self) -> Bounds {
+pub fn Stripe.bounds(self) -> Bounds? {
+  round = try @round
   Bounds {
-    low: Int(i128(@round.low) + @allowance.down + @net),
-    high: Int(i128(@round.high) - @allowance.up + @net),
+    low: Int(i128(round.low) + @allowance.down + @net),
+    high: Int(i128(round.high) - @allowance.up + @net),
   }
 }

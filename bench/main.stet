@@ -36,6 +36,7 @@ fn loads() -> List<Load> {
     Load { name: "a tenth withdrawn", goals, changes: mixed },
     Load { name: "2,000 milestones", goals: close_goals, changes: pledges },
     Load { name: "hovering at a line", goals: [1], changes: [-500, 500] },
+    Load { name: "max_spread 100,000", goals, max_spread: 100_000, changes: pledges },
     Load { name: "max_spread 0", goals, max_spread: 0, changes: pledges },
   ]
 }
