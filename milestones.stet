@@ -13,6 +13,7 @@ must only panic explicitly
 import hint
 import ./activity
 import ./coordinator { Change, Coordinator, Exactly }
+import ./slots { Key, Slots }
 import ./stripe { Stripe }
 import ./tally { Tally }
 
@@ -20,12 +21,13 @@ pub type Allowance = stripe.Allowance
 pub type Amount = stripe.Amount
 pub type BadMilestone = tally.BadMilestone
 pub type Bounds = stripe.Bounds
+pub type Closed = slots.Closed
 pub type Crossing = tally.Crossing
 pub type Overflow = tally.Overflow
 pub type Threads = activity.Threads
 
 // A handle that any thread can copy and keep. Use it only under the `with` that it was opened in.
-pub type Counter { slot: Size, lane_count: Threads }
+pub type Counter { key: Key, lane_count: Threads }
 
 // A counter's state at one moment, for tuning and monitoring.
 pub data Report {
@@ -52,9 +54,15 @@ pub fn open(milestones: [Int], max_spread: Amount, start: Int = 0) -> Counter fa
   lane_count = Counters.lane_count(0)
   coordinator = Coordinator.new(Tally.new(milestones, start), max_spread, lane_count)
   atomic Counters {
-    counter = Counter { slot: Counters.free_slot(0), lane_count }
-    for lane in 0..lane_count { Counters.open_slot(lane, counter) }
-    Counters.set_coordinator(counter.home(), counter, coordinator)
+    counter = Counter { key: Counters.open(0), lane_count }
+    for lane in 1..lane_count {
+      if Counters.open(lane) != counter.key { panic("every lane has the same counters") }
+    }
+
+    Counters.set_coordinator(counter.home(), counter.key, coordinator) catch Closed(_) {
+      panic("a counter can't close while it's being opened")
+    }
+
     counter
   }
 }
@@ -62,38 +70,49 @@ pub fn open(milestones: [Int], max_spread: Amount, start: Int = 0) -> Counter fa
 // Adds to the total. If that reaches any milestones, this call returns them, and no other does.
 //
 // `thread` picks a stripe, and wraps around. Threads that share a stripe are slower, but as exact.
-pub fn Counter.add(self, thread: Size, amount: Amount) -> Crossing? fails Overflow uses Counters {
+pub fn Counter.add(self, thread: Size, amount: Amount) -> Crossing? fails Closed | Overflow
+    uses Counters {
   @change(thread, amount)
 }
 
 // Subtracts from the total, which may go below zero. A milestone that has fired stays fired.
-pub fn Counter.withdraw(self, thread: Size, amount: Amount) fails Overflow uses Counters {
+pub fn Counter.withdraw(self, thread: Size, amount: Amount) fails Closed | Overflow uses Counters {
   if @change(thread, -amount) is not none { panic("a withdrawal can't reach a milestone") }
 }
 
 // Returns the exact total. This holds up every thread for a moment.
-pub fn Counter.total(self) -> Int uses Counters {
-  atomic Counters { Counters.exact_total(@home(), self, @stripes()) }
+pub fn Counter.total(self) -> Int fails Closed uses Counters {
+  atomic Counters { Counters.exact_total(@home(), @key, @stripes()) }
 }
 
 // Returns a range that contains the total, using only this thread's lock. Near a milestone it asks
 // the coordinator instead, and the range is a single number.
-pub fn Counter.bounds(self, thread: Size) -> Bounds uses Counters {
-  Counters.stripe(thread, self).bounds() else Counters.bounds(@home(), self)
+pub fn Counter.bounds(self, thread: Size) -> Bounds fails Closed uses Counters {
+  Counters.stripe(thread, @key).bounds() else Counters.bounds(@home(), @key)
 }
 
 // Like `total`, this holds up every thread for a moment.
-pub fn Counter.report(self) -> Report uses Counters {
-  atomic Counters { Counters.report(@home(), self, @stripes()) }
+pub fn Counter.report(self) -> Report fails Closed uses Counters {
+  atomic Counters { Counters.report(@home(), @key, @stripes()) }
+}
+
+// Returns the final total, which has every change that succeeded, and frees the counter. From then
+// on, calls on any copy of this handle fail.
+pub fn Counter.close(self) -> Int fails Closed uses Counters {
+  atomic Counters {
+    total = Counters.exact_total(@home(), @key, @stripes())
+    for lane in 0..@lane_count { Counters.close(lane, @key) }
+    total
+  }
 }
 
 // A round can end between any two of these calls, so each decides afresh whether it can take the
 // change.
 fn Counter.change(self, thread: Size, change: Change) -> Crossing? {
-  match Counters.spend(thread, self, change) {
+  match Counters.spend(thread, @key, change) {
     :spent => none
     :ran_out => @gather(thread, change)
-    :round_is_exact => match Counters.change_exactly(@home(), self, change) {
+    :round_is_exact => match Counters.change_exactly(@home(), @key, change) {
       :changed(crossing) => crossing
       :declined => @gather(thread, change)
     }
@@ -105,19 +124,19 @@ fn Counter.gather(self, thread: Size, change: Change) -> Crossing? {
 
   atomic Counters {
     // Threads tend to run out together, so another may have dealt again while this one waited.
-    if Counters.spend(thread, self, change) is :spent { return none }
+    if Counters.spend(thread, @key, change) is :spent { return none }
 
     var stripes = @stripes()
-    crossing = Counters.gather(@home(), self, edit stripes, thread % @lane_count, change)
-    for lane, stripe in stripes { Counters.set_stripe(lane, self, stripe) }
+    crossing = Counters.gather(@home(), @key, edit stripes, thread % @lane_count, change)
+    for lane, stripe in stripes { Counters.set_stripe(lane, @key, stripe) }
     crossing
   }
 }
 
 // Call this only with every lock held, or the stripes could come from different rounds.
 fn Counter.stripes(self) -> List<Stripe> {
-  List.filled_by(@lane_count, lane => Counters.stripe(lane, self))
+  List.filled_by(@lane_count, lane => Counters.stripe(lane, @key))
 }
 
 // The lane that keeps this counter's coordinator.
-fn Counter.home(self) -> Size { @slot % @lane_count }
+fn Counter.home(self) -> Size { @key.position % @lane_count }

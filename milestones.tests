@@ -26,3 +26,19 @@ test "overflow is judged by the exact total" with Counters = for_threads(2) {
   expect counter.add(1, 90) succeeds
   expect counter.total() == Int.max_value()
 }
+
+test "a closed counter refuses every call, even once its slot is reused"
+    with Counters = for_threads(2) {
+  ended = open([], 1000)
+  for thread in 0..2 { _ = ended.add(thread, 5) }
+  expect ended.close() == 10
+
+  next = open([7], 1000)
+  expect ended.add(1, 7) fails Closed(_)
+  expect ended.withdraw(1, 7) fails Closed(_)
+  expect ended.bounds(1) fails Closed(_)
+  expect ended.total() fails Closed(_)
+  expect ended.report() fails Closed(_)
+  expect ended.close() fails Closed(_)
+  expect next.add(1, 7) == Crossing { milestones: [7], total: 7 }
+}

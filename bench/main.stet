@@ -68,7 +68,7 @@ fn main() {
     with Counters = milestones.for_threads(threads) {
       counter = milestones.open(load.goals, load.max_spread)
       (time, fired) = run(load, threads, (thread, amount) => {
-        (change(counter, thread, amount) catch e { panic("{e}") })
+        change(counter, thread, amount) catch e { panic("{e}") }
       })
 
       if fired != plain_fired { panic("the two counters fired different milestones") }

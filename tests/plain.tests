@@ -6,10 +6,10 @@ import milestones { Counter, Counters }
 import random
 import sim
 
-type Request = add(Int) | withdraw(Int) | total | bounds
-type Answer = reached(List<Int>, Int) | changed | overflow | total(Int) | bounds(Int, Int)
+type Request = add(Int) | withdraw(Int) | total | bounds | close
+type Answer = reached(List<Int>, Int) | changed | overflow | closed | total(Int) | bounds(Int, Int)
 
-data Plain { total: Int, pending: List<Int>, max_spread: Int }
+data Plain { total: Int, pending: List<Int>, max_spread: Int, is_closed: Bool = false }
 
 fn Plain.change(edit self, amount: Int) -> Answer {
   @total = @total.checked_add(amount) else return :overflow
@@ -21,10 +21,15 @@ fn Plain.change(edit self, amount: Int) -> Answer {
 
 // Carries out the request, and says whether the package's answer to it was right.
 fn Plain.accepts(edit self, request: Request, answer: Answer) -> Bool {
+  if @is_closed { return answer == :closed }
   match request {
     :add(amount) => answer == @change(amount)
     :withdraw(amount) => answer == @change(-amount)
     :total => answer == :total(@total)
+    :close => {
+      @is_closed = true
+      answer == :total(@total)
+    }
     :bounds => {
       :bounds(low, high) = answer else return false
       low <= @total <= high
@@ -35,16 +40,26 @@ fn Plain.accepts(edit self, request: Request, answer: Answer) -> Bool {
 }
 
 fn ask(counter: Counter, thread: Size, request: Request) -> Answer {
+  try_to_ask(counter, thread, request) catch e {
+    match e {
+      milestones.Closed(_) => :closed
+      milestones.Overflow(_) => :overflow
+    }
+  }
+}
+
+fn try_to_ask(counter: Counter, thread: Size, request: Request) -> Answer {
   match request {
     :add(amount) => {
-      crossing = counter.add(thread, amount) catch _ { return :overflow }
+      crossing = counter.add(thread, amount)
       if crossing is some(it) { :reached(it.milestones, it.total) } else { :changed }
     }
     :withdraw(amount) => {
-      counter.withdraw(thread, amount) catch _ { return :overflow }
+      counter.withdraw(thread, amount)
       :changed
     }
     :total => :total(counter.total())
+    :close => :total(counter.close())
     :bounds => {
       bounds = counter.bounds(thread)
       :bounds(bounds.low, bounds.high)
@@ -105,6 +120,7 @@ test "the ends of Int match the plain counter" {
 }
 
 fn random_request() -> Request {
+  if Sim.below(60) == 0 { return :close }
   match Sim.below(8) {
     0 => :total
     1 | 2 => :bounds
@@ -134,4 +150,17 @@ test "threads that race get answers that some order of their calls explains" {
 
 fn fits(edit plain: Plain, call: Call<Request, Answer>) -> Bool {
   call.result is some(answer) and plain.accepts(call.request, answer)
+}
+
+test "threads open, share and close counters at the same time"
+    with Counters = milestones.for_threads(3) {
+  common = milestones.open([], 1000)
+  totals = simulate(only: [], () => cores.map([0, 1, 2], thread => List.filled_by(2, _ => {
+    own = milestones.open([], 1000, start: 100 * thread)
+    for counter in [own, common, own] { _ = counter.add(thread, 1) }
+    own.close()
+  })))
+
+  expect totals == [[2, 2], [102, 102], [202, 202]]
+  expect common.close() == 6
 }
