@@ -55,13 +55,13 @@ fn blend(weight: Weight, need: Amount, all: i128) -> Weight {
   (weight + latest) / 2
 }
 
-// Returns an allowance for each thread. About a ninth of the budget is divided evenly, so that a
-// thread that has been idle doesn't force a gather with its first change.
+// Returns an allowance for each thread. About a fifth of the budget is divided evenly. With less,
+// a thread that has been idle ends a round almost at once, and short rounds are a poor guide.
 pub fn Activity.divide(self, budget: Amount) -> List<Allowance> {
   claim result.size == @thread_count()
   claim result.sum(allowance => allowance.up) + result.sum(allowance => allowance.down) <= budget
 
-  even = whole / 8 / (2 * @threads.size)
+  even = whole / 4 / (2 * @threads.size)
   all = @threads.sum(weights => weights.up + weights.down + 2 * even)
   var allowances = List<Allowance>()
   allowances.reserve(@threads.size)

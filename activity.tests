@@ -7,7 +7,7 @@ test "with no history, the budget is divided evenly" {
 test "shares follow each thread's activity, and an idle thread still gets a little" {
   var activity = Activity.new(3)
   for _ in 0..10 { activity.record(adds([300, 100, 0])) }
-  expect activity.divide(1000).map(allowance => allowance.up) == [685, 240, 18]
+  expect activity.divide(1000).map(allowance => allowance.up) == [633, 233, 33]
 }
 
 test "a thread that withdraws gets room to withdraw" {
@@ -16,7 +16,7 @@ test "a thread that withdraws gets room to withdraw" {
     activity.record([Allowance { up: 50 }, Allowance { down: 50 }])
   }
 
-  expect activity.divide(1000) == [Allowance { up: 472, down: 27 }, Allowance { up: 27, down: 472 }]
+  expect activity.divide(1000) == [Allowance { up: 449, down: 50 }, Allowance { up: 50, down: 449 }]
 }
 
 test "two small rounds outweigh a long history of large ones" {

@@ -23,6 +23,7 @@ pub type Coordinator {
   pub readonly gathers: Int = 0,
   pub readonly exact_changes: Int = 0,
   activity: Activity,
+  small_streak: Int = 0,  // How many exact changes in a row an allowance could have covered.
 }
 
 // A counter starts in an exact round.
@@ -41,10 +42,17 @@ pub fn Coordinator.exact_total(self, stripes: [Stripe]) -> Int {
 }
 
 // Makes a change without the stripes, which are all empty in an exact round. It declines in any
-// other round, and also once there's room to deal allowances again.
+// other round, and also once it's time to deal allowances again.
+//
+// That takes a streak of small changes, one for each thread, which costs about as much as a gather.
+// If one were enough, a mix of small and large amounts would keep starting and ending rounds.
 pub fn Coordinator.change_exactly(edit self, change: Change) -> Exactly fails Overflow {
-  if @round is not none or @is_worth_dealing(change) { return :declined }
+  if @round is not none { return :declined }
+  is_small = @is_worth_dealing(change)
+  if is_small and @small_streak >= @thread_count() { return :declined }
+
   crossing = @tally.change(change)
+  @small_streak = if is_small { @small_streak + 1 } else { 0 }
   @exact_changes += 1
   :changed(crossing)
 }
@@ -63,6 +71,7 @@ pub fn Coordinator.gather(
   crossing = @tally.change(net_change(stripes) + change)
   @activity.record(needs(stripes, spender, change))
   @gathers += 1
+  @small_streak = 0
   if @is_worth_dealing(change) {
     stripes = @deal()
   } else {
@@ -77,8 +86,6 @@ pub fn Coordinator.gather(
 // from both sides as a milestone nears.
 fn Coordinator.budget(self) -> Amount { Int(min(@tally.room(), @max_spread)) }
 
-// Takes the latest change as typical. If it isn't, the next one corrects that, at the cost of a
-// gather.
 fn Coordinator.is_worth_dealing(self, change: Change) -> Bool {
   @budget() > i128(change.abs()) * @thread_count() * fewest_changes_worth_dealing
 }

@@ -64,5 +64,14 @@ test "near a milestone the coordinator takes each change itself, until it's past
   expect coordinator.change_exactly(10) == :changed(none)
   expect coordinator.bounds() == Bounds { low: 990, high: 990 }
   expect coordinator.change_exactly(15) == :changed(Crossing { milestones: [1000], total: 1005 })
+  for _ in 0..2 { expect coordinator.change_exactly(10) == :changed(none) }
   expect coordinator.change_exactly(10) == :declined
+}
+
+test "small changes among large ones don't end an exact round" {
+  var (coordinator, stripes) = start([], 1000, 2)
+  _ = coordinator.gather(edit stripes, 0, 500)
+  for amount in [1, 1, 500, 1, 1, -500, 1] {
+    expect coordinator.change_exactly(amount) == :changed(none)
+  }
 }

@@ -1,0 +1,115 @@
+// Tests that allowances go where they're needed, so that few changes leave their own lock.
+
+import milestones { Counter, Counters, Threads }
+import random
+
+fn coordinated(counter: Counter) -> Int {
+  report = counter.report()
+  report.gathers + report.exact_changes
+}
+
+// Returns the percentage of all the allowances that one thread may add.
+fn share(counter: Counter, thread: Size) -> Int {
+  allowances = counter.report().allowances
+  100 * allowances[thread].up / allowances.sum(allowance => allowance.up + allowance.down)
+}
+
+type Traffic = even | skewed | one_thread | bursts | withdrawals
+
+fn Traffic.thread(self, threads: Threads, step: Int, edit rng: random.Rng) -> Size {
+  match self {
+    :even | :withdrawals => rng.below(threads)
+    :skewed => rng.below(rng.below(threads) + 1)
+    :one_thread => threads - 1
+    :bursts => step / 5000 % threads
+  }
+}
+
+// The last stretch before a milestone is exact, and with 16 threads that's a few hundred changes.
+test "over 98% of changes stay local, on the way past four milestones" {
+  traffic = each(Traffic.all)
+  threads: Threads = each(1, 4, 16)
+  with Counters = milestones.for_threads(threads) {
+    counter = milestones.open([500_000, 1_000_000, 1_500_000, 2_000_000], 1_000_000)
+    var rng = random.new(1)
+    for step in 0..100_000 {
+      thread = traffic.thread(threads, step, edit rng)
+      amount = rng.between(1, 100)
+      if traffic is :withdrawals and rng.below(4) == 0 {
+        counter.withdraw(thread, amount)
+      } else {
+        _ = counter.add(thread, amount)
+      }
+    }
+
+    expect counter.report().next_milestone is none
+    expect coordinated(counter) < 2000 and counter.report().gathers < 250
+  }
+}
+
+test "a milestone that's a thousand times as far takes only a few more gathers" {
+  gathers = [1000, 1_000_000].map(goal => with Counters = milestones.for_threads(4) {
+    counter = milestones.open([goal], goal)
+    for step in 0..goal { _ = counter.add(step, 1) }
+    counter.report().gathers
+  })
+
+  expect gathers[1] <= gathers[0] + 6
+}
+
+test "allowances move to the thread that's busy now" with Counters = milestones.for_threads(4) {
+  counter = milestones.open([], 1000)
+  for busy in [0, 3, 1] {
+    for _ in 0..10_000 { _ = counter.add(busy, 1) }  // About a dozen rounds.
+    for thread in 0..4 {
+      expect if thread == busy { share(counter, thread) > 80 } else { share(counter, thread) < 3 }
+    }
+  }
+}
+
+test "allowances are in proportion to what threads add" with Counters = milestones.for_threads(2) {
+  counter = milestones.open([], 1000)
+  for _ in 0..3000 {
+    _ = counter.add(0, 3)
+    _ = counter.add(1, 1)
+  }
+
+  expect 62 <= share(counter, 0) <= 67 and 23 <= share(counter, 1) <= 27
+}
+
+test "allowances only shrink on the way to a milestone, and end at nothing"
+    with Counters = milestones.for_threads(3) {
+  counter = milestones.open([3000], 1_000_000)
+  for thread in 0..4 { _ = counter.add(thread, 1) }  // These end the exact round that it starts in.
+  var before = 3000
+  for total in 5..3000 {
+    _ = counter.add(total, 1)
+    dealt = counter.report().allowances.sum(allowance => allowance.up + allowance.down)
+    expect dealt <= before
+    before = dealt
+  }
+
+  expect before == 0
+  expect counter.bounds(each(0..3)) == milestones.Bounds { low: 2999, high: 2999 }
+}
+
+test "a total that hovers at a milestone doesn't keep taking every lock"
+    with Counters = milestones.for_threads(4) {
+  counter = milestones.open([1], 1_000_000)
+  for step in 0..1000 {
+    counter.withdraw(step, 50)
+    _ = counter.add(step + 1, 50)
+  }
+
+  expect counter.report().gathers == 0
+}
+
+test "rare huge additions don't keep the others from staying local"
+    with Counters = milestones.for_threads(4) {
+  counter = milestones.open([], 10_000)
+  for step in 0..10_000 {
+    _ = counter.add(step, if step % 1000 == 0 { 1_000_000 } else { 1 })
+  }
+
+  expect coordinated(counter) < 100 and counter.report().gathers <= 25
+}
