@@ -37,7 +37,26 @@ pub fn Coordinator.bounds(self) -> Bounds {
   @round else Bounds { low: @tally.total, high: @tally.total }
 }
 
+// The total that a counter's users see.
+pub spec fn Coordinator.true_total(self, stripes: [Stripe]) -> Int {
+  @tally.total + stripes.sum(stripe => stripe.net)
+}
+
+// Whether these are the stripes that the coordinator last dealt, whatever they've spent since.
+pub spec fn Coordinator.has_dealt(self, stripes: [Stripe]) -> Bool {
+  up = stripes.sum(stripe => stripe.allowance.up)
+  down = stripes.sum(stripe => stripe.allowance.down)
+  stripes.size == @thread_count()
+    and up + down <= @tally.room()
+    and up + down <= @max_spread
+    and @bounds().low == @tally.total - down
+    and @bounds().high == @tally.total + up
+    and every stripe in stripes { stripe.round == @round }
+}
+
 pub fn Coordinator.exact_total(self, stripes: [Stripe]) -> Int {
+  claim result == @true_total(stripes)
+
   Int.of(net_change(stripes) + @tally.total) else panic("allowances keep the total within an Int")
 }
 
@@ -67,6 +86,9 @@ pub fn Coordinator.gather(
   change: Change,
 ) -> Crossing? fails Overflow {
   require spender < stripes.size, stripes.size == @thread_count()
+  claim if succeeds {
+    @has_dealt(stripes) and every stripe in stripes { stripe.net == 0 }
+  }
 
   crossing = @tally.change(net_change(stripes) + change)
   @activity.record(needs(stripes, spender, change))
