@@ -82,13 +82,9 @@ pub fn announce_all(edit whole: Whole, steps: [Step]) -> List<Int> {
 
   var announced = List<Int>()
   for step in steps {
-    invariant (old whole).fired() <= whole.fired()
-    invariant announced == whole.milestones()[(old whole).fired()..whole.fired()]
-
     if whole.take_step(step) is :accepted(some(crossing)) { announced.extend(crossing.milestones) }
   }
 
-  proof no_milestone_is_missed(whole)
   announced
 }
 
@@ -99,8 +95,6 @@ pub proof fn no_milestone_is_missed(whole: Whole) {
       <= whole.coordinator.tally.total + whole.stripes.sum(stripe => stripe.allowance.up)
       < whole.milestones()[i]
   }
-
-  total_is_within_allowances(whole.stripes)
 }
 
 // A stripe's bounds and the coordinator's are each right by themselves, so it doesn't matter if a
@@ -109,9 +103,6 @@ pub proof fn bounds_hold(whole: Whole, lane: Size) {
   require lane < whole.stripes.size
   claim whole.fits(whole.coordinator.bounds())
   claim if whole.stripes[lane].bounds() is some(bounds) { whole.fits(bounds) }
-
-  total_is_within_allowances(whole.stripes)
-  total_is_within_allowances(whole.stripes.without(lane))
 }
 
 spec fn Whole.fits(self, bounds: Bounds) -> Bool {

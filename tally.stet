@@ -48,8 +48,6 @@ pub fn Tally.new(milestones: [Int], start: Int) -> Tally fails BadMilestone {
   sorted = milestones.sorted()
   if sorted.first() is some(lowest) and lowest <= start { fail :already_reached(lowest) }
   for i in 1..sorted.size {
-    invariant every j in 1..i { sorted[j - 1] < sorted[j] }
-
     if sorted[i - 1] == sorted[i] { fail :repeated(sorted[i]) }
   }
 

@@ -1,0 +1,81 @@
+// Races real threads through one counter, which the simulated tests can't do.
+
+import cores
+import milestones { Amount, Counter, Counters, Threads }
+import random
+
+const goal_gap = 5003
+
+// What one thread did and was told.
+data Record { net: Int = 0, fired: List<Int> = [] }
+
+fn main() {
+  race(threads: 4, lanes: 4, changes: 1_000_000, max_spread: 1_000_000)
+  race(threads: 8, lanes: 3, changes: 100_000, max_spread: 2000)
+  race(threads: 4, lanes: 4, changes: 100_000, max_spread: 0)
+  race(threads: 256, lanes: 256, changes: 2000, max_spread: 1_000_000)
+}
+
+locked port Records = Filed { file, all }
+
+type Filed { records: List<Record> = [] }
+
+fn Filed.file(edit self, take record: Record) { @records.push(record) }
+
+fn Filed.all(self) -> List<Record> { @records }
+
+fn race(threads: Threads, lanes: Threads, changes: Size, max_spread: Amount) {
+  goals = List.filled_by(1000, i => (i + 1) * goal_gap * (i / 100 + 1))
+  with Counters = milestones.for_threads(lanes), Records = Filed {} {
+    counter = milestones.open(goals, max_spread)
+    cores.each(threads, thread => Records.file(work(counter, thread, changes, max_spread)))
+
+    records = Records.all()
+    total = counter.total()
+    fired = records.flat_map(record => record.fired).sorted()
+    insist(total == records.sum(record => record.net), "the total has every change")
+    insist(fired == goals[..fired.size], "the lowest milestones fire, once each")
+    insist(goals[fired.size..].all(goal => goal > total), "no milestone is missed")
+    for lane in 0..lanes {
+      bounds = counter.bounds(lane)
+      insist(bounds.low <= total <= bounds.high, "bounds contain the total")
+    }
+
+    Console.print(
+      "{threads} threads fired {fired.size} milestones in {counter.report().gathers} gathers"
+    )
+  }
+}
+
+fn work(counter: Counter, thread: Size, changes: Size, max_spread: Amount) -> Record {
+  var rng = random.new(thread), record = Record {}
+  for step in 0..changes {
+    amount = rng.between(0, 40)
+    if rng.below(5) == 0 {
+      counter.withdraw(thread, amount)
+      record.net -= amount
+    } else {
+      if counter.add(thread, amount) is some(crossing) {
+        before = crossing.total - amount
+        insist(
+          crossing.milestones.all(goal => before < goal <= crossing.total),
+          "this addition reached them",
+        )
+        record.fired.extend(crossing.milestones)
+      }
+
+      record.net += amount
+    }
+
+    if step % 100 == 0 {
+      bounds = counter.bounds(thread)
+      insist(0 <= bounds.high - bounds.low <= max_spread, "bounds keep to max_spread")
+    }
+  }
+
+  record
+}
+
+fn insist(holds: Bool, rule: Str) {
+  if not holds { panic("broken: {rule}") }
+}
