@@ -1,77 +1,108 @@
-// Returns a counter at zero, after a first gather.
-fn start(milestones: [Int], max_spread: Amount, threads: Threads) -> (Coordinator, List<Stripe>) {
+// Returns a counter at zero, with its first allowances dealt.
+fn start(milestones: [Int], max_spread: Amount, threads: Threads) -> Coordinator {
   var coordinator = Coordinator.new(Tally.new(milestones, 0), max_spread, threads)
-  var stripes = List.filled(threads, Stripe.exact())
-  _ = coordinator.gather(edit stripes, 0, 0)
-  (coordinator, stripes)
+  _ = coordinator.submit(0, 0)
+  coordinator
 }
 
-fn dealt(stripes: [Stripe]) -> Int {
-  stripes.sum(stripe => stripe.allowance.up + stripe.allowance.down)
+fn Coordinator.dealt(self) -> Int {
+  @allowances().sum(allowance => allowance.up + allowance.down)
 }
 
-test "a gather counts every stripe, and the change that didn't fit" {
-  var (coordinator, stripes) = start([1000], 10_000, 2)
-  expect stripes[0].spend(200) and stripes[1].spend(-50)
-  expect coordinator.exact_total(stripes) == 150
-  expect coordinator.gather(edit stripes, 0, 300) is none
-  expect coordinator.tally.total == 450 and coordinator.exact_total(stripes) == 450
+// Returns this round's stripes, sealed, after each thread has tried to spend one change.
+fn Coordinator.sealed_after(self, changes: [Change]) -> List<Stripe> {
+  var stripes = copy @offers
+  for thread, change in changes { _ = stripes[thread].spend(change) }
+  for edit stripe in stripes { stripe.seal(@round) }
+  stripes
+}
+
+fn Coordinator.gather_and_submit(edit self, change: Change) -> Answer {
+  @gather(@sealed_after([]))
+  @submit(0, change)
+}
+
+test "a gather counts every stripe, once" {
+  var coordinator = start([1000], 10_000, 2)
+  sealed = coordinator.sealed_after([200, -50])
+  coordinator.gather(sealed)
+  coordinator.gather(sealed)
+  expect coordinator.submit(0, 1) == :changed(none) and coordinator.dealt() > 0
+  coordinator.gather(sealed)
+  expect coordinator.tally.total == 151 and coordinator.gathers == 1
+}
+
+test "a round doesn't end until every stripe is sealed" {
+  var coordinator = start([], 1000, 2)
+  sealed = coordinator.sealed_after([5, 5])
+  coordinator.gather(sealed[..1])
+  coordinator.gather([sealed[0], coordinator.offers[1]])
+  expect coordinator.submit(1, 5) == :offered(coordinator.offers[1])
 }
 
 test "a milestone fires on the stripes' sum, with withdrawals counted" {
-  var (coordinator, stripes) = start([1000], 10_000, 2)
-  expect stripes[1].spend(-1)
-  expect coordinator.gather(edit stripes, 0, 1000) is none
-  expect dealt(stripes) == 0
-  expect coordinator.gather(edit stripes, 1, 1) == Crossing { milestones: [1000], total: 1000 }
+  var coordinator = start([1000], 10_000, 2)
+  coordinator.gather(coordinator.sealed_after([0, -1]))
+  expect coordinator.submit(0, 1000) == :changed(none)
+  expect coordinator.dealt() == 0
+  expect coordinator.submit(1, 1) == :changed(Crossing { milestones: [1000], total: 1000 })
 }
 
 test "allowances stay short of the milestone, and grow again beyond it" {
-  var (coordinator, stripes) = start([1000, 5000], 10_000, 2)
-  expect 990 < dealt(stripes) <= 999
-  for amount in [899, 1] { _ = coordinator.gather(edit stripes, 0, amount) }
-  expect 90 < dealt(stripes) <= 99
-  _ = coordinator.gather(edit stripes, 0, 100)
-  expect 3990 < dealt(stripes) <= 3999
+  var coordinator = start([1000, 5000], 10_000, 2)
+  expect 990 < coordinator.dealt() <= 999
+  for amount in [897, 1, 1, 1] { _ = coordinator.gather_and_submit(amount) }
+  expect 90 < coordinator.dealt() <= 99
+  _ = coordinator.gather_and_submit(100)
+  expect 3990 < coordinator.dealt() <= 3999
 }
 
 test "max_spread limits the allowances when a milestone is far off, or there is none" {
-  (_, stripes) = start(if each(true, false) { [1_000_000] } else { [] }, 400, 2)
-  expect dealt(stripes) == 400
+  expect start(if each(true, false) { [1_000_000] } else { [] }, 400, 2).dealt() == 400
 }
 
 test "a thread is dealt more after a change that was too large for it" {
-  var (coordinator, stripes) = start([], 1000, 4)
-  for _ in 0..5 { _ = coordinator.gather(edit stripes, 0, 10) }
-  expect not stripes[2].spend(-50)
-  _ = coordinator.gather(edit stripes, 2, -50)
-  expect stripes[2].spend(-50)
+  var coordinator = start([], 1000, 4)
+  for changes in [[10, 0, 0], [10, 0, 0], [0, 0, -50]] {
+    if changes[2] < 0 { expect coordinator.allowances()[2].down < 50 }
+    coordinator.gather(coordinator.sealed_after(changes.map(change => Change(change))))
+    _ = coordinator.submit(0, 1)
+  }
+
+  expect coordinator.allowances()[2].down >= 50
 }
 
-test "a gather that would overflow leaves the round as it was" {
-  var (coordinator, stripes) = start([], 1000, 2)
-  expect stripes[0].spend(1)
-  expect coordinator.gather(edit stripes, 1, Int.max_value()) fails Overflow {}
-  expect coordinator.exact_total(stripes) == 1 and stripes[0].net == 1
+test "a change that would overflow leaves the total as it was" {
+  var coordinator = start([], 1000, 2)
+  coordinator.gather(coordinator.sealed_after([1]))
+  expect coordinator.submit(1, Int.max_value()) fails Overflow {}
+  expect coordinator.bounds == Bounds { low: 1, high: 1 }
 }
 
 test "near a milestone the coordinator takes each change itself, until it's past" {
-  var (coordinator, stripes) = start([1000], 10_000, 2)
-  expect coordinator.change_exactly(500) == :declined
-  _ = coordinator.gather(edit stripes, 0, 980)
-  expect stripes.all(stripe => stripe.round is none) and dealt(stripes) == 0
+  var coordinator = start([1000], 10_000, 2)
+  expect coordinator.submit(0, 980) is :offered(_)
+  _ = coordinator.gather_and_submit(980)
+  expect coordinator.offer(0) is none and coordinator.dealt() == 0
 
-  expect coordinator.change_exactly(10) == :changed(none)
-  expect coordinator.bounds() == Bounds { low: 990, high: 990 }
-  expect coordinator.change_exactly(15) == :changed(Crossing { milestones: [1000], total: 1005 })
-  for _ in 0..2 { expect coordinator.change_exactly(10) == :changed(none) }
-  expect coordinator.change_exactly(10) == :declined
+  expect coordinator.submit(0, 10) == :changed(none)
+  expect coordinator.bounds == Bounds { low: 990, high: 990 }
+  expect coordinator.submit(1, 15) == :changed(Crossing { milestones: [1000], total: 1005 })
+  for _ in 0..2 { expect coordinator.submit(0, 10) == :changed(none) }
+  expect coordinator.submit(0, 10) is :offered(_)
 }
 
-test "small changes among large ones don't end an exact round" {
-  var (coordinator, stripes) = start([], 1000, 2)
-  _ = coordinator.gather(edit stripes, 0, 500)
+test "small changes among large ones don't start a round" {
+  var coordinator = start([], 1000, 2)
+  _ = coordinator.gather_and_submit(500)
   for amount in [1, 1, 500, 1, 1, -500, 1] {
-    expect coordinator.change_exactly(amount) == :changed(none)
+    expect coordinator.submit(0, amount) == :changed(none)
   }
+}
+
+test "a counter that's closing stays exact" {
+  var coordinator = start([], 1000, 2)
+  coordinator.stop_dealing()
+  _ = coordinator.gather_and_submit(1)
+  expect coordinator.offer(0) is none
 }

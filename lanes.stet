@@ -3,93 +3,108 @@
 
 part of milestones
 
-type Spending = spent | ran_out | round_is_exact
-
 // The first argument of each operation picks a lane, and the operation holds that lane's lock.
 pub port Counters {
+  // These go to lane 0.
   internal lane_count(lane: Int) -> Threads
-  internal open(lane: Int) -> Key
-  internal close(lane: Int, key: Key) fails Closed
+  internal new_key(lane: Int) -> Key
+  internal free_key(lane: Int, key: Key)
 
-  internal spend(lane: Int, key: Key, change: Change) -> Spending fails Closed
-  internal stripe(lane: Int, key: Key) -> Stripe fails Closed
-  internal set_stripe(lane: Int, key: Key, stripe: Stripe) fails Closed
+  internal open_slot(lane: Int, key: Key, take coordinator: Coordinator?)
+  internal close_slot(lane: Int, key: Key) fails Closed
+  internal spend(lane: Int, key: Key, change: Change) -> Bool fails Closed
+  internal stripe_bounds(lane: Int, key: Key) -> Bounds? fails Closed
+  internal renew(lane: Int, key: Key, offer: Stripe) fails Closed
+  internal seal(lane: Int, key: Key, round: Int) -> Stripe fails Closed
 
   // These go to the counter's home lane.
-  internal set_coordinator(lane: Int, key: Key, take coordinator: Coordinator) fails Closed
-  internal change_exactly(lane: Int, key: Key, change: Change) -> Exactly fails Closed | Overflow
-  internal bounds(lane: Int, key: Key) -> Bounds fails Closed
-  internal exact_total(lane: Int, key: Key, stripes: [Stripe]) -> Int fails Closed
-  internal report(lane: Int, key: Key, stripes: [Stripe]) -> Report fails Closed
-  internal gather(
-    lane: Int,
-    key: Key,
-    edit stripes: List<Stripe>,
-    spender: Size,
-    change: Change,
-  ) -> Crossing? fails Closed | Overflow
+  internal submit(lane: Int, key: Key, sealed: [Stripe], thread: Size, change: Change) -> Answer
+    fails Closed | Overflow
+
+  internal gather(lane: Int, key: Key, sealed: [Stripe]) -> Int fails Closed
+  internal peek(lane: Int, key: Key, thread: Size) -> (Bounds, Stripe?) fails Closed
+  internal report(lane: Int, key: Key) -> Report fails Closed
+  internal stop_dealing(lane: Int, key: Key) fails Closed
+  internal close_home(lane: Int, key: Key) -> Int fails Closed
 }
 
-pub locked type Lane { lane_count: Threads, slots: Slots = Slots.new() }
+pub locked type Lane {
+  lane_count: Threads,
+  keys: KeyPool = KeyPool.new(),
+  slots: Slots = Slots.new(),
+}
 
 pub Lane is Counters {
   fn lane_count(self, _lane: Int) -> Threads { @lane_count }
 
-  fn open(edit self, _lane: Int) -> Key { @slots.open() }
+  fn new_key(edit self, _lane: Int) -> Key { @keys.new_key() }
 
-  fn close(edit self, _lane: Int, key: Key) fails Closed { @slots.close(key) }
+  fn free_key(edit self, _lane: Int, key: Key) { @keys.free(key) }
 
-  fn spend(edit self, _lane: Int, key: Key, change: Change) -> Spending fails Closed {
+  fn open_slot(edit self, _lane: Int, key: Key, take coordinator: Coordinator?) {
+    @slots.open(key, coordinator)
+  }
+
+  fn close_slot(edit self, _lane: Int, key: Key) fails Closed { @slots.close(key) }
+
+  fn spend(edit self, _lane: Int, key: Key, change: Change) -> Bool fails Closed {
+    @slots.stripe(key).spend(change)
+  }
+
+  fn stripe_bounds(self, _lane: Int, key: Key) -> Bounds? { @slots.stripe(key).bounds() }
+
+  fn renew(edit self, _lane: Int, key: Key, offer: Stripe) fails Closed {
+    @slots.stripe(key).renew(offer)
+  }
+
+  fn seal(edit self, _lane: Int, key: Key, round: Int) -> Stripe fails Closed {
     edit stripe = @slots.stripe(key)
-    if stripe.spend(change) { return :spent }
-    if stripe.round is none { :round_is_exact } else { :ran_out }
+    stripe.seal(round)
+    stripe
   }
 
-  fn stripe(self, _lane: Int, key: Key) -> Stripe { @slots.stripe(key) }
-
-  fn set_stripe(edit self, _lane: Int, key: Key, stripe: Stripe) fails Closed {
-    @slots.stripe(key) = stripe
-  }
-
-  fn set_coordinator(edit self, _lane: Int, key: Key, take coordinator: Coordinator) fails Closed {
-    @slots.set_coordinator(key, coordinator)
-  }
-
-  fn change_exactly(edit self, _lane: Int, key: Key, change: Change) -> Exactly
-      fails Closed | Overflow {
-    @slots.coordinator(key).change_exactly(change)
-  }
-
-  fn bounds(self, _lane: Int, key: Key) -> Bounds { @slots.coordinator(key).bounds() }
-
-  fn exact_total(self, _lane: Int, key: Key, stripes: [Stripe]) -> Int {
-    @slots.coordinator(key).exact_total(stripes)
-  }
-
-  fn report(self, _lane: Int, key: Key, stripes: [Stripe]) -> Report {
-    coordinator = @slots.coordinator(key)
-    Report {
-      total: coordinator.exact_total(stripes),
-      next_milestone: coordinator.tally.next_milestone(),
-      allowances: stripes.map(stripe => stripe.allowance),
-      gathers: coordinator.gathers,
-      exact_changes: coordinator.exact_changes,
-    }
-  }
-
-  fn gather(
+  // Gathers and changes under one lock, so that no other thread can deal in between.
+  fn submit(
     edit self,
     _lane: Int,
     key: Key,
-    edit stripes: List<Stripe>,
-    spender: Size,
+    sealed: [Stripe],
+    thread: Size,
     change: Change,
-  ) -> Crossing? fails Closed | Overflow {
+  ) -> Answer fails Closed | Overflow {
     edit coordinator = @slots.coordinator(key)
-    if not (spender < stripes.size == coordinator.thread_count()) {
-      panic("every lane has a stripe")
-    }
+    coordinator.gather(sealed)
+    coordinator.submit(thread, change)
+  }
 
-    coordinator.gather(edit stripes, spender, change)
+  fn gather(edit self, _lane: Int, key: Key, sealed: [Stripe]) -> Int fails Closed {
+    edit coordinator = @slots.coordinator(key)
+    coordinator.gather(sealed)
+    coordinator.tally.total
+  }
+
+  fn peek(self, _lane: Int, key: Key, thread: Size) -> (Bounds, Stripe?) {
+    coordinator = @slots.coordinator(key)
+    (coordinator.bounds, coordinator.offer(thread))
+  }
+
+  fn report(self, _lane: Int, key: Key) -> Report {
+    coordinator = @slots.coordinator(key)
+    Report {
+      next_milestone: coordinator.tally.next_milestone(),
+      allowances: coordinator.allowances(),
+      visits: coordinator.visits,
+      gathers: coordinator.gathers,
+    }
+  }
+
+  fn stop_dealing(edit self, _lane: Int, key: Key) fails Closed {
+    @slots.coordinator(key).stop_dealing()
+  }
+
+  fn close_home(edit self, _lane: Int, key: Key) -> Int fails Closed {
+    total = @slots.coordinator(key).tally.total
+    @slots.close(key)
+    total
   }
 }

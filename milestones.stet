@@ -3,6 +3,10 @@
 //
 // Each thread spends an allowance under a lock of its own. The allowances together stop short of
 // the next milestone, so only a change that doesn't fit has to look at the other threads' stripes.
+//
+// No call holds two locks, since only a trusted package may. A gather seals the stripes one by one,
+// and then hands them to the coordinator. A thread that finds its stripe sealed doesn't wait for
+// that, but does the same gather itself, so one that's paused or stopped holds nobody up.
 
 pub module
 
@@ -10,11 +14,10 @@ part lanes
 
 must only panic explicitly
 
-import hint
 import ./activity
-import ./coordinator { Change, Coordinator, Exactly }
-import ./slots { Key, Slots }
-import ./stripe { Stripe }
+import ./coordinator { Answer, Coordinator }
+import ./slots { Key, KeyPool, Slots }
+import ./stripe { Change, Stripe }
 import ./tally { Tally }
 
 pub type Allowance = stripe.Allowance
@@ -31,11 +34,10 @@ pub type Counter { key: Key, lane_count: Threads }
 
 // A counter's state at one moment, for tuning and monitoring.
 pub data Report {
-  total: Int,
   next_milestone: Int?,
-  allowances: List<Allowance>,  // What each thread was last dealt.
-  gathers: Int,  // How many changes have taken every thread's lock.
-  exact_changes: Int,  // How many the coordinator took alone. All the rest used only a local lock.
+  allowances: List<Allowance>,  // Each thread's, for this round.
+  visits: Int,  // How often a change went to the coordinator. All others used only a local lock.
+  gathers: Int,  // How often the stripes were gathered.
 }
 
 // Returns the provider of `Counters`, which has a lock for each thread. Put its `with` around the
@@ -53,18 +55,13 @@ pub fn open(milestones: [Int], max_spread: Amount, start: Int = 0) -> Counter fa
     uses Counters {
   lane_count = Counters.lane_count(0)
   coordinator = Coordinator.new(Tally.new(milestones, start), max_spread, lane_count)
-  atomic Counters {
-    counter = Counter { key: Counters.open(0), lane_count }
-    for lane in 1..lane_count {
-      if Counters.open(lane) != counter.key { panic("every lane has the same counters") }
-    }
-
-    Counters.set_coordinator(counter.home(), counter.key, coordinator) catch Closed(_) {
-      panic("a counter can't close while it's being opened")
-    }
-
-    counter
+  counter = Counter { key: Counters.new_key(0), lane_count }
+  Counters.open_slot(counter.home(), counter.key, coordinator)
+  for lane in 0..lane_count {
+    if lane != counter.home() { Counters.open_slot(lane, counter.key, none) }
   }
+
+  counter
 }
 
 // Adds to the total. If that reaches any milestones, this call returns them, and no other does.
@@ -80,62 +77,67 @@ pub fn Counter.withdraw(self, thread: Size, amount: Amount) fails Closed | Overf
   if @change(thread, -amount) is not none { panic("a withdrawal can't reach a milestone") }
 }
 
-// Returns the exact total. This holds up every thread for a moment.
+// Returns the exact total, as of some moment during the call. That takes a gather, unless the
+// counter is exact already.
 pub fn Counter.total(self) -> Int fails Closed uses Counters {
-  atomic Counters { Counters.exact_total(@home(), @key, @stripes()) }
+  (bounds, offer) = Counters.peek(@home(), @key, 0)
+  round = offer?.round else return bounds.low
+
+  // If another thread ends the round first, the tally was still exact at some time since the peek.
+  Counters.gather(@home(), @key, @seal(round))
 }
 
-// Returns a range that contains the total, using only this thread's lock. Near a milestone it asks
-// the coordinator instead, and the range is a single number.
+// Returns a range that contains the total, usually with only this thread's lock. Near a milestone
+// the range is a single number.
 pub fn Counter.bounds(self, thread: Size) -> Bounds fails Closed uses Counters {
-  Counters.stripe(thread, @key).bounds() else Counters.bounds(@home(), @key)
+  if Counters.stripe_bounds(thread, @key) is some(bounds) { return bounds }
+
+  // Join the round, so that the next call stays local even if this thread only reads.
+  (bounds, offer) = Counters.peek(@home(), @key, thread)
+  if offer is some(stripe) { Counters.renew(thread, @key, stripe) }
+  bounds
 }
 
-// Like `total`, this holds up every thread for a moment.
-pub fn Counter.report(self) -> Report fails Closed uses Counters {
-  atomic Counters { Counters.report(@home(), @key, @stripes()) }
-}
+pub fn Counter.report(self) -> Report fails Closed uses Counters { Counters.report(@home(), @key) }
 
 // Returns the final total, which has every change that succeeded, and frees the counter. From then
 // on, calls on any copy of this handle fail.
 pub fn Counter.close(self) -> Int fails Closed uses Counters {
-  atomic Counters {
-    total = Counters.exact_total(@home(), @key, @stripes())
-    for lane in 0..@lane_count { Counters.close(lane, @key) }
-    total
+  Counters.stop_dealing(@home(), @key)
+  _ = @total()
+
+  // Every stripe is now sealed for good, so closing the coordinator is what ends the counter. If
+  // several threads are closing it, only one gets past this.
+  total = Counters.close_home(@home(), @key)
+  for lane in 0..@lane_count {
+    if lane != @home() { Counters.close_slot(lane, @key) }
   }
+
+  Counters.free_key(0, @key)
+  total
 }
 
-// A round can end between any two of these calls, so each decides afresh whether it can take the
-// change.
 fn Counter.change(self, thread: Size, change: Change) -> Crossing? {
-  match Counters.spend(thread, @key, change) {
-    :spent => none
-    :ran_out => @gather(thread, change)
-    :round_is_exact => match Counters.change_exactly(@home(), @key, change) {
-      :changed(crossing) => crossing
-      :declined => @gather(thread, change)
+  if Counters.spend(thread, @key, change) { none } else { @coordinate(thread, change) }
+}
+
+// This goes around a third time only if another thread has finished a gather and dealt again.
+fn Counter.coordinate(self, thread: Size, change: Change) -> Crossing? {
+  var sealed = List<Stripe>()
+  loop {
+    match Counters.submit(@home(), @key, sealed, thread, change) {
+      :changed(crossing) => return crossing
+      :offered(offer) => {
+        Counters.renew(thread, @key, offer)
+        if Counters.spend(thread, @key, change) { return none }
+        sealed = @seal(offer.round)
+      }
     }
   }
 }
 
-fn Counter.gather(self, thread: Size, change: Change) -> Crossing? {
-  hint.no_inline()
-
-  atomic Counters {
-    // Threads tend to run out together, so another may have dealt again while this one waited.
-    if Counters.spend(thread, @key, change) is :spent { return none }
-
-    var stripes = @stripes()
-    crossing = Counters.gather(@home(), @key, edit stripes, thread % @lane_count, change)
-    for lane, stripe in stripes { Counters.set_stripe(lane, @key, stripe) }
-    crossing
-  }
-}
-
-// Call this only with every lock held, or the stripes could come from different rounds.
-fn Counter.stripes(self) -> List<Stripe> {
-  List.filled_by(@lane_count, lane => Counters.stripe(lane, @key))
+fn Counter.seal(self, round: Int) -> List<Stripe> {
+  List.filled_by(@lane_count, lane => Counters.seal(lane, @key, round))
 }
 
 // The lane that keeps this counter's coordinator.

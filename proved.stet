@@ -1,27 +1,82 @@
 // This file is only here for its proofs, and the package's users can't import it.
 //
-// Each change takes effect in one step, under a lock: a stripe spends it, the coordinator takes it
-// exactly, or a gather does. So however threads interleave, a counter goes through some list of
-// those steps. The claims here cover every such list, and call the package's real functions.
+// A thread holds one lock at a time, so however threads interleave, a counter goes through some
+// list of single steps. The claims here cover every such list, and call the package's real
+// functions.
+//
+// Between steps, a thread carries copies of stripes, and may be paused for any number of rounds.
+// `could_be_offer` and `could_be_handed_in` say what such a copy can be. Each is proved to hold of
+// a copy when it's made, and to go on holding after any step.
 
 import ./activity { Threads }
-import ./coordinator { Change, Coordinator }
-import ./stripe { Amount, Bounds, Stripe }
+import ./coordinator { Coordinator }
+import ./stripe { Amount, Bounds, Change, Stripe }
 import ./tally { Crossing, Tally }
 
-pub type Route = spend | change_exactly | gather
-pub data Step { thread: Size, route: Route, change: Change }
+pub type Step =
+  | spend(Size, Change)
+  | renew(Size, Stripe)
+  | seal(Size, Stripe)  // It seals the round of an offer that was made to any thread.
+  | gather(List<Stripe>)
+  | submit(Size, Change)
+  | stop_dealing
 
-// A change may be refused by its route, or because it would overflow.
-pub type Outcome = accepted(Crossing?) | refused
+pub type Outcome = changed(Change, Crossing?) | unchanged
 
 // All of one counter's state, without the locks.
 pub type Whole { coordinator: Coordinator, stripes: List<Stripe> }
-  claim @coordinator.has_dealt(@stripes)
+  claim @stripes.size == @coordinator.thread_count()
+  claim every lane, stripe in @stripes { is_accounted_for(@coordinator, lane, stripe) }
 
-pub spec fn Whole.total(self) -> Int { @coordinator.true_total(@stripes) }
+// A stripe was either counted by the last gather, or is within the allowance that it was offered.
+spec fn is_accounted_for(coordinator: Coordinator, lane: Int, stripe: Stripe) -> Bool {
+  if stripe.round != coordinator.round {
+    return stripe.round == coordinator.round - 1 and stripe.is_sealed()
+  }
+
+  offer = coordinator.offers.get(lane) else return false
+  if stripe.is_sealed() {
+    -offer.allowance.down <= stripe.net <= offer.allowance.up
+  } else {
+    stripe.allowance == offer.allowance and stripe.ends == offer.ends
+  }
+}
+
+spec fn uncounted(stripes: [Stripe], round: Int) -> Int {
+  stripes.sum(stripe => if stripe.round == round { stripe.net } else { 0 })
+}
+
+pub spec fn Whole.total(self) -> Int {
+  @coordinator.tally.total + uncounted(@stripes, @coordinator.round)
+}
+
 pub spec fn Whole.milestones(self) -> [Int] { @coordinator.tally.milestones }
 pub spec fn Whole.fired(self) -> Int { @coordinator.tally.fired }
+
+pub fn Whole.could_be_offer(self, lane: Size, held: Stripe) -> Bool {
+  held.round < @coordinator.round or @coordinator.offers.get(lane) == held
+}
+
+pub fn Whole.could_be_handed_in(self, lane: Size, held: Stripe) -> Bool {
+  held.round < @coordinator.round or not held.is_sealed() or @stripes.get(lane) == held
+}
+
+pub proof fn copies_start_out_possible(whole: Whole, lane: Size) {
+  require lane < whole.stripes.size
+  claim if whole.coordinator.offer(lane) is some(offer) { whole.could_be_offer(lane, offer) }
+  claim whole.could_be_handed_in(lane, whole.stripes[lane])
+}
+
+pub fn Whole.is_possible(self, step: Step) -> Bool {
+  match step {
+    :spend(lane, _) => lane < @stripes.size
+    :renew(lane, offer) => lane < @stripes.size and @could_be_offer(lane, offer)
+    :seal(lane, offer) =>
+      lane < @stripes.size and (offer.round < @coordinator.round or @coordinator.offers.has(offer))
+    :gather(sealed) => every lane in 0..sealed.size { @could_be_handed_in(lane, sealed[lane]) }
+    :submit(_, _) | :stop_dealing => true
+  }
+}
 
 pub fn Whole.open(take tally: Tally, max_spread: Amount, threads: Threads) -> Whole {
   claim result.total() == tally.total and result.milestones() == tally.milestones
@@ -29,23 +84,25 @@ pub fn Whole.open(take tally: Tally, max_spread: Amount, threads: Threads) -> Wh
 
   Whole {
     coordinator: Coordinator.new(tally, max_spread, threads),
-    stripes: List.filled(threads, Stripe.exact()),
+    stripes: List.filled(threads, Stripe.unused(0)),
   }
 }
 
 pub fn Whole.take_step(edit self, step: Step) -> Outcome {
-  // No change is lost or counted twice.
-  claim @total() == (old self).total() + if result is :accepted(_) { step.change } else { 0 }
+  require @is_possible(step)
 
-  // A gather takes any change whose result fits in an Int.
-  claim if step.route is :gather {
-    (result is :accepted(_))
-      == (Int.min_value() <= (old self).total() + step.change <= Int.max_value())
+  // No change is lost or counted twice.
+  claim @total() == (old self).total() + if result is :changed(change, _) { change } else { 0 }
+
+  // An exact counter takes any change whose result fits in an Int.
+  claim if step is :submit(_, change) and (old @coordinator.offers).is_empty() {
+    (result is :changed(_, _))
+      == (Int.min_value() <= (old self).total() + change <= Int.max_value())
   }
 
   // The caller is told of just the milestones that fire, and none ever goes back to pending.
   claim @milestones() == (old self).milestones() and @fired() >= (old self).fired()
-  claim if result is :accepted(some(crossing)) {
+  claim if result is :changed(_, some(crossing)) {
     crossing.milestones == @milestones()[(old self).fired()..@fired()]
       and crossing.total == @total()
       and @fired() > (old self).fired()
@@ -58,19 +115,27 @@ pub fn Whole.take_step(edit self, step: Step) -> Outcome {
     (old self).total() < @milestones()[i] <= @total()
   }
 
-  proof total_is_within_allowances(@stripes)
-  lane = step.thread % @stripes.size
-  match step.route {
-    :spend => if @stripes[lane].spend(step.change) { :accepted(none) } else { :refused }
-    :change_exactly => {
-      exactly = @coordinator.change_exactly(step.change) catch _ { return :refused }
-      if exactly is :changed(crossing) { :accepted(crossing) } else { :refused }
-    }
-    :gather => {
-      crossing = @coordinator.gather(edit @stripes, lane, step.change) catch _ { return :refused }
-      :accepted(crossing)
+  // The copies that other threads are carrying stay possible.
+  claim every lane: Size {
+    every held: Stripe {
+      (if (old self).could_be_offer(lane, held) { @could_be_offer(lane, held) })
+        and (if (old self).could_be_handed_in(lane, held) { @could_be_handed_in(lane, held) })
     }
   }
+
+  match step {
+    :spend(lane, change) => if @stripes[lane].spend(change) { return :changed(change, none) }
+    :renew(lane, offer) => @stripes[lane].renew(offer)
+    :seal(lane, offer) => @stripes[lane].seal(offer.round)
+    :gather(sealed) => @coordinator.gather(sealed)
+    :submit(thread, change) => {
+      answer = @coordinator.submit(thread, change) catch _ { return :unchanged }
+      if answer is :changed(crossing) { return :changed(change, crossing) }
+    }
+    :stop_dealing => @coordinator.stop_dealing()
+  }
+
+  :unchanged
 }
 
 // However a counter got here, the milestones that were announced are the lowest few, once each, and
@@ -82,27 +147,39 @@ pub fn announce_all(edit whole: Whole, steps: [Step]) -> List<Int> {
 
   var announced = List<Int>()
   for step in steps {
-    if whole.take_step(step) is :accepted(some(crossing)) { announced.extend(crossing.milestones) }
+    if whole.is_possible(step) and whole.take_step(step) is :changed(_, some(crossing)) {
+      announced.extend(crossing.milestones)
+    }
   }
 
+  proof no_milestone_is_missed(whole)
   announced
 }
 
 // The total is below every pending milestone, and would be even if every stripe spent all it could.
 pub proof fn no_milestone_is_missed(whole: Whole) {
+  spec allowed = whole.coordinator.offers.sum(offer => offer.allowance.up)
+
   claim every i in whole.fired()..whole.milestones().size {
-    whole.total()
-      <= whole.coordinator.tally.total + whole.stripes.sum(stripe => stripe.allowance.up)
-      < whole.milestones()[i]
+    whole.total() <= whole.coordinator.tally.total + allowed < whole.milestones()[i]
   }
+
+  bounds_hold(whole, 0)
 }
 
 // A stripe's bounds and the coordinator's are each right by themselves, so it doesn't matter if a
 // round ends between asking one and asking the other.
 pub proof fn bounds_hold(whole: Whole, lane: Size) {
   require lane < whole.stripes.size
-  claim whole.fits(whole.coordinator.bounds())
+  claim whole.fits(whole.coordinator.bounds)
   claim if whole.stripes[lane].bounds() is some(bounds) { whole.fits(bounds) }
+
+  stripes = whole.stripes
+  offers = whole.coordinator.offers
+  if not offers.is_empty() {
+    within_offers(stripes, offers, whole.coordinator.round)
+    within_offers(stripes.without(lane), offers.without(lane), whole.coordinator.round)
+  }
 }
 
 spec fn Whole.fits(self, bounds: Bounds) -> Bool {
@@ -111,8 +188,17 @@ spec fn Whole.fits(self, bounds: Bounds) -> Bool {
     and every i in @fired()..@milestones().size { bounds.high < @milestones()[i] }
 }
 
-proof fn total_is_within_allowances(stripes: [Stripe]) {
-  claim -stripes.sum(stripe => stripe.allowance.down)
-    <= stripes.sum(stripe => stripe.net)
-    <= stripes.sum(stripe => stripe.allowance.up)
+proof fn within_offers(stripes: [Stripe], offers: [Stripe], round: Int) {
+  require stripes.size == offers.size
+  require every i in 0..stripes.size {
+    if stripes[i].round == round {
+      -offers[i].allowance.down <= stripes[i].net <= offers[i].allowance.up
+    }
+  }
+
+  claim -offers.sum(offer => offer.allowance.down)
+    <= uncounted(stripes, round)
+    <= offers.sum(offer => offer.allowance.up)
+
+  if stripes.size > 0 { within_offers(stripes[1..], offers[1..], round) }
 }

@@ -66,8 +66,15 @@ pub fn Tally.room(self) -> i128 {
   min(ceiling - @total, i128(@total) - Int.min_value())
 }
 
+// Takes in what the stripes spent, which their allowances kept within the room.
+pub fn Tally.drift(edit self, net: i128) {
+  room = @room()
+  if not (-room <= net <= room) { panic("allowances stay within the room") }
+  @total = Int(net + @total)
+}
+
 // Changes the total, and fires each pending milestone that it then reaches.
-pub fn Tally.change(edit self, amount: i128) -> Crossing? fails Overflow {
+pub fn Tally.change(edit self, amount: Int) -> Crossing? fails Overflow {
   claim fails == not (Int.min_value() <= old @total + amount <= Int.max_value())
   claim if fails { identical(self, old self) } else { @total == old @total + amount }
   claim @milestones == old @milestones and @fired >= old @fired
@@ -86,7 +93,7 @@ pub fn Tally.change(edit self, amount: i128) -> Crossing? fails Overflow {
 
   claim every i in old @fired..@fired { old @total < @milestones[i] <= @total }
 
-  total = Int.of(amount + @total) else fail Overflow {}
+  total = @total.checked_add(amount) else fail Overflow {}
   first = @fired
   var end = first
   while end < @milestones.size and @milestones[end] <= total { end += 1 }

@@ -20,11 +20,8 @@ fn main() {
     raised = milestones.open(goals.keys(), max_spread: 50_000_000)
     cores.each(threads, thread => take_pledges(raised, thread))
 
-    report = raised.report()
-    shared = (report.gathers + report.exact_changes).with_commas()
-    Console.print(
-      "{shared} of {(threads * pledges_per_thread).with_commas()} pledges needed the coordinator"
-    )
+    pledges = (threads * pledges_per_thread).with_commas()
+    Console.print("{pledges} pledges took {raised.report().visits} visits to the coordinator")
     Console.print("The campaign closed at {dollars(raised.close())}")
   }
 }

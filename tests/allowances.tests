@@ -3,11 +3,6 @@
 import milestones { Counter, Counters, Threads }
 import random
 
-fn coordinated(counter: Counter) -> Int {
-  report = counter.report()
-  report.gathers + report.exact_changes
-}
-
 // Returns the percentage of all the allowances that one thread may add.
 fn share(counter: Counter, thread: Size) -> Int {
   allowances = counter.report().allowances
@@ -43,7 +38,7 @@ test "over 98% of changes stay local, on the way past four milestones" {
     }
 
     expect counter.report().next_milestone is none
-    expect coordinated(counter) < 2000 and counter.report().gathers < 250
+    expect counter.report().visits < 2000 and counter.report().gathers < 250
   }
 }
 
@@ -80,9 +75,8 @@ test "allowances are in proportion to what threads add" with Counters = mileston
 test "allowances only shrink on the way to a milestone, and end at nothing"
     with Counters = milestones.for_threads(3) {
   counter = milestones.open([3000], 1_000_000)
-  for thread in 0..4 { _ = counter.add(thread, 1) }  // These end the exact round that it starts in.
   var before = 3000
-  for total in 5..3000 {
+  for total in 1..3000 {
     _ = counter.add(total, 1)
     dealt = counter.report().allowances.sum(allowance => allowance.up + allowance.down)
     expect dealt <= before
@@ -111,5 +105,6 @@ test "rare huge additions don't keep the others from staying local"
     _ = counter.add(step, if step % 1000 == 0 { 1_000_000 } else { 1 })
   }
 
-  expect coordinated(counter) < 100 and counter.report().gathers <= 25
+  // Each costs two visits itself, five for the exact changes after it, and four to fetch offers.
+  expect counter.report().visits <= 10 * 11 and counter.report().gathers <= 25
 }

@@ -67,18 +67,22 @@ fn try_to_ask(counter: Counter, thread: Size, request: Request) -> Answer {
   }
 }
 
-// Makes the changes one at a time, and checks every rule from every thread after each.
+// Makes the changes one at a time, and checks every thread's bounds after each. Reading the total
+// ends a round, so it runs once with a read after each change, and once with few.
 fn compare(take plain: Plain, threads: milestones.Threads, changes: [(u8, Signed)]) {
   var model = plain
+  read_every = each(1, 100)
   with Counters = milestones.for_threads(threads) {
     counter = milestones.open(model.pending, model.max_spread, model.total)
-    for (thread, amount) in changes {
+    for step, (thread, amount) in changes {
       request: Request = if amount < 0 { :withdraw(-amount) } else { :add(amount) }
       expect model.accepts(request, ask(counter, thread, request))
-      expect model.accepts(:total, ask(counter, thread, :total))
+      if (step + 1) % read_every == 0 { expect model.accepts(:total, ask(counter, thread, :total)) }
       for reader in 0..threads { expect model.accepts(:bounds, ask(counter, reader, :bounds)) }
       expect counter.report().next_milestone == model.pending.min()
     }
+
+    expect model.accepts(:close, ask(counter, 0, :close))
   }
 }
 
