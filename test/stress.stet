@@ -50,7 +50,7 @@ fn race(threads: Threads, lanes: Threads, changes: Size, max_spread: Amount) {
 fn work(counter: Counter, thread: Size, changes: Size, max_spread: Amount) -> Record {
   var rng = random.new(thread), record = Record {}
   for step in 0..changes {
-    amount = rng.between(0, 40)
+    amount = rng.between(0, if rng.below(2000) == 0 { 50_000 } else { 40 })
     if rng.below(5) == 0 {
       counter.withdraw(thread, amount)
       record.net -= amount
@@ -67,6 +67,7 @@ fn work(counter: Counter, thread: Size, changes: Size, max_spread: Amount) -> Re
       record.net += amount
     }
 
+    if step % 1500 == 0 { _ = counter.total() }  // A reader's gathers race with the others.
     if step % 100 == 0 {
       bounds = counter.bounds(thread)
       insist(0 <= bounds.high - bounds.low <= max_spread, "bounds keep to max_spread")
