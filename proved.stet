@@ -80,7 +80,7 @@ pub fn Whole.is_possible(self, step: Step) -> Bool {
 
 pub fn Whole.open(take tally: Tally, max_spread: Amount, threads: Threads) -> Whole {
   claim result.total() == tally.total and result.milestones() == tally.milestones
-  claim result.fired() == tally.fired
+  claim result.fired() == tally.fired and result.coordinator.max_spread == max_spread
 
   Whole {
     coordinator: Coordinator.new(tally, max_spread, threads),
@@ -93,6 +93,8 @@ pub fn Whole.take_step(edit self, step: Step) -> Outcome {
 
   // No change is lost or counted twice.
   claim @total() == (old self).total() + if result is :changed(change, _) { change } else { 0 }
+
+  claim @coordinator.max_spread == old @coordinator.max_spread
 
   // An exact counter takes any change whose result fits in an Int.
   claim if step is :submit(_, change) and (old @coordinator.offers).is_empty() {
@@ -163,8 +165,6 @@ pub proof fn no_milestone_is_missed(whole: Whole) {
   claim every i in whole.fired()..whole.milestones().size {
     whole.total() <= whole.coordinator.tally.total + allowed < whole.milestones()[i]
   }
-
-  bounds_hold(whole, 0)
 }
 
 // A stripe's bounds and the coordinator's are each right by themselves, so it doesn't matter if a
@@ -173,32 +173,10 @@ pub proof fn bounds_hold(whole: Whole, lane: Size) {
   require lane < whole.stripes.size
   claim whole.fits(whole.coordinator.bounds)
   claim if whole.stripes[lane].bounds() is some(bounds) { whole.fits(bounds) }
-
-  stripes = whole.stripes
-  offers = whole.coordinator.offers
-  if not offers.is_empty() {
-    within_offers(stripes, offers, whole.coordinator.round)
-    within_offers(stripes.without(lane), offers.without(lane), whole.coordinator.round)
-  }
 }
 
 spec fn Whole.fits(self, bounds: Bounds) -> Bool {
   bounds.low <= @total() <= bounds.high
     and bounds.high - bounds.low <= @coordinator.max_spread
     and every i in @fired()..@milestones().size { bounds.high < @milestones()[i] }
-}
-
-proof fn within_offers(stripes: [Stripe], offers: [Stripe], round: Int) {
-  require stripes.size == offers.size
-  require every i in 0..stripes.size {
-    if stripes[i].round == round {
-      -offers[i].allowance.down <= stripes[i].net <= offers[i].allowance.up
-    }
-  }
-
-  claim -offers.sum(offer => offer.allowance.down)
-    <= uncounted(stripes, round)
-    <= offers.sum(offer => offer.allowance.up)
-
-  if stripes.size > 0 { within_offers(stripes[1..], offers[1..], round) }
 }
