@@ -17,3 +17,15 @@
 4. Quick bounds always contain the true total.
 5. Most additions touch only their own thread's lock.
 6. Allowances follow each thread's recent activity, and shrink to nothing near a milestone.
+
+## Other rules that a user would notice
+- `open` takes milestones in any order. It fails with `BadMilestone` if one is listed twice or isn't
+  above the starting total, since no addition could be the first to reach it.
+- A counter's milestones are fixed when it's opened.
+- Reaching a milestone means a total at or above it. One addition may reach several, and is given
+  them lowest first.
+- A change that would take the exact total outside an Int fails with `Overflow`, and changes nothing.
+- An amount can't be negative. Passing one is the caller's mistake, and panics.
+- Two threads may act on their milestones out of order, since each does so after its `add` returns.
+- A counter is also exact when it's new or `total` has just been read, until its next change, and for
+  a few changes after an amount that's too large for allowances.
