@@ -1,5 +1,5 @@
 // The state behind the locks. Each thread has a lane, which is one lock and that thread's stripe of
-// every counter.
+// every counter. After the threads' lanes come the homes, which keep the coordinators.
 
 part of milestones
 
@@ -10,14 +10,15 @@ pub port Counters {
   internal new_key(lane: Int) -> Key
   internal free_key(lane: Int, key: Key)
 
-  internal open_slot(lane: Int, key: Key, take coordinator: Coordinator?)
-  internal close_slot(lane: Int, key: Key) fails Closed
-  internal spend(lane: Int, key: Key, change: Change) -> Bool fails Closed
-  internal stripe_bounds(lane: Int, key: Key) -> Bounds? fails Closed
+  // These go to a thread's lane.
+  internal spend(lane: Int, key: Key, change: Change) -> Bool
+  internal stripe_bounds(lane: Int, key: Key) -> Bounds?
   internal renew(lane: Int, key: Key, offer: Stripe) fails Closed
   internal seal(lane: Int, key: Key, round: Int) -> Stripe fails Closed
 
-  // These go to the counter's home lane.
+  // These go to the counter's home.
+  internal open_home(lane: Int, key: Key, take coordinator: Coordinator)
+
   internal submit(lane: Int, key: Key, sealed: [Stripe], thread: Size, change: Change) -> Answer
     fails Closed | Overflow
 
@@ -31,7 +32,8 @@ pub port Counters {
 pub locked type Lane {
   lane_count: Threads,
   keys: KeyPool = KeyPool.new(),
-  slots: Slots = Slots.new(),
+  stripes: Stripes = Stripes.new(),
+  coordinators: Coordinators = Coordinators.new(),
 }
 
 pub Lane is Counters {
@@ -41,26 +43,25 @@ pub Lane is Counters {
 
   fn free_key(edit self, _lane: Int, key: Key) { @keys.free(key) }
 
-  fn open_slot(edit self, _lane: Int, key: Key, take coordinator: Coordinator?) {
-    @slots.open(key, coordinator)
+  fn spend(edit self, _lane: Int, key: Key, change: Change) -> Bool {
+    edit stripe = @stripes.get(key) else return false
+    stripe.spend(change)
   }
 
-  fn close_slot(edit self, _lane: Int, key: Key) fails Closed { @slots.close(key) }
-
-  fn spend(edit self, _lane: Int, key: Key, change: Change) -> Bool fails Closed {
-    @slots.stripe(key).spend(change)
-  }
-
-  fn stripe_bounds(self, _lane: Int, key: Key) -> Bounds? { @slots.stripe(key).bounds() }
+  fn stripe_bounds(self, _lane: Int, key: Key) -> Bounds? { (try @stripes.get(key)).bounds() }
 
   fn renew(edit self, _lane: Int, key: Key, offer: Stripe) fails Closed {
-    @slots.stripe(key).renew(offer)
+    @stripes.get_or_make(key).renew(offer)
   }
 
   fn seal(edit self, _lane: Int, key: Key, round: Int) -> Stripe fails Closed {
-    edit stripe = @slots.stripe(key)
+    edit stripe = @stripes.get_or_make(key)
     stripe.seal(round)
     stripe
+  }
+
+  fn open_home(edit self, _lane: Int, key: Key, take coordinator: Coordinator) {
+    @coordinators.open(key, coordinator)
   }
 
   // Gathers and changes under one lock, so that no other thread can deal in between.
@@ -72,24 +73,24 @@ pub Lane is Counters {
     thread: Size,
     change: Change,
   ) -> Answer fails Closed | Overflow {
-    edit coordinator = @slots.coordinator(key)
+    edit coordinator = @coordinators.at(key)
     coordinator.gather(sealed)
     coordinator.submit(thread, change)
   }
 
   fn gather(edit self, _lane: Int, key: Key, sealed: [Stripe]) -> Int fails Closed {
-    edit coordinator = @slots.coordinator(key)
+    edit coordinator = @coordinators.at(key)
     coordinator.gather(sealed)
     coordinator.tally.total
   }
 
   fn peek(self, _lane: Int, key: Key, thread: Size) -> (Bounds, Stripe?) {
-    coordinator = @slots.coordinator(key)
+    coordinator = @coordinators.at(key)
     (coordinator.bounds, coordinator.offer(thread))
   }
 
   fn report(self, _lane: Int, key: Key) -> Report {
-    coordinator = @slots.coordinator(key)
+    coordinator = @coordinators.at(key)
     Report {
       next_milestone: coordinator.tally.next_milestone(),
       allowances: coordinator.allowances(),
@@ -99,12 +100,12 @@ pub Lane is Counters {
   }
 
   fn stop_dealing(edit self, _lane: Int, key: Key) fails Closed {
-    @slots.coordinator(key).stop_dealing()
+    @coordinators.at(key).stop_dealing()
   }
 
   fn close_home(edit self, _lane: Int, key: Key) -> Int fails Closed {
-    total = @slots.coordinator(key).tally.total
-    @slots.close(key)
+    total = @coordinators.at(key).tally.total
+    @coordinators.close(key)
     total
   }
 }

@@ -16,7 +16,7 @@ must only panic explicitly
 
 import ./activity
 import ./coordinator { Answer, Coordinator }
-import ./slots { Key, KeyPool, Slots }
+import ./slots { Coordinators, Key, KeyPool, Stripes }
 import ./stripe { Change, Stripe }
 import ./tally { Tally }
 
@@ -43,7 +43,7 @@ pub data Report {
 // Returns the provider of `Counters`, which has a lock for each thread. Put its `with` around the
 // call that starts the threads.
 pub fn for_threads(threads: Threads) -> List<Lane> {
-  List.filled_by(threads, _ => Lane { lane_count: threads })
+  List.filled_by(threads + slots.home_count, _ => Lane { lane_count: threads })
 }
 
 // Opens a counter whose total is `start`. The milestones may come in any order, and have to be
@@ -56,11 +56,7 @@ pub fn open(milestones: [Int], max_spread: Amount, start: Int = 0) -> Counter fa
   lane_count = Counters.lane_count(0)
   coordinator = Coordinator.new(Tally.new(milestones, start), max_spread, lane_count)
   counter = Counter { key: Counters.new_key(0), lane_count }
-  Counters.open_slot(counter.home(), counter.key, coordinator)
-  for lane in 0..lane_count {
-    if lane != counter.home() { Counters.open_slot(lane, counter.key, none) }
-  }
-
+  Counters.open_home(counter.home(), counter.key, coordinator)
   counter
 }
 
@@ -90,11 +86,12 @@ pub fn Counter.total(self) -> Int fails Closed uses Counters {
 // Returns a range that contains the total, usually with only this thread's lock. Near a milestone
 // the range is a single number.
 pub fn Counter.bounds(self, thread: Size) -> Bounds fails Closed uses Counters {
-  if Counters.stripe_bounds(thread, @key) is some(bounds) { return bounds }
+  lane = @lane(thread)
+  if Counters.stripe_bounds(lane, @key) is some(bounds) { return bounds }
 
   // Join the round, so that the next call stays local even if this thread only reads.
-  (bounds, offer) = Counters.peek(@home(), @key, thread)
-  if offer is some(stripe) { Counters.renew(thread, @key, stripe) }
+  (bounds, offer) = Counters.peek(@home(), @key, lane)
+  if offer is some(stripe) { Counters.renew(lane, @key, stripe) }
   bounds
 }
 
@@ -109,27 +106,24 @@ pub fn Counter.close(self) -> Int fails Closed uses Counters {
   // Every stripe is now sealed for good, so closing the coordinator is what ends the counter. If
   // several threads are closing it, only one gets past this.
   total = Counters.close_home(@home(), @key)
-  for lane in 0..@lane_count {
-    if lane != @home() { Counters.close_slot(lane, @key) }
-  }
-
   Counters.free_key(0, @key)
   total
 }
 
 fn Counter.change(self, thread: Size, change: Change) -> Crossing? {
-  if Counters.spend(thread, @key, change) { none } else { @coordinate(thread, change) }
+  lane = @lane(thread)
+  if Counters.spend(lane, @key, change) { none } else { @coordinate(lane, change) }
 }
 
 // This goes around a third time only if another thread has finished a gather and dealt again.
-fn Counter.coordinate(self, thread: Size, change: Change) -> Crossing? {
+fn Counter.coordinate(self, lane: Size, change: Change) -> Crossing? {
   var sealed = List<Stripe>()
   loop {
-    match Counters.submit(@home(), @key, sealed, thread, change) {
+    match Counters.submit(@home(), @key, sealed, lane, change) {
       :changed(crossing) => return crossing
       :offered(offer) => {
-        Counters.renew(thread, @key, offer)
-        if Counters.spend(thread, @key, change) { return none }
+        Counters.renew(lane, @key, offer)
+        if Counters.spend(lane, @key, change) { return none }
         sealed = @seal(offer.round)
       }
     }
@@ -140,5 +134,9 @@ fn Counter.seal(self, round: Int) -> List<Stripe> {
   List.filled_by(@lane_count, lane => Counters.seal(lane, @key, round))
 }
 
+fn Counter.lane(self, thread: Size) -> Size {
+  if thread < @lane_count { thread } else { thread % @lane_count }  // Dividing is slow.
+}
+
 // The lane that keeps this counter's coordinator.
-fn Counter.home(self) -> Size { @key.position % @lane_count }
+fn Counter.home(self) -> Int { @lane_count + @key.home() }

@@ -1,29 +1,37 @@
-// One lane's part of every counter. A counter's key has the same position in every lane.
+// Where each counter's coordinator and stripes are kept.
 
 must only panic explicitly
 
 import ./coordinator { Coordinator }
 import ./stripe { Stripe }
 
-// Positions are used again, but serial numbers aren't, so an old key can't reach a new counter.
-pub type Key { pub readonly position: Size, serial: Int }
+// Coordinators are spread over this many locks, called homes, so that two that are busy at the same
+// time seldom share one.
+pub const home_count = 64
 
-pub type KeyPool { vacant: List<Size> = [], positions: Size = 0, issued: Int = 0 }
+// A position is used again with the next generation, so an old key can't reach a new counter.
+pub type Key { position: Size, generation: u32 }
+
+pub fn Key.home(self) -> Size { @position % home_count }
+
+fn Key.place_in_home(self) -> Size { @position / home_count }
+
+pub type KeyPool { vacant: List<Key> = [], positions: Size = 0 }
 
 pub fn KeyPool.new() -> KeyPool { KeyPool {} }
 
 pub fn KeyPool.new_key(edit self) -> Key {
-  @issued += 1
-  position = @vacant.pop() else {
+  @vacant.pop() else {
     @positions = Size.of(@positions + 1) else panic("each position takes memory")
-    @positions - 1
+    Key { position: @positions - 1, generation: 0 }
   }
-
-  Key { position, serial: @issued }
 }
 
-// Call this only once every lane has closed the key's slot.
-pub fn KeyPool.free(edit self, key: Key) { @vacant.push(key.position) }
+// Call this only once the key's counter is closed. A position that has run out of generations is
+// never used again.
+pub fn KeyPool.free(edit self, key: Key) {
+  if key.generation.checked_add(1) is some(generation) { @vacant.push(Key { ..key, generation }) }
+}
 
 // The counter has been closed.
 pub data Closed {}
@@ -32,34 +40,48 @@ Closed is Shown {
   fn text(self) -> Text { "the counter is closed" }
 }
 
-// Only the slot in a counter's home lane has its coordinator.
-type Slot { serial: Int, stripe: Stripe, coordinator: Box<Coordinator>? = none }
+type CoordinatorSlot { generation: u32, coordinator: Coordinator }
 
-pub type Slots { list: List<Slot?> = [] }
+// The coordinators of one home. A counter is open for as long as its coordinator is here.
+pub type Coordinators { slots: List<CoordinatorSlot?> = [] }
 
-pub fn Slots.new() -> Slots { Slots {} }
+pub fn Coordinators.new() -> Coordinators { Coordinators {} }
 
-pub fn Slots.open(edit self, key: Key, take coordinator: Coordinator?) {
-  while @list.size <= key.position { @list.push(none) }
-  var slot = Slot { serial: key.serial, stripe: Stripe.unused(0) }
-  if take coordinator is some(given) { slot.coordinator = Box.of(given) }
-  @list[key.position] = slot
+pub fn Coordinators.open(edit self, key: Key, take coordinator: Coordinator) {
+  while @slots.size <= key.place_in_home() { @slots.push(none) }
+  @slots[key.place_in_home()] = CoordinatorSlot { generation: key.generation, coordinator }
 }
 
-pub fn Slots.close(edit self, key: Key) fails Closed {
-  _ = @slot(key)
-  @list[key.position] = none
+pub fn Coordinators.close(edit self, key: Key) fails Closed {
+  _ = @at(key)
+  @slots[key.place_in_home()] = none
 }
 
-pub fn Slots.stripe(self, key: Key) -> edit Stripe fails Closed { @slot(key).stripe }
-
-pub fn Slots.coordinator(self, key: Key) -> edit Coordinator fails Closed {
-  @slot(key).coordinator else panic("a counter's home lane has its coordinator")
-}
-
-fn Slots.slot(self, key: Key) -> edit Slot fails Closed {
-  edit entry = @list.get(key.position) else fail Closed {}
+pub fn Coordinators.at(self, key: Key) -> edit Coordinator fails Closed {
+  edit entry = @slots.get(key.place_in_home()) else fail Closed {}
   edit slot = entry else fail Closed {}
-  if slot.serial != key.serial { fail Closed {} }
-  slot
+  if slot.generation != key.generation { fail Closed {} }
+  slot.coordinator
+}
+
+type StripeSlot { generation: u32 = 0, stripe: Stripe = Stripe.unused(0) }
+
+// One thread's stripes. Opening and closing don't come here: a stripe is made when it's first
+// needed, and a closed counter's stays sealed until its position is used again.
+pub type Stripes { slots: List<StripeSlot> = [] }
+
+pub fn Stripes.new() -> Stripes { Stripes {} }
+
+pub fn Stripes.get(self, key: Key) -> edit Stripe? {
+  edit slot = try @slots.get(key.position)
+  if slot.generation != key.generation { return none }
+  slot.stripe
+}
+
+pub fn Stripes.get_or_make(edit self, key: Key) -> edit Stripe fails Closed {
+  @slots.grow_to(key.position + 1, StripeSlot {})
+  edit slot = @slots[key.position]
+  if slot.generation > key.generation { fail Closed {} }
+  if slot.generation < key.generation { slot = StripeSlot { generation: key.generation } }
+  slot.stripe
 }
