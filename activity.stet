@@ -1,89 +1,84 @@
-// Remembers which threads have been busy, and divides a budget among them to match.
+// Remembers which threads have been busy, and suggests allowances to match.
+//
+// These are only estimates, so they're floats. The coordinator cuts each suggestion down to what's
+// really free, and no answer depends on them.
 
 must only panic explicitly
 
-import ./stripe { Allowance, Amount }
+import ./stripe { Allowance, Amount, Change }
 
 // A program can't run on more cores than this.
 pub const max_threads = 256
 
 pub type Threads = Int where 1 <= it <= max_threads
 
-// A weight is a fraction of all the recent activity, where this stands for the whole.
-const whole = 1 << 20
+// This much of a budget is divided evenly, so that a thread that has been idle gets a little.
+const even_part: F32 = 0.1
 
-type Weight = Int where 0 <= it <= whole
-data Weights { up: Weight = 0, down: Weight = 0 }
+// This much of a thread's allowance is for the way that it hasn't been going.
+const reverse_part: F32 = 0.03
 
-pub type Activity { threads: List<Weights> } where 1 <= threads.size <= max_threads
+// All of one counter's traffic.
+pub type Traffic {
+  // How far the total has moved, either way, in budgets. Budgets get much smaller as a milestone
+  // nears, so plain amounts would let one large, old allowance outweigh all the later ones.
+  clock: F64 = 0.0,
 
-pub fn Activity.new(threads: Threads) -> Activity {
-  claim result.thread_count() == threads
-
-  Activity { threads: List.filled(threads, Weights {}) }
+  // The size of a recent change. It's about the geometric mean, so a rare huge one counts for
+  // little.
+  pub readonly typical: F32 = 0.0,
 }
 
-pub fn Activity.thread_count(self) -> Threads { @threads.size }
+// One thread's recent part of the traffic, in each direction.
+pub type Activity { up: F32, down: F32, since: F64 }
 
-// Takes in what each thread needed in the last round, which counts for as much as all earlier
-// rounds together. Rounds get much smaller as a milestone nears, so weights are fractions of their
-// round. Plain amounts would let one large, old round outweigh all the later ones.
-pub fn Activity.record(edit self, needs: [Allowance]) {
-  require needs.size == @threads.size
-  claim @thread_count() == (old self).thread_count()
+pub fn Traffic.new() -> Traffic { Traffic {} }
 
-  var all: i128 = 0
-  for need in needs {
-    all += need.up
-    all += need.down
-  }
-
-  if all <= 0 { return }
-  for thread, need in needs {
-    before = @threads[thread]
-    @threads[thread] = Weights {
-      up: blend(before.up, need.up, all),
-      down: blend(before.down, need.down, all),
-    }
+// A float's bits are close to its logarithm, so this averages those.
+pub fn Traffic.note_size(edit self, change: Change) {
+  if change == 0 { return }
+  size = F32(change.abs())
+  @typical = if @typical == 0.0 {
+    size
+  } else {
+    F32.from_bits(@typical.bits() / 4 * 3 + size.bits() / 4)
   }
 }
 
-fn blend(weight: Weight, need: Amount, all: i128) -> Weight {
-  require all > 0
-
-  latest = Weight.of(i128(need) * whole / all) else panic("a need is part of the sum of the needs")
-  (weight + latest) / 2
-}
-
-// Returns an allowance for each thread. About a fifth of the budget is divided evenly. With less,
-// a thread that has been idle ends a round almost at once, and short rounds are a poor guide.
-pub fn Activity.divide(self, budget: Amount) -> List<Allowance> {
-  claim result.size == @thread_count()
-  claim result.sum(allowance => allowance.up) + result.sum(allowance => allowance.down) <= budget
-
-  even = whole / 4 / (2 * @threads.size)
-  all = @threads.sum(weights => weights.up + weights.down + 2 * even)
-  var allowances = List<Allowance>()
-  allowances.reserve(@threads.size)
-  for thread, weights in @threads {
-    spec dealt = allowances.sum(each => each.up) + allowances.sum(each => each.down)
-    spec weighed = @threads[..thread].sum(each => each.up + each.down + 2 * even)
-
-    invariant allowances.size == thread and dealt * all <= budget * weighed
-
-    allowances.push(Allowance {
-      up: share(budget, weights.up + even, all),
-      down: share(budget, weights.down + even, all),
-    })
+// A thread with no history counts as an average one, going the way of its first change.
+pub fn Traffic.newcomer(self, change: Change, threads: Threads) -> Activity {
+  part = 1.0 / F32(threads)
+  if change < 0 {
+    Activity { up: part / 2.0, down: part / 2.0, since: @clock }
+  } else {
+    Activity { up: part, down: 0.0, since: @clock }
   }
-
-  allowances
 }
 
-// Rounds down, or the shares could add up to more than the budget.
-fn share(budget: Amount, weight: Int, all: Int) -> Amount {
-  require 0 <= weight <= all, all >= 1
-  claim result * all <= budget * weight
-
-  budget.mul_div(weight, all, :floor) else never
+// Takes in how far one thread has moved the total.
+pub fn Traffic.record(edit self, edit activity: Activity, moved: Change, budget: Amount) {
+  budgets = min(F32(moved.abs()) / F32(max(budget, 1)), 1.0)
+  @clock += F64(budgets)
+  if moved < 0 { activity.down += budgets } else { activity.up += budgets }
 }
+
+// Weighs what a thread has done since the last call against all that's been done in that time. A
+// budget's worth of traffic counts for as much as all that came before it.
+pub fn Traffic.age(self, edit activity: Activity) {
+  fade = 1.0 / (1.0 + F32(@clock - activity.since))
+  activity = Activity { up: activity.up * fade, down: activity.down * fade, since: @clock }
+}
+
+pub fn Activity.suggest(self, budget: Amount, threads: Threads) -> Allowance {
+  Allowance {
+    up: part_of(budget, part(@up, @down, threads)),
+    down: part_of(budget, part(@down, @up, threads)),
+  }
+}
+
+fn part(ahead: F32, behind: F32, threads: Threads) -> F32 {
+  earned = ahead + reverse_part * (behind - ahead)
+  (1.0 - even_part) * earned + even_part / F32(2 * threads)
+}
+
+fn part_of(budget: Amount, part: F32) -> Amount { (F32(budget) * part).to_int_clamped(0, budget) }

@@ -1,50 +1,73 @@
-fn adds(amounts: [Amount]) -> List<Allowance> { amounts.map(up => Allowance { up }) }
+type Crowd { traffic: Traffic, threads: List<Activity> }
+
+fn Crowd.new(threads: Threads) -> Crowd {
+  traffic = Traffic.new()
+  Crowd { traffic, threads: List.filled(threads, traffic.newcomer(1, threads)) }
+}
+
+// Each thread moves the total by its amount, and then they all ask for allowances.
+fn Crowd.play(edit self, moves: [Int], budget: Amount, times: Size = 1) {
+  for _ in 0..times {
+    for thread, moved in moves { @traffic.record(edit @threads[thread], moved, budget) }
+    for edit activity in @threads { @traffic.age(edit activity) }
+  }
+}
+
+fn Crowd.shares(self, budget: Amount) -> List<Allowance> {
+  @threads.map(activity => activity.suggest(budget, @threads.size))
+}
 
 test "with no history, the budget is divided evenly" {
-  expect Activity.new(2).divide(1000) == List.filled(2, Allowance { up: 250, down: 250 })
+  expect Crowd.new(2).shares(1000) == List.filled(2, Allowance { up: 461, down: 38 })
 }
 
 test "shares follow each thread's activity, and an idle thread still gets a little" {
-  var activity = Activity.new(3)
-  for _ in 0..10 { activity.record(adds([300, 100, 0])) }
-  expect activity.divide(1000).map(allowance => allowance.up) == [633, 233, 33]
+  var crowd = Crowd.new(3)
+  crowd.play([600, 200, 0], 1000, times: 20)
+  expect crowd.shares(1000).map(allowance => allowance.up) == [671, 234, 16]
 }
 
 test "a thread that withdraws gets room to withdraw" {
-  var activity = Activity.new(2)
-  for _ in 0..10 {
-    activity.record([Allowance { up: 50 }, Allowance { down: 50 }])
-  }
-
-  expect activity.divide(1000) == [Allowance { up: 449, down: 50 }, Allowance { up: 50, down: 449 }]
+  var crowd = Crowd.new(2)
+  crowd.play([500, -500], 1000, times: 20)
+  expect crowd.shares(1000) == [Allowance { up: 461, down: 38 }, Allowance { up: 38, down: 461 }]
 }
 
-test "two small rounds outweigh a long history of large ones" {
-  var activity = Activity.new(2)
-  for _ in 0..50 { activity.record(adds([1_000_000_000, 0])) }
-  for _ in 0..2 { activity.record(adds([0, 1])) }
-  shares = activity.divide(1000)
+test "two small budgets outweigh a long history of large ones" {
+  var crowd = Crowd.new(2)
+  crowd.play([1_000_000_000, 0], 1_000_000_000, times: 50)
+  crowd.play([0, 10], 10, times: 2)
+  shares = crowd.shares(1000)
   expect shares[1].up > 2 * shares[0].up
 }
 
-test "a round in which nothing moved changes nothing" {
-  var activity = Activity.new(2)
-  activity.record(adds([5, 0]))
-  before = activity.divide(1000)
-  activity.record(adds([0, 0]))
-  expect activity.divide(1000) == before
+test "a time in which nothing moved changes nothing" {
+  var crowd = Crowd.new(2)
+  crowd.play([500, 0], 1000)
+  before = crowd.shares(1000)
+  crowd.play([0, 0], 1000)
+  expect crowd.shares(1000) == before
 }
 
-test "only rounding is lost from a budget" (rounds: List<[Allowance; 3]>, budget: Amount) {
-  var activity = Activity.new(3)
-  for needs in rounds { activity.record(needs) }
-  dealt = activity.divide(budget).sum(allowance => allowance.up + allowance.down)
-  expect budget - 6 < dealt <= budget
+test "only rounding is lost from a budget" (rounds: List<[Change; 3]>, budget: Amount) {
+  var crowd = Crowd.new(3)
+  for moves in rounds { crowd.play([moves[0], moves[1], moves[2]], budget) }
+  dealt = crowd.shares(budget).sum(allowance => i128(allowance.up) + allowance.down)
+  expect (dealt - budget).abs() <= 6 + budget / 100_000
 }
 
-test "the largest needs and budget fit, with the most threads" {
+test "the largest moves and budget fit, with the most threads" {
   most = Int.max_value()
-  var activity = Activity.new(max_threads)
-  activity.record(List.filled(max_threads, Allowance { up: most, down: most }))
-  expect activity.divide(most).all(allowance => allowance.up == most / 512)
+  var crowd = Crowd.new(max_threads)
+  crowd.play(List.filled(max_threads, most), most)
+  expect crowd.shares(most).all(allowance => most / 300 < allowance.up < most / 256)
+}
+
+test "a rare huge change is soon forgotten" {
+  var traffic = Traffic.new()
+  traffic.note_size(-100)
+  expect traffic.typical == 100.0
+  traffic.note_size(1_000_000)
+  for _ in 0..10 { traffic.note_size(100) }
+  expect 100.0 <= traffic.typical < 120.0
 }

@@ -11,19 +11,23 @@ pub port Counters {
   internal free_key(lane: Int, key: Key)
 
   // These go to a thread's lane.
-  internal spend(lane: Int, key: Key, change: Change) -> Bool
-  internal stripe_bounds(lane: Int, key: Key) -> Bounds?
-  internal renew(lane: Int, key: Key, offer: Stripe) fails Closed
-  internal seal(lane: Int, key: Key, round: Int) -> Stripe fails Closed
+  internal spend(lane: Int, key: Key, change: Change) -> Receipt?
+  internal renew(lane: Int, key: Key, offer: Offer)
+  internal seal(lane: Int, key: Key, offer: Offer) -> Receipt fails Closed
 
   // These go to the counter's home.
   internal open_home(lane: Int, key: Key, take coordinator: Coordinator)
 
-  internal submit(lane: Int, key: Key, sealed: [Stripe], thread: Size, change: Change) -> Answer
+  internal submit(lane: Int, key: Key, sender: u8, own: Receipt, change: Change) -> Answer
     fails Closed | Overflow
 
-  internal gather(lane: Int, key: Key, sealed: [Stripe]) -> Int fails Closed
-  internal peek(lane: Int, key: Key, thread: Size) -> (Bounds, Stripe?) fails Closed
+  internal resubmit(lane: Int, key: Key, sender: u8, receipts: [Receipt], change: Change) -> Answer
+    fails Closed | Overflow
+
+  internal bounds(lane: Int, key: Key) -> Bounds fails Closed
+  internal exact_total(lane: Int, key: Key) -> Int? fails Closed
+  internal start_gather(lane: Int, key: Key) -> List<Recall> fails Closed
+  internal finish_gather(lane: Int, key: Key, receipts: [Receipt]) -> Int fails Closed
   internal report(lane: Int, key: Key) -> Report fails Closed
   internal stop_dealing(lane: Int, key: Key) fails Closed
   internal close_home(lane: Int, key: Key) -> Int fails Closed
@@ -43,50 +47,57 @@ pub Lane is Counters {
 
   fn free_key(edit self, _lane: Int, key: Key) { @keys.free(key) }
 
-  fn spend(edit self, _lane: Int, key: Key, change: Change) -> Bool {
-    edit stripe = @stripes.get(key) else return false
-    stripe.spend(change)
+  // Returns none if the stripe took the change, and otherwise the receipt to hand in with it.
+  fn spend(edit self, _lane: Int, key: Key, change: Change) -> Receipt? {
+    edit stripe = @stripes.get(key) else return Receipt {}
+    if stripe.spend(change) { none } else { stripe.receipt() }
   }
 
-  fn stripe_bounds(self, _lane: Int, key: Key) -> Bounds? { (try @stripes.get(key)).bounds() }
-
-  fn renew(edit self, _lane: Int, key: Key, offer: Stripe) fails Closed {
-    @stripes.get_or_make(key).renew(offer)
+  // The change that earned the offer has been made, so this mustn't fail if the counter has closed.
+  fn renew(edit self, _lane: Int, key: Key, offer: Offer) {
+    edit stripe = @stripes.get_or_make(key) catch Closed(_) { return }
+    stripe.renew(offer)
   }
 
-  fn seal(edit self, _lane: Int, key: Key, round: Int) -> Stripe fails Closed {
+  fn seal(edit self, _lane: Int, key: Key, offer: Offer) -> Receipt fails Closed {
     edit stripe = @stripes.get_or_make(key)
-    stripe.seal(round)
-    stripe
+    stripe.seal(offer)
+    stripe.receipt()
   }
 
   fn open_home(edit self, _lane: Int, key: Key, take coordinator: Coordinator) {
     @coordinators.open(key, coordinator)
   }
 
-  // Gathers and changes under one lock, so that no other thread can deal in between.
-  fn submit(
+  fn submit(edit self, _lane: Int, key: Key, sender: u8, own: Receipt, change: Change) -> Answer
+      fails Closed | Overflow {
+    @coordinators.at(key).submit(sender, own, change)
+  }
+
+  fn resubmit(
     edit self,
     _lane: Int,
     key: Key,
-    sealed: [Stripe],
-    thread: Size,
+    sender: u8,
+    receipts: [Receipt],
     change: Change,
   ) -> Answer fails Closed | Overflow {
-    edit coordinator = @coordinators.at(key)
-    coordinator.gather(sealed)
-    coordinator.submit(thread, change)
+    @coordinators.at(key).resubmit(sender, receipts, change)
   }
 
-  fn gather(edit self, _lane: Int, key: Key, sealed: [Stripe]) -> Int fails Closed {
-    edit coordinator = @coordinators.at(key)
-    coordinator.gather(sealed)
-    coordinator.tally.total
-  }
+  fn bounds(self, _lane: Int, key: Key) -> Bounds { @coordinators.at(key).bounds() }
 
-  fn peek(self, _lane: Int, key: Key, thread: Size) -> (Bounds, Stripe?) {
+  fn exact_total(self, _lane: Int, key: Key) -> Int? {
     coordinator = @coordinators.at(key)
-    (coordinator.bounds, coordinator.offer(thread))
+    if coordinator.is_exact() { coordinator.tally.total } else { none }
+  }
+
+  fn start_gather(edit self, _lane: Int, key: Key) -> List<Recall> fails Closed {
+    @coordinators.at(key).start_gather()
+  }
+
+  fn finish_gather(edit self, _lane: Int, key: Key, receipts: [Receipt]) -> Int fails Closed {
+    @coordinators.at(key).finish_gather(receipts)
   }
 
   fn report(self, _lane: Int, key: Key) -> Report {

@@ -15,9 +15,9 @@ part lanes
 must only panic explicitly
 
 import ./activity
-import ./coordinator { Answer, Coordinator }
+import ./coordinator { Answer, Coordinator, Recall }
 import ./slots { Coordinators, Key, KeyPool, Stripes }
-import ./stripe { Change, Stripe }
+import ./stripe { Change, Offer, Receipt }
 import ./tally { Tally }
 
 pub type Allowance = stripe.Allowance
@@ -76,23 +76,15 @@ pub fn Counter.withdraw(self, thread: Size, amount: Amount) fails Closed | Overf
 // Returns the exact total, as of some moment during the call. That takes a gather, unless the
 // counter is exact already.
 pub fn Counter.total(self) -> Int fails Closed uses Counters {
-  (bounds, offer) = Counters.peek(@home(), @key, 0)
-  round = offer?.round else return bounds.low
-
-  // If another thread ends the round first, the tally was still exact at some time since the peek.
-  Counters.gather(@home(), @key, @seal(round))
+  if Counters.exact_total(@home(), @key) is some(total) { return total }
+  recalls = Counters.start_gather(@home(), @key)
+  Counters.finish_gather(@home(), @key, @seal(recalls))
 }
 
 // Returns a range that contains the total, usually with only this thread's lock. Near a milestone
 // the range is a single number.
-pub fn Counter.bounds(self, thread: Size) -> Bounds fails Closed uses Counters {
-  lane = @lane(thread)
-  if Counters.stripe_bounds(lane, @key) is some(bounds) { return bounds }
-
-  // Join the round, so that the next call stays local even if this thread only reads.
-  (bounds, offer) = Counters.peek(@home(), @key, lane)
-  if offer is some(stripe) { Counters.renew(lane, @key, stripe) }
-  bounds
+pub fn Counter.bounds(self, _thread: Size) -> Bounds fails Closed uses Counters {
+  Counters.bounds(@home(), @key)
 }
 
 pub fn Counter.report(self) -> Report fails Closed uses Counters { Counters.report(@home(), @key) }
@@ -112,30 +104,30 @@ pub fn Counter.close(self) -> Int fails Closed uses Counters {
 
 fn Counter.change(self, thread: Size, change: Change) -> Crossing? {
   lane = @lane(thread)
-  if Counters.spend(lane, @key, change) { none } else { @coordinate(lane, change) }
+  receipt = Counters.spend(lane, @key, change) else return none
+  @coordinate(lane, receipt, change)
 }
 
-// This goes around a third time only if another thread has finished a gather and dealt again.
-fn Counter.coordinate(self, lane: Size, change: Change) -> Crossing? {
-  var sealed = List<Stripe>()
+// This goes around a third time only if another thread has ended its gather and dealt again.
+fn Counter.coordinate(self, lane: u8, receipt: Receipt, change: Change) -> Crossing? {
+  var answer = Counters.submit(@home(), @key, lane, receipt, change)
   loop {
-    match Counters.submit(@home(), @key, sealed, lane, change) {
-      :changed(crossing) => return crossing
-      :offered(offer) => {
-        Counters.renew(lane, @key, offer)
-        if Counters.spend(lane, @key, change) { return none }
-        sealed = @seal(offer.round)
+    match take answer {
+      :changed(crossing, offered) => {
+        if offered is some(offer) { Counters.renew(lane, @key, offer) }
+        return crossing
       }
+      :recall(recalls) => answer = Counters.resubmit(@home(), @key, lane, @seal(recalls), change)
     }
   }
 }
 
-fn Counter.seal(self, round: Int) -> List<Stripe> {
-  List.filled_by(@lane_count, lane => Counters.seal(lane, @key, round))
+fn Counter.seal(self, recalls: [Recall]) -> List<Receipt> {
+  recalls.map(recall => Counters.seal(recall.lane, @key, recall.offer))
 }
 
-fn Counter.lane(self, thread: Size) -> Size {
-  if thread < @lane_count { thread } else { thread % @lane_count }  // Dividing is slow.
+fn Counter.lane(self, thread: Size) -> u8 {
+  u8(if thread < @lane_count { thread } else { thread % @lane_count })  // Dividing is slow.
 }
 
 // The lane that keeps this counter's coordinator.

@@ -64,7 +64,7 @@ pub fn Coordinators.at(self, key: Key) -> edit Coordinator fails Closed {
   slot.coordinator
 }
 
-type StripeSlot { generation: u32 = 0, stripe: Stripe = Stripe.unused(0) }
+type StripeSlot { generation: u32 = 0, stripe: Stripe = Stripe.unused() }
 
 // One thread's stripes. Opening and closing don't come here: a stripe is made when it's first
 // needed, and a closed counter's stays sealed until its position is used again.

@@ -1,3 +1,4 @@
+import ./stripe { Allowance, Offer }
 import ./tally { Tally }
 
 fn counter_at(total: Int) -> Coordinator { Coordinator.new(Tally.new([], total), 0, 1) }
@@ -25,10 +26,10 @@ test "a new counter gets a new stripe, which the old key can't reach" {
   old_key = Key { position: 2, generation: 0 }
   new_key = Key { position: 2, generation: 1 }
   expect stripes.get(old_key) is none
-  stripes.get_or_make(old_key).seal(7)
+  stripes.get_or_make(old_key).seal(Offer { ticket: 7, allowance: Allowance {} })
   expect stripes.get(new_key) is none
 
-  expect stripes.get_or_make(new_key).round == 0
+  expect stripes.get_or_make(new_key).ticket == 0
   expect stripes.get(old_key) is none
   expect stripes.get_or_make(old_key) fails Closed {}
 }

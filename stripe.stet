@@ -1,4 +1,4 @@
-// One thread's part of a counter, for one round. A round lasts from a deal to the next gather.
+// One thread's part of a counter, and what it and the coordinator send each other.
 
 must only panic explicitly
 
@@ -13,73 +13,58 @@ pub data Allowance { up: Amount = 0, down: Amount = 0 }
 // A range that includes both of its ends.
 pub data Bounds { low: Int, high: Int }
 
+// An allowance on its way to a stripe. Each of a counter's offers has a higher ticket than the
+// last.
+pub data Offer { ticket: Int, allowance: Allowance }
+  where allowance.up + allowance.down <= Int.max_value()
+
+// Where a stripe stood when it was sealed.
+pub data Receipt { ticket: Int = 0, level: Amount = 0 }
+
+// The level starts at the allowance to withdraw, and moves with each change. So the allowance
+// covers a change if that leaves the level between 0 and `span`.
 pub type Stripe {
-  pub readonly round: Int,
-  pub readonly allowance: Allowance = Allowance {},
-  pub readonly net: Int = 0,  // What was added in this round, less what was withdrawn.
+  pub readonly ticket: Int = 0,
+  pub readonly level: Amount = 0,
+  pub readonly span: Amount = 0,
+  pub readonly is_sealed: Bool = true,
+} where level <= span
 
-  // Where all the round's allowances together could take the total. It's none once the stripe is
-  // sealed, since the round may then end without this stripe being told.
-  pub readonly ends: Bounds? = none,
+pub fn Stripe.unused() -> Stripe { Stripe {} }
 
-  // The allowance that this round has called for. `net` won't do for that, since a thread would
-  // look idle if it withdrew all that it added, or if its changes were all too large to fit.
-  pub readonly need: Allowance = Allowance {},
-}
-  where -allowance.down <= net <= allowance.up,
-    if ends is some(all) { all.low + allowance.down + allowance.up <= all.high }
-
-pub fn Stripe.new(round: Int, allowance: Allowance, ends: Bounds) -> Stripe {
-  require ends.low + allowance.down + allowance.up <= ends.high
-
-  Stripe { round, allowance, ends }
-}
-
-// Returns the sealed stripe of a thread that took no part in a round.
-pub fn Stripe.unused(round: Int) -> Stripe { Stripe { round } }
-
-pub fn Stripe.is_sealed(self) -> Bool { @ends is none }
-
-// Records a change if the allowance covers it. A withdrawal frees room for additions, and the other
-// way round.
+// Records a change if the allowance covers it. If not, the allowance has run out, and this seals
+// the stripe. A withdrawal frees room for additions, and the other way round.
 pub fn Stripe.spend(edit self, change: Change) -> Bool {
-  claim result == (not @is_sealed() and -@allowance.down <= old @net + change <= @allowance.up)
-  claim @net == old @net + if result { change } else { 0 }
-  claim @allowance == old @allowance and @round == old @round and @ends == old @ends
+  tested claim result == (not old @is_sealed and 0 <= old @level + change <= @span)
+  tested claim @level == old @level + if result { change } else { 0 }
+  tested claim @is_sealed == not result and @span == old @span and @ticket == old @ticket
   claim never allocates
 
-  if @is_sealed() { return false }
-  if @net.checked_add(change) is some(net) and -@allowance.down <= net <= @allowance.up {
-    @net = net
-    @note_need(net)
-    return true
+  if @is_sealed or not (-@level <= change <= @span - @level) {
+    @is_sealed = true
+    return false
   }
 
-  @note_need(change)
-  false
+  @level += change
+  true
 }
 
-fn Stripe.note_need(edit self, reach: Change) {
-  @need = Allowance { up: max(@need.up, reach), down: max(@need.down, -reach) }
+// Takes up an offer. One that comes late or twice does nothing, so an allowance can't be spent
+// twice, or after it was sealed.
+pub fn Stripe.renew(edit self, offer: Offer) {
+  if offer.ticket <= @ticket { return }
+  Allowance { up, down } = offer.allowance
+  self = Stripe { ticket: offer.ticket, level: down, span: up + down, is_sealed: false }
 }
 
-// Stops all spending in `round`, even if this stripe has yet to join it. A call for a round that's
-// over does nothing, so any thread can gather at any time.
-pub fn Stripe.seal(edit self, round: Int) {
-  if round > @round { self = Stripe.unused(round) } else if round == @round { @ends = none }
+// Stops all spending of an offer, even one that has yet to arrive. If the stripe has moved on to a
+// later offer, this does nothing, so any thread can gather at any time.
+pub fn Stripe.seal(edit self, offer: Offer) {
+  @renew(offer)
+  if offer.ticket == @ticket { @is_sealed = true }
 }
 
-// Joins a later round. An offer that comes late or twice does nothing, so an allowance can't be
-// spent twice, or after its round was sealed.
-pub fn Stripe.renew(edit self, offer: Stripe) {
-  if offer.round > @round { self = offer }
-}
-
-// Returns the round's bounds, narrowed by what this stripe knows of its own allowance.
-pub fn Stripe.bounds(self) -> Bounds? {
-  ends = try @ends
-  Bounds {
-    low: Int(i128(ends.low) + @allowance.down + @net),
-    high: Int(i128(ends.high) - @allowance.up + @net),
-  }
+// An open stripe has no final level, so its receipt matches no offer.
+pub fn Stripe.receipt(self) -> Receipt {
+  if @is_sealed { Receipt { ticket: @ticket, level: @level } } else { Receipt {} }
 }

@@ -1,54 +1,45 @@
-// The total was 100, and the other stripes may add 20 or withdraw 5.
+const sample_offer = Offer { ticket: 5, allowance: Allowance { up: 10, down: 3 } }
+
 fn sample() -> Stripe {
-  Stripe.new(1, Allowance { up: 10, down: 3 }, Bounds { low: 92, high: 130 })
+  var stripe = Stripe.unused()
+  stripe.renew(sample_offer)
+  stripe
 }
 
 test "a stripe can spend all of its allowance, and no more" {
   var stripe = sample()
-  expect not stripe.spend(11)
-  expect stripe.spend(10)
-  expect not stripe.spend(1)
-  expect not stripe.spend(-14)
-  expect stripe.spend(-13)
-  expect stripe.net == -3
+  expect stripe.spend(10) and stripe.spend(-13) and stripe.spend(13)
+  expect not stripe.spend(each(1, -14))
 }
 
 test "a huge amount is refused without overflowing" {
+  sign = each(1, -1)
   var stripe = sample()
-  expect stripe.spend(1) and not stripe.spend(Int.max_value())
-  expect stripe.spend(-2) and not stripe.spend(-Int.max_value())
+  expect stripe.spend(sign) and not stripe.spend(sign * Int.max_value())
 }
 
-test "a stripe remembers how far it went in each direction" {
+test "a stripe that has run out is sealed, and only then has a receipt" {
   var stripe = sample()
-  for amount in [7, -9, 2] { expect stripe.spend(amount) }
-  expect stripe.net == 0
-  expect stripe.need == Allowance { up: 7, down: 2 }
-  expect not stripe.spend(50) and stripe.need.up == 50
+  expect stripe.spend(4) and stripe.receipt() == Receipt {}
+  expect not stripe.spend(7) and not stripe.spend(0)
+  expect stripe.receipt() == Receipt { ticket: 5, level: 7 }
 }
 
-test "a stripe's bounds leave open only what the others may do" {
+test "a sealed stripe keeps what it spent, and only a later offer opens it" {
   var stripe = sample()
-  expect stripe.bounds() == Bounds { low: 95, high: 120 }
+  stripe.seal(Offer { ..sample_offer, ticket: 4 })
   expect stripe.spend(4)
-  expect stripe.bounds() == Bounds { low: 99, high: 124 }
+  stripe.seal(sample_offer)
+  stripe.renew(sample_offer)
+  expect not stripe.spend(0) and stripe.level == 7
+
+  stripe.renew(Offer { ticket: 6, allowance: Allowance { up: 1 } })
+  expect stripe.spend(1) and stripe.level == 1
 }
 
-test "a sealed stripe keeps what it spent, and only a later round opens it" {
-  var stripe = sample()
-  stripe.seal(0)
-  expect stripe.spend(4)
-  stripe.seal(1)
-  stripe.renew(sample())
-  expect not stripe.spend(0) and stripe.net == 4 and stripe.bounds() is none
-
-  stripe.renew(Stripe.new(2, Allowance { up: 1 }, Bounds { low: 0, high: 1 }))
-  expect stripe.spend(1) and stripe.net == 1
-}
-
-test "a stripe can't join a round that was sealed before its offer came" {
-  var stripe = Stripe.unused(0)
-  stripe.seal(1)
-  stripe.renew(sample())
-  expect not stripe.spend(1)
+test "a stripe can't spend an offer that was sealed before it came" {
+  var stripe = Stripe.unused()
+  stripe.seal(sample_offer)
+  stripe.renew(sample_offer)
+  expect not stripe.spend(1) and stripe.receipt() == Receipt { ticket: 5, level: 3 }
 }

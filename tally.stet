@@ -62,11 +62,17 @@ pub fn Tally.room(self) -> i128 {
   claim Int.min_value() <= @total - result and @total + result <= Int.max_value()
   claim every i in @fired..@milestones.size { @total + result < @milestones[i] }
 
-  ceiling = if @next_milestone() is some(next) { i128(next) - 1 } else { i128(Int.max_value()) }
-  min(ceiling - @total, i128(@total) - Int.min_value())
+  @room_after(0)
 }
 
-// Takes in what the stripes spent, which their allowances kept within the room.
+// Returns the room that a change would leave, which is negative if the change itself wouldn't fit.
+pub fn Tally.room_after(self, change: Int) -> i128 {
+  total = i128(@total) + change
+  ceiling = if @next_milestone() is some(next) { i128(next) - 1 } else { i128(Int.max_value()) }
+  min(ceiling - total, total - Int.min_value())
+}
+
+// Takes in what a stripe spent, which its allowance kept within the room.
 pub fn Tally.drift(edit self, net: i128) {
   room = @room()
   if not (-room <= net <= room) { panic("allowances stay within the room") }

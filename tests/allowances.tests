@@ -69,21 +69,23 @@ test "allowances are in proportion to what threads add" with Counters = mileston
     _ = counter.add(1, 1)
   }
 
-  expect 62 <= share(counter, 0) <= 67 and 23 <= share(counter, 1) <= 27
+  expect 66 <= share(counter, 0) <= 71 and 23 <= share(counter, 1) <= 27
 }
 
 test "allowances only shrink on the way to a milestone, and end at nothing"
     with Counters = milestones.for_threads(3) {
   counter = milestones.open([3000], 1_000_000)
-  var before = 3000
+  var last_dealt = [3000; 3]
   for total in 1..3000 {
     _ = counter.add(total, 1)
-    dealt = counter.report().allowances.sum(allowance => allowance.up + allowance.down)
-    expect dealt <= before
-    before = dealt
+    for thread, allowance in counter.report().allowances {
+      dealt = allowance.up + allowance.down
+      expect dealt <= last_dealt[thread]
+      if dealt > 0 { last_dealt[thread] = dealt }
+    }
   }
 
-  expect before == 0
+  expect counter.report().allowances.all(allowance => allowance == milestones.Allowance {})
   expect counter.bounds(each(0..3)) == milestones.Bounds { low: 2999, high: 2999 }
 }
 

@@ -1,0 +1,89 @@
+// Runs a real coordinator and its stripes through random locked steps. Any offer or receipt that
+// was ever made may turn up again, as it would from a thread that was paused.
+
+import random
+import ../activity { Threads }
+import ../coordinator { Answer, Coordinator, Recall }
+import ../stripe { Amount, Bounds, Change, Receipt, Stripe }
+import ../tally { Tally }
+
+type World {
+  coordinator: Coordinator,
+  stripes: List<Stripe>,
+  offers: List<Recall> = [],
+  receipts: List<Receipt> = [Receipt {}],
+  total: Int = 0,      // The true total.
+  pending: List<Int>,  // The milestones that it has never reached.
+}
+
+// Mostly a recent item, since only those are likely to matter.
+fn pick<T: Copy>(items: [T], edit rng: random.Rng) -> T? {
+  copy rng.choice(if rng.below(8) == 0 { items } else { items.last_items(3) })
+}
+
+fn World.step(edit self, edit rng: random.Rng) {
+  lane = u8(rng.below(@stripes.size))
+  change = if rng.below(30) == 0 { rng.between(-300, 300) } else { rng.between(-8, 20) }
+  match rng.below(40) {
+    0 => _ = @coordinator.start_gather()
+    1 => {
+      total = @coordinator.finish_gather(@receipts.last_items(4))
+      if @coordinator.is_exact() { expect total == @total }
+    }
+    2..=7 => if pick(@offers, edit rng) is some(made) {
+      @stripes[made.lane].seal(made.offer)
+      @receipts.push(@stripes[made.lane].receipt())
+    }
+    8..=15 => if pick(@offers, edit rng) is some(made) { @stripes[made.lane].renew(made.offer) }
+    16..=20 => {
+      receipt = pick(@receipts, edit rng) else Receipt {}
+      @hear(lane, change, @coordinator.submit(lane, receipt, change))
+    }
+    21..=23 => @hear(lane, change, @coordinator.resubmit(lane, @receipts.last_items(4), change))
+    else => if @stripes[lane].spend(change) {
+      @total += change
+    } else {
+      @receipts.push(@stripes[lane].receipt())
+    }
+  }
+}
+
+fn World.hear(edit self, lane: u8, change: Change, answer: Answer) {
+  match answer {
+    :recall(recalls) => @offers.extend(recalls)
+    :changed(crossing, offered) => {
+      @total += change
+      total = @total
+      expect (crossing?.milestones else []) == @pending.filter(goal => goal <= total)
+      expect (crossing?.total else total) == total
+      @pending.retain(goal => goal > total)
+      if offered is some(offer) { @offers.push(Recall { lane, offer }) }
+    }
+  }
+}
+
+fn World.fits(self, bounds: Bounds) -> Bool {
+  bounds.low <= @total <= bounds.high
+    and bounds.high - bounds.low <= @coordinator.max_spread
+    and @pending.all(goal => bounds.high < goal)
+}
+
+type FewThreads = Int where 1 <= it <= 4
+
+test "no order of steps loses a change, misses a milestone or breaks the bounds" (
+  threads: FewThreads,
+  seed: Int,
+) {
+  var rng = random.new(seed)
+  pending: List<Int> = [500, 520, 1500, 2500]
+  var world = World {
+    coordinator: Coordinator.new(Tally.new(pending, 0), rng.between(0, 1500), threads),
+    stripes: List.filled(threads, Stripe.unused()),
+    pending,
+  }
+
+  for _ in 0..1000 {
+    world.step(edit rng)
+    expect world.fits(world.coordinator.bounds())
+  }
+}
