@@ -2,14 +2,14 @@ type Crowd { traffic: Traffic, threads: List<Activity> }
 
 fn Crowd.new(threads: Threads) -> Crowd {
   traffic = Traffic.new()
-  Crowd { traffic, threads: List.filled(threads, traffic.newcomer(1, threads)) }
+  Crowd { traffic, threads: List.filled(threads, traffic.newcomer(1, 0, threads)) }
 }
 
 // Each thread moves the total by its amount, and then they all ask for allowances.
 fn Crowd.play(edit self, moves: [Int], budget: Amount, times: Size = 1) {
   for _ in 0..times {
     for thread, moved in moves { @traffic.record(edit @threads[thread], moved, budget) }
-    for edit activity in @threads { @traffic.age(edit activity) }
+    for edit activity in @threads { @traffic.age(edit activity, 0) }
   }
 }
 
@@ -18,19 +18,19 @@ fn Crowd.shares(self, budget: Amount) -> List<Allowance> {
 }
 
 test "with no history, the budget is divided evenly" {
-  expect Crowd.new(2).shares(1000) == List.filled(2, Allowance { up: 461, down: 38 })
+  expect Crowd.new(2).shares(1000) == List.filled(2, Allowance { up: 485, down: 15 })
 }
 
 test "shares follow each thread's activity, and an idle thread still gets a little" {
   var crowd = Crowd.new(3)
   crowd.play([600, 200, 0], 1000, times: 20)
-  expect crowd.shares(1000).map(allowance => allowance.up) == [671, 234, 16]
+  expect crowd.shares(1000).map(allowance => allowance.up) == [687, 250, 32]
 }
 
 test "a thread that withdraws gets room to withdraw" {
   var crowd = Crowd.new(2)
   crowd.play([500, -500], 1000, times: 20)
-  expect crowd.shares(1000) == [Allowance { up: 461, down: 38 }, Allowance { up: 38, down: 461 }]
+  expect crowd.shares(1000) == [Allowance { up: 485, down: 15 }, Allowance { up: 14, down: 485 }]
 }
 
 test "two small budgets outweigh a long history of large ones" {
@@ -65,9 +65,9 @@ test "the largest moves and budget fit, with the most threads" {
 
 test "a rare huge change is soon forgotten" {
   var traffic = Traffic.new()
-  traffic.note_size(-100)
-  expect traffic.typical == 100.0
+  traffic.note_size(-128)
+  expect traffic.typical() == 128.0
   traffic.note_size(1_000_000)
-  for _ in 0..10 { traffic.note_size(100) }
-  expect 100.0 <= traffic.typical < 120.0
+  for _ in 0..50 { traffic.note_size(128) }
+  expect 128.0 <= traffic.typical() < 150.0
 }

@@ -11,27 +11,32 @@ pub port Counters {
   internal free_key(lane: Int, key: Key)
 
   // These go to a thread's lane.
-  internal spend(lane: Int, key: Key, change: Change) -> Receipt?
+  internal spend(lane: Int, key: Key, change: Change) -> Shortfall?
+  internal stripe_bounds(lane: Int, key: Key) -> (Bounds?, u8) fails Closed
+  internal give_up(lane: Int, key: Key) -> Receipt
   internal renew(lane: Int, key: Key, offer: Offer)
   internal seal(lane: Int, key: Key, offer: Offer) -> Receipt fails Closed
 
   // These go to the counter's home.
   internal open_home(lane: Int, key: Key, take coordinator: Coordinator)
 
-  internal submit(lane: Int, key: Key, sender: u8, own: Receipt, change: Change) -> Answer
+  internal submit(lane: Int, key: Key, request: Request, own: Receipt) -> Answer
     fails Closed | Overflow
 
-  internal resubmit(lane: Int, key: Key, sender: u8, receipts: [Receipt], change: Change) -> Answer
+  internal resubmit(lane: Int, key: Key, request: Request, receipts: [Receipt]) -> Answer
     fails Closed | Overflow
 
-  internal bounds(lane: Int, key: Key) -> Bounds fails Closed
+  internal peek(lane: Int, key: Key, reader: u8, reads: u8) -> (Bounds, Bool) fails Closed
   internal exact_total(lane: Int, key: Key) -> Int? fails Closed
-  internal start_gather(lane: Int, key: Key) -> List<Recall> fails Closed
+  internal start_gather(lane: Int, key: Key) -> List<Offer> fails Closed
   internal finish_gather(lane: Int, key: Key, receipts: [Receipt]) -> Int fails Closed
   internal report(lane: Int, key: Key) -> Report fails Closed
   internal stop_dealing(lane: Int, key: Key) fails Closed
   internal close_home(lane: Int, key: Key) -> Int fails Closed
 }
+
+// What a stripe that couldn't take a change has to tell the coordinator.
+internal data Shortfall { receipt: Receipt, reads: u8 = 0 }
 
 pub locked type Lane {
   lane_count: Threads,
@@ -47,10 +52,23 @@ pub Lane is Counters {
 
   fn free_key(edit self, _lane: Int, key: Key) { @keys.free(key) }
 
-  // Returns none if the stripe took the change, and otherwise the receipt to hand in with it.
-  fn spend(edit self, _lane: Int, key: Key, change: Change) -> Receipt? {
-    edit stripe = @stripes.get(key) else return Receipt {}
-    if stripe.spend(change) { none } else { stripe.receipt() }
+  // Returns none if the stripe took the change.
+  fn spend(edit self, lane: Int, key: Key, change: Change) -> Shortfall? {
+    edit stripe = @stripes.get(key) else return Shortfall { receipt: Receipt { lane: u8(lane) } }
+    if stripe.spend(change) { return none }
+    Shortfall { receipt: stripe.receipt(u8(lane)), reads: stripe.reads }
+  }
+
+  fn stripe_bounds(edit self, _lane: Int, key: Key) -> (Bounds?, u8) fails Closed {
+    edit stripe = @stripes.get_or_make(key)
+    stripe.note_read()
+    (stripe.bounds(), stripe.reads)
+  }
+
+  fn give_up(edit self, lane: Int, key: Key) -> Receipt {
+    edit stripe = @stripes.get(key) else return Receipt { lane: u8(lane) }
+    stripe.give_up()
+    stripe.receipt(u8(lane))
   }
 
   // The change that earned the offer has been made, so this mustn't fail if the counter has closed.
@@ -62,37 +80,34 @@ pub Lane is Counters {
   fn seal(edit self, _lane: Int, key: Key, offer: Offer) -> Receipt fails Closed {
     edit stripe = @stripes.get_or_make(key)
     stripe.seal(offer)
-    stripe.receipt()
+    stripe.receipt(offer.lane)
   }
 
   fn open_home(edit self, _lane: Int, key: Key, take coordinator: Coordinator) {
     @coordinators.open(key, coordinator)
   }
 
-  fn submit(edit self, _lane: Int, key: Key, sender: u8, own: Receipt, change: Change) -> Answer
+  fn submit(edit self, _lane: Int, key: Key, request: Request, own: Receipt) -> Answer
       fails Closed | Overflow {
-    @coordinators.at(key).submit(sender, own, change)
+    @coordinators.at(key).submit(request, own)
   }
 
-  fn resubmit(
-    edit self,
-    _lane: Int,
-    key: Key,
-    sender: u8,
-    receipts: [Receipt],
-    change: Change,
-  ) -> Answer fails Closed | Overflow {
-    @coordinators.at(key).resubmit(sender, receipts, change)
+  fn resubmit(edit self, _lane: Int, key: Key, request: Request, receipts: [Receipt]) -> Answer
+      fails Closed | Overflow {
+    @coordinators.at(key).resubmit(request, receipts)
   }
 
-  fn bounds(self, _lane: Int, key: Key) -> Bounds { @coordinators.at(key).bounds() }
+  fn peek(edit self, _lane: Int, key: Key, reader: u8, reads: u8) -> (Bounds, Bool) fails Closed {
+    coordinator = @coordinators.at(key)
+    (coordinator.bounds(), coordinator.would_give_window(reader, reads))
+  }
 
   fn exact_total(self, _lane: Int, key: Key) -> Int? {
     coordinator = @coordinators.at(key)
-    if coordinator.is_exact() { coordinator.tally.total } else { none }
+    if coordinator.is_exact() { coordinator.bounds().low } else { none }
   }
 
-  fn start_gather(edit self, _lane: Int, key: Key) -> List<Recall> fails Closed {
+  fn start_gather(edit self, _lane: Int, key: Key) -> List<Offer> fails Closed {
     @coordinators.at(key).start_gather()
   }
 
@@ -103,9 +118,9 @@ pub Lane is Counters {
   fn report(self, _lane: Int, key: Key) -> Report {
     coordinator = @coordinators.at(key)
     Report {
-      next_milestone: coordinator.tally.next_milestone(),
+      next_milestone: coordinator.next_milestone(),
       allowances: coordinator.allowances(),
-      visits: coordinator.visits,
+      visits: coordinator.visits(),
       gathers: coordinator.gathers,
     }
   }
@@ -115,7 +130,7 @@ pub Lane is Counters {
   }
 
   fn close_home(edit self, _lane: Int, key: Key) -> Int fails Closed {
-    total = @coordinators.at(key).tally.total
+    total = @coordinators.at(key).bounds().low
     @coordinators.close(key)
     total
   }

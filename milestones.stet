@@ -15,9 +15,9 @@ part lanes
 must only panic explicitly
 
 import ./activity
-import ./coordinator { Answer, Coordinator, Recall }
+import ./coordinator { Answer, Coordinator }
 import ./slots { Coordinators, Key, KeyPool, Stripes }
-import ./stripe { Change, Offer, Receipt }
+import ./stripe { Change, Offer, Receipt, Request }
 import ./tally { Tally }
 
 pub type Allowance = stripe.Allowance
@@ -83,8 +83,10 @@ pub fn Counter.total(self) -> Int fails Closed uses Counters {
 
 // Returns a range that contains the total, usually with only this thread's lock. Near a milestone
 // the range is a single number.
-pub fn Counter.bounds(self, _thread: Size) -> Bounds fails Closed uses Counters {
-  Counters.bounds(@home(), @key)
+pub fn Counter.bounds(self, thread: Size) -> Bounds fails Closed uses Counters {
+  lane = @lane(thread)
+  (local, reads) = Counters.stripe_bounds(lane, @key)
+  local else @ask_for_bounds(lane, reads)
 }
 
 pub fn Counter.report(self) -> Report fails Closed uses Counters { Counters.report(@home(), @key) }
@@ -104,26 +106,40 @@ pub fn Counter.close(self) -> Int fails Closed uses Counters {
 
 fn Counter.change(self, thread: Size, change: Change) -> Crossing? {
   lane = @lane(thread)
-  receipt = Counters.spend(lane, @key, change) else return none
-  @coordinate(lane, receipt, change)
+  Shortfall { receipt, reads } = Counters.spend(lane, @key, change) else return none
+  @coordinate(Request { lane, change, reads }, receipt)
+}
+
+fn Counter.ask_for_bounds(self, lane: u8, reads: u8) -> Bounds {
+  (bounds, would_give_window) = Counters.peek(@home(), @key, lane, reads)
+
+  // Trade this stripe for one with a window, so that the next call stays local.
+  if would_give_window {
+    request = Request { lane, change: 0, reads }
+    _ = @coordinate(request, Counters.give_up(lane, @key)) catch Overflow(_) {
+      panic("a change of nothing can't overflow")
+    }
+  }
+
+  bounds
 }
 
 // This goes around a third time only if another thread has ended its gather and dealt again.
-fn Counter.coordinate(self, lane: u8, receipt: Receipt, change: Change) -> Crossing? {
-  var answer = Counters.submit(@home(), @key, lane, receipt, change)
+fn Counter.coordinate(self, request: Request, receipt: Receipt) -> Crossing? {
+  var answer = Counters.submit(@home(), @key, request, receipt)
   loop {
     match take answer {
       :changed(crossing, offered) => {
-        if offered is some(offer) { Counters.renew(lane, @key, offer) }
+        if offered is some(offer) { Counters.renew(request.lane, @key, offer) }
         return crossing
       }
-      :recall(recalls) => answer = Counters.resubmit(@home(), @key, lane, @seal(recalls), change)
+      :recall(recalls) => answer = Counters.resubmit(@home(), @key, request, @seal(recalls))
     }
   }
 }
 
-fn Counter.seal(self, recalls: [Recall]) -> List<Receipt> {
-  recalls.map(recall => Counters.seal(recall.lane, @key, recall.offer))
+fn Counter.seal(self, offers: [Offer]) -> List<Receipt> {
+  offers.map(offer => Counters.seal(offer.lane, @key, offer))
 }
 
 fn Counter.lane(self, thread: Size) -> u8 {

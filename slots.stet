@@ -79,7 +79,11 @@ pub fn Stripes.get(self, key: Key) -> edit Stripe? {
 }
 
 pub fn Stripes.get_or_make(edit self, key: Key) -> edit Stripe fails Closed {
-  @slots.grow_to(key.position + 1, StripeSlot {})
+  if key.position >= @slots.size {
+    @slots.reserve((1 << u64(key.position).bit_width()) - @slots.size)
+    @slots.grow_to(key.position + 1, StripeSlot {})
+  }
+
   edit slot = @slots[key.position]
   if slot.generation > key.generation { fail Closed {} }
   if slot.generation < key.generation { slot = StripeSlot { generation: key.generation } }

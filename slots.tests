@@ -18,7 +18,7 @@ test "a closed counter's slot is used again, and its old key finds nothing" {
   expect new_key.position == old_key.position and home.slots.size == 2
   expect home.at(old_key) fails Closed {}
   expect home.close(old_key) fails Closed {}
-  expect home.at(new_key).tally.total == 3 and home.at(kept_key).tally.total == 1
+  expect home.at(new_key).bounds().low == 3 and home.at(kept_key).bounds().low == 1
 }
 
 test "a new counter gets a new stripe, which the old key can't reach" {
@@ -26,7 +26,7 @@ test "a new counter gets a new stripe, which the old key can't reach" {
   old_key = Key { position: 2, generation: 0 }
   new_key = Key { position: 2, generation: 1 }
   expect stripes.get(old_key) is none
-  stripes.get_or_make(old_key).seal(Offer { ticket: 7, allowance: Allowance {} })
+  stripes.get_or_make(old_key).seal(Offer { lane: 0, ticket: 7, allowance: Allowance {} })
   expect stripes.get(new_key) is none
 
   expect stripes.get_or_make(new_key).ticket == 0

@@ -56,27 +56,18 @@ pub fn Tally.new(milestones: [Int], start: Int) -> Tally fails BadMilestone {
 
 pub fn Tally.next_milestone(self) -> Int? { copy @milestones.get(@fired) }
 
-// Returns how far the total can move, up or down, without reaching a milestone or overflowing.
-pub fn Tally.room(self) -> i128 {
-  claim result >= 0
-  claim Int.min_value() <= @total - result and @total + result <= Int.max_value()
-  claim every i in @fired..@milestones.size { @total + result < @milestones[i] }
+// Returns the highest total that reaches no pending milestone.
+pub fn Tally.ceiling(self) -> Int {
+  claim @total <= result
+  claim every i in @fired..@milestones.size { result < @milestones[i] }
 
-  @room_after(0)
+  if @next_milestone() is some(next) { next - 1 } else { Int.max_value() }
 }
 
-// Returns the room that a change would leave, which is negative if the change itself wouldn't fit.
-pub fn Tally.room_after(self, change: Int) -> i128 {
-  total = i128(@total) + change
-  ceiling = if @next_milestone() is some(next) { i128(next) - 1 } else { i128(Int.max_value()) }
-  min(ceiling - total, total - Int.min_value())
-}
-
-// Takes in what a stripe spent, which its allowance kept within the room.
-pub fn Tally.drift(edit self, net: i128) {
-  room = @room()
-  if not (-room <= net <= room) { panic("allowances stay within the room") }
-  @total = Int(net + @total)
+// Catches up with changes that the allowances kept below the ceiling.
+pub fn Tally.move_to(edit self, total: Int) {
+  if total > @ceiling() { panic("allowances stay below the ceiling") }
+  @total = total
 }
 
 // Changes the total, and fires each pending milestone that it then reaches.

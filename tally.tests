@@ -33,9 +33,8 @@ test "a change that would overflow is refused, and changes nothing" {
   expect low.change(-1) fails Overflow {}
 }
 
-test "the room stops short of the next milestone and of the ends of Int" {
-  expect Tally.new([100], 90).room() == 9
-  expect Tally.new([100], 99).room() == 0
-  expect Tally.new([], Int.max_value() - 3).room() == 3
-  expect Tally.new([100], Int.min_value() + 2).room() == 2
+test "the ceiling stops short of the next milestone, or at the end of Int" {
+  expect Tally.new([100], 90).ceiling() == 99
+  expect Tally.new([100], 99).ceiling() == 99
+  expect Tally.new([], 0).ceiling() == Int.max_value()
 }

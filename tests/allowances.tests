@@ -69,7 +69,7 @@ test "allowances are in proportion to what threads add" with Counters = mileston
     _ = counter.add(1, 1)
   }
 
-  expect 66 <= share(counter, 0) <= 71 and 23 <= share(counter, 1) <= 27
+  expect 66 <= share(counter, 0) <= 71 and 25 <= share(counter, 1) <= 29
 }
 
 test "allowances only shrink on the way to a milestone, and end at nothing"

@@ -3,15 +3,15 @@
 
 import random
 import ../activity { Threads }
-import ../coordinator { Answer, Coordinator, Recall }
-import ../stripe { Amount, Bounds, Change, Receipt, Stripe }
+import ../coordinator { Answer, Coordinator }
+import ../stripe { Amount, Bounds, Change, Offer, Receipt, Request, Stripe }
 import ../tally { Tally }
 
 type World {
   coordinator: Coordinator,
   stripes: List<Stripe>,
-  offers: List<Recall> = [],
-  receipts: List<Receipt> = [Receipt {}],
+  offers: List<Offer> = [],
+  receipts: List<Receipt> = [],
   total: Int = 0,      // The true total.
   pending: List<Int>,  // The milestones that it has never reached.
 }
@@ -24,6 +24,7 @@ fn pick<T: Copy>(items: [T], edit rng: random.Rng) -> T? {
 fn World.step(edit self, edit rng: random.Rng) {
   lane = u8(rng.below(@stripes.size))
   change = if rng.below(30) == 0 { rng.between(-300, 300) } else { rng.between(-8, 20) }
+  request = Request { lane, change, reads: u8(100 * rng.below(3)) }
   match rng.below(40) {
     0 => _ = @coordinator.start_gather()
     1 => {
@@ -31,24 +32,24 @@ fn World.step(edit self, edit rng: random.Rng) {
       if @coordinator.is_exact() { expect total == @total }
     }
     2..=7 => if pick(@offers, edit rng) is some(made) {
-      @stripes[made.lane].seal(made.offer)
-      @receipts.push(@stripes[made.lane].receipt())
+      @stripes[made.lane].seal(made)
+      @receipts.push(@stripes[made.lane].receipt(made.lane))
     }
-    8..=15 => if pick(@offers, edit rng) is some(made) { @stripes[made.lane].renew(made.offer) }
+    8..=15 => if pick(@offers, edit rng) is some(made) { @stripes[made.lane].renew(made) }
     16..=20 => {
-      receipt = pick(@receipts, edit rng) else Receipt {}
-      @hear(lane, change, @coordinator.submit(lane, receipt, change))
+      receipt = pick(@receipts, edit rng) else Receipt { lane }
+      @hear(change, @coordinator.submit(request, receipt))
     }
-    21..=23 => @hear(lane, change, @coordinator.resubmit(lane, @receipts.last_items(4), change))
+    21..=23 => @hear(change, @coordinator.resubmit(request, @receipts.last_items(4)))
     else => if @stripes[lane].spend(change) {
       @total += change
     } else {
-      @receipts.push(@stripes[lane].receipt())
+      @receipts.push(@stripes[lane].receipt(lane))
     }
   }
 }
 
-fn World.hear(edit self, lane: u8, change: Change, answer: Answer) {
+fn World.hear(edit self, change: Change, answer: Answer) {
   match answer {
     :recall(recalls) => @offers.extend(recalls)
     :changed(crossing, offered) => {
@@ -57,7 +58,7 @@ fn World.hear(edit self, lane: u8, change: Change, answer: Answer) {
       expect (crossing?.milestones else []) == @pending.filter(goal => goal <= total)
       expect (crossing?.total else total) == total
       @pending.retain(goal => goal > total)
-      if offered is some(offer) { @offers.push(Recall { lane, offer }) }
+      if offered is some(offer) { @offers.push(offer) }
     }
   }
 }
@@ -85,5 +86,8 @@ test "no order of steps loses a change, misses a milestone or breaks the bounds"
   for _ in 0..1000 {
     world.step(edit rng)
     expect world.fits(world.coordinator.bounds())
+    for stripe in world.stripes {
+      if stripe.bounds() is some(bounds) { expect world.fits(bounds) }
+    }
   }
 }
