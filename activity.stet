@@ -1,7 +1,7 @@
-// Remembers which threads have been busy, and suggests allowances to match.
+// Remembers which threads have been busy, and plans their allowances to match.
 //
-// These are only estimates, so they're floats. The coordinator cuts each suggestion down to what's
-// really free, and no answer depends on them.
+// These are only estimates. The coordinator cuts each plan down to what's really free, and no
+// answer depends on them.
 
 must only panic explicitly
 
@@ -15,34 +15,38 @@ pub type Threads = Int where 1 <= it <= max_threads
 // This much of a budget is divided evenly, so that a thread that has been idle gets a little.
 const even_part: F32 = 0.1
 
-// This much of a thread's allowance is for the way that it hasn't been going.
+// At least this much of a thread's allowance is for the way that it hasn't been going. It's more
+// near a milestone, where running out takes a gather.
 const reverse_part: F32 = 0.03
+const reverse_part_near: F32 = 0.12
 
+// Movement is measured in ticks, of which a budget has this many. Budgets get much smaller as a
+// milestone nears, so plain amounts would let one large, old allowance outweigh all the later ones.
 const ticks_per_budget: F32 = 65_536.0
-
-// This much traffic counts for as much as all that came before it.
-const half_life: F32 = ticks_per_budget
 
 // All of one counter's traffic.
 pub type Traffic {
-  // How far the total has moved, either way, in ticks of a budget. Budgets get much smaller as a
-  // milestone nears, so plain amounts would let one large, old allowance outweigh all the later
-  // ones.
-  clock: u32 = 0,
+  clock: u32 = 0,  // All threads' ticks. It wraps around, since only differences matter.
 
   // The top bits of `typical`. A float's bits are close to its logarithm, so averaging them gives
   // about the geometric mean, in which a rare huge change counts for little.
   size_bits: u16 = 0,
 }
 
-// One thread's recent part of the traffic, in each direction.
+// One thread's recent traffic. `up` and `down` are its ticks out of the last budget's worth.
 pub type Activity {
   up: F32,
   down: F32,
-  since: u32,
-  last_seen: F64,  // Where the total was.
-  falling: F32,    // How often it has been lower than the time before.
+  since: u32,      // The clock when this was last aged,
+  last_seen: Int,  // and where the total was then.
+  falling: F32,    // How often the total has been lower than the time before.
 }
+
+// A part of an amount, where 2^32 would be all of it.
+type Fraction = u32
+
+// The parts of a budget that a thread should get.
+pub type Plan { up: Fraction = 0, down: Fraction = 0, margin: Fraction = 0 }
 
 pub fn Traffic.new() -> Traffic { Traffic {} }
 
@@ -55,47 +59,72 @@ pub fn Traffic.note_size(edit self, change: Change) {
   @size_bits = if @size_bits == 0 { bits } else { u16((15 * u32(@size_bits) + bits + 8) / 16) }
 }
 
-// A thread with no history counts as an average one, going the way of its first change.
+// A thread with no history counts as an average one, going the way of the counter's first change.
 pub fn Traffic.newcomer(self, change: Change, total: Int, threads: Threads) -> Activity {
-  part = 1.0 / F32(threads)
-  down = if change < 0 { part / 2.0 } else { 0.0 }
-  Activity { up: part - down, down, since: @clock, last_seen: F64(total), falling: down / part }
+  ticks = ticks_per_budget / F32(threads)
+  falling: F32 = if change < 0 { 0.5 } else { 0.0 }
+  Activity {
+    up: ticks * (1.0 - falling),
+    down: ticks * falling,
+    since: @clock,
+    last_seen: total,
+    falling,
+  }
 }
 
 // Takes in how far one thread has moved the total.
-pub fn Traffic.record(edit self, edit activity: Activity, moved: Change, budget: Amount) {
-  ticks = (F32(moved.abs()) * ticks_per_budget / F32(max(budget, 1))).to_int_clamped(0, 1 << 16)
-  @clock +%= u32(ticks)
-  weight = F32(ticks) / half_life
-  if moved < 0 { activity.down += weight } else { activity.up += weight }
+pub inline fn Traffic.record(edit self, edit activity: Activity, moved: Change, budget: Amount) {
+  ticks = u32((F32(moved.abs()) * (ticks_per_budget / F32(budget))).to_int_clamped(0, 1 << 16))
+  @clock +%= ticks
+  if moved < 0 { activity.down += F32(ticks) } else { activity.up += F32(ticks) }
+}
+
+// Whether there's been enough traffic since a thread was last aged to tell its share from.
+pub fn Traffic.is_fair_sample(self, activity: Activity) -> Bool {
+  F32(@clock -% activity.since) > ticks_per_budget / 4.0
 }
 
 // Weighs what a thread has done since the last call against all that's been done in that time.
 pub fn Traffic.age(self, edit activity: Activity, total: Int) {
-  fade = 1.0 / (1.0 + F32(@clock -% activity.since) / half_life)
+  fade = ticks_per_budget / (ticks_per_budget + F32(@clock -% activity.since))
   activity = Activity {
     up: activity.up * fade,
     down: activity.down * fade,
     since: @clock,
-    last_seen: F64(total),
-    falling: 0.75 * activity.falling + if F64(total) < activity.last_seen { 0.25 } else { 0.0 },
+    last_seen: total,
+    falling: 0.75 * activity.falling + if total < activity.last_seen { 0.25 } else { 0.0 },
   }
 }
 
-pub fn Activity.share(self) -> F32 { @up + @down }
+// Returns the part of a budget that a thread has earned. It's right only just after `age`.
+pub fn Activity.share(self, threads: Threads) -> F32 {
+  (1.0 - even_part) * (@up + @down) / ticks_per_budget + even_part / F32(threads)
+}
 
-pub fn Activity.suggest(self, budget: Amount, threads: Threads) -> Allowance {
-  share = (1.0 - even_part) * @share() + even_part / F32(threads)
-  downward = (@down / max(@share(), F32.smallest_normal())).clamp(reverse_part, 1.0 - reverse_part)
-  Allowance {
-    up: part_of(budget, share * (1.0 - downward)),
-    down: part_of(budget, share * downward),
+// Divides a share between the two directions.
+pub fn Activity.plan(self, share: F32, is_near: Bool = false) -> Plan {
+  least = if is_near { reverse_part_near } else { reverse_part }
+  downward = (@down / max(@up + @down, F32.smallest_normal())).clamp(least, 1.0 - least)
+  Plan {
+    up: fraction(share * (1.0 - downward)),
+    down: fraction(share * downward),
+    margin: fraction(@falling.clamp(least, 1.0 - least)),
   }
+}
+
+pub fn Plan.nothing() -> Plan { Plan {} }
+
+pub fn Plan.share(self) -> F32 { (F32(@up) + F32(@down)) / 4_294_967_296.0 }
+
+pub fn Plan.allowance(self, budget: Amount) -> Allowance {
+  Allowance { up: part_of(budget, @up), down: part_of(budget, @down) }
 }
 
 // Returns how much of a window's slack to leave below the total, which is little if that's rising.
-pub fn Activity.suggest_margin(self, slack: Amount) -> Amount {
-  part_of(slack, reverse_part + (1.0 - 2.0 * reverse_part) * @falling)
+pub fn Plan.margin_of(self, slack: Amount) -> Amount { part_of(slack, @margin) }
+
+fn fraction(part: F32) -> Fraction {
+  u32((part * 4_294_967_296.0).to_int_clamped(0, u32.max_value()))
 }
 
-fn part_of(amount: Amount, part: F32) -> Amount { (F32(amount) * part).to_int_clamped(0, amount) }
+fn part_of(amount: Amount, part: Fraction) -> Amount { Int(u64(amount).mul_high(u64(part) << 32)) }

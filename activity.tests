@@ -14,11 +14,11 @@ fn Crowd.play(edit self, moves: [Int], budget: Amount, times: Size = 1) {
 }
 
 fn Crowd.shares(self, budget: Amount) -> List<Allowance> {
-  @threads.map(activity => activity.suggest(budget, @threads.size))
+  @threads.map(activity => activity.plan(activity.share(@threads.size)).allowance(budget))
 }
 
 test "with no history, the budget is divided evenly" {
-  expect Crowd.new(2).shares(1000) == List.filled(2, Allowance { up: 485, down: 15 })
+  expect Crowd.new(2).shares(1000) == List.filled(2, Allowance { up: 485, down: 14 })
 }
 
 test "shares follow each thread's activity, and an idle thread still gets a little" {
@@ -30,7 +30,7 @@ test "shares follow each thread's activity, and an idle thread still gets a litt
 test "a thread that withdraws gets room to withdraw" {
   var crowd = Crowd.new(2)
   crowd.play([500, -500], 1000, times: 20)
-  expect crowd.shares(1000) == [Allowance { up: 485, down: 15 }, Allowance { up: 14, down: 485 }]
+  expect crowd.shares(1000) == [Allowance { up: 485, down: 14 }, Allowance { up: 14, down: 485 }]
 }
 
 test "two small budgets outweigh a long history of large ones" {
@@ -70,4 +70,13 @@ test "a rare huge change is soon forgotten" {
   traffic.note_size(1_000_000)
   for _ in 0..50 { traffic.note_size(128) }
   expect 128.0 <= traffic.typical() < 150.0
+}
+
+test "a window leaves room on the side that the total has been moving to" {
+  step = each(1, -1)
+  traffic = Traffic.new()
+  var activity = traffic.newcomer(1, 0, 1)
+  for time in 1..20 { traffic.age(edit activity, time * step) }
+  margin = activity.plan(1.0).margin_of(1000)
+  expect if step > 0 { margin < 50 } else { margin > 950 }
 }

@@ -8,7 +8,8 @@
 
 must only panic explicitly
 
-import ./activity { Activity, Threads, Traffic }
+import hint
+import ./activity { Activity, Plan, Threads, Traffic }
 import ./ledger { Ledger, Window }
 import ./stripe { Allowance, Amount, Bounds, Change, Offer, Receipt, Request }
 import ./tally { Crossing, Overflow, Tally }
@@ -17,22 +18,24 @@ import ./tally { Crossing, Overflow, Tally }
 // some offers and bring it again with their receipts.
 pub type Answer = changed(Crossing?, Offer?) | recall(List<Offer>)
 
-// A budget has to cover this many typical changes to be worth dealing. Near a milestone it's more,
-// since running out takes a gather.
-const fewest_changes_far: F32 = 6.0
-const fewest_changes_near: F32 = 32.0
+// A budget has to cover this many typical changes to be worth dealing. Near a milestone it has to
+// cover that many for each thread, since running out takes a gather.
+const fewest_changes: F32 = 6.0
 
 // Windows halve every thread's allowance. So a thread gets one only if its share covers this many
 // changes, or if it reads very often.
-const fewest_changes_for_window: F32 = 12.0
+const fewest_changes_for_window: F32 = 48.0
 const eager_reads = 64
 
 // A busy thread visits about once for each visit of every other. It counts as idle once there have
 // been this many for each thread without it.
 const visits_until_idle = 4
 
-// A gather keeps the counter exact for up to this many changes, while its thread gets back here.
+// A gather waits this many changes for its thread to get back here. Then others take it over.
 const gather_patience = 16
+
+// A thread whose share is steady is dealt this many more allowances by the same plan.
+const top_ups_per_plan = 15
 
 // What the coordinator knows of one lane.
 type Seat {
@@ -40,8 +43,9 @@ type Seat {
   allowance: Allowance = Allowance {},
   window: Window? = none,
   activity: Activity,
+  plan: Plan = Plan.nothing(),
+  top_ups_left: u8 = 0,     // Before the plan is made again.
   was_short: Bool = false,  // Whether it last got much less than it had earned.
-  padding: [u8; 8] = [0; 8],
 }
 
 fn Seat.is_holding(self) -> Bool { @allowance != Allowance {} }
@@ -82,20 +86,45 @@ pub fn Coordinator.allowances(self) -> List<Allowance> {
 }
 
 pub fn Coordinator.would_give_window(self, lane: u8, reads: u8) -> Bool {
-  not @is_exact() and @patience is none and @deserves_window(@seats[lane], reads)
+  not @is_exact() and @patience is none and @deserves_window(@seats[lane].plan.share(), reads)
 }
 
 // Makes a change, unless some stripes have to be gathered first. `own` is the receipt of the stripe
 // that couldn't take it.
 pub fn Coordinator.submit(edit self, request: Request, own: Receipt) -> Answer fails Overflow {
-  change = request.change
   @busy.visits += 1
+  had_window = @seats.get(own.lane)?.window is not none
+  has_run_out = @settle(own) and request.change != 0
+
+  // Most visits end here, and other threads are waiting, so this does as little as it can.
+  if has_run_out and @can_top_up(request) {
+    edit seat = @seats[request.lane]
+    seat.top_ups_left -= 1
+    @busy.ledger.shift(request.change)
+    @busy.traffic.record(edit seat.activity, request.change, @max_spread)
+    return :changed(none, @deal(request.lane, had_window))
+  }
+
+  @consider(request, has_run_out)
+}
+
+inline fn Coordinator.can_top_up(self, request: Request) -> Bool {
+  @seats[request.lane].top_ups_left > 0
+    and @patience is none
+    and not @is_closing
+    and not @is_near()
+    and @slack().covers(request.change)
+}
+
+fn Coordinator.consider(edit self, request: Request, has_run_out: Bool) -> Answer fails Overflow {
+  hint.no_inline()
+  change = request.change
   @busy.traffic.note_size(change)
-  has_run_out = @settle(own) and change != 0
   if @is_exact() {
     if @patience == 0 { @end_gather() }
   } else if not @busy.ledger.room(@ceiling).covers(change)
       or not @is_worth_dealing()
+      or @patience == 0
       or has_run_out and @is_near() {
     return :recall(@start_gather())
   } else if not @slack().covers(change) {
@@ -147,7 +176,7 @@ fn Coordinator.end_gather(edit self) {
 }
 
 // Takes in what a sealed stripe spent. A receipt that comes late or twice does nothing.
-fn Coordinator.settle(edit self, receipt: Receipt) -> Bool {
+inline fn Coordinator.settle(edit self, receipt: Receipt) -> Bool {
   budget = @budget()
   edit seat = @seats.get(receipt.lane) else return false
   if seat.ticket != receipt.ticket or not seat.is_holding() { return false }
@@ -183,43 +212,54 @@ fn Coordinator.make(edit self, request: Request) -> Answer fails Overflow {
   }
 
   if @patience is some(left) { @patience = left.saturating_sub(1) }
-  :changed(crossing, if @is_worth_dealing() { @deal(request) } else { none })
+  :changed(crossing, if @is_worth_dealing() { @plan_and_deal(request) } else { none })
 }
 
-fn Coordinator.deal(edit self, request: Request) -> Offer? {
+fn Coordinator.plan_and_deal(edit self, request: Request) -> Offer? {
   if @seats.is_empty() {
     activity = @busy.traffic.newcomer(request.change, @busy.ledger.low, @threads)
     @seats = List.filled(@threads, Seat { activity })
   }
 
   budget = @budget()
-  slack = @slack()
-  is_near = @is_near()
-  has_window = @deserves_window(@seats[request.lane], request.reads)
-  edit seat = @seats[request.lane]
-  edit ledger = @busy.ledger
-  @busy.traffic.record(edit seat.activity, request.change, budget)
-  @busy.traffic.age(edit seat.activity, ledger.low)
-  seat.was_short = true
-
-  // Threads that share a lane can come here while its allowance is out.
-  if seat.is_holding() or @patience is not none or @is_closing { return none }
+  @busy.traffic.record(edit @seats[request.lane].activity, request.change, budget)
+  is_fair_sample = @busy.traffic.is_fair_sample(@seats[request.lane].activity)
+  @busy.traffic.age(edit @seats[request.lane].activity, @busy.ledger.low)
+  earned = @seats[request.lane].activity.share(@threads)
+  has_window = @deserves_window(earned, request.reads)
 
   // Windows are renewed one at a time, so the oldest has to cover two turns of allowances.
-  is_windowed = not is_near and (has_window or ledger.has_windows())
-  earned = seat.activity.suggest(if is_windowed { budget / 2 } else { budget }, @threads)
+  is_near = @is_near()
+  is_windowed = not is_near and (has_window or @busy.ledger.has_windows())
+  share = if is_windowed { earned / 2.0 } else { earned }
+  edit seat = @seats[request.lane]
+  is_steady = is_fair_sample and (share - seat.plan.share()).abs() < share / 6.0
+  seat.plan = seat.activity.plan(share, is_near)
+
+  // Threads that share a lane can come here while its allowance is out.
+  is_refused = seat.is_holding() or @patience is not none or @is_closing
+  seat.was_short = is_refused or 0.75 * share * F32(budget) > F32(budget - @busy.ledger.width())
+  seat.top_ups_left = if is_steady and not seat.was_short { top_ups_per_plan } else { 0 }
+  if is_refused { none } else { @deal(request.lane, has_window) }
+}
+
+// Deals as much of a thread's plan as is free.
+inline fn Coordinator.deal(edit self, lane: u8, has_window: Bool) -> Offer? {
+  budget = @budget()
+  slack = @slack()
+  edit seat = @seats[lane]
+  edit ledger = @busy.ledger
   free = max(budget - ledger.width(), 0)
-  allowance = earned.at_most(slack).cut_to(free)
-  seat.was_short = earned.up / 4 * 3 + earned.down / 4 * 3 > free
+  allowance = seat.plan.allowance(budget).at_most(slack).cut_to(free)
   if allowance == Allowance {} { return none }
 
   seat.ticket = @busy.visits
   seat.allowance = allowance
   ledger.deal(allowance)
-  var offer = Offer { lane: request.lane, ticket: seat.ticket, allowance }
+  var offer = Offer { lane, ticket: seat.ticket, allowance }
   if has_window {
     spare = min(free - allowance.up - allowance.down, ledger.room(@ceiling).down)
-    window = ledger.hold_window(seat.activity.suggest_margin(spare))
+    window = ledger.hold_window(seat.plan.margin_of(spare))
     seat.window = window
     floor = ledger.floor(window)
     offer.window = Bounds { low: floor, high: min(floor.saturating_add(@max_spread), @ceiling) }
@@ -228,8 +268,8 @@ fn Coordinator.deal(edit self, request: Request) -> Offer? {
   offer
 }
 
-fn Coordinator.deserves_window(self, seat: Seat, reads: u8) -> Bool {
-  share = if reads >= eager_reads { 0.25 } else { seat.activity.share() }
+fn Coordinator.deserves_window(self, earned: F32, reads: u8) -> Bool {
+  share = if reads >= eager_reads { 0.25 } else { earned }
   reads > 0 and share * F32(@budget()) > fewest_changes_for_window * @busy.traffic.typical()
 }
 
@@ -249,6 +289,6 @@ fn Coordinator.budget(self) -> Amount { min(@distance(), @max_spread) }
 fn Coordinator.is_near(self) -> Bool { @distance() <= @max_spread }
 
 fn Coordinator.is_worth_dealing(self) -> Bool {
-  fewest_changes = if @is_near() { fewest_changes_near } else { fewest_changes_far }
-  F32(@budget()) > fewest_changes * @busy.traffic.typical()
+  sharers = if @is_near() { @threads } else { 1 }
+  F32(@budget()) > fewest_changes * F32(sharers) * @busy.traffic.typical()
 }

@@ -199,7 +199,21 @@ test "a change that would leave a window waits for its stripe to be sealed" {
 }
 
 test "if allowances cover few changes, only a thread that reads very often gets a window" {
-  var coordinator = Coordinator.new(Tally.new([], 0), 1000, 16)
+  var coordinator = Coordinator.new(Tally.new([], 0), 4000, 16)
   _ = coordinator.ask(0, 10)
   expect not coordinator.would_give_window(1, 4) and coordinator.would_give_window(1, eager_reads)
+}
+
+test "a steady thread is topped up by the same plan, but not once the counter is closing" {
+  (started, offers) = start([], 1000, 1)
+  var coordinator = started, offer = offers[0], allowances = List<Allowance>()
+  for _ in 0..top_ups_per_plan {
+    offer = offer_in(coordinator.ask(0, 1, receipt_for(offer, offer.allowance.up)))
+    allowances.push(offer.allowance)
+  }
+
+  expect allowances.all(allowance => allowance == offer.allowance)
+  expect coordinator.seats[0].top_ups_left == 1
+  coordinator.stop_dealing()
+  expect coordinator.ask(0, 1, receipt_for(offer, 0)) == :changed(none, none)
 }

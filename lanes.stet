@@ -97,7 +97,7 @@ pub Lane is Counters {
     @coordinators.at(key).resubmit(request, receipts)
   }
 
-  fn peek(edit self, _lane: Int, key: Key, reader: u8, reads: u8) -> (Bounds, Bool) fails Closed {
+  fn peek(self, _lane: Int, key: Key, reader: u8, reads: u8) -> (Bounds, Bool) fails Closed {
     coordinator = @coordinators.at(key)
     (coordinator.bounds(), coordinator.would_give_window(reader, reads))
   }
