@@ -2,6 +2,7 @@
 
 must only panic explicitly
 
+import hint
 import ./coordinator { Coordinator }
 import ./stripe { Stripe }
 
@@ -64,28 +65,35 @@ pub fn Coordinators.at(self, key: Key) -> edit Coordinator fails Closed {
   slot.coordinator
 }
 
-type StripeSlot { generation: u32 = 0, stripe: Stripe = Stripe.unused() }
+// With room for fewer, two threads' first stripes could share a cache line.
+const fewest_stripes = 4
 
 // One thread's stripes. Opening and closing don't come here: a stripe is made when it's first
 // needed, and a closed counter's stays sealed until its position is used again.
-pub type Stripes { slots: List<StripeSlot> = [] }
+pub type Stripes { list: List<Stripe> = [] }
 
 pub fn Stripes.new() -> Stripes { Stripes {} }
 
 pub fn Stripes.get(self, key: Key) -> edit Stripe? {
-  edit slot = try @slots.get(key.position)
-  if slot.generation != key.generation { return none }
-  slot.stripe
+  edit stripe = try @list.get(key.position)
+  if stripe.generation != key.generation { return none }
+  stripe
 }
 
-pub fn Stripes.get_or_make(edit self, key: Key) -> edit Stripe fails Closed {
-  if key.position >= @slots.size {
-    @slots.reserve((1 << u64(key.position).bit_width()) - @slots.size)
-    @slots.grow_to(key.position + 1, StripeSlot {})
-  }
+pub inline fn Stripes.get_or_make(edit self, key: Key) -> edit Stripe fails Closed {
+  if key.position >= @list.size { @make_room(key.position) }
+  edit stripe = @list[key.position]
+  if stripe.generation > key.generation { fail Closed {} }
+  if stripe.generation < key.generation { stripe = Stripe.unused(key.generation) }
+  stripe
+}
 
-  edit slot = @slots[key.position]
-  if slot.generation > key.generation { fail Closed {} }
-  if slot.generation < key.generation { slot = StripeSlot { generation: key.generation } }
-  slot.stripe
+// Rounding the capacity up leaves fewer outgrown lists behind than doubling it from just any size.
+fn Stripes.make_room(edit self, position: Size) {
+  claim position < @list.size
+
+  hint.no_inline()
+  capacity = max(1 << u64(position).bit_width(), fewest_stripes)
+  @list.reserve(max(capacity - @list.size, 0))
+  @list.grow_to(position + 1, Stripe.unused())
 }

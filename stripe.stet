@@ -39,6 +39,7 @@ pub data Receipt { lane: u8, ticket: Int = 0, level: Amount = 0 }
 // The level starts at the allowance to withdraw, and moves with each change. So the allowance
 // covers a change if that leaves the level between 0 and `span`.
 pub type Stripe {
+  pub readonly generation: u32,  // Its counter's. Keeping it here and not beside it saves 8 bytes.
   pub readonly ticket: Int = 0,
   pub readonly level: Amount = 0,
   pub readonly span: Amount = 0,
@@ -52,7 +53,7 @@ pub type Stripe {
   pub readonly reads: u8 = 0,
 } where level <= span
 
-pub fn Stripe.unused() -> Stripe { Stripe {} }
+pub fn Stripe.unused(generation: u32 = 0) -> Stripe { Stripe { generation } }
 
 // Records a change if the allowance covers it. If not, the allowance has run out, and this seals
 // the stripe. A withdrawal frees room for additions, and the other way round.
@@ -79,6 +80,7 @@ pub fn Stripe.renew(edit self, offer: Offer) {
   span = up + down
   window = offer.window else Bounds { low: 0, high: span }
   self = Stripe {
+    generation: @generation,
     ticket: offer.ticket,
     level: down,
     span,
