@@ -10,7 +10,7 @@ must only panic explicitly
 
 import hint
 import ./activity { Activity, Plan, Threads, Traffic }
-import ./ledger { Ledger, Window }
+import ./ledger { Ledger, Window, window_count }
 import ./stripe { Allowance, Amount, Bounds, Change, Offer, Receipt, Request }
 import ./tally { Crossing, Overflow, Tally }
 
@@ -65,6 +65,18 @@ pub type Coordinator {
   patience: u8? = none,     // Nothing is dealt while there's a gather, and this counts it down.
   is_closing: Bool = false,
 }
+  claim 0 <= @last_sweep <= @busy.visits
+  claim @seats.is_empty() or @seats.size == @threads
+  claim @ceiling == @tally.ceiling() and @busy.ledger.is_within(@max_spread, @ceiling)
+  claim @busy.ledger.high - @busy.ledger.low
+    == @seats.sum(seat => seat.allowance.up + seat.allowance.down)
+  claim every window in 0..window_count {
+    @busy.ledger.holders[window]
+      == @seats.count(seat => seat.window is some(held) and held == window)
+  }
+  claim every seat in @seats {
+    0 <= seat.ticket <= @busy.visits and if seat.window is not none { seat.is_holding() }
+  }
 
 pub fn Coordinator.new(take tally: Tally, max_spread: Amount, threads: Threads) -> Coordinator {
   busy = Box.of(Busy { ledger: Ledger.exactly(tally.total) })
@@ -86,34 +98,30 @@ pub fn Coordinator.allowances(self) -> List<Allowance> {
 }
 
 pub fn Coordinator.would_give_window(self, lane: u8, reads: u8) -> Bool {
-  not @is_exact() and @patience is none and @deserves_window(@seats[lane].plan.share(), reads)
+  seat = @seats.get(lane) else return false
+  not @is_exact() and @patience is none and @deserves_window(seat.plan.share(), reads)
 }
 
-// Makes a change, unless some stripes have to be gathered first. `own` is the receipt of the stripe
-// that couldn't take it.
-pub fn Coordinator.submit(edit self, request: Request, own: Receipt) -> Answer fails Overflow {
+// Takes in a request's receipt, and makes its change unless some stripes have to be gathered first.
+pub fn Coordinator.submit(edit self, request: Request) -> Answer fails Overflow {
+  lane = request.receipt.lane
   @busy.visits += 1
-  had_window = @seats.get(own.lane)?.window is not none
-  has_run_out = @settle(own) and request.change != 0
+  had_window = @seats.get(lane)?.window is not none
+  has_run_out = @settle(request.receipt) and request.change != 0
 
   // Most visits end here, and other threads are waiting, so this does as little as it can.
-  if has_run_out and @can_top_up(request) {
-    edit seat = @seats[request.lane]
-    seat.top_ups_left -= 1
+  if has_run_out and @seats[lane].top_ups_left > 0 and @can_top_up(request.change) {
+    @seats[lane].top_ups_left -= 1
     @busy.ledger.shift(request.change)
-    @busy.traffic.record(edit seat.activity, request.change, @max_spread)
-    return :changed(none, @deal(request.lane, had_window))
+    @busy.traffic.record(edit @seats[lane].activity, request.change, @max_spread)
+    return :changed(none, @deal(lane, had_window))
   }
 
   @consider(request, has_run_out)
 }
 
-inline fn Coordinator.can_top_up(self, request: Request) -> Bool {
-  @seats[request.lane].top_ups_left > 0
-    and @patience is none
-    and not @is_closing
-    and not @is_near()
-    and @slack().covers(request.change)
+inline fn Coordinator.can_top_up(self, change: Change) -> Bool {
+  @patience is none and not @is_closing and not @is_near() and @slack().covers(change)
 }
 
 fn Coordinator.consider(edit self, request: Request, has_run_out: Bool) -> Answer fails Overflow {
@@ -129,7 +137,8 @@ fn Coordinator.consider(edit self, request: Request, has_run_out: Bool) -> Answe
     return :recall(@start_gather())
   } else if not @slack().covers(change) {
     return :recall(@offers(seat => @is_in_the_way(seat, change)))
-  } else if @seats[request.lane].was_short and @busy.visits - @last_sweep > @threads {
+  } else if @seats.get(request.receipt.lane)?.was_short == true
+      and @busy.visits - @last_sweep > @threads {
     @last_sweep = @busy.visits
     idle = @offers(seat => @busy.visits - seat.ticket > visits_until_idle * @threads)
     if not idle.is_empty() { return :recall(idle) }
@@ -138,11 +147,9 @@ fn Coordinator.consider(edit self, request: Request, has_run_out: Bool) -> Answe
   @make(request)
 }
 
-// Brings a change again, with the receipts that were asked for.
-pub fn Coordinator.resubmit(edit self, request: Request, receipts: [Receipt]) -> Answer
-    fails Overflow {
+// Brings a change again, once the receipts that were asked for have been settled.
+pub fn Coordinator.resubmit(edit self, request: Request) -> Answer fails Overflow {
   @busy.visits += 1
-  for receipt in receipts { _ = @settle(receipt) }
   if @is_exact() {
     @end_gather()
   } else if not @slack().covers(request.change) {
@@ -159,10 +166,9 @@ pub fn Coordinator.start_gather(edit self) -> List<Offer> {
   @offers(_ => true)
 }
 
-// Takes the receipts that `start_gather` asked for. Another thread may have ended that gather
-// already, so the total that this returns was exact at some time since it started.
-pub fn Coordinator.finish_gather(edit self, receipts: [Receipt]) -> Int {
-  for receipt in receipts { _ = @settle(receipt) }
+// Call this once `start_gather`'s offers have been settled. Another thread may have ended that
+// gather already, so the total that this returns was exact at some time since it started.
+pub fn Coordinator.finish_gather(edit self) -> Int {
   if @is_exact() { @end_gather() }
   @gathered_total
 }
@@ -176,12 +182,13 @@ fn Coordinator.end_gather(edit self) {
 }
 
 // Takes in what a sealed stripe spent. A receipt that comes late or twice does nothing.
-inline fn Coordinator.settle(edit self, receipt: Receipt) -> Bool {
+pub inline fn Coordinator.settle(edit self, receipt: Receipt) -> Bool {
   budget = @budget()
   edit seat = @seats.get(receipt.lane) else return false
   if seat.ticket != receipt.ticket or not seat.is_holding() { return false }
 
   Allowance { up, down } = seat.allowance
+  if receipt.level > up + down { panic("a stripe stays within its allowance") }
   @busy.ledger.settle(up + down, receipt.level)
   if seat.window.take() is some(window) { @busy.ledger.release_window(window) }
   seat.allowance = Allowance {}
@@ -201,6 +208,8 @@ fn Coordinator.offers(self, is_wanted: fn(Seat) -> Bool) -> List<Offer> {
 }
 
 fn Coordinator.make(edit self, request: Request) -> Answer fails Overflow {
+  proved require @is_exact() or @slack().covers(request.change)
+
   var crossing: Crossing? = none
   if @busy.ledger.room(@ceiling).covers(request.change) {
     @busy.ledger.shift(request.change)
@@ -216,23 +225,28 @@ fn Coordinator.make(edit self, request: Request) -> Answer fails Overflow {
 }
 
 fn Coordinator.plan_and_deal(edit self, request: Request) -> Offer? {
+  lane = request.receipt.lane
+  if lane >= @threads {
+    panic("a counter is used under the `with` that it was opened in")
+  }
+
   if @seats.is_empty() {
     activity = @busy.traffic.newcomer(request.change, @busy.ledger.low, @threads)
     @seats = List.filled(@threads, Seat { activity })
   }
 
   budget = @budget()
-  @busy.traffic.record(edit @seats[request.lane].activity, request.change, budget)
-  is_fair_sample = @busy.traffic.is_fair_sample(@seats[request.lane].activity)
-  @busy.traffic.age(edit @seats[request.lane].activity, @busy.ledger.low)
-  earned = @seats[request.lane].activity.share(@threads)
+  @busy.traffic.record(edit @seats[lane].activity, request.change, budget)
+  is_fair_sample = @busy.traffic.is_fair_sample(@seats[lane].activity)
+  @busy.traffic.age(edit @seats[lane].activity, @busy.ledger.low)
+  earned = @seats[lane].activity.share(@threads)
   has_window = @deserves_window(earned, request.reads)
 
   // Windows are renewed one at a time, so the oldest has to cover two turns of allowances.
   is_near = @is_near()
   is_windowed = not is_near and (has_window or @busy.ledger.has_windows())
   share = if is_windowed { earned / 2.0 } else { earned }
-  edit seat = @seats[request.lane]
+  edit seat = @seats[lane]
   is_steady = is_fair_sample and (share - seat.plan.share()).abs() < share / 6.0
   seat.plan = seat.activity.plan(share, is_near)
 
@@ -240,11 +254,13 @@ fn Coordinator.plan_and_deal(edit self, request: Request) -> Offer? {
   is_refused = seat.is_holding() or @patience is not none or @is_closing
   seat.was_short = is_refused or 0.75 * share * F32(budget) > F32(budget - @busy.ledger.width())
   seat.top_ups_left = if is_steady and not seat.was_short { top_ups_per_plan } else { 0 }
-  if is_refused { none } else { @deal(request.lane, has_window) }
+  if is_refused { none } else { @deal(lane, has_window) }
 }
 
 // Deals as much of a thread's plan as is free.
 inline fn Coordinator.deal(edit self, lane: u8, has_window: Bool) -> Offer? {
+  proved require lane < @seats.size and not @seats[lane].is_holding()
+
   budget = @budget()
   slack = @slack()
   edit seat = @seats[lane]
@@ -261,7 +277,7 @@ inline fn Coordinator.deal(edit self, lane: u8, has_window: Bool) -> Offer? {
     spare = min(free - allowance.up - allowance.down, ledger.room(@ceiling).down)
     window = ledger.hold_window(seat.plan.margin_of(spare))
     seat.window = window
-    floor = ledger.floor(window)
+    floor = ledger.floors[window]
     offer.window = Bounds { low: floor, high: min(floor.saturating_add(@max_spread), @ceiling) }
   }
 
@@ -274,7 +290,9 @@ fn Coordinator.deserves_window(self, earned: F32, reads: u8) -> Bool {
 }
 
 fn Coordinator.is_in_the_way(self, seat: Seat, change: Change) -> Bool {
-  seat.window is some(window) and not @busy.ledger.slack_in(window, @max_spread).covers(change)
+  seat.window is some(window)
+    and @busy.ledger.holders[window] > 0
+    and not @busy.ledger.slack_in(window, @max_spread).covers(change)
 }
 
 fn Coordinator.slack(self) -> Allowance { @busy.ledger.slack(@max_spread, @ceiling) }

@@ -23,11 +23,17 @@ fn lanes_in(answer: Answer) -> List<u8> {
 }
 
 fn Coordinator.ask(edit self, lane: u8, change: Change, own: Receipt? = none) -> Answer {
-  @submit(Request { lane, change }, own else Receipt { lane })
+  @submit(Request { receipt: own else Receipt { lane }, change })
 }
 
 fn Coordinator.ask_again(edit self, lane: u8, change: Change, receipts: [Receipt]) -> Answer {
-  @resubmit(Request { lane, change }, receipts)
+  for receipt in receipts { _ = @settle(receipt) }
+  @resubmit(Request { receipt: Receipt { lane }, change })
+}
+
+fn Coordinator.hand_in(edit self, receipts: [Receipt]) -> Int {
+  for receipt in receipts { _ = @settle(receipt) }
+  @finish_gather()
 }
 
 fn Coordinator.spread(self) -> Int { @bounds().high - @bounds().low }
@@ -42,9 +48,9 @@ test "a gather counts every stripe, once" {
   var coordinator = started
   receipts = [receipt_for(offers[0], 200), receipt_for(offers[1], -10)]
   _ = coordinator.start_gather()
-  for _ in 0..2 { expect coordinator.finish_gather(receipts) == 190 }
+  for _ in 0..2 { expect coordinator.hand_in(receipts) == 190 }
   next = offer_in(coordinator.ask(0, 1, receipts[0]))
-  _ = coordinator.finish_gather(receipts)
+  _ = coordinator.hand_in(receipts)
   expect coordinator.bounds().low + next.allowance.down == 191
     and coordinator.gathers == 1
     and coordinator.spread() > 0
@@ -79,7 +85,7 @@ test "others finish a gather whose thread has stopped, and it still gets an exac
     }
   }
 
-  expect coordinator.finish_gather(unspent(recalls)) == total
+  expect coordinator.hand_in(unspent(recalls)) == total
 }
 
 test "running out takes a gather if it's a milestone that limits the allowance" {
@@ -95,7 +101,7 @@ test "far from a milestone, a thread that runs out is dealt more without a gathe
   var coordinator = started
   next = offer_in(coordinator.ask(0, 100, receipt_for(offers[0], 400)))
   expect coordinator.gathers == 0
-  expect coordinator.finish_gather(unspent([next, offers[1]])) == 500
+  expect coordinator.hand_in(unspent([next, offers[1]])) == 500
 }
 
 test "an idle thread's allowance is taken back" {
@@ -174,8 +180,8 @@ test "a counter that's closing stays exact" {
 fn start_with_windows(max_spread: Amount) -> (Coordinator, List<Offer>) {
   var coordinator = Coordinator.new(Tally.new([], 0), max_spread, 2), offers = List<Offer>()
   for lane in [u8(0), 1] {
-    request = Request { lane, change: 0, reads: 4 }
-    offers.push(offer_in(coordinator.submit(request, Receipt { lane })))
+    request = Request { receipt: Receipt { lane }, change: 0, reads: 4 }
+    offers.push(offer_in(coordinator.submit(request)))
   }
 
   (coordinator, offers)

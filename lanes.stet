@@ -11,7 +11,7 @@ pub port Counters {
   internal free_key(lane: Int, key: Key)
 
   // These go to a thread's lane.
-  internal spend(lane: Int, key: Key, change: Change) -> Shortfall?
+  internal spend(lane: Int, key: Key, change: Change) -> Request?
   internal stripe_bounds(lane: Int, key: Key) -> (Bounds?, u8) fails Closed
   internal give_up(lane: Int, key: Key) -> Receipt
   internal renew(lane: Int, key: Key, offer: Offer)
@@ -20,8 +20,7 @@ pub port Counters {
   // These go to the counter's home.
   internal open_home(lane: Int, key: Key, take coordinator: Coordinator)
 
-  internal submit(lane: Int, key: Key, request: Request, own: Receipt) -> Answer
-    fails Closed | Overflow
+  internal submit(lane: Int, key: Key, request: Request) -> Answer fails Closed | Overflow
 
   internal resubmit(lane: Int, key: Key, request: Request, receipts: [Receipt]) -> Answer
     fails Closed | Overflow
@@ -34,9 +33,6 @@ pub port Counters {
   internal stop_dealing(lane: Int, key: Key) fails Closed
   internal close_home(lane: Int, key: Key) -> Int fails Closed
 }
-
-// What a stripe that couldn't take a change has to tell the coordinator.
-internal data Shortfall { receipt: Receipt, reads: u8 = 0 }
 
 pub locked type Lane {
   lane_count: Threads,
@@ -52,11 +48,12 @@ pub Lane is Counters {
 
   fn free_key(edit self, _lane: Int, key: Key) { @keys.free(key) }
 
-  // Returns none if the stripe took the change.
-  fn spend(edit self, lane: Int, key: Key, change: Change) -> Shortfall? {
-    edit stripe = @stripes.get(key) else return Shortfall { receipt: Receipt { lane: u8(lane) } }
+  // Returns none if the stripe took the change, and otherwise what to bring to the coordinator.
+  fn spend(edit self, lane: Int, key: Key, change: Change) -> Request? {
+    edit stripe = @stripes.get(key)
+      else return Request { receipt: Receipt { lane: thread_lane(lane) }, change }
     if stripe.spend(change) { return none }
-    Shortfall { receipt: stripe.receipt(u8(lane)), reads: stripe.reads }
+    Request { receipt: stripe.receipt(thread_lane(lane)), change, reads: stripe.reads }
   }
 
   fn stripe_bounds(edit self, _lane: Int, key: Key) -> (Bounds?, u8) fails Closed {
@@ -66,9 +63,9 @@ pub Lane is Counters {
   }
 
   fn give_up(edit self, lane: Int, key: Key) -> Receipt {
-    edit stripe = @stripes.get(key) else return Receipt { lane: u8(lane) }
+    edit stripe = @stripes.get(key) else return Receipt { lane: thread_lane(lane) }
     stripe.give_up()
-    stripe.receipt(u8(lane))
+    stripe.receipt(thread_lane(lane))
   }
 
   // The change that earned the offer has been made, so this mustn't fail if the counter has closed.
@@ -87,14 +84,15 @@ pub Lane is Counters {
     @coordinators.open(key, coordinator)
   }
 
-  fn submit(edit self, _lane: Int, key: Key, request: Request, own: Receipt) -> Answer
-      fails Closed | Overflow {
-    @coordinators.at(key).submit(request, own)
+  fn submit(edit self, _lane: Int, key: Key, request: Request) -> Answer fails Closed | Overflow {
+    @coordinators.at(key).submit(request)
   }
 
   fn resubmit(edit self, _lane: Int, key: Key, request: Request, receipts: [Receipt]) -> Answer
       fails Closed | Overflow {
-    @coordinators.at(key).resubmit(request, receipts)
+    edit coordinator = @coordinators.at(key)
+    for receipt in receipts { _ = coordinator.settle(receipt) }
+    coordinator.resubmit(request)
   }
 
   fn peek(self, _lane: Int, key: Key, reader: u8, reads: u8) -> (Bounds, Bool) fails Closed {
@@ -112,7 +110,9 @@ pub Lane is Counters {
   }
 
   fn finish_gather(edit self, _lane: Int, key: Key, receipts: [Receipt]) -> Int fails Closed {
-    @coordinators.at(key).finish_gather(receipts)
+    edit coordinator = @coordinators.at(key)
+    for receipt in receipts { _ = coordinator.settle(receipt) }
+    coordinator.finish_gather()
   }
 
   fn report(self, _lane: Int, key: Key) -> Report {
@@ -135,3 +135,5 @@ pub Lane is Counters {
     total
   }
 }
+
+fn thread_lane(lane: Int) -> u8 { u8.of(lane) else panic("the threads' lanes come first") }

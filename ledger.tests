@@ -25,5 +25,6 @@ test "a window limits the slack until its last holder lets go" {
 test "when every window is in use, a new holder shares the nearest" {
   var ledger = Ledger.exactly(100)
   for margin in [30, 10, 20] { _ = ledger.hold_window(margin) }
-  expect ledger.floor(ledger.hold_window(12)) == 90
+  nearest = ledger.hold_window(12)
+  expect ledger.floors[nearest] == 90
 }

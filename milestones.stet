@@ -105,9 +105,8 @@ pub fn Counter.close(self) -> Int fails Closed uses Counters {
 }
 
 fn Counter.change(self, thread: Size, change: Change) -> Crossing? {
-  lane = @lane(thread)
-  Shortfall { receipt, reads } = Counters.spend(lane, @key, change) else return none
-  @coordinate(Request { lane, change, reads }, receipt)
+  request = Counters.spend(@lane(thread), @key, change) else return none
+  @coordinate(request)
 }
 
 fn Counter.ask_for_bounds(self, lane: u8, reads: u8) -> Bounds {
@@ -115,22 +114,20 @@ fn Counter.ask_for_bounds(self, lane: u8, reads: u8) -> Bounds {
 
   // Trade this stripe for one with a window, so that the next call stays local.
   if would_give_window {
-    request = Request { lane, change: 0, reads }
-    _ = @coordinate(request, Counters.give_up(lane, @key)) catch Overflow(_) {
-      panic("a change of nothing can't overflow")
-    }
+    request = Request { receipt: Counters.give_up(lane, @key), change: 0, reads }
+    _ = @coordinate(request) catch Overflow(_) { panic("a change of nothing can't overflow") }
   }
 
   bounds
 }
 
 // This goes around a third time only if another thread has ended its gather and dealt again.
-fn Counter.coordinate(self, request: Request, receipt: Receipt) -> Crossing? {
-  var answer = Counters.submit(@home(), @key, request, receipt)
+fn Counter.coordinate(self, request: Request) -> Crossing? {
+  var answer = Counters.submit(@home(), @key, request)
   loop {
     match take answer {
       :changed(crossing, offered) => {
-        if offered is some(offer) { Counters.renew(request.lane, @key, offer) }
+        if offered is some(offer) { Counters.renew(offer.lane, @key, offer) }
         return crossing
       }
       :recall(recalls) => answer = Counters.resubmit(@home(), @key, request, @seal(recalls))

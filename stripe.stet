@@ -31,7 +31,8 @@ pub data Bounds { low: Int, high: Int }
 // A window is the coordinator's promise to keep the total in a range while the stripe is open. It
 // lets the stripe give quick bounds by itself.
 pub data Offer { lane: u8, ticket: Int, allowance: Allowance, window: Bounds? = none }
-  where allowance.up + allowance.down <= Int.max_value()
+  where allowance.up + allowance.down <= Int.max_value(),
+    if window is some(range) { range.low + allowance.down + allowance.up <= range.high }
 
 // Where a stripe stood when it was sealed.
 pub data Receipt { lane: u8, ticket: Int = 0, level: Amount = 0 }
@@ -51,16 +52,16 @@ pub type Stripe {
 
   // How much its bounds have been read lately. A read adds 4, and each offer halves it.
   pub readonly reads: u8 = 0,
-} where level <= span
+} where level <= span, base.low <= base.high, base.high + span <= Int.max_value()
 
 pub fn Stripe.unused(generation: u32 = 0) -> Stripe { Stripe { generation } }
 
 // Records a change if the allowance covers it. If not, the allowance has run out, and this seals
 // the stripe. A withdrawal frees room for additions, and the other way round.
 pub fn Stripe.spend(edit self, change: Change) -> Bool {
-  tested claim result == (not old @is_sealed and 0 <= old @level + change <= @span)
-  tested claim @level == old @level + if result { change } else { 0 }
-  tested claim @is_sealed == not result and @span == old @span and @ticket == old @ticket
+  claim result == (not old @is_sealed and 0 <= old @level + change <= @span)
+  claim @level == old @level + if result { change } else { 0 }
+  claim @is_sealed == not result and @span == old @span and @ticket == old @ticket
   claim never allocates
 
   if @is_sealed or not (-@level <= change <= @span - @level) {
@@ -115,4 +116,4 @@ pub fn Stripe.receipt(self, lane: u8) -> Receipt {
 }
 
 // What a thread brings to the coordinator when its stripe can't help.
-pub data Request { lane: u8, change: Change, reads: u8 = 0 }
+pub data Request { receipt: Receipt, change: Change, reads: u8 = 0 }

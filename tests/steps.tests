@@ -24,11 +24,12 @@ fn pick<T: Copy>(items: [T], edit rng: random.Rng) -> T? {
 fn World.step(edit self, edit rng: random.Rng) {
   lane = u8(rng.below(@stripes.size))
   change = if rng.below(30) == 0 { rng.between(-300, 300) } else { rng.between(-8, 20) }
-  request = Request { lane, change, reads: u8(100 * rng.below(3)) }
+  receipt = pick(@receipts, edit rng) else Receipt { lane }
+  request = Request { receipt, change, reads: u8(100 * rng.below(3)) }
   match rng.below(40) {
     0 => _ = @coordinator.start_gather()
     1 => {
-      total = @coordinator.finish_gather(@receipts.last_items(4))
+      total = @coordinator.finish_gather()
       if @coordinator.is_exact() { expect total == @total }
     }
     2..=7 => if pick(@offers, edit rng) is some(made) {
@@ -36,11 +37,9 @@ fn World.step(edit self, edit rng: random.Rng) {
       @receipts.push(@stripes[made.lane].receipt(made.lane))
     }
     8..=15 => if pick(@offers, edit rng) is some(made) { @stripes[made.lane].renew(made) }
-    16..=20 => {
-      receipt = pick(@receipts, edit rng) else Receipt { lane }
-      @hear(change, @coordinator.submit(request, receipt))
-    }
-    21..=23 => @hear(change, @coordinator.resubmit(request, @receipts.last_items(4)))
+    16..=19 => @hear(change, @coordinator.submit(request))
+    20..=21 => @hear(change, @coordinator.resubmit(request))
+    22..=25 => _ = @coordinator.settle(receipt)
     else => if @stripes[lane].spend(change) {
       @total += change
     } else {
