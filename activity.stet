@@ -45,7 +45,7 @@ pub type Activity {
 // A part of an amount, where 2^32 would be all of it.
 type Fraction = u32
 
-// The parts of a budget that a thread should get.
+// The parts of a budget that a thread should get. The margin is 0 if it's to have no window.
 pub type Plan { up: Fraction = 0, down: Fraction = 0, margin: Fraction = 0 }
 
 pub fn Traffic.new() -> Traffic { Traffic {} }
@@ -102,19 +102,21 @@ pub fn Activity.share(self, threads: Threads) -> F32 {
 }
 
 // Divides a share between the two directions.
-pub fn Activity.plan(self, share: F32, is_near: Bool = false) -> Plan {
+pub fn Activity.plan(self, share: F32, is_near: Bool = false, has_window: Bool = false) -> Plan {
   least = if is_near { reverse_part_near } else { reverse_part }
   downward = (@down / max(@up + @down, F32.smallest_normal())).clamp(least, 1.0 - least)
   Plan {
     up: fraction(share * (1.0 - downward)),
     down: fraction(share * downward),
-    margin: fraction(@falling.clamp(least, 1.0 - least)),
+    margin: if has_window { fraction(@falling.clamp(least, 1.0 - least)) } else { 0 },
   }
 }
 
 pub fn Plan.nothing() -> Plan { Plan {} }
 
 pub fn Plan.share(self) -> F32 { (F32(@up) + F32(@down)) / 4_294_967_296.0 }
+
+pub fn Plan.has_window(self) -> Bool { @margin > 0 }
 
 pub fn Plan.allowance(self, budget: Amount) -> Allowance {
   Allowance { up: part_of(budget, @up), down: part_of(budget, @down) }

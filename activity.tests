@@ -77,6 +77,6 @@ test "a window leaves room on the side that the total has been moving to" {
   traffic = Traffic.new()
   var activity = traffic.newcomer(1, 0, 1)
   for time in 1..20 { traffic.age(edit activity, time * step) }
-  margin = activity.plan(1.0).margin_of(1000)
+  margin = activity.plan(1.0, has_window: true).margin_of(1000)
   expect if step > 0 { margin < 50 } else { margin > 950 }
 }

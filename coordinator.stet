@@ -6,6 +6,8 @@
 // A visit costs about as much as the cache lines that it takes from other cores. So the usual one
 // writes only `Busy`, which fills one line, and its own thread's `Seat`, which fills another.
 
+part effects
+
 must only panic explicitly
 
 import hint
@@ -53,11 +55,11 @@ fn Seat.is_holding(self) -> Bool { @allowance != Allowance {} }
 type Busy { ledger: Ledger, traffic: Traffic = Traffic.new(), visits: Int = 0 }
 
 pub type Coordinator {
-  tally: Tally,  // Its total is brought up to date only when a change needs it.
-  ceiling: Int,
+  pub readonly tally: Tally,  // Its total is brought up to date only when a change needs it.
+  pub readonly ceiling: Int,
   pub readonly max_spread: Amount,
   pub readonly gathers: Int = 0,
-  threads: Threads,
+  pub readonly threads: Threads,
   busy: Box<Busy>,
   seats: List<Seat> = [],
   last_sweep: Int = 0,
@@ -75,7 +77,8 @@ pub type Coordinator {
       == @seats.count(seat => seat.window is some(held) and held == window)
   }
   claim every seat in @seats {
-    0 <= seat.ticket <= @busy.visits and if seat.window is not none { seat.is_holding() }
+    0 <= seat.ticket <= @busy.visits
+      and if seat.is_holding() { seat.ticket > 0 } else { seat.window is none }
   }
 
 pub fn Coordinator.new(take tally: Tally, max_spread: Amount, threads: Threads) -> Coordinator {
@@ -102,29 +105,48 @@ pub fn Coordinator.would_give_window(self, lane: u8, reads: u8) -> Bool {
   not @is_exact() and @patience is none and @deserves_window(seat.plan.share(), reads)
 }
 
-// Takes in a request's receipt, and makes its change unless some stripes have to be gathered first.
-pub fn Coordinator.submit(edit self, request: Request) -> Answer fails Overflow {
-  lane = request.receipt.lane
+// Makes a change, unless some stripes have to be gathered first. Settle its receipt before this,
+// and say whether that ended an allowance.
+pub inline fn Coordinator.submit(edit self, request: Request, has_run_out: Bool) -> Answer
+    fails Overflow {
+  claim if fails {
+    @keeps_books(old self) and (old self).overflows(request.change)
+  } else {
+    @has_answered(old self, request.change, result)
+  }
+
   @busy.visits += 1
-  had_window = @seats.get(lane)?.window is not none
-  has_run_out = @settle(request.receipt) and request.change != 0
 
   // Most visits end here, and other threads are waiting, so this does as little as it can.
-  if has_run_out and @seats[lane].top_ups_left > 0 and @can_top_up(request.change) {
+  lane = request.receipt.lane
+  if has_run_out and @can_top_up(lane, request.change) {
     @seats[lane].top_ups_left -= 1
     @busy.ledger.shift(request.change)
     @busy.traffic.record(edit @seats[lane].activity, request.change, @max_spread)
-    return :changed(none, @deal(lane, had_window))
+    return :changed(none, @deal(lane))
   }
 
   @consider(request, has_run_out)
 }
 
-inline fn Coordinator.can_top_up(self, change: Change) -> Bool {
-  @patience is none and not @is_closing and not @is_near() and @slack().covers(change)
+inline fn Coordinator.can_top_up(self, lane: u8, change: Change) -> Bool {
+  seat = @seats.get(lane) else return false
+  seat.top_ups_left > 0
+    and not seat.is_holding()
+    and @patience is none
+    and not @is_closing
+    and not @is_near()
+    and @slack().covers(change)
 }
 
 fn Coordinator.consider(edit self, request: Request, has_run_out: Bool) -> Answer fails Overflow {
+  proved require @has_fresh_ticket()
+  claim if fails {
+    @keeps_books(old self) and (old self).overflows(request.change)
+  } else {
+    @has_answered(old self, request.change, result)
+  }
+
   hint.no_inline()
   change = request.change
   @busy.traffic.note_size(change)
@@ -149,6 +171,12 @@ fn Coordinator.consider(edit self, request: Request, has_run_out: Bool) -> Answe
 
 // Brings a change again, once the receipts that were asked for have been settled.
 pub fn Coordinator.resubmit(edit self, request: Request) -> Answer fails Overflow {
+  claim if fails {
+    @keeps_books(old self) and (old self).overflows(request.change)
+  } else {
+    @has_answered(old self, request.change, result)
+  }
+
   @busy.visits += 1
   if @is_exact() {
     @end_gather()
@@ -161,6 +189,8 @@ pub fn Coordinator.resubmit(edit self, request: Request) -> Answer fails Overflo
 
 // Stops dealing until every allowance is back, and returns the offers that are out.
 pub fn Coordinator.start_gather(edit self) -> List<Offer> {
+  claim @keeps_books(old self) and every offer in result { @is_out(offer) }
+
   if @patience is none { @gathers += 1 }
   @patience = gather_patience
   @offers(_ => true)
@@ -183,6 +213,10 @@ fn Coordinator.end_gather(edit self) {
 
 // Takes in what a sealed stripe spent. A receipt that comes late or twice does nothing.
 pub inline fn Coordinator.settle(edit self, receipt: Receipt) -> Bool {
+  claim result
+    == (receipt.ticket == (old self).ticket(receipt.lane) and (old self).span(receipt.lane) > 0)
+  claim if result { @has_settled(old self, receipt) } else { @keeps_books(old self) }
+
   budget = @budget()
   edit seat = @seats.get(receipt.lane) else return false
   if seat.ticket != receipt.ticket or not seat.is_holding() { return false }
@@ -197,6 +231,8 @@ pub inline fn Coordinator.settle(edit self, receipt: Receipt) -> Bool {
 }
 
 fn Coordinator.offers(self, is_wanted: fn(Seat) -> Bool) -> List<Offer> {
+  claim every offer in result { @is_out(offer) }
+
   var offers = List<Offer>()
   for lane, seat in @seats {
     if seat.is_holding() and is_wanted(seat) {
@@ -209,6 +245,12 @@ fn Coordinator.offers(self, is_wanted: fn(Seat) -> Bool) -> List<Offer> {
 
 fn Coordinator.make(edit self, request: Request) -> Answer fails Overflow {
   proved require @is_exact() or @slack().covers(request.change)
+  proved require @has_fresh_ticket()
+  claim if fails {
+    @keeps_books(old self) and (old self).overflows(request.change)
+  } else {
+    @has_answered(old self, request.change, result)
+  }
 
   var crossing: Crossing? = none
   if @busy.ledger.room(@ceiling).covers(request.change) {
@@ -225,6 +267,9 @@ fn Coordinator.make(edit self, request: Request) -> Answer fails Overflow {
 }
 
 fn Coordinator.plan_and_deal(edit self, request: Request) -> Offer? {
+  proved require @has_fresh_ticket()
+  claim @has_dealt(old self, result)
+
   lane = request.receipt.lane
   if lane >= @threads {
     panic("a counter is used under the `with` that it was opened in")
@@ -248,18 +293,19 @@ fn Coordinator.plan_and_deal(edit self, request: Request) -> Offer? {
   share = if is_windowed { earned / 2.0 } else { earned }
   edit seat = @seats[lane]
   is_steady = is_fair_sample and (share - seat.plan.share()).abs() < share / 6.0
-  seat.plan = seat.activity.plan(share, is_near)
+  seat.plan = seat.activity.plan(share, is_near, has_window)
 
   // Threads that share a lane can come here while its allowance is out.
   is_refused = seat.is_holding() or @patience is not none or @is_closing
   seat.was_short = is_refused or 0.75 * share * F32(budget) > F32(budget - @busy.ledger.width())
   seat.top_ups_left = if is_steady and not seat.was_short { top_ups_per_plan } else { 0 }
-  if is_refused { none } else { @deal(lane, has_window) }
+  if is_refused { none } else { @deal(lane) }
 }
 
 // Deals as much of a thread's plan as is free.
-inline fn Coordinator.deal(edit self, lane: u8, has_window: Bool) -> Offer? {
-  proved require lane < @seats.size and not @seats[lane].is_holding()
+inline fn Coordinator.deal(edit self, lane: u8) -> Offer? {
+  proved require lane < @seats.size and not @seats[lane].is_holding() and @has_fresh_ticket()
+  claim @has_dealt(old self, result)
 
   budget = @budget()
   slack = @slack()
@@ -273,7 +319,7 @@ inline fn Coordinator.deal(edit self, lane: u8, has_window: Bool) -> Offer? {
   seat.allowance = allowance
   ledger.deal(allowance)
   var offer = Offer { lane, ticket: seat.ticket, allowance }
-  if has_window {
+  if seat.plan.has_window() {
     spare = min(free - allowance.up - allowance.down, ledger.room(@ceiling).down)
     window = ledger.hold_window(seat.plan.margin_of(spare))
     seat.window = window

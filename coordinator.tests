@@ -23,7 +23,9 @@ fn lanes_in(answer: Answer) -> List<u8> {
 }
 
 fn Coordinator.ask(edit self, lane: u8, change: Change, own: Receipt? = none) -> Answer {
-  @submit(Request { receipt: own else Receipt { lane }, change })
+  receipt = own else Receipt { lane }
+  has_run_out = @settle(receipt)
+  @submit(Request { receipt, change }, has_run_out)
 }
 
 fn Coordinator.ask_again(edit self, lane: u8, change: Change, receipts: [Receipt]) -> Answer {
@@ -181,7 +183,7 @@ fn start_with_windows(max_spread: Amount) -> (Coordinator, List<Offer>) {
   var coordinator = Coordinator.new(Tally.new([], 0), max_spread, 2), offers = List<Offer>()
   for lane in [u8(0), 1] {
     request = Request { receipt: Receipt { lane }, change: 0, reads: 4 }
-    offers.push(offer_in(coordinator.submit(request)))
+    offers.push(offer_in(coordinator.submit(request, false)))
   }
 
   (coordinator, offers)

@@ -85,7 +85,9 @@ pub Lane is Counters {
   }
 
   fn submit(edit self, _lane: Int, key: Key, request: Request) -> Answer fails Closed | Overflow {
-    @coordinators.at(key).submit(request)
+    edit coordinator = @coordinators.at(key)
+    has_run_out = coordinator.settle(request.receipt) and request.change != 0
+    coordinator.submit(request, has_run_out)
   }
 
   fn resubmit(edit self, _lane: Int, key: Key, request: Request, receipts: [Receipt]) -> Answer

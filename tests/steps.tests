@@ -37,7 +37,10 @@ fn World.step(edit self, edit rng: random.Rng) {
       @receipts.push(@stripes[made.lane].receipt(made.lane))
     }
     8..=15 => if pick(@offers, edit rng) is some(made) { @stripes[made.lane].renew(made) }
-    16..=19 => @hear(change, @coordinator.submit(request))
+    16..=19 => {
+      has_run_out = @coordinator.settle(receipt)
+      @hear(change, @coordinator.submit(request, has_run_out))
+    }
     20..=21 => @hear(change, @coordinator.resubmit(request))
     22..=25 => _ = @coordinator.settle(receipt)
     else => if @stripes[lane].spend(change) {

@@ -1,0 +1,132 @@
+// The terms in which the coordinator's claims say what each call does. None of this is ever run.
+
+part of coordinator
+
+pub spec fn Coordinator.low(self) -> Int { @busy.ledger.low }
+pub spec fn Coordinator.high(self) -> Int { @busy.ledger.high }
+
+// What a lane was last offered. The allowance is nothing once it has been settled.
+pub spec fn Coordinator.ticket(self, lane: Int) -> Int { @seats.get(lane)?.ticket else 0 }
+pub spec fn Coordinator.up(self, lane: Int) -> Int { @seats.get(lane)?.allowance.up else 0 }
+pub spec fn Coordinator.down(self, lane: Int) -> Int { @seats.get(lane)?.allowance.down else 0 }
+pub spec fn Coordinator.span(self, lane: Int) -> Int { @up(lane) + @down(lane) }
+
+// Where a lane's window starts, if it holds one.
+pub spec fn Coordinator.floor(self, lane: Int) -> Int? {
+  @busy.ledger.floors[try @seats.get(lane)?.window]
+}
+
+pub spec fn Coordinator.has_promised(self, lane: Int, low: Int, high: Int) -> Bool {
+  @floor(lane) is some(floor) and low == floor and high == min(floor + @max_spread, @ceiling)
+}
+
+// Whether this is an offer that has yet to be settled.
+pub spec fn Coordinator.is_out(self, offer: Offer) -> Bool {
+  offer.lane < @threads
+    and offer.ticket == @ticket(offer.lane)
+    and offer.allowance.up == @up(offer.lane)
+    and offer.allowance.down == @down(offer.lane)
+    and @span(offer.lane) > 0
+    and if offer.window is some(window) { @has_promised(offer.lane, window.low, window.high) }
+}
+
+spec fn Coordinator.has_fresh_ticket(self) -> Bool {
+  @busy.visits > 0 and every seat in @seats { seat.ticket < @busy.visits }
+}
+
+pub spec fn Coordinator.overflows(self, change: Int) -> Bool {
+  @low() == @high() and not (Int.min_value() <= @low() + change <= Int.max_value())
+}
+
+// Whether all lanes but one hold what they held before. For all of them, pass -1.
+pub spec fn Coordinator.keeps_lanes(self, before: Coordinator, except: Int) -> Bool {
+  @threads == before.threads
+    and @max_spread == before.max_spread
+    and @tally.milestones == before.tally.milestones
+    and (@ceiling == before.ceiling or before.low() == before.high())
+    and every lane in 0..@threads {
+      lane == except
+        or (@ticket(lane) == before.ticket(lane)
+          and @up(lane) == before.up(lane)
+          and @down(lane) == before.down(lane)
+          and @floor(lane) == before.floor(lane))
+    }
+}
+
+pub spec fn Coordinator.keeps_books(self, before: Coordinator) -> Bool {
+  @keeps_lanes(before, -1) and @low() == before.low() and @tally.fired == before.tally.fired
+}
+
+pub spec fn Coordinator.has_settled(self, before: Coordinator, receipt: Receipt) -> Bool {
+  @keeps_lanes(before, receipt.lane)
+    and @ticket(receipt.lane) == receipt.ticket
+    and @span(receipt.lane) == 0
+    and @low() == before.low() + receipt.level
+    and @tally.fired == before.tally.fired
+}
+
+// Whether the total has moved by `change`, and the only other news is this offer, if there is one.
+pub spec fn Coordinator.has_offered(
+  self,
+  before: Coordinator,
+  change: Int,
+  offered: Offer?,
+) -> Bool {
+  offer = offered else return @keeps_lanes(before, -1) and @low() == before.low() + change
+  @keeps_lanes(before, offer.lane)
+    and @is_out(offer)
+    and before.span(offer.lane) == 0
+    and before.ticket(offer.lane) < offer.ticket
+    and @low() + offer.allowance.down == before.low() + change
+}
+
+spec fn Coordinator.has_dealt(self, before: Coordinator, offered: Offer?) -> Bool {
+  @has_offered(before, 0, offered)
+    and @ceiling == before.ceiling
+    and @tally.fired == before.tally.fired
+}
+
+// Only an exact counter fires milestones, and then just those that this change carried it to.
+pub spec fn Coordinator.has_fired(
+  self,
+  before: Coordinator,
+  change: Int,
+  crossed: Crossing?,
+) -> Bool {
+  crossing = crossed else return @tally.fired == before.tally.fired
+  before.low() == before.high()
+    and @tally.fired > before.tally.fired
+    and crossing.total == before.low() + change
+    and crossing.milestones == @tally.milestones[before.tally.fired..@tally.fired]
+    and every i in before.tally.fired..@tally.fired {
+      before.low() < @tally.milestones[i] <= crossing.total
+    }
+}
+
+pub spec fn Coordinator.has_answered(
+  self,
+  before: Coordinator,
+  change: Int,
+  answer: Answer,
+) -> Bool {
+  match answer {
+    :changed(crossing, offer) => @has_offered(before, change, offer)
+      and @has_fired(before, change, crossing)
+      and not before.overflows(change)
+    :recall(offers) => before.low() < before.high()
+      and @keeps_books(before)
+      and every offer in offers { @is_out(offer) }
+  }
+}
+
+// The range is as wide as all the lanes' allowances.
+pub proof fn width_is_all_spans(coordinator: Coordinator) {
+  claim coordinator.high() - coordinator.low()
+    == range_list(0, coordinator.threads).sum(lane => coordinator.span(lane))
+}
+
+pub proof fn windows_hold(coordinator: Coordinator, lane: Int) {
+  claim if coordinator.floor(lane) is some(floor) {
+    floor <= coordinator.low() and coordinator.high() <= floor + coordinator.max_spread
+  }
+}

@@ -1,0 +1,272 @@
+// This file is only here for its proofs, and the package's users can't import it.
+//
+// A thread holds one lock at a time, so however threads interleave, a counter goes through some
+// list of single steps. The claims here cover every such list, and call the package's real
+// functions.
+//
+// Between steps, a thread carries offers and receipts, and may be paused for any length of time.
+// `could_be_offer` and `could_be_receipt` say what those can be. Each is proved to hold of one when
+// it's made, and to go on holding after any step.
+
+import ./activity { Threads }
+import ./coordinator { Answer, Coordinator }
+import ./stripe { Amount, Bounds, Change, Offer, Receipt, Request, Stripe }
+import ./tally { Crossing, Tally }
+
+pub type Step =
+  | spend(u8, Change)
+  | give_up(u8)
+  | note_read(u8)
+  | renew(Offer)
+  | seal(Offer)
+  | settle(Receipt)  // Real calls settle and then do one of the next few under the same lock.
+  | submit(Request, Bool)
+  | resubmit(Request)
+  | start_gather
+  | finish_gather
+  | stop_dealing
+
+// What the thread that took a step is told.
+pub type Outcome = changed(Change, Crossing?, Offer?) | recall(List<Offer>) | unchanged
+
+// All of one counter's state, without the locks.
+pub type Whole { coordinator: Coordinator, stripes: List<Stripe> }
+  claim @stripes.size == @coordinator.threads
+  claim every lane, stripe in @stripes { is_accounted_for(@coordinator, lane, stripe) }
+
+// Whether a stripe has taken up an offer that has yet to be settled.
+spec fn is_current(coordinator: Coordinator, lane: Int, stripe: Stripe) -> Bool {
+  stripe.ticket == coordinator.ticket(lane) and coordinator.span(lane) > 0
+}
+
+// A stripe is either within the offer that the coordinator remembers, or sealed and no later.
+spec fn is_accounted_for(coordinator: Coordinator, lane: Int, stripe: Stripe) -> Bool {
+  if not is_current(coordinator, lane, stripe) {
+    return stripe.is_sealed and 0 <= stripe.ticket <= coordinator.ticket(lane)
+  }
+
+  stripe.span == coordinator.span(lane)
+    and if stripe.has_window {
+      coordinator.has_promised(lane, stripe.base.low, stripe.base.high + stripe.span)
+    }
+}
+
+// How far above the bottom of its allowance a lane stands.
+spec fn Whole.level(self, lane: Int) -> Int {
+  if @stripes.get(lane) is some(stripe) and is_current(@coordinator, lane, stripe) {
+    stripe.level
+  } else {
+    @coordinator.down(lane)
+  }
+}
+
+spec fn Whole.levels(self, lanes: Int) -> Int { range_list(0, lanes).sum(lane => @level(lane)) }
+
+pub spec fn Whole.total(self) -> Int { @coordinator.low() + @levels(@stripes.size) }
+
+pub spec fn Whole.could_be_offer(self, held: Offer) -> Bool {
+  held.lane < @stripes.size
+    and (held.ticket <= @stripes[held.lane].ticket or @coordinator.is_out(held))
+}
+
+pub spec fn Whole.could_be_receipt(self, held: Receipt) -> Bool {
+  held.lane < @stripes.size
+    and (held.ticket == 0
+      or held.ticket < @stripes[held.lane].ticket
+      or (held.ticket == @stripes[held.lane].ticket
+        and @stripes[held.lane].is_sealed
+        and held.level == @stripes[held.lane].level))
+}
+
+pub spec fn Whole.milestones(self) -> [Int] { @coordinator.tally.milestones }
+pub spec fn Whole.fired(self) -> Int { @coordinator.tally.fired }
+
+pub proof fn receipts_start_out_possible(whole: Whole, lane: u8) {
+  require lane < whole.stripes.size
+  claim whole.could_be_receipt(whole.stripes[lane].receipt(lane))
+}
+
+pub spec fn Whole.is_possible(self, step: Step) -> Bool {
+  match step {
+    :spend(lane, _) | :give_up(lane) | :note_read(lane) => lane < @stripes.size
+    :renew(offer) | :seal(offer) => @could_be_offer(offer)
+    :settle(receipt) => @could_be_receipt(receipt)
+    :submit(_, _) | :resubmit(_) | :start_gather | :finish_gather | :stop_dealing => true
+  }
+}
+
+pub fn Whole.open(take tally: Tally, max_spread: Amount, threads: Threads) -> Whole {
+  claim result.total() == tally.total and result.milestones() == tally.milestones
+  claim result.fired() == tally.fired and result.coordinator.max_spread == max_spread
+
+  Whole {
+    coordinator: Coordinator.new(tally, max_spread, threads),
+    stripes: List.filled(threads, Stripe.unused()),
+  }
+}
+
+pub fn Whole.take_step(edit self, step: Step) -> Outcome {
+  proved require @is_possible(step)
+
+  // No change is lost or counted twice.
+  claim @total() == (old self).total() + if result is :changed(change, _, _) { change } else { 0 }
+
+  claim @coordinator.max_spread == old @coordinator.max_spread
+
+  // An exact counter takes any change whose result fits in an Int.
+  claim if step is :submit(request, _) | :resubmit(request) and (old @coordinator).is_exact() {
+    (result is :changed(_, _, _))
+      == (Int.min_value() <= (old self).total() + request.change <= Int.max_value())
+  }
+
+  // The caller is told of just the milestones that fire, and none ever goes back to pending.
+  claim @milestones() == (old self).milestones() and @fired() >= (old self).fired()
+  claim if result is :changed(_, some(crossing), _) {
+    crossing.milestones == @milestones()[(old self).fired()..@fired()]
+      and crossing.total == @total()
+      and @fired() > (old self).fired()
+  } else {
+    @fired() == (old self).fired()
+  }
+
+  // This very change carried the total to each of them.
+  claim every i in (old self).fired()..@fired() {
+    (old self).total() < @milestones()[i] <= @total()
+  }
+
+  // The offers that this step makes are possible, and what other threads are carrying stays so.
+  claim if result is :changed(_, _, some(offer)) { @could_be_offer(offer) }
+  claim if result is :recall(offers) {
+    every offer in offers { @could_be_offer(offer) }
+  }
+
+  claim every held: Offer {
+    if (old self).could_be_offer(held) { @could_be_offer(held) }
+  }
+
+  claim every held: Receipt {
+    if (old self).could_be_receipt(held) { @could_be_receipt(held) }
+  }
+
+  spec before = self
+  told = @apply(step)
+  proof only_one_level_moved(before, self, lane_of(step, told), @stripes.size)
+  proof total_is_in_range(before, 0)
+  told
+}
+
+// The one lane whose level a step may move.
+spec fn lane_of(step: Step, told: Outcome) -> Int {
+  if told is :changed(_, _, some(offer)) { return offer.lane }
+  match step {
+    :spend(lane, _) => lane
+    :settle(receipt) => receipt.lane
+    else => 0
+  }
+}
+
+fn Whole.apply(edit self, step: Step) -> Outcome {
+  proved require @is_possible(step)
+
+  match step {
+    :spend(lane, change) => if @stripes[lane].spend(change) { return :changed(change, none, none) }
+    :give_up(lane) => @stripes[lane].give_up()
+    :note_read(lane) => @stripes[lane].note_read()
+    :renew(offer) => @stripes[offer.lane].renew(offer)
+    :seal(offer) => @stripes[offer.lane].seal(offer)
+    :settle(receipt) => _ = @coordinator.settle(receipt)
+    :submit(request, has_run_out) => {
+      answer = @coordinator.submit(request, has_run_out) catch _ { return :unchanged }
+      return outcome(request.change, answer)
+    }
+    :resubmit(request) => {
+      answer = @coordinator.resubmit(request) catch _ { return :unchanged }
+      return outcome(request.change, answer)
+    }
+    :start_gather => return :recall(@coordinator.start_gather())
+    :finish_gather => _ = @coordinator.finish_gather()
+    :stop_dealing => @coordinator.stop_dealing()
+  }
+
+  :unchanged
+}
+
+fn outcome(change: Change, take answer: Answer) -> Outcome {
+  match take answer {
+    :changed(crossing, offer) => :changed(change, crossing, offer)
+    :recall(offers) => :recall(offers)
+  }
+}
+
+// However a counter got here, the milestones that were announced are the lowest few, once each, and
+// the total is below all the others. That's so of a new counter, and each step keeps it so.
+pub fn announce(edit whole: Whole, step: Step, edit announced: List<Int>) {
+  proved require whole.is_possible(step) and announced == whole.milestones()[..whole.fired()]
+  claim announced == whole.milestones()[..whole.fired()]
+  claim every i in 1..announced.size { announced[i - 1] < announced[i] }
+  claim every i in whole.fired()..whole.milestones().size { whole.total() < whole.milestones()[i] }
+
+  if whole.take_step(step) is :changed(_, some(crossing), _) {
+    announced.extend(crossing.milestones)
+  }
+
+  proof no_milestone_is_missed(whole)
+}
+
+// The total is below every pending milestone, and would be even if every stripe spent all it could.
+pub proof fn no_milestone_is_missed(whole: Whole) {
+  spec most = whole.coordinator.bounds().high
+
+  claim every i in whole.fired()..whole.milestones().size {
+    whole.total() <= most < whole.milestones()[i]
+  }
+
+  total_is_in_range(whole, 0)
+}
+
+// A stripe's bounds and the coordinator's are each right by themselves, so it doesn't matter what
+// happens between asking one and asking the other.
+pub proof fn bounds_hold(whole: Whole, lane: Size) {
+  require lane < whole.stripes.size
+  claim whole.fits(whole.coordinator.bounds())
+  claim if whole.stripes[lane].bounds() is some(bounds) { whole.fits(bounds) }
+
+  total_is_in_range(whole, lane)
+  coordinator.windows_hold(whole.coordinator, lane)
+}
+
+spec fn Whole.fits(self, bounds: Bounds) -> Bool {
+  bounds.low <= @total() <= bounds.high
+    and bounds.high - bounds.low <= @coordinator.max_spread
+    and every i in @fired()..@milestones().size { bounds.high < @milestones()[i] }
+}
+
+// The other lanes can add no less than nothing to one lane's level, and no more than their spans.
+proof fn total_is_in_range(whole: Whole, lane: Int) {
+  require 0 <= lane < whole.stripes.size
+  claim whole.coordinator.low() + whole.level(lane) <= whole.total()
+  claim whole.total() <= whole.coordinator.high() - whole.coordinator.span(lane) + whole.level(lane)
+
+  coordinator.width_is_all_spans(whole.coordinator)
+  levels_are_within_spans(whole, lane, whole.stripes.size)
+}
+
+proof fn levels_are_within_spans(whole: Whole, lane: Int, lanes: Int) {
+  require 0 <= lane, 0 <= lanes <= whole.stripes.size
+
+  spec spans = range_list(0, lanes).sum(each => whole.coordinator.span(each))
+
+  claim whole.levels(lanes) >= if lane < lanes { whole.level(lane) } else { 0 }
+  claim spans - whole.levels(lanes)
+    >= if lane < lanes { whole.coordinator.span(lane) - whole.level(lane) } else { 0 }
+
+  if lanes > 0 { levels_are_within_spans(whole, lane, lanes - 1) }
+}
+
+proof fn only_one_level_moved(before: Whole, after: Whole, lane: Int, lanes: Int) {
+  require 0 <= lane < lanes
+  require every other in 0..lanes { other == lane or after.level(other) == before.level(other) }
+  claim after.levels(lanes) - after.level(lane) == before.levels(lanes) - before.level(lane)
+
+  sum_differs_at(range_list(0, lanes), lane, each => after.level(each), each => before.level(each))
+}
