@@ -42,3 +42,16 @@ test "a closed counter refuses every call, even once its slot is reused"
   expect ended.close() fails Closed(_)
   expect next.add(1, 7) == Crossing { milestones: [7], total: 7 }
 }
+
+test "quick bounds stay local, whether a thread changes the counter or only reads it"
+    with Counters = for_threads(3) {
+  counter = open([], 10_000)
+  for step in 0..2000 {
+    _ = counter.add(step % 2, 10)
+    if step % 5 == 0 {
+      for reader in 0..3 { _ = counter.bounds(reader) }
+    }
+  }
+
+  expect Counters.stripe_bounds.calls.size == 1200 and Counters.peek.calls.size < 60
+}

@@ -107,6 +107,20 @@ test "rare huge additions don't keep the others from staying local"
     _ = counter.add(step, if step % 1000 == 0 { 1_000_000 } else { 1 })
   }
 
-  // Each costs two visits itself, five for the exact changes after it, and four to fetch offers.
   expect counter.report().visits <= 10 * 11 and counter.report().gathers <= 25
+}
+
+test "a spread of only a dozen changes keeps most of them local"
+    with Counters = milestones.for_threads(4) {
+  counter = milestones.open([], 1000)
+  var rng = random.new(1)
+  for step in 0..10_000 { _ = counter.add(step, rng.between(5, 150)) }
+  expect counter.report().visits < 3500 and counter.report().gathers == 0
+}
+
+test "threads that never come cost the busy ones little"
+    with Counters = milestones.for_threads(64) {
+  counter = milestones.open([], 1000)
+  for step in 0..20_000 { _ = counter.add(16 * (step % 4), 1) }
+  expect counter.report().visits < 200
 }

@@ -134,21 +134,49 @@ fn random_request() -> Request {
   }
 }
 
+// Has three threads make random requests at once, and checks their answers against `plain`.
+fn race(plain: Plain, counter: Counter, choose: fn() -> Request) {
+  var calls = simulate(only: [], () => {
+    scripts = List.filled_by(3, thread => (thread, List.filled_by(8, _ => choose())))
+    cores.map(scripts, ((thread, requests)) => requests.map(request => {
+      concurrency_check.call(request, Timing {}, asked => ask(counter, thread, asked))
+    }))
+  })
+
+  calls.push([concurrency_check.call(Request.total, Timing {}, asked => ask(counter, 0, asked))])
+  history = concurrency_check.merge(calls)
+  expect history.all(call => call.result is not none)
+  expect concurrency_check.find_violation(plain, history, fits) is none
+}
+
 test "threads that race get answers that some order of their calls explains" {
   plain = Plain { total: 0, pending: [each(8, 70), 75, 300], max_spread: 200 }
   with Counters = milestones.for_threads(each(2, 3)) {
-    counter = milestones.open(plain.pending, plain.max_spread)
-    var calls = simulate(only: [], () => {
-      scripts = List.filled_by(3, thread => (thread, List.filled_by(8, _ => random_request())))
-      cores.map(scripts, ((thread, requests)) => requests.map(request => {
-        concurrency_check.call(request, Timing {}, asked => ask(counter, thread, asked))
-      }))
-    })
+    race(plain, milestones.open(plain.pending, plain.max_spread), random_request)
+  }
+}
 
-    calls.push([concurrency_check.call(Request.total, Timing {}, asked => ask(counter, 0, asked))])
-    history = concurrency_check.merge(calls)
-    expect history.all(call => call.result is not none)
-    expect concurrency_check.find_violation(plain, history, fits) is none
+fn request_that_moves_far() -> Request {
+  match Sim.below(12) {
+    0 => :total
+    1..=4 => :bounds
+    5 => :withdraw(Sim.below(200))
+    else => :add(Sim.below(200))
+  }
+}
+
+test "so do threads that give their own bounds, while others move the total out of them" {
+  plain = Plain { total: 3, pending: [each(700, 5000)], max_spread: 400 }
+  with Counters = milestones.for_threads(each(2, 3)) {
+    counter = milestones.open(plain.pending, plain.max_spread)
+
+    // Small changes and many reads earn each thread a window.
+    for thread in 0..3 {
+      _ = counter.add(thread, 1)
+      for _ in 0..20 { _ = counter.bounds(thread) }
+    }
+
+    race(plain, counter, request_that_moves_far)
   }
 }
 
