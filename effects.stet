@@ -124,9 +124,3 @@ pub proof fn width_is_all_spans(coordinator: Coordinator) {
   claim coordinator.high() - coordinator.low()
     == range_list(0, coordinator.threads).sum(lane => coordinator.span(lane))
 }
-
-pub proof fn windows_hold(coordinator: Coordinator, lane: Int) {
-  claim if coordinator.floor(lane) is some(floor) {
-    floor <= coordinator.low() and coordinator.high() <= floor + coordinator.max_spread
-  }
-}

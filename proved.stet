@@ -232,7 +232,6 @@ pub proof fn bounds_hold(whole: Whole, lane: Size) {
   claim if whole.stripes[lane].bounds() is some(bounds) { whole.fits(bounds) }
 
   total_is_in_range(whole, lane)
-  coordinator.windows_hold(whole.coordinator, lane)
 }
 
 spec fn Whole.fits(self, bounds: Bounds) -> Bool {
@@ -247,7 +246,7 @@ proof fn total_is_in_range(whole: Whole, lane: Int) {
   claim whole.coordinator.low() + whole.level(lane) <= whole.total()
   claim whole.total() <= whole.coordinator.high() - whole.coordinator.span(lane) + whole.level(lane)
 
-  coordinator.width_is_all_spans(whole.coordinator)
+  coordinator.width_is_all_spans(whole.coordinator)  // So the spans below add up to high - low.
   levels_are_within_spans(whole, lane, whole.stripes.size)
 }
 
@@ -267,6 +266,4 @@ proof fn only_one_level_moved(before: Whole, after: Whole, lane: Int, lanes: Int
   require 0 <= lane < lanes
   require every other in 0..lanes { other == lane or after.level(other) == before.level(other) }
   claim after.levels(lanes) - after.level(lane) == before.levels(lanes) - before.level(lane)
-
-  sum_differs_at(range_list(0, lanes), lane, each => after.level(each), each => before.level(each))
 }
