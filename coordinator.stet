@@ -56,13 +56,13 @@ type Busy { ledger: Ledger, traffic: Traffic = Traffic.new(), visits: Int = 0 }
 
 pub type Coordinator {
   pub readonly tally: Tally,  // Its total is brought up to date only when a change needs it.
-  pub readonly ceiling: Int,
+  pub readonly ceiling: Int,  // The tally's, kept here so that a visit needn't read its milestones.
   pub readonly max_spread: Amount,
   pub readonly gathers: Int = 0,
   pub readonly threads: Threads,
   busy: Box<Busy>,
-  seats: List<Seat> = [],
-  last_sweep: Int = 0,
+  seats: List<Seat> = [],   // One for each lane, from the first deal on.
+  last_sweep: Int = 0,      // The visit that last looked for idle threads.
   gathered_total: Int = 0,  // The exact total when the last gather ended.
   patience: u8? = none,     // Nothing is dealt while there's a gather, and this counts it down.
   is_closing: Bool = false,
@@ -139,6 +139,9 @@ inline fn Coordinator.can_top_up(self, lane: u8, change: Change) -> Bool {
     and @slack().covers(change)
 }
 
+// Gathers every stripe if an allowance has run out near a milestone, or the change may reach one.
+// Otherwise it recalls just those whose windows the change would leave, or that have gone idle
+// while this thread is short.
 fn Coordinator.consider(edit self, request: Request, has_run_out: Bool) -> Answer fails Overflow {
   proved require @has_fresh_ticket()
   claim if fails {
@@ -243,6 +246,7 @@ fn Coordinator.offers(self, is_wanted: fn(Seat) -> Bool) -> List<Offer> {
   offers
 }
 
+// Makes a change that no allowance or window stands in the way of.
 fn Coordinator.make(edit self, request: Request) -> Answer fails Overflow {
   proved require @is_exact() or @slack().covers(request.change)
   proved require @has_fresh_ticket()

@@ -5,8 +5,9 @@
 // the next milestone, so only a change that doesn't fit has to look at the other threads' stripes.
 //
 // No call holds two locks, since only a trusted package may. A gather seals the stripes one by one,
-// and then hands them to the coordinator. A thread that finds its stripe sealed doesn't wait for
-// that, but does the same gather itself, so one that's paused or stopped holds nobody up.
+// and then hands their receipts to the coordinator. A thread that finds its stripe sealed takes its
+// change to the coordinator and soon does the same gather itself, so one that's paused or stopped
+// between two locks holds nobody up.
 
 pub module
 
@@ -35,9 +36,9 @@ pub type Counter { key: Key, lane_count: Threads }
 // A counter's state at one moment, for tuning and monitoring.
 pub data Report {
   next_milestone: Int?,
-  allowances: List<Allowance>,  // Each thread's, for this round.
-  visits: Int,  // How often a change went to the coordinator. All others used only a local lock.
-  gathers: Int,  // How often the stripes were gathered.
+  allowances: List<Allowance>,  // Each thread's, or nothing if it holds none now.
+  visits: Int,  // How often the coordinator was brought a change, or asked for a reader's window.
+  gathers: Int,  // How often all the stripes were gathered.
 }
 
 // Returns the provider of `Counters`, which has a lock for each thread. Put its `with` around the
@@ -49,8 +50,8 @@ pub fn for_threads(threads: Threads) -> List<Lane> {
 // Opens a counter whose total is `start`. The milestones may come in any order, and have to be
 // above `start` and differ from each other.
 //
-// The two ends of `bounds` are never more than `max_spread` apart. A wider spread makes gathers
-// rarer, so allow at least a few hundred typical amounts for each thread.
+// The two ends of `bounds` are never more than `max_spread` apart. A wider spread makes visits to
+// the coordinator rarer, so allow at least a few hundred typical amounts for each thread.
 pub fn open(milestones: [Int], max_spread: Amount, start: Int = 0) -> Counter fails BadMilestone
     uses Counters {
   lane_count = Counters.lane_count(0)
@@ -81,8 +82,8 @@ pub fn Counter.total(self) -> Int fails Closed uses Counters {
   Counters.finish_gather(@home(), @key, @seal(recalls))
 }
 
-// Returns a range that contains the total, usually with only this thread's lock. Near a milestone
-// the range is a single number.
+// Returns a range that contains the total, without a gather. If `max_spread` is wide, that usually
+// takes only this thread's lock. Near a milestone the range is a single number.
 pub fn Counter.bounds(self, thread: Size) -> Bounds fails Closed uses Counters {
   lane = @lane(thread)
   (local, reads) = Counters.stripe_bounds(lane, @key)
@@ -121,7 +122,8 @@ fn Counter.ask_for_bounds(self, lane: u8, reads: u8) -> Bounds {
   bounds
 }
 
-// This goes around a third time only if another thread has ended its gather and dealt again.
+// The coordinator may recall a few stripes, and then all of them. It asks for more only if another
+// thread has ended that gather and dealt again.
 fn Counter.coordinate(self, request: Request) -> Crossing? {
   var answer = Counters.submit(@home(), @key, request)
   loop {
