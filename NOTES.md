@@ -8,6 +8,9 @@
 - **How tight are quick bounds?** SPEC.md doesn't say. Bounds that reached all the way to a distant
   milestone would tell a reader little, so each counter is opened with a `max_spread`, and the
   allowances together stay within that as well as short of the milestone.
+- **Must every allowance that runs out start a gather?** SPEC.md says so of the shares of the distance
+  to a milestone, and those do. It has no `max_spread`, so where that's the limit, the thread hands
+  in its own stripe and is topped up. Gathering there too made narrow spreads several times slower.
 
 ## Rules that must always hold
 1. No addition or withdrawal is lost or counted twice.
@@ -27,5 +30,8 @@
 - A change that would take the exact total outside an Int fails with `Overflow`, and changes nothing.
 - An amount can't be negative. Passing one is the caller's mistake, and panics.
 - Two threads may act on their milestones out of order, since each does so after its `add` returns.
-- A counter is also exact when it's new or `total` has just been read, until its next change, and for
-  a few changes after an amount that's too large for allowances.
+- A counter is also exact when it's new or `total` has just been read, until its next change, and
+  while `max_spread` covers fewer than about six recent changes.
+- A thread holds an allowance only once it has changed or read the counter, so `report` shows nothing
+  for the others. A gather takes every allowance back.
+- Quick bounds may be the whole `max_spread` wide, even if only one thread uses the counter.

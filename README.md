@@ -5,7 +5,9 @@ milestone, such as the pledge that unlocks a stretch goal.
 The distance to the next milestone is dealt out as allowances, which each thread spends under a lock
 of its own. When one runs out, a coordinator gathers the stripes and deals again, mostly to the
 threads that have been busy. Allowances shrink as the milestone nears, and for the last few changes
-there are none: the coordinator takes each change itself.
+there are none: the coordinator takes each change itself. While a milestone is farther off than the
+counter's `max_spread`, the distance is paid out that much at a time, and a thread that runs out is
+topped up without a gather.
 
 Add the package with `stet add PATH/TO/THIS/FOLDER local/milestones`. It needs no grants.
 
@@ -36,7 +38,7 @@ fn main() {
 | `open(milestones, max_spread, start = 0)` | Returns a `Counter`, a handle that any thread can copy. |
 | `add(thread, amount)` | Adds, and returns the milestones that this reached, if any, with the exact total. |
 | `withdraw(thread, amount)` | Subtracts. A milestone that has fired stays fired. |
-| `bounds(thread)` | Returns a range that contains the total, and is at most `max_spread` wide. Like a change, it usually takes only that thread's lock. |
+| `bounds(thread)` | Returns a range that contains the total, and is at most `max_spread` wide. It takes only that thread's lock if its share of `max_spread` covers about 50 changes, and otherwise asks the coordinator. |
 | `total()` | Returns the exact total. That takes a gather, so use `bounds` for frequent reads. |
 | `report()` | Returns the next milestone, the allowances, and how often the coordinator was needed. |
 | `close()` | Returns the final total and frees the counter. Later calls fail with `Closed`. |
@@ -44,7 +46,7 @@ fn main() {
 - **`thread`** is any number from 0, and wraps around. Threads that share a stripe are slower, but
   just as exact.
 - **`max_spread`** trades tight bounds for speed. Allow at least a few hundred typical amounts for
-  each thread. At 0, the counter is always exact.
+  each thread that's running at once. At 0, the counter is always exact.
 - **Use a counter only under the `with` that it was opened in.** Nothing checks that, and under
   another it could reach the wrong counter, or panic.
 - **Nothing is saved.** After a restart, open the counter with your stored total as `start`, and the
@@ -53,31 +55,47 @@ fn main() {
 demo/main.stet plays out a campaign: `stet build demo/main.stet -o tmp/demo && tmp/demo`.
 
 ## Speed
+These are from a four-core virtual machine, where runs vary by a third or so.
+
+bench/campaign.stet makes 50 million changes of about $90 to 1,000 counters, four fifths of them to
+one, and reads the bounds after every tenth. Here are its seconds and peak memory.
+
+| `max_spread` | 4 threads | 16 threads | 64 threads |
+|-|-:|-:|-:|
+| $1,000 | 6.9 | 7.3 | 8.3 |
+| $10,000 | 1.6 | 1.7 | 2.6 |
+| $100,000 | 0.9 | 0.9 | 1.4 |
+| $1,000,000 | 0.9 | 0.9 | 1.2 |
+| Memory | 2.7 MB | 5.7 MB | 16 MB |
+
+A counter takes about 200 bytes, 8 for each milestone, and up to 112 for each thread. The rest of
+that memory is mostly the threads' own.
+
 bench/main.stet has four threads change one counter as fast as they can. These are nanoseconds for
-each change, over all the threads, on a four-core virtual machine. Runs vary by a third or so.
+each change, over all the threads.
 
 | Load | A total behind one lock | This package |
 |-|-:|-:|
-| 20 milestones | 46 | 14 |
-| The same, with a tenth of the changes withdrawals | 46 | 14 |
-| 2,000 milestones, about 4,000 additions apart | 43 | 26 |
-| Hovering at a milestone, or `max_spread` 0 | 46 | 145 |
-| A `max_spread` of about 20 additions | 43 | 200 |
+| 20 milestones | 52 | 14 |
+| The same, with a tenth of the changes withdrawals | 52 | 15 |
+| 2,000 milestones, about 4,000 additions apart | 54 | 20 |
+| A `max_spread` of about 20 additions | 47 | 75 |
+| Hovering at a milestone, or `max_spread` 0 | 52 | 180 |
 
-So it pays while allowances cover many changes. A counter that stays exact, because it hovers at a
-milestone or its `max_spread` is small, is slower than a single lock.
+So it pays while allowances cover many changes. A counter that stays exact or nearly so, because it
+hovers at a milestone or its `max_spread` is small, is slower than a single lock.
 
 ## What's proved
 A call holds one lock at a time. proved.stet runs the real stripes and coordinator through any list
-of those locked steps, including steps from a thread that was paused for many rounds.
+of those locked steps, including steps from a thread that was paused for any length of time.
 - No change is lost or counted twice.
 - Each milestone is announced at most once, to the addition that carried the total to it, and the
   total never reaches one that isn't announced.
 - All the allowances together fall short of the next milestone.
 - Quick bounds contain the total, and are at most `max_spread` wide.
-- A stripe takes any change that its allowance covers, without allocating. An exact counter takes
+- An open stripe takes any change that its allowance covers, without allocating. An exact counter takes
   any change that doesn't overflow.
-- No sum or index in the package panics, short of a count that passes 2^63. Five explicit panics
+- No sum or index in the package panics, short of a count that passes 2^63. Seven explicit panics
   check its own bookkeeping at run time.
 
 ## What's only tested
@@ -86,7 +104,9 @@ of those locked steps, including steps from a thread that was paused for many ro
   races are compared with a plain counter, and test/stress.stet races up to 256 real threads.
 - **That most changes stay local:** over 98% with up to 16 threads, under even, skewed and bursty
   traffic, and with withdrawals.
+- **That quick bounds stay local** under a wide `max_spread`, even for a thread that only reads.
 - **That allowances follow recent activity,** and shrink to nothing at a milestone.
 
 A change retries if another thread finishes its gather first and deals again. Some thread always
-gets ahead, but there's no fixed limit on one call's retries.
+gets ahead, but there's no fixed limit on one call's retries. A gather also waits for any thread that
+the system has paused inside its own lock, which slows programs with more threads than cores.
