@@ -10,7 +10,6 @@ part effects
 
 must only panic explicitly
 
-import hint
 import ./activity { Activity, Plan, Threads, Traffic }
 import ./ledger { Ledger, Window, window_count }
 import ./stripe { Allowance, Amount, Bounds, Change, Offer, Receipt, Request }
@@ -150,7 +149,6 @@ fn Coordinator.consider(edit self, request: Request, has_run_out: Bool) -> Answe
     @has_answered(old self, request.change, result)
   }
 
-  hint.no_inline()
   change = request.change
   @busy.traffic.note_size(change)
   if @is_exact() {

@@ -2,7 +2,6 @@
 
 must only panic explicitly
 
-import hint
 import ./coordinator { Coordinator }
 import ./stripe { Stripe }
 
@@ -92,7 +91,6 @@ pub inline fn Stripes.get_or_make(edit self, key: Key) -> edit Stripe fails Clos
 fn Stripes.make_room(edit self, position: Size) {
   claim position < @list.size
 
-  hint.no_inline()
   capacity = max(1 << u64(position).bit_width(), fewest_stripes)
   @list.reserve(max(capacity - @list.size, 0))
   @list.grow_to(position + 1, Stripe.unused())
