@@ -14,6 +14,27 @@ test "counters don't affect each other" with Counters = for_threads(2) {
   expect counters.map(counter => counter.total()) == [59, 69, 79, 89, 99]
 }
 
+test "thousands of counters keep their own totals, as some close and others take their places"
+    with Counters = for_threads(2) {
+  var counters = List.filled_by(5000, i => open([i + 3], 1000, start: i))
+  for counter in counters { _ = counter.add(0, 1) }
+
+  var closed = List<Counter>()
+  for i in 0..counters.size by 3 {
+    expect counters[i].close() == i + 1
+    closed.push(counters[i])
+  }
+
+  for i in 0..counters.size by 3 { counters[i] = open([i + 3], 1000, start: i + 1) }
+  for counter in closed { expect counter.add(0, 1) fails Closed(_) }
+  for i, counter in counters {
+    expect counter.add(1, 1) is none
+    expect counter.add(0, 1) == Crossing { milestones: [i + 3], total: i + 3 }
+  }
+
+  for i, counter in counters { expect counter.close() == i + 3 }
+}
+
 test "a milestone that could never fire is refused" with Counters = for_threads(2) {
   expect open([5, 5], 10) fails :repeated(5)
   expect open([5], 10, start: 5) fails :already_reached(5)

@@ -10,7 +10,7 @@ import ./stripe { Stripe }
 pub const home_count = 64
 
 // A position is used again with the next generation, so an old key can't reach a new counter.
-pub type Key { position: Size, generation: u32 }
+pub type Key { pub readonly position: Size, pub readonly generation: u32 }
 
 pub fn Key.home(self) -> Size { @position % home_count }
 
@@ -18,9 +18,36 @@ fn Key.place_in_home(self) -> Size { @position / home_count }
 
 pub type KeyPool { vacant: List<Key> = [], positions: Size = 0 }
 
-pub fn KeyPool.new() -> KeyPool { KeyPool {} }
+// Whether a position has been given out, and not freed since.
+pub spec fn KeyPool.is_taken(self, position: Int) -> Bool {
+  position < @positions and every key in @vacant { key.position != position }
+}
+
+// This stays true unless a key is freed twice.
+pub spec fn KeyPool.is_valid(self) -> Bool {
+  every i, key in @vacant {
+    key.position < @positions and every j in 0..i { @vacant[j].position != key.position }
+  }
+}
+
+pub fn KeyPool.new() -> KeyPool {
+  claim result.is_valid()
+
+  KeyPool {}
+}
 
 pub fn KeyPool.new_key(edit self) -> Key {
+  // No two counters have the same position at once.
+  claim if (old self).is_valid() {
+    @is_valid() and not (old self).is_taken(result.position) and @is_taken(result.position)
+  }
+
+  claim every other: Size {
+    if (old self).is_taken(other) { @is_taken(other) }
+  }
+
+  claim if result.position < old @positions { (old @vacant).has(result) }
+
   @vacant.pop() else {
     @positions = Size.of(@positions + 1) else panic("each position takes memory")
     Key { position: @positions - 1, generation: 0 }
@@ -30,6 +57,15 @@ pub fn KeyPool.new_key(edit self) -> Key {
 // Call this only once the key's counter is closed. A position that has run out of generations is
 // never used again.
 pub fn KeyPool.free(edit self, key: Key) {
+  claim if (old self).is_valid() and (old self).is_taken(key.position) { @is_valid() }
+  claim every other: Size {
+    other == key.position or @is_taken(other) == (old self).is_taken(other)
+  }
+
+  claim every next in @vacant {
+    (old @vacant).has(next) or (next.position == key.position and next.generation > key.generation)
+  }
+
   if key.generation.checked_add(1) is some(generation) { @vacant.push(Key { ..key, generation }) }
 }
 
@@ -47,12 +83,34 @@ pub type Coordinators { slots: List<CoordinatorSlot?> = [] }
 
 pub fn Coordinators.new() -> Coordinators { Coordinators {} }
 
+pub spec fn Coordinators.find(self, key: Key) -> Coordinator? {
+  if @at(key) returns found { found } else { none }
+}
+
+// Whether each key that shares a home with this one, but not a position, finds what it did before.
+pub spec fn Coordinators.keeps_others(self, before: Coordinators, key: Key) -> Bool {
+  every other: Key {
+    if other.home() == key.home() and other.position != key.position {
+      identical(@find(other), before.find(other))
+    }
+  }
+}
+
 pub fn Coordinators.open(edit self, key: Key, take coordinator: Coordinator) {
+  claim identical(@find(key), some(old coordinator)) and @keeps_others(old self, key)
+  claim every other: Key {
+    if other.position == key.position and other != key { @find(other) is none }
+  }
+
   while @slots.size <= key.place_in_home() { @slots.push(none) }
   @slots[key.place_in_home()] = CoordinatorSlot { generation: key.generation, coordinator }
 }
 
 pub fn Coordinators.close(edit self, key: Key) fails Closed {
+  claim fails == ((old self).find(key) is none)
+  claim if fails { identical(self, old self) } else { @find(key) is none }
+  claim @keeps_others(old self, key)
+
   _ = @at(key)
   @slots[key.place_in_home()] = none
 }
