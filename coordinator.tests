@@ -90,12 +90,50 @@ test "others finish a gather whose thread has stopped, and it still gets an exac
   expect coordinator.hand_in(unspent(recalls)) == total
 }
 
+// With this many threads, the stopped one isn't found to be idle first.
+test "a gather is taken over as soon as its patience has run out" {
+  var coordinator = Coordinator.new(Tally.new([], 0), 1_000_000, 64)
+  offer = offer_in(coordinator.ask(9, 1))
+  _ = coordinator.start_gather()
+  for _ in 0..gather_patience { expect coordinator.ask(0, 1) == :changed(none, none) }
+  expect lanes_in(coordinator.ask(0, 1)) == [9]
+  expect coordinator.ask_again(0, 1, unspent([offer])) is :changed(none, some(_))
+  expect coordinator.gathers == 1
+}
+
+test "dealing starts again if a gather's thread stops once nothing is out" {
+  var coordinator = Coordinator.new(Tally.new([], 0), 1_000_000, 2)
+  _ = coordinator.start_gather()
+  for _ in 0..gather_patience { expect coordinator.ask(0, 1) == :changed(none, none) }
+  expect coordinator.ask(0, 1) is :changed(none, some(_))
+}
+
 test "running out takes a gather if it's a milestone that limits the allowance" {
   (started, offers) = start([1000], 10_000, 2)
   var coordinator = started
   expect lanes_in(coordinator.ask(0, 1, receipt_for(offers[0], 400))) == [1]
   next = offer_in(coordinator.ask_again(0, 1, [receipt_for(offers[1], 400)]))
   expect next.allowance.up < offers[0].allowance.up / 2
+}
+
+test "a thread that was being topped up starts a gather once the milestone is near" {
+  (started, offers) = start([5500], 1000, 2)
+  var coordinator = started, latest = offers
+  for turn in 0..100 {
+    lane = turn % 2
+    receipt = receipt_for(latest[lane], latest[lane].allowance.up)
+    has_top_ups = coordinator.seats[lane].top_ups_left > 0
+    is_near = 5499 - (coordinator.bounds().low + receipt.level) <= 1000
+    answer = coordinator.ask(u8(lane), 1, receipt)
+    if is_near {
+      expect has_top_ups and lanes_in(answer) == [u8(1 - lane)] and coordinator.gathers == 1
+      return
+    }
+
+    latest[lane] = offer_in(answer)
+  }
+
+  expect false
 }
 
 test "far from a milestone, a thread that runs out is dealt more without a gather" {

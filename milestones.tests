@@ -64,6 +64,17 @@ test "a closed counter refuses every call, even once its slot is reused"
   expect next.add(1, 7) == Crossing { milestones: [7], total: 7 }
 }
 
+test "changes are local again soon after a thread stops in the middle of a gather"
+    with Counters = for_threads(64) {
+  counter = open([], 1_000_000)
+  for thread in 0..3 { _ = counter.add(thread, 1) }
+  recalls = Counters.start_gather(counter.home(), counter.key)
+  _ = counter.seal(recalls[..each(1..=3)])
+
+  for _ in 0..1000 { _ = counter.add(0, 1) }
+  expect counter.report().visits < 25 and counter.total() == 1003
+}
+
 test "quick bounds stay local, whether a thread changes the counter or only reads it"
     with Counters = for_threads(3) {
   counter = open([], 10_000)
