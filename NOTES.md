@@ -20,6 +20,7 @@
 4. Quick bounds always contain the true total.
 5. Most additions touch only their own thread's lock.
 6. Allowances follow each thread's recent activity, and shrink to nothing near a milestone.
+7. Other threads can't keep a call retrying, and one that stops between two locks holds nobody up.
 
 ## Other rules that a user would notice
 - `open` takes milestones in any order. It fails with `BadMilestone` if one is listed twice or isn't
@@ -31,7 +32,9 @@
 - An amount can't be negative. Passing one is the caller's mistake, and panics.
 - Two threads may act on their milestones out of order, since each does so after its `add` returns.
 - A counter is also exact when it's new or `total` has just been read, until its next change, and
-  while `max_spread` covers fewer than about six recent changes.
+  while `max_spread` covers fewer than about six recent changes. So is one on which a change is
+  making its last try. If a limit stops that thread just then, the counter stays exact for good,
+  which is slower but still right.
 - A thread holds an allowance only once it has changed or read the counter, so `report` shows nothing
   for the others. A gather takes every allowance back.
 - Quick bounds may be the whole `max_spread` wide, even if only one thread uses the counter.

@@ -107,6 +107,6 @@ of those locked steps, including steps from a thread that was paused for any len
 - **That quick bounds stay local** under a wide `max_spread`, even for a thread that only reads.
 - **That allowances follow recent activity,** and shrink to nothing at a milestone.
 
-A change retries if another thread finishes its gather first and deals again. Some thread always
-gets ahead, but there's no fixed limit on one call's retries. A gather also waits for any thread that
-the system has paused inside its own lock, which slows programs with more threads than cores.
+A change retries if another thread finishes its gather first and deals again. After eight retries it
+stops all dealing until it has been made, so its next try is its last. A gather waits for any thread
+that the system has paused inside its own lock, which slows programs with more threads than cores.

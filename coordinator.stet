@@ -60,11 +60,11 @@ pub type Coordinator {
   pub readonly gathers: Int = 0,
   pub readonly threads: Threads,
   busy: Box<Busy>,
-  seats: List<Seat> = [],   // One for each lane, from the first deal on.
-  last_sweep: Int = 0,      // The visit that last looked for idle threads.
-  gathered_total: Int = 0,  // The exact total when the last gather ended.
-  patience: u8? = none,     // Nothing is dealt while there's a gather, and this counts it down.
-  is_closing: Bool = false,
+  seats: List<Seat> = [],       // One for each lane, from the first deal on.
+  last_sweep: Int = 0,          // The visit that last looked for idle threads.
+  gathered_total: Int = 0,      // The exact total when the last gather ended.
+  patience: u8? = none,         // Nothing is dealt while there's a gather, and this counts it down.
+  pub readonly holds: Int = 0,  // Nor while there are any of these.
 }
   claim 0 <= @last_sweep <= @busy.visits
   claim @seats.is_empty() or @seats.size == @threads
@@ -101,7 +101,7 @@ pub fn Coordinator.allowances(self) -> List<Allowance> {
 
 pub fn Coordinator.would_give_window(self, lane: u8, reads: u8) -> Bool {
   seat = @seats.get(lane) else return false
-  not @is_exact() and @patience is none and @deserves_window(seat.plan.share(), reads)
+  not @is_exact() and @may_deal() and @deserves_window(seat.plan.share(), reads)
 }
 
 // Makes a change, unless some stripes have to be gathered first. Settle its receipt before this,
@@ -132,8 +132,7 @@ inline fn Coordinator.can_top_up(self, lane: u8, change: Change) -> Bool {
   seat = @seats.get(lane) else return false
   seat.top_ups_left > 0
     and not seat.is_holding()
-    and @patience is none
-    and not @is_closing
+    and @may_deal()
     and not @is_near()
     and @slack().covers(change)
 }
@@ -204,8 +203,15 @@ pub fn Coordinator.finish_gather(edit self) -> Int {
   @gathered_total
 }
 
-// Keeps the counter exact from its next gather on.
-pub fn Coordinator.stop_dealing(edit self) { @is_closing = true }
+// Keeps the counter exact from its next gather on, until every hold has been released.
+pub fn Coordinator.hold(edit self) { @holds += 1 }
+
+pub fn Coordinator.release(edit self) {
+  if @holds <= 0 { panic("a hold is released only once") }
+  @holds -= 1
+}
+
+fn Coordinator.may_deal(self) -> Bool { @patience is none and @holds == 0 }
 
 fn Coordinator.end_gather(edit self) {
   @gathered_total = @busy.ledger.low
@@ -293,12 +299,13 @@ fn Coordinator.plan_and_deal(edit self, request: Request) -> Offer? {
   is_near = @is_near()
   is_windowed = not is_near and (has_window or @busy.ledger.has_windows())
   share = if is_windowed { earned / 2.0 } else { earned }
+  may_deal = @may_deal()
   edit seat = @seats[lane]
   is_steady = is_fair_sample and (share - seat.plan.share()).abs() < share / 6.0
   seat.plan = seat.activity.plan(share, is_near, has_window)
 
   // Threads that share a lane can come here while its allowance is out.
-  is_refused = seat.is_holding() or @patience is not none or @is_closing
+  is_refused = seat.is_holding() or not may_deal
   seat.was_short = is_refused or 0.75 * share * F32(budget) > F32(budget - @busy.ledger.width())
   seat.top_ups_left = if is_steady and not seat.was_short { top_ups_per_plan } else { 0 }
   if is_refused { none } else { @deal(lane) }

@@ -210,10 +210,14 @@ test "small changes among large ones don't start a gather" {
   }
 }
 
-test "a counter that's closing stays exact" {
+test "a counter stays exact until every hold has been released" {
   var coordinator = start([], 1000, 2).0
-  coordinator.stop_dealing()
+  for _ in 0..2 { coordinator.hold() }
   expect coordinator.gather_and_submit(1) == :changed(none, none)
+  coordinator.release()
+  expect coordinator.ask(0, 1) == :changed(none, none)
+  coordinator.release()
+  expect coordinator.ask(0, 1) is :changed(none, some(_))
 }
 
 // Returns a counter at zero whose two threads hold windows, and their offers.
@@ -250,7 +254,7 @@ test "if allowances cover few changes, only a thread that reads very often gets 
   expect not coordinator.would_give_window(1, 4) and coordinator.would_give_window(1, eager_reads)
 }
 
-test "a steady thread is topped up by the same plan, but not once the counter is closing" {
+test "a steady thread is topped up by the same plan, but not under a hold" {
   (started, offers) = start([], 1000, 1)
   var coordinator = started, offer = offers[0], allowances = List<Allowance>()
   for _ in 0..top_ups_per_plan {
@@ -260,6 +264,6 @@ test "a steady thread is topped up by the same plan, but not once the counter is
 
   expect allowances.all(allowance => allowance == offer.allowance)
   expect coordinator.seats[0].top_ups_left == 1
-  coordinator.stop_dealing()
+  coordinator.hold()
   expect coordinator.ask(0, 1, receipt_for(offer, 0)) == :changed(none, none)
 }

@@ -30,7 +30,8 @@ pub port Counters {
   internal start_gather(lane: Int, key: Key) -> List<Offer> fails Closed
   internal finish_gather(lane: Int, key: Key, receipts: [Receipt]) -> Int fails Closed
   internal report(lane: Int, key: Key) -> Report fails Closed
-  internal stop_dealing(lane: Int, key: Key) fails Closed
+  internal hold(lane: Int, key: Key) fails Closed
+  internal release(lane: Int, key: Key)
   internal close_home(lane: Int, key: Key) -> Int fails Closed
 }
 
@@ -127,8 +128,12 @@ pub Lane is Counters {
     }
   }
 
-  fn stop_dealing(edit self, _lane: Int, key: Key) fails Closed {
-    @coordinators.at(key).stop_dealing()
+  fn hold(edit self, _lane: Int, key: Key) fails Closed { @coordinators.at(key).hold() }
+
+  // Like `renew`, this comes after the change has been made.
+  fn release(edit self, _lane: Int, key: Key) {
+    edit coordinator = @coordinators.at(key) catch Closed(_) { return }
+    coordinator.release()
   }
 
   fn close_home(edit self, _lane: Int, key: Key) -> Int fails Closed {

@@ -30,6 +30,10 @@ pub type Crossing = tally.Crossing
 pub type Overflow = tally.Overflow
 pub type Threads = activity.Threads
 
+// A change that has been sent back this many times takes a hold, which slows the other threads. In
+// bench/campaign.stet, about one change in a million gets that far at worst.
+const most_retries = 8
+
 // A handle that any thread can copy and keep. Use it only under the `with` that it was opened in.
 pub type Counter { key: Key, lane_count: Threads }
 
@@ -95,7 +99,7 @@ pub fn Counter.report(self) -> Report fails Closed uses Counters { Counters.repo
 // Returns the final total, which has every change that succeeded, and frees the counter. From then
 // on, calls on any copy of this handle fail.
 pub fn Counter.close(self) -> Int fails Closed uses Counters {
-  Counters.stop_dealing(@home(), @key)
+  Counters.hold(@home(), @key)  // It's never released.
   _ = @total()
 
   // Every stripe is now sealed for good, so closing the coordinator is what ends the counter. If
@@ -126,15 +130,32 @@ fn Counter.ask_for_bounds(self, lane: u8, reads: u8) -> Bounds {
 // thread has ended that gather and dealt again.
 fn Counter.coordinate(self, request: Request) -> Crossing? {
   var answer = Counters.submit(@home(), @key, request)
-  loop {
-    match take answer {
-      :changed(crossing, offered) => {
-        if offered is some(offer) { Counters.renew(offer.lane, @key, offer) }
-        return crossing
-      }
-      :recall(recalls) => answer = Counters.resubmit(@home(), @key, request, @seal(recalls))
-    }
+  for _ in 0..most_retries {
+    :recall(recalls) = answer else break
+    answer = Counters.resubmit(@home(), @key, request, @seal(recalls))
   }
+
+  :changed(crossing, offered) = take answer else return @change_under_hold(request)
+  if offered is some(offer) { Counters.renew(offer.lane, @key, offer) }
+  crossing
+}
+
+// Stops all dealing, so that this try is the last. Other threads' changes still go through, but
+// each has to visit the coordinator until this one is made.
+//
+// A cleanup could release the hold if this thread were stopped. But then a caller couldn't use two
+// providers of `Counters` inside `tasks.isolated`.
+fn Counter.change_under_hold(self, request: Request) -> Crossing? {
+  Counters.hold(@home(), @key)
+  _ = @total()
+  answer = Counters.resubmit(@home(), @key, request, []) catch Overflow(overflow) {
+    Counters.release(@home(), @key)
+    fail overflow
+  }
+
+  Counters.release(@home(), @key)
+  :changed(crossing, _) = take answer else panic("a counter stays exact under a hold")
+  crossing
 }
 
 fn Counter.seal(self, offers: [Offer]) -> List<Receipt> {

@@ -1,3 +1,5 @@
+import cores
+
 test "only the addition that reaches a milestone is told" with Counters = for_threads(2) {
   raised = open([1000, 2000], 10_000)
   expect raised.add(0, 100) is none
@@ -86,4 +88,95 @@ test "quick bounds stay local, whether a thread changes the counter or only read
   }
 
   expect Counters.stripe_bounds.calls.size == 1200 and Counters.peek.calls.size < 60
+}
+
+// Just before each retry, thread 1 finishes the gather itself and is dealt a new allowance.
+shared type Rival { counter: Counter }
+
+Rival is Counters {
+  forward lane_count,
+    new_key,
+    free_key,
+    spend,
+    stripe_bounds,
+    give_up,
+    renew,
+    seal,
+    open_home,
+    submit,
+    peek,
+    exact_total,
+    start_gather,
+    finish_gather,
+    report,
+    hold,
+    release,
+    close_home
+
+  fn resubmit(self, lane: Int, key: Key, request: Request, receipts: [Receipt]) -> Answer
+      fails Closed | Overflow {
+    _ = Counters.finish_gather(lane, key, receipts)
+    _ = @counter.add(1, 1)
+    Counters.resubmit(lane, key, request, receipts)
+  }
+}
+
+test "a change that another thread keeps getting ahead of is made after a few retries"
+    with Counters = for_threads(2) {
+  counter = open([1_000_000], 10_000)
+  _ = counter.add(1, 1)
+  crossing = with Counters = Rival { counter } { counter.add(0, 1_000_000) }
+  expect crossing == Crossing { milestones: [1_000_000], total: 1_000_002 + most_retries }
+
+  // The hold is gone, so changes are local again.
+  visits = counter.report().visits
+  for _ in 0..1000 { _ = counter.add(0, 1) }
+  expect counter.report().visits - visits < 10
+}
+
+test "a last try that overflows releases its hold too" with Counters = for_threads(2) {
+  counter = open([], 10_000)
+  _ = counter.add(1, 1)
+  with Counters = Rival { counter } { expect counter.add(0, Int.max_value()) fails Overflow {} }
+
+  visits = counter.report().visits
+  for _ in 0..1000 { _ = counter.add(1, 1) }
+  expect counter.report().visits - visits < 10 and counter.total() == 1002 + most_retries
+}
+
+// What one thread added, and what it was told.
+data Outcome { added: Int = 0, fired: List<Int> = [], final_total: Int? = none }
+
+// Makes a large addition as if it were on its last try.
+fn add_somehow(counter: Counter, thread: u8, amount: Amount) -> Crossing? {
+  if amount < 100 { return counter.add(thread, amount) }
+  counter.change_under_hold(Request { receipt: Receipt { lane: thread }, change: amount })
+}
+
+// Adds 1 twice, and 200 once. Thread 2 may then close the counter.
+fn add_three_times(counter: Counter, thread: u8, closes: Bool) -> Outcome {
+  var outcome = Outcome {}
+  for turn in 0..3 {
+    amount = if turn == thread { 200 } else { 1 }
+    crossing = add_somehow(counter, thread, amount) catch Closed(_) { break }
+    outcome.added += amount
+    outcome.fired.extend(crossing?.milestones else [])
+  }
+
+  if closes and thread == 2 { outcome.final_total = counter.close() }
+  outcome
+}
+
+test "last tries race with each other, with ordinary changes and with closing"
+    with Counters = for_threads(3) {
+  counter = open([500], 1000)
+  closes = each(false, true)
+  for thread in 0..3 { _ = counter.add(thread, 1) }
+  outcomes = simulate(only: [], () => {
+    cores.map([u8(0), 1, 2], thread => add_three_times(counter, thread, closes))
+  })
+
+  total = outcomes[2].final_total else counter.total()
+  expect total == 3 + outcomes.sum(outcome => outcome.added)
+  expect outcomes.flat_map(outcome => outcome.fired) == if total >= 500 { [500] } else { [] }
 }

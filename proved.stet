@@ -24,7 +24,8 @@ pub type Step =
   | resubmit(Request)
   | start_gather
   | finish_gather
-  | stop_dealing
+  | hold
+  | release
 
 // What the thread that took a step is told.
 pub type Outcome = changed(Change, Crossing?, Offer?) | recall(List<Offer>) | unchanged
@@ -91,7 +92,7 @@ pub spec fn Whole.is_possible(self, step: Step) -> Bool {
     :spend(lane, _) | :give_up(lane) | :note_read(lane) => lane < @stripes.size
     :renew(offer) | :seal(offer) => @could_be_offer(offer)
     :settle(receipt) => @could_be_receipt(receipt)
-    :submit(_, _) | :resubmit(_) | :start_gather | :finish_gather | :stop_dealing => true
+    :submit(_, _) | :resubmit(_) | :start_gather | :finish_gather | :hold | :release => true
   }
 }
 
@@ -185,7 +186,8 @@ fn Whole.apply(edit self, step: Step) -> Outcome {
     }
     :start_gather => return :recall(@coordinator.start_gather())
     :finish_gather => _ = @coordinator.finish_gather()
-    :stop_dealing => @coordinator.stop_dealing()
+    :hold => @coordinator.hold()
+    :release => @coordinator.release()
   }
 
   :unchanged
