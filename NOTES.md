@@ -11,6 +11,9 @@
 - **Must every allowance that runs out start a gather?** SPEC.md says so of the shares of the distance
   to a milestone, and those do. It has no `max_spread`, so where that's the limit, the thread hands
   in its own stripe and is topped up. Gathering there too made narrow spreads several times slower.
+- **May the package need a grant?** It could then make its own `id` for each `with`, and catch every
+  counter that's used under the wrong one. But each program that uses it would stop building until
+  it granted `may use tasks`. So the caller passes the `id`, and may leave it out.
 
 ## Rules that must always hold
 1. No addition or withdrawal is lost or counted twice.
@@ -21,6 +24,7 @@
 5. Most additions touch only their own thread's lock.
 6. Allowances follow each thread's recent activity, and shrink to nothing near a milestone.
 7. Other threads can't keep a call retrying, and one that stops between two locks holds nobody up.
+8. A call reaches only its own counter. README.md gives the one exception, which an `id` rules out.
 
 ## Other rules that a user would notice
 - `open` takes milestones in any order. It fails with `BadMilestone` if one is listed twice or isn't

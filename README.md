@@ -13,10 +13,11 @@ Add the package with `stet add PATH/TO/THIS/FOLDER local/milestones`. It needs n
 
 ```stet
 import cores
+import tasks
 import local/milestones
 
 fn main() {
-  with milestones.Counters = milestones.for_threads(4) {
+  with milestones.Counters = milestones.for_threads(4, id: tasks.Notify.new()) {
     raised = milestones.open([50_000, 100_000], max_spread: 10_000)
     cores.each(4, thread => {
       for _ in 0..10_000 {
@@ -34,7 +35,7 @@ fn main() {
 
 | Call | What it does |
 |-|-|
-| `for_threads(n)` | Makes the locks for 1 to 256 threads, which any number of counters share. Put its `with` around the call that starts the threads. |
+| `for_threads(n, id = none)` | Makes the locks for 1 to 256 threads, which any number of counters share. Put its `with` around the call that starts the threads. |
 | `open(milestones, max_spread, start = 0)` | Returns a `Counter`, a handle that any thread can copy. |
 | `add(thread, amount)` | Adds, and returns the milestones that this reached, if any, with the exact total. |
 | `withdraw(thread, amount)` | Subtracts. A milestone that has fired stays fired. |
@@ -47,8 +48,9 @@ fn main() {
   just as exact.
 - **`max_spread`** trades tight bounds for speed. Allow at least a few hundred typical amounts for
   each thread that's running at once. At 0, the counter is always exact.
-- **Use a counter only under the `with` that it was opened in.** Nothing checks that, and under
-  another it could reach the wrong counter, or panic.
+- **Use a counter only under the `with` that it was opened in.** Under another, each call panics
+  and changes nothing. To tell two apart that have the same number of threads, that needs an `id`,
+  so pass a new one as above. If neither has one, a call can still reach the wrong counter.
 - **Nothing is saved.** After a restart, open the counter with your stored total as `start`, and the
   milestones that haven't fired.
 

@@ -279,9 +279,7 @@ fn Coordinator.plan_and_deal(edit self, request: Request) -> Offer? {
   claim @has_dealt(old self, result)
 
   lane = request.receipt.lane
-  if lane >= @threads {
-    panic("a counter is used under the `with` that it was opened in")
-  }
+  if lane >= @threads { panic("a counter has a seat for each lane") }
 
   if @seats.is_empty() {
     activity = @busy.traffic.newcomer(request.change, @busy.ledger.low, @threads)

@@ -3,16 +3,26 @@
 
 part of milestones
 
-// The first argument of each operation picks a lane, and the operation holds that lane's lock.
+// What tells one `with` from another. Each of its lanes and counters has a copy.
+internal data Origin { lane_count: Threads, id: tasks.Notify? }
+
+// The counter was opened under another `with`.
+internal data Foreign {}
+
+// The first argument of each operation picks a lane, and the operation holds that lane's lock. Each
+// one that a call can begin with checks the counter's origin.
 pub port Counters {
   // These go to lane 0.
-  internal lane_count(lane: Int) -> Threads
+  internal origin(lane: Int) -> Origin
   internal new_key(lane: Int) -> Key
   internal free_key(lane: Int, key: Key)
 
   // These go to a thread's lane.
-  internal spend(lane: Int, key: Key, change: Change) -> Request?
-  internal stripe_bounds(lane: Int, key: Key) -> (Bounds?, u8) fails Closed
+  internal spend(lane: Int, key: Key, origin: Origin, change: Change) -> Request? fails Foreign
+
+  internal stripe_bounds(lane: Int, key: Key, origin: Origin) -> (Bounds?, u8)
+    fails Closed | Foreign
+
   internal give_up(lane: Int, key: Key) -> Receipt
   internal renew(lane: Int, key: Key, offer: Offer)
   internal seal(lane: Int, key: Key, offer: Offer) -> Receipt fails Closed
@@ -26,38 +36,42 @@ pub port Counters {
     fails Closed | Overflow
 
   internal peek(lane: Int, key: Key, reader: u8, reads: u8) -> (Bounds, Bool) fails Closed
-  internal exact_total(lane: Int, key: Key) -> Int? fails Closed
+  internal exact_total(lane: Int, key: Key, origin: Origin) -> Int? fails Closed | Foreign
   internal start_gather(lane: Int, key: Key) -> List<Offer> fails Closed
   internal finish_gather(lane: Int, key: Key, receipts: [Receipt]) -> Int fails Closed
-  internal report(lane: Int, key: Key) -> Report fails Closed
-  internal hold(lane: Int, key: Key) fails Closed
+  internal report(lane: Int, key: Key, origin: Origin) -> Report fails Closed | Foreign
+  internal hold(lane: Int, key: Key, origin: Origin) fails Closed | Foreign
   internal release(lane: Int, key: Key)
   internal close_home(lane: Int, key: Key) -> Int fails Closed
 }
 
 pub locked type Lane {
-  lane_count: Threads,
+  origin: Origin,
   keys: KeyPool = KeyPool.new(),
   stripes: Stripes = Stripes.new(),
   coordinators: Coordinators = Coordinators.new(),
 }
 
 pub Lane is Counters {
-  fn lane_count(self, _lane: Int) -> Threads { @lane_count }
+  fn origin(self, _lane: Int) -> Origin { @origin }
 
   fn new_key(edit self, _lane: Int) -> Key { @keys.new_key() }
 
   fn free_key(edit self, _lane: Int, key: Key) { @keys.free(key) }
 
   // Returns none if the stripe took the change, and otherwise what to bring to the coordinator.
-  fn spend(edit self, lane: Int, key: Key, change: Change) -> Request? {
+  fn spend(edit self, lane: Int, key: Key, origin: Origin, change: Change) -> Request?
+      fails Foreign {
+    if origin != @origin { fail Foreign {} }
     edit stripe = @stripes.get(key)
       else return Request { receipt: Receipt { lane: thread_lane(lane) }, change }
     if stripe.spend(change) { return none }
     Request { receipt: stripe.receipt(thread_lane(lane)), change, reads: stripe.reads }
   }
 
-  fn stripe_bounds(edit self, _lane: Int, key: Key) -> (Bounds?, u8) fails Closed {
+  fn stripe_bounds(edit self, _lane: Int, key: Key, origin: Origin) -> (Bounds?, u8)
+      fails Closed | Foreign {
+    if origin != @origin { fail Foreign {} }
     edit stripe = @stripes.get_or_make(key)
     stripe.note_read()
     (stripe.bounds(), stripe.reads)
@@ -103,7 +117,8 @@ pub Lane is Counters {
     (coordinator.bounds(), coordinator.would_give_window(reader, reads))
   }
 
-  fn exact_total(self, _lane: Int, key: Key) -> Int? {
+  fn exact_total(self, _lane: Int, key: Key, origin: Origin) -> Int? fails Closed | Foreign {
+    if origin != @origin { fail Foreign {} }
     coordinator = @coordinators.at(key)
     if coordinator.is_exact() { coordinator.bounds().low } else { none }
   }
@@ -118,7 +133,8 @@ pub Lane is Counters {
     coordinator.finish_gather()
   }
 
-  fn report(self, _lane: Int, key: Key) -> Report {
+  fn report(self, _lane: Int, key: Key, origin: Origin) -> Report fails Closed | Foreign {
+    if origin != @origin { fail Foreign {} }
     coordinator = @coordinators.at(key)
     Report {
       next_milestone: coordinator.next_milestone(),
@@ -128,7 +144,10 @@ pub Lane is Counters {
     }
   }
 
-  fn hold(edit self, _lane: Int, key: Key) fails Closed { @coordinators.at(key).hold() }
+  fn hold(edit self, _lane: Int, key: Key, origin: Origin) fails Closed | Foreign {
+    if origin != @origin { fail Foreign {} }
+    @coordinators.at(key).hold()
+  }
 
   // Like `renew`, this comes after the change has been made.
   fn release(edit self, _lane: Int, key: Key) {

@@ -15,6 +15,7 @@ part lanes
 
 must only panic explicitly
 
+import tasks
 import ./activity
 import ./coordinator { Answer, Coordinator }
 import ./slots { Coordinators, Key, KeyPool, Stripes }
@@ -35,7 +36,7 @@ pub type Threads = activity.Threads
 const most_retries = 8
 
 // A handle that any thread can copy and keep. Use it only under the `with` that it was opened in.
-pub type Counter { key: Key, lane_count: Threads }
+pub type Counter { key: Key, origin: Origin }
 
 // A counter's state at one moment, for tuning and monitoring.
 pub data Report {
@@ -47,8 +48,13 @@ pub data Report {
 
 // Returns the provider of `Counters`, which has a lock for each thread. Put its `with` around the
 // call that starts the threads.
-pub fn for_threads(threads: Threads) -> List<Lane> {
-  List.filled_by(threads + slots.home_count, _ => Lane { lane_count: threads })
+//
+// Pass a new `id` each time. A counter that's used under another `with` then panics, and can't
+// reach one that belongs there. The package would need a grant to make an id itself.
+pub fn for_threads(threads: Threads, id: tasks.Notify? = none) -> List<Lane> {
+  List.filled_by(threads + slots.home_count, _ => Lane {
+    origin: Origin { lane_count: threads, id },
+  })
 }
 
 // Opens a counter whose total is `start`. The milestones may come in any order, and have to be
@@ -58,9 +64,9 @@ pub fn for_threads(threads: Threads) -> List<Lane> {
 // the coordinator rarer, so allow at least a few hundred typical amounts for each thread.
 pub fn open(milestones: [Int], max_spread: Amount, start: Int = 0) -> Counter fails BadMilestone
     uses Counters {
-  lane_count = Counters.lane_count(0)
-  coordinator = Coordinator.new(Tally.new(milestones, start), max_spread, lane_count)
-  counter = Counter { key: Counters.new_key(0), lane_count }
+  origin = Counters.origin(0)
+  coordinator = Coordinator.new(Tally.new(milestones, start), max_spread, origin.lane_count)
+  counter = Counter { key: Counters.new_key(0), origin }
   Counters.open_home(counter.home(), counter.key, coordinator)
   counter
 }
@@ -81,7 +87,8 @@ pub fn Counter.withdraw(self, thread: Size, amount: Amount) fails Closed | Overf
 // Returns the exact total, as of some moment during the call. That takes a gather, unless the
 // counter is exact already.
 pub fn Counter.total(self) -> Int fails Closed uses Counters {
-  if Counters.exact_total(@home(), @key) is some(total) { return total }
+  exact = Counters.exact_total(@home(), @key, @origin) catch Foreign(_) { refuse_foreign() }
+  if exact is some(total) { return total }
   recalls = Counters.start_gather(@home(), @key)
   Counters.finish_gather(@home(), @key, @seal(recalls))
 }
@@ -90,16 +97,18 @@ pub fn Counter.total(self) -> Int fails Closed uses Counters {
 // takes only this thread's lock. Near a milestone the range is a single number.
 pub fn Counter.bounds(self, thread: Size) -> Bounds fails Closed uses Counters {
   lane = @lane(thread)
-  (local, reads) = Counters.stripe_bounds(lane, @key)
+  (local, reads) = Counters.stripe_bounds(lane, @key, @origin) catch Foreign(_) { refuse_foreign() }
   local else @ask_for_bounds(lane, reads)
 }
 
-pub fn Counter.report(self) -> Report fails Closed uses Counters { Counters.report(@home(), @key) }
+pub fn Counter.report(self) -> Report fails Closed uses Counters {
+  Counters.report(@home(), @key, @origin) catch Foreign(_) { refuse_foreign() }
+}
 
 // Returns the final total, which has every change that succeeded, and frees the counter. From then
 // on, calls on any copy of this handle fail.
 pub fn Counter.close(self) -> Int fails Closed uses Counters {
-  Counters.hold(@home(), @key)  // It's never released.
+  @hold()  // It's never released.
   _ = @total()
 
   // Every stripe is now sealed for good, so closing the coordinator is what ends the counter. If
@@ -110,8 +119,11 @@ pub fn Counter.close(self) -> Int fails Closed uses Counters {
 }
 
 fn Counter.change(self, thread: Size, change: Change) -> Crossing? {
-  request = Counters.spend(@lane(thread), @key, change) else return none
-  @coordinate(request)
+  request = Counters.spend(@lane(thread), @key, @origin, change) catch Foreign(_) {
+    refuse_foreign()
+  }
+
+  @coordinate(request else return none)
 }
 
 fn Counter.ask_for_bounds(self, lane: u8, reads: u8) -> Bounds {
@@ -146,7 +158,7 @@ fn Counter.coordinate(self, request: Request) -> Crossing? {
 // A cleanup could release the hold if this thread were stopped. But then a caller couldn't use two
 // providers of `Counters` inside `tasks.isolated`.
 fn Counter.change_under_hold(self, request: Request) -> Crossing? {
-  Counters.hold(@home(), @key)
+  @hold()
   _ = @total()
   answer = Counters.resubmit(@home(), @key, request, []) catch Overflow(overflow) {
     Counters.release(@home(), @key)
@@ -158,13 +170,23 @@ fn Counter.change_under_hold(self, request: Request) -> Crossing? {
   crossing
 }
 
+fn Counter.hold(self) {
+  Counters.hold(@home(), @key, @origin) catch Foreign(_) { refuse_foreign() }
+}
+
 fn Counter.seal(self, offers: [Offer]) -> List<Receipt> {
   offers.map(offer => Counters.seal(offer.lane, @key, offer))
 }
 
 fn Counter.lane(self, thread: Size) -> u8 {
-  u8(if thread < @lane_count { thread } else { thread % @lane_count })  // Dividing is slow.
+  count = @origin.lane_count
+  u8(if thread < count { thread } else { thread % count })  // Dividing is slow.
 }
 
 // The lane that keeps this counter's coordinator.
-fn Counter.home(self) -> Int { @lane_count + @key.home() }
+fn Counter.home(self) -> Int { @origin.lane_count + @key.home() }
+
+// This runs outside the lock, where a panic ends only the caller's own request.
+fn refuse_foreign() -> never {
+  panic("a counter is used only under the `with` that it was opened in")
+}

@@ -3,6 +3,7 @@
 import cores
 import milestones { Counter, Counters }
 import random
+import tasks
 
 const threads = 4
 const pledges_per_thread = 100_000
@@ -15,7 +16,7 @@ const goals = Map<Int, Text>.of_pairs([
 ])
 
 fn main() {
-  with Counters = milestones.for_threads(threads) {
+  with Counters = milestones.for_threads(threads, id: tasks.Notify.new()) {
     // The progress bar may be off by $500,000, and in return threads seldom wait for each other.
     raised = milestones.open(goals.keys(), max_spread: 50_000_000)
     cores.each(threads, thread => take_pledges(raised, thread))
