@@ -11,6 +11,9 @@
 - **Must every allowance that runs out start a gather?** SPEC.md says so of the shares of the distance
   to a milestone, and those do. It has no `max_spread`, so where that's the limit, the thread hands
   in its own stripe and is topped up. Gathering there too made narrow spreads several times slower.
+- **Must most additions be local however many threads there are?** SPEC.md sets no limit. But if
+  milestones are only a few changes apart for each thread, allowances that stop short of one cover
+  almost nothing. The counter then stays exact, and is slower. README.md says where that starts.
 - **May the package need a grant?** It could then make its own `id` for each `with`, and catch every
   counter that's used under the wrong one. But each program that uses it would stop building until
   it granted `may use tasks`. So the caller passes the `id`, and may leave it out.
@@ -21,7 +24,7 @@
    withdrawn before or after.
 3. The allowances together are never enough to reach the next milestone unnoticed.
 4. Quick bounds always contain the true total.
-5. Most additions touch only their own thread's lock.
+5. Most additions touch only their own thread's lock, given room for allowances (see above).
 6. Allowances follow each thread's recent activity, and shrink to nothing near a milestone.
 7. Other threads can't keep a call retrying, and one that stops between two locks holds nobody up.
 8. A call reaches only its own counter. README.md gives the one exception, which an `id` rules out.

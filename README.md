@@ -87,6 +87,21 @@ each change, over all the threads.
 So it pays while allowances cover many changes. A counter that stays exact or nearly so, because it
 hovers at a milestone or its `max_spread` is small, is slower than a single lock.
 
+### When changes stop being local
+Each thread's allowance is a share of the distance to the next milestone, or of `max_spread` if
+that's less. So what matters is how many typical changes that leaves for each thread. Here's the most
+of each 100 changes that visit the coordinator, when 4 to 256 threads take random turns.
+
+| Changes for each thread | 2 | 10 | 20 | 100 | 500 |
+|-|-:|-:|-:|-:|-:|
+| Between two milestones | 100 | 80 | 50 | 14 | 3 |
+| In `max_spread`, far from a milestone | 45 | 12 | 7 | 4 | 2 |
+
+**Most changes stay local only if milestones are at least 20 changes apart for each thread,** and
+below about 5 hardly any do. For $90 pledges and milestones $100,000 apart, that's up to about 55
+threads. Near a milestone even idle threads count, so don't ask `for_threads` for more than you
+have. The answers are just as exact either way.
+
 ## What's proved
 A call holds one lock at a time. proved.stet runs the real stripes and coordinator through any list
 of those locked steps, including steps from a thread that was paused for any length of time.

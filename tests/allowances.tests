@@ -42,6 +42,41 @@ test "over 98% of changes stay local, on the way past four milestones" {
   }
 }
 
+const typical_pledge = 90
+
+// Has the threads take random turns, and returns how many of each 100 changes weren't local.
+fn visits_in_100(threads: Threads, changes: Size, gap: Size, max_spread: Size) -> Int {
+  with Counters = milestones.for_threads(threads) {
+    goals = List.filled_by(changes * typical_pledge / gap + 1, i => (i + 1) * gap)
+    counter = milestones.open(goals, max_spread)
+    var rng = random.new(1)
+    for step in 1..=changes {
+      thread = rng.below(threads)
+      _ = counter.add(thread, rng.between(5, 2 * typical_pledge - 5))
+      if step % 10 == 0 { _ = counter.bounds(thread) }
+    }
+
+    (100 * counter.report().visits).ceil_div(changes)
+  }
+}
+
+// This and the next test are README.md's table.
+test "how many changes stay local depends on how many each thread makes between milestones" {
+  threads: Threads = each(4, 16, 64, 256)
+  (changes_each, most_visits) = each((10, 80), (20, 50), (100, 14), (500, 3))
+  gap = threads * changes_each * typical_pledge
+  changes = max(2 * threads * changes_each, 20_000)
+  expect visits_in_100(threads, changes, gap, max_spread: gap) <= most_visits
+}
+
+test "far from a milestone, it depends on how many of each thread's max_spread covers" {
+  threads: Threads = each(4, 16, 64, 256)
+  (changes_each, most_visits) = each((2, 45), (10, 12), (20, 7), (100, 4), (500, 2))
+  max_spread = threads * changes_each * typical_pledge
+  changes = max(2 * threads * changes_each, 20_000)
+  expect visits_in_100(threads, changes, 1_000_000_000, max_spread) <= most_visits
+}
+
 test "a milestone that's a thousand times as far takes only a few more gathers" {
   gathers = [1000, 1_000_000].map(goal => with Counters = milestones.for_threads(4) {
     counter = milestones.open([goal], goal)
