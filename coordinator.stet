@@ -114,6 +114,12 @@ pub inline fn Coordinator.submit(edit self, request: Request, has_run_out: Bool)
     @has_answered(old self, request.change, result)
   }
 
+  claim @keeps_gather(old self) and @holds == old @holds and if succeeds { @holds_back(result) }
+  claim if succeeds { @has_waited(old self, result) }
+  claim if has_run_out and (old self).is_sharing_distance() {
+    succeeds and @has_recalled_all(result)
+  }
+
   @busy.visits += 1
 
   // Most visits end here, and other threads are waiting, so this does as little as it can.
@@ -148,6 +154,12 @@ fn Coordinator.consider(edit self, request: Request, has_run_out: Bool) -> Answe
     @has_answered(old self, request.change, result)
   }
 
+  claim @keeps_gather(old self) and @holds == old @holds and if succeeds { @holds_back(result) }
+  claim if succeeds { @has_waited(old self, result) }
+  claim if has_run_out and (old self).is_sharing_distance() {
+    succeeds and @has_recalled_all(result)
+  }
+
   change = request.change
   @busy.traffic.note_size(change)
   if @is_exact() {
@@ -177,6 +189,8 @@ pub fn Coordinator.resubmit(edit self, request: Request) -> Answer fails Overflo
     @has_answered(old self, request.change, result)
   }
 
+  claim @keeps_gather(old self) and @holds == old @holds and if succeeds { @holds_back(result) }
+
   @busy.visits += 1
   if @is_exact() {
     @end_gather()
@@ -190,6 +204,7 @@ pub fn Coordinator.resubmit(edit self, request: Request) -> Answer fails Overflo
 // Stops dealing until every allowance is back, and returns the offers that are out.
 pub fn Coordinator.start_gather(edit self) -> List<Offer> {
   claim @keeps_books(old self) and every offer in result { @is_out(offer) }
+  claim @has_recalled(result) and @gathered_total == old @gathered_total and @holds == old @holds
 
   if @patience is none { @gathers += 1 }
   @patience = gather_patience
@@ -239,6 +254,11 @@ pub inline fn Coordinator.settle(edit self, receipt: Receipt) -> Bool {
 
 fn Coordinator.offers(self, is_wanted: fn(Seat) -> Bool) -> List<Offer> {
   claim every offer in result { @is_out(offer) }
+  claim every lane, seat in @seats {
+    if seat.is_holding() and is_wanted(seat) {
+      any offer in result { offer.lane == lane }
+    }
+  }
 
   var offers = List<Offer>()
   for lane, seat in @seats {
@@ -260,6 +280,14 @@ fn Coordinator.make(edit self, request: Request) -> Answer fails Overflow {
     @has_answered(old self, request.change, result)
   }
 
+  claim @gathered_total == old @gathered_total and @holds == old @holds
+  claim @is_gathering() == (old self).is_gathering()
+  claim if succeeds {
+    @holds_back(result)
+      and result is :changed(_, _)
+      and if old @patience is some(left) { @patience == max(left - 1, 0) }
+  }
+
   var crossing: Crossing? = none
   if @busy.ledger.room(@ceiling).covers(request.change) {
     @busy.ledger.shift(request.change)
@@ -276,7 +304,7 @@ fn Coordinator.make(edit self, request: Request) -> Answer fails Overflow {
 
 fn Coordinator.plan_and_deal(edit self, request: Request) -> Offer? {
   proved require @has_fresh_ticket()
-  claim @has_dealt(old self, result)
+  claim @has_dealt(old self, result) and if not @may_deal() { result is none }
 
   lane = request.receipt.lane
   if lane >= @threads { panic("a counter has a seat for each lane") }

@@ -119,6 +119,48 @@ pub spec fn Coordinator.has_answered(
   }
 }
 
+pub spec fn Coordinator.is_gathering(self) -> Bool { @patience is not none }
+pub spec fn Coordinator.last_gathered(self) -> Int { @gathered_total }
+
+// Whether there's a gather, and these offers are all that it has to wait for.
+pub spec fn Coordinator.has_recalled(self, offers: [Offer]) -> Bool {
+  @is_gathering() and every lane in 0..@threads {
+    if @span(lane) > 0 {
+      any offer in offers { offer.lane == lane }
+    }
+  }
+}
+
+spec fn Coordinator.has_recalled_all(self, answer: Answer) -> Bool {
+  answer is :recall(offers) and @has_recalled(offers)
+}
+
+// A gather ends only once the counter is exact, and that total is what it found.
+pub spec fn Coordinator.keeps_gather(self, before: Coordinator) -> Bool {
+  (before.low() == before.high() and @gathered_total == before.low())
+    or (@gathered_total == before.gathered_total and if before.is_gathering() { @is_gathering() })
+}
+
+// Nothing is dealt during a gather, or under a hold.
+pub spec fn Coordinator.holds_back(self, answer: Answer) -> Bool {
+  if @is_gathering() or @holds > 0 { answer is not :changed(_, some(_)) }
+}
+
+// Each change counts a gather's patience down, and the next one then takes it over or ends it.
+spec fn Coordinator.has_waited(self, before: Coordinator, answer: Answer) -> Bool {
+  left = before.patience else return true
+  if left > 0 {
+    if answer is :changed(_, _) { @patience == left - 1 }
+  } else {
+    if before.low() == before.high() { not @is_gathering() } else { @has_recalled_all(answer) }
+  }
+}
+
+// Whether allowances are out, and it's a milestone that limits them.
+spec fn Coordinator.is_sharing_distance(self) -> Bool {
+  @low() < @high() and @tally.next_milestone() is some(next) and next - 1 - @low() <= @max_spread
+}
+
 // The range is as wide as all the lanes' allowances.
 pub proof fn width_is_all_spans(coordinator: Coordinator) {
   claim coordinator.high() - coordinator.low()
