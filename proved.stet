@@ -1,17 +1,19 @@
 // This file is only here for its proofs, and the package's users can't import it.
 //
 // A thread holds one lock at a time, so however threads interleave, a counter goes through some
-// list of single steps. The claims here cover every such list, and call the package's real
+// list of single steps. The claims here cover each step from any state, and call the package's real
 // functions.
 //
 // Between steps, a thread carries offers and receipts, and may be paused for any length of time.
 // `could_be_offer` and `could_be_receipt` say what those can be. Each is proved to hold of one when
-// it's made, and to go on holding after any step.
+// it's made, and to go on holding after any step. runs.stet puts the steps together.
+
+part runs
 
 import ./activity { Threads }
 import ./coordinator { Answer, Coordinator }
 import ./stripe { Amount, Bounds, Change, Offer, Receipt, Request, Stripe }
-import ./tally { Crossing, Tally }
+import ./tally { BadMilestone, Crossing, Tally }
 
 pub type Step =
   | spend(u8, Change)
@@ -198,21 +200,6 @@ fn outcome(change: Change, take answer: Answer) -> Outcome {
     :changed(crossing, offer) => :changed(change, crossing, offer)
     :recall(offers) => :recall(offers)
   }
-}
-
-// However a counter got here, the milestones that were announced are the lowest few, once each, and
-// the total is below all the others. That's so of a new counter, and each step keeps it so.
-pub fn announce(edit whole: Whole, step: Step, edit announced: List<Int>) {
-  proved require whole.is_possible(step) and announced == whole.milestones()[..whole.fired()]
-  claim announced == whole.milestones()[..whole.fired()]
-  claim every i in 1..announced.size { announced[i - 1] < announced[i] }
-  claim every i in whole.fired()..whole.milestones().size { whole.total() < whole.milestones()[i] }
-
-  if whole.take_step(step) is :changed(_, some(crossing), _) {
-    announced.extend(crossing.milestones)
-  }
-
-  proof no_milestone_is_missed(whole)
 }
 
 // The total is below every pending milestone, and would be even if every stripe spent all it could.
