@@ -66,7 +66,7 @@ pub type Coordinator {
   patience: u8? = none,         // Nothing is dealt while there's a gather, and this counts it down.
   pub readonly holds: Int = 0,  // Nor while there are any of these.
 }
-  claim 0 <= @last_sweep <= @busy.visits
+  claim 0 <= @last_sweep <= @busy.visits and @holds >= 0
   claim @seats.is_empty() or @seats.size == @threads
   claim @ceiling == @tally.ceiling() and @busy.ledger.is_within(@max_spread, @ceiling)
   claim @busy.ledger.high - @busy.ledger.low
@@ -86,6 +86,10 @@ pub fn Coordinator.new(take tally: Tally, max_spread: Amount, threads: Threads) 
 }
 
 pub fn Coordinator.is_exact(self) -> Bool { @busy.ledger.is_exact() }
+
+pub fn Coordinator.exact_total(self) -> Int? {
+  if @is_exact() { @busy.ledger.low } else { none }
+}
 
 pub fn Coordinator.bounds(self) -> Bounds {
   Bounds { low: @busy.ledger.low, high: @busy.ledger.high }

@@ -146,6 +146,15 @@ pub spec fn Coordinator.holds_back(self, answer: Answer) -> Bool {
   if @is_gathering() or @holds > 0 { answer is not :changed(_, some(_)) }
 }
 
+// Whether every allowance that's out was out before.
+pub spec fn Coordinator.has_dealt_nothing(self, before: Coordinator) -> Bool {
+  @threads == before.threads
+    and @high() - @low() <= before.high() - before.low()
+    and every lane in 0..@threads {
+      @ticket(lane) == before.ticket(lane) and @span(lane) <= before.span(lane)
+    }
+}
+
 // Each change counts a gather's patience down, and the next one then takes it over or ends it.
 spec fn Coordinator.has_waited(self, before: Coordinator, answer: Answer) -> Bool {
   left = before.patience else return true

@@ -119,8 +119,7 @@ pub Lane is Counters {
 
   fn exact_total(self, _lane: Int, key: Key, origin: Origin) -> Int? fails Closed | Foreign {
     if origin != @origin { fail Foreign {} }
-    coordinator = @coordinators.at(key)
-    if coordinator.is_exact() { coordinator.bounds().low } else { none }
+    @coordinators.at(key).exact_total()
   }
 
   fn start_gather(edit self, _lane: Int, key: Key) -> List<Offer> fails Closed {

@@ -8,7 +8,7 @@
 // `could_be_offer` and `could_be_receipt` say what those can be. Each is proved to hold of one when
 // it's made, and to go on holding after any step. runs.stet puts the steps together.
 
-part runs
+part runs, calls
 
 import ./activity { Threads }
 import ./coordinator { Answer, Coordinator }
@@ -30,7 +30,7 @@ pub type Step =
   | release
 
 // What the thread that took a step is told.
-pub type Outcome = changed(Change, Crossing?, Offer?) | recall(List<Offer>) | unchanged
+pub type Outcome = changed(Change, Crossing?, Offer?) | recall(List<Offer>) | total(Int) | unchanged
 
 // All of one counter's state, without the locks.
 pub type Whole { coordinator: Coordinator, stripes: List<Stripe> }
@@ -151,6 +151,36 @@ pub fn Whole.take_step(edit self, step: Step) -> Outcome {
     if (old self).could_be_receipt(held) { @could_be_receipt(held) }
   }
 
+  // A gather ends only with the true total, and nothing is dealt during one or under a hold.
+  claim @coordinator.keeps_gather(old @coordinator)
+  claim if @coordinator.is_gathering() or @coordinator.holds > 0 {
+    @coordinator.has_dealt_nothing(old @coordinator)
+  }
+
+  claim @coordinator.holds
+    == old @coordinator.holds + match step {
+      :hold => 1
+      :release => -1
+      else => 0
+    }
+
+  // What each step of a gather achieves.
+  claim match step {
+    :start_gather => result is :recall(offers)
+      and @coordinator.has_recalled(offers)
+      and every offer in offers { @coordinator.is_out(offer) }
+    :seal(offer) => if offer.ticket == @coordinator.ticket(offer.lane) {
+      @stripes[offer.lane].receipt(offer.lane).ticket == offer.ticket
+    }
+    :settle(receipt) => if receipt.ticket == @coordinator.ticket(receipt.lane) {
+      @coordinator.span(receipt.lane) == 0
+    }
+    :finish_gather => result is :total(found)
+      and found
+        == if (old @coordinator).is_exact() { @total() } else { (old @coordinator).last_gathered() }
+    else => true
+  }
+
   spec before = self
   told = @apply(step)
   proof only_one_level_moved(before, self, lane_of(step, told), @stripes.size)
@@ -187,7 +217,7 @@ fn Whole.apply(edit self, step: Step) -> Outcome {
       return outcome(request.change, answer)
     }
     :start_gather => return :recall(@coordinator.start_gather())
-    :finish_gather => _ = @coordinator.finish_gather()
+    :finish_gather => return :total(@coordinator.finish_gather())
     :hold => @coordinator.hold()
     :release => @coordinator.release()
   }

@@ -43,7 +43,7 @@ fn Run.take_step(edit self, step: Step) -> Outcome {
       if offered is some(offer) { @offers.push(offer) }
     }
     :recall(offers) => @offers.extend(offers)
-    :unchanged => {}
+    :total(_) | :unchanged => {}
   }
 
   if stripe_of(step) is some(lane) { @receipts.push(@whole.stripes[lane].receipt(lane)) }
