@@ -62,6 +62,19 @@ pub Lane is Counters {
   // Returns none if the stripe took the change, and otherwise what to bring to the coordinator.
   fn spend(edit self, lane: Int, key: Key, origin: Origin, change: Change) -> Request?
       fails Foreign {
+    claim keeps_others(self, old self, key)
+    claim if origin != old @origin { fails Foreign(_) and identical(self, old self) }
+    claim Stripe.spend.calls.size <= 1
+    claim before Stripe.spend(_, spent) { spent == change }
+    claim if succeeds {
+      match result {
+        none => Stripe.spend returned true
+        some(request) => Stripe.spend never returned true
+          and request.change == change
+          and request.receipt.lane == lane
+      }
+    }
+
     if origin != @origin { fail Foreign {} }
     edit stripe = @stripes.get(key)
       else return Request { receipt: Receipt { lane: thread_lane(lane) }, change }
@@ -71,6 +84,12 @@ pub Lane is Counters {
 
   fn stripe_bounds(edit self, _lane: Int, key: Key, origin: Origin) -> (Bounds?, u8)
       fails Closed | Foreign {
+    claim keeps_others(self, old self, key)
+    claim if origin != old @origin { fails Foreign(_) and identical(self, old self) }
+    claim if succeeds {
+      @stripes.find(key) is some(stripe) and result.0 == stripe.bounds()
+    }
+
     if origin != @origin { fail Foreign {} }
     edit stripe = @stripes.get_or_make(key)
     stripe.note_read()
@@ -78,6 +97,8 @@ pub Lane is Counters {
   }
 
   fn give_up(edit self, lane: Int, key: Key) -> Receipt {
+    claim keeps_others(self, old self, key)
+
     edit stripe = @stripes.get(key) else return Receipt { lane: thread_lane(lane) }
     stripe.give_up()
     stripe.receipt(thread_lane(lane))
@@ -85,11 +106,20 @@ pub Lane is Counters {
 
   // The change that earned the offer has been made, so this mustn't fail if the counter has closed.
   fn renew(edit self, _lane: Int, key: Key, offer: Offer) {
+    claim keeps_others(self, old self, key)
+
     edit stripe = @stripes.get_or_make(key) catch Closed(_) { return }
     stripe.renew(offer)
   }
 
   fn seal(edit self, _lane: Int, key: Key, offer: Offer) -> Receipt fails Closed {
+    claim keeps_others(self, old self, key)
+    claim if succeeds {
+      @stripes.find(key) is some(stripe)
+        and result == stripe.receipt(offer.lane)
+        and Stripe.seal(_, offer) called
+    }
+
     edit stripe = @stripes.get_or_make(key)
     stripe.seal(offer)
     stripe.receipt(offer.lane)
@@ -100,6 +130,13 @@ pub Lane is Counters {
   }
 
   fn submit(edit self, _lane: Int, key: Key, request: Request) -> Answer fails Closed | Overflow {
+    claim keeps_others(self, old self, key)
+    claim before Coordinator.submit(_, brought) {
+      brought == request and Coordinator.settle(_, request.receipt) returned _
+    }
+
+    claim Coordinator.submit.calls.size <= 1 and if succeeds { Coordinator.submit returned result }
+
     edit coordinator = @coordinators.at(key)
     has_run_out = coordinator.settle(request.receipt) and request.change != 0
     coordinator.submit(request, has_run_out)
@@ -107,32 +144,55 @@ pub Lane is Counters {
 
   fn resubmit(edit self, _lane: Int, key: Key, request: Request, receipts: [Receipt]) -> Answer
       fails Closed | Overflow {
+    claim keeps_others(self, old self, key)
+    claim before Coordinator.resubmit(_, brought) { brought == request and has_settled(receipts) }
+    claim Coordinator.resubmit.calls.size <= 1
+      and if succeeds { Coordinator.resubmit returned result }
+
     edit coordinator = @coordinators.at(key)
     for receipt in receipts { _ = coordinator.settle(receipt) }
     coordinator.resubmit(request)
   }
 
   fn peek(self, _lane: Int, key: Key, reader: u8, reads: u8) -> (Bounds, Bool) fails Closed {
+    claim if succeeds {
+      @coordinators.find(key) is some(found) and result.0 == found.bounds()
+    }
+
     coordinator = @coordinators.at(key)
     (coordinator.bounds(), coordinator.would_give_window(reader, reads))
   }
 
   fn exact_total(self, _lane: Int, key: Key, origin: Origin) -> Int? fails Closed | Foreign {
+    claim if origin != @origin { fails Foreign(_) }
+    claim if succeeds {
+      @coordinators.find(key) is some(found) and result == found.exact_total()
+    }
+
     if origin != @origin { fail Foreign {} }
     @coordinators.at(key).exact_total()
   }
 
   fn start_gather(edit self, _lane: Int, key: Key) -> List<Offer> fails Closed {
+    claim keeps_others(self, old self, key)
+    claim if succeeds { Coordinator.start_gather returned result }
+
     @coordinators.at(key).start_gather()
   }
 
   fn finish_gather(edit self, _lane: Int, key: Key, receipts: [Receipt]) -> Int fails Closed {
+    claim keeps_others(self, old self, key)
+    claim before Coordinator.finish_gather(_) { has_settled(receipts) }
+    claim if succeeds { Coordinator.finish_gather returned result }
+
     edit coordinator = @coordinators.at(key)
     for receipt in receipts { _ = coordinator.settle(receipt) }
     coordinator.finish_gather()
   }
 
   fn report(self, _lane: Int, key: Key, origin: Origin) -> Report fails Closed | Foreign {
+    claim if origin != @origin { fails Foreign(_) }
+
     if origin != @origin { fail Foreign {} }
     coordinator = @coordinators.at(key)
     Report {
@@ -144,21 +204,43 @@ pub Lane is Counters {
   }
 
   fn hold(edit self, _lane: Int, key: Key, origin: Origin) fails Closed | Foreign {
+    claim keeps_others(self, old self, key)
+    claim if origin != old @origin { fails Foreign(_) and identical(self, old self) }
+
     if origin != @origin { fail Foreign {} }
     @coordinators.at(key).hold()
   }
 
   // Like `renew`, this comes after the change has been made.
   fn release(edit self, _lane: Int, key: Key) {
+    claim keeps_others(self, old self, key)
+
     edit coordinator = @coordinators.at(key) catch Closed(_) { return }
     coordinator.release()
   }
 
   fn close_home(edit self, _lane: Int, key: Key) -> Int fails Closed {
+    claim keeps_others(self, old self, key)
+    claim if (old @coordinators).find(key) is some(found) {
+      succeeds and result == found.low() and @coordinators.find(key) is none
+    } else {
+      fails
+    }
+
     total = @coordinators.at(key).bounds().low
     @coordinators.close(key)
     total
   }
+}
+
+// Whether an operation has left every counter but this key's alone.
+spec fn keeps_others(lane: Lane, before: Lane, key: Key) -> Bool {
+  lane.stripes.keeps_others(before.stripes, key)
+    and lane.coordinators.keeps_others(before.coordinators, key)
+}
+
+spec fn has_settled(receipts: [Receipt]) -> Bool {
+  every receipt in receipts { Coordinator.settle(_, receipt) returned _ }
 }
 
 fn thread_lane(lane: Int) -> u8 { u8.of(lane) else panic("the threads' lanes come first") }

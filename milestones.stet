@@ -19,7 +19,7 @@ import tasks
 import ./activity
 import ./coordinator { Answer, Coordinator }
 import ./slots { Coordinators, Key, KeyPool, Stripes }
-import ./stripe { Change, Offer, Receipt, Request }
+import ./stripe { Change, Offer, Receipt, Request, Stripe }
 import ./tally { Tally }
 
 pub type Allowance = stripe.Allowance

@@ -87,19 +87,22 @@ pub spec fn Coordinators.find(self, key: Key) -> Coordinator? {
   if @at(key) returns found { found } else { none }
 }
 
-// Whether each key that shares a home with this one, but not a position, finds what it did before.
+// Whether each other key of this home finds what it did before.
 pub spec fn Coordinators.keeps_others(self, before: Coordinators, key: Key) -> Bool {
   every other: Key {
-    if other.home() == key.home() and other.position != key.position {
-      identical(@find(other), before.find(other))
-    }
+    if other.home() == key.home() and other != key { identical(@find(other), before.find(other)) }
   }
 }
 
 pub fn Coordinators.open(edit self, key: Key, take coordinator: Coordinator) {
-  claim identical(@find(key), some(old coordinator)) and @keeps_others(old self, key)
+  claim identical(@find(key), some(old coordinator))
   claim every other: Key {
-    if other.position == key.position and other != key { @find(other) is none }
+    if other.home() == key.home() and other != key {
+      identical(
+        @find(other),
+        if other.position == key.position { none } else { (old self).find(other) },
+      )
+    }
   }
 
   while @slots.size <= key.place_in_home() { @slots.push(none) }
@@ -130,6 +133,24 @@ const fewest_stripes = 4
 pub type Stripes { list: List<Stripe> = [] }
 
 pub fn Stripes.new() -> Stripes { Stripes {} }
+
+// A stripe that has yet to be made is as good as an unused one. It's none once a later counter has
+// taken its place.
+pub spec fn Stripes.find(self, key: Key) -> Stripe? {
+  stripe = @list.get(key.position) else Stripe.unused()
+  if stripe.generation > key.generation { return none }
+  if stripe.generation < key.generation { Stripe.unused(key.generation) } else { stripe }
+}
+
+// Whether each other key finds what it did before, unless its counter is closed and this key has
+// taken its place.
+pub spec fn Stripes.keeps_others(self, before: Stripes, key: Key) -> Bool {
+  every other: Key {
+    if other.position != key.position or other.generation > key.generation {
+      identical(@find(other), before.find(other))
+    }
+  }
+}
 
 pub fn Stripes.get(self, key: Key) -> edit Stripe? {
   edit stripe = try @list.get(key.position)
