@@ -11,7 +11,7 @@
 
 pub module
 
-part lanes
+part lanes, routes
 
 must only panic explicitly
 
@@ -52,6 +52,8 @@ pub data Report {
 // Pass a new `id` each time. A counter that's used under another `with` then panics, and can't
 // reach one that belongs there. The package would need a grant to make an id itself.
 pub fn for_threads(threads: Threads, id: tasks.Notify? = none) -> List<Lane> {
+  claim result.size == threads + slots.home_count
+
   List.filled_by(threads + slots.home_count, _ => Lane {
     origin: Origin { lane_count: threads, id },
   })
@@ -64,6 +66,19 @@ pub fn for_threads(threads: Threads, id: tasks.Notify? = none) -> List<Lane> {
 // the coordinator rarer, so allow at least a few hundred typical amounts for each thread.
 pub fn open(milestones: [Int], max_spread: Amount, start: Int = 0) -> Counter fails BadMilestone
     uses Counters {
+  claim before Counters.open_home(_, _, opened) {
+    opened.exact_total() == start
+      and opened.max_spread == max_spread
+      and opened.tally.fired == 0
+      and is_permutation(opened.tally.milestones, milestones)
+  }
+
+  claim if succeeds {
+    Counters.origin returned result.origin
+      and Counters.new_key(0) returned result.key
+      and Counters.open_home(result.home(), result.key, _) returned _
+  }
+
   origin = Counters.origin(0)
   coordinator = Coordinator.new(Tally.new(milestones, start), max_spread, origin.lane_count)
   counter = Counter { key: Counters.new_key(0), origin }
@@ -76,17 +91,31 @@ pub fn open(milestones: [Int], max_spread: Amount, start: Int = 0) -> Counter fa
 // `thread` picks a stripe, and wraps around. Threads that share a stripe are slower, but as exact.
 pub fn Counter.add(self, thread: Size, amount: Amount) -> Crossing? fails Closed | Overflow
     uses Counters {
+  claim before Counter.change(_, _, change) { change == amount and Counter.change never called }
+  claim if succeeds { Counter.change returned result } else { Counter.change never returned _ }
+
   @change(thread, amount)
 }
 
 // Subtracts from the total, which may go below zero. A milestone that has fired stays fired.
 pub fn Counter.withdraw(self, thread: Size, amount: Amount) fails Closed | Overflow uses Counters {
+  claim before Counter.change(_, _, change) { change == -amount and Counter.change never called }
+  claim succeeds == Counter.change returned _
+
   if @change(thread, -amount) is not none { panic("a withdrawal can't reach a milestone") }
 }
 
 // Returns the exact total, as of some moment during the call. That takes a gather, unless the
 // counter is exact already.
 pub fn Counter.total(self) -> Int fails Closed uses Counters {
+  claim before Counters.finish_gather(_, _, receipts) {
+    last Counters.start_gather returned recalls and last Counter.seal(_, recalls) returned receipts
+  }
+
+  claim if succeeds {
+    Counters.exact_total returned some(result) or Counters.finish_gather returned result
+  }
+
   exact = Counters.exact_total(@home(), @key, @origin) catch Foreign(_) { refuse_foreign() }
   if exact is some(total) { return total }
   recalls = Counters.start_gather(@home(), @key)
@@ -96,6 +125,11 @@ pub fn Counter.total(self) -> Int fails Closed uses Counters {
 // Returns a range that contains the total, without a gather. If `max_spread` is wide, that usually
 // takes only this thread's lock. Near a milestone the range is a single number.
 pub fn Counter.bounds(self, thread: Size) -> Bounds fails Closed uses Counters {
+  claim before Counters.submit(_, _, request) { request.change == 0 }
+  claim if succeeds {
+    Counters.stripe_bounds returned (some(result), _) or Counters.peek returned (result, _)
+  }
+
   lane = @lane(thread)
   (local, reads) = Counters.stripe_bounds(lane, @key, @origin) catch Foreign(_) { refuse_foreign() }
   local else @ask_for_bounds(lane, reads)
@@ -108,6 +142,14 @@ pub fn Counter.report(self) -> Report fails Closed uses Counters {
 // Returns the final total, which has every change that succeeded, and frees the counter. From then
 // on, calls on any copy of this handle fail.
 pub fn Counter.close(self) -> Int fails Closed uses Counters {
+  claim before Counter.total(_) { Counters.hold returned _ }
+  claim before Counters.close_home(_, _) { Counter.total returned _ }
+  claim before Counters.free_key(_, _) {
+    Counters.close_home returned _ and Counters.free_key never called
+  }
+
+  claim Counters.release never called and if succeeds { Counters.close_home returned result }
+
   @hold()  // It's never released.
   _ = @total()
 
@@ -119,6 +161,18 @@ pub fn Counter.close(self) -> Int fails Closed uses Counters {
 }
 
 fn Counter.change(self, thread: Size, change: Change) -> Crossing? {
+  // The change goes to the coordinator only if the stripe didn't take it.
+  claim before Counters.spend(_, _, _, spent) { spent == change and Counters.spend never called }
+  claim before Counter.coordinate(_, request) {
+    Counters.spend returned some(request) and Counter.coordinate never called
+  }
+
+  claim if succeeds {
+    (Counters.spend returned none and result is none) or Counter.coordinate returned result
+  } else {
+    Counters.spend never returned none and Counter.coordinate never returned _
+  }
+
   request = Counters.spend(@lane(thread), @key, @origin, change) catch Foreign(_) {
     refuse_foreign()
   }
@@ -141,6 +195,26 @@ fn Counter.ask_for_bounds(self, lane: u8, reads: u8) -> Bounds {
 // The coordinator may recall a few stripes, and then all of them. It asks for more only if another
 // thread has ended that gather and dealt again.
 fn Counter.coordinate(self, request: Request) -> Crossing? {
+  // The change is made once if this succeeds, and otherwise not at all.
+  claim before Counters.submit(_, _, brought) {
+    brought == request and Counters.submit never called
+  }
+
+  claim before Counters.resubmit(_, _, brought, _) { brought == request and not is_made() }
+  claim if succeeds {
+    Counters.submit returned :changed(result, _) or Counters.resubmit returned :changed(result, _)
+  } else {
+    not is_made()
+  }
+
+  claim Counters.resubmit.calls.size <= 9
+
+  // The stripe is given only an offer that the coordinator made.
+  claim before Counters.renew(_, _, offer) {
+    Counters.submit returned :changed(_, some(offer))
+      or Counters.resubmit returned :changed(_, some(offer))
+  }
+
   var answer = Counters.submit(@home(), @key, request)
   for _ in 0..most_retries {
     :recall(recalls) = answer else break
@@ -158,6 +232,14 @@ fn Counter.coordinate(self, request: Request) -> Crossing? {
 // A cleanup could release the hold if this thread were stopped. But then a caller couldn't use two
 // providers of `Counters` inside `tasks.isolated`.
 fn Counter.change_under_hold(self, request: Request) -> Crossing? {
+  claim before Counter.total(_) { Counters.hold returned _ }
+  claim before Counters.resubmit(_, _, _, _) {
+    Counter.total returned _ and Counters.release never called
+  }
+
+  claim before Counters.release(_, _) { Counters.hold returned _ and Counters.release never called }
+  claim Counters.hold.calls.size <= 1 and (Counters.release called or fails Closed(_))
+
   @hold()
   _ = @total()
   answer = Counters.resubmit(@home(), @key, request, []) catch Overflow(overflow) {
@@ -174,7 +256,17 @@ fn Counter.hold(self) {
   Counters.hold(@home(), @key, @origin) catch Foreign(_) { refuse_foreign() }
 }
 
+// Whether the coordinator has made the change.
+spec fn is_made() -> Bool {
+  Counters.submit returned :changed(_, _) or Counters.resubmit returned :changed(_, _)
+}
+
 fn Counter.seal(self, offers: [Offer]) -> List<Receipt> {
+  claim if succeeds {
+    Counters.seal.calls.map(call => call.args.offer) == offers
+      and Counters.seal.calls.map(call => call.result) == result.map(receipt => some(receipt))
+  }
+
   offers.map(offer => Counters.seal(offer.lane, @key, offer))
 }
 

@@ -67,26 +67,13 @@ test "a closed counter refuses every call, even once its slot is reused"
   expect next.add(1, 7) == Crossing { milestones: [7], total: 7 }
 }
 
-type Call = add | withdraw | bounds | total | report | close
-
-fn Call.make(self, counter: Counter) {
-  match self {
-    :add => _ = counter.add(0, 1)
-    :withdraw => counter.withdraw(0, 1)
-    :bounds => _ = counter.bounds(0)
-    :total => _ = counter.total()
-    :report => _ = counter.report()
-    :close => _ = counter.close()
-  }
-}
-
 fn id_if(has_id: Bool) -> tasks.Notify? {
   if has_id { tasks.Notify.new() } else { none }
 }
 
 test "a counter that's used under another `with` panics, and changes nothing there" {
   sim.allow_panics(1)
-  call = each(Call.all)
+  call: AnyCall = each(:add(0, 1), :withdraw(0, 1), :bounds(0), :total, :report, :close)
   (threads, has_id, other_has_id) =
     each((2, true, true), (2, true, false), (2, false, true), (3, false, false))
   stray = with Counters = for_threads(threads, id_if(has_id)) { open([], 1000) }
@@ -94,7 +81,7 @@ test "a counter that's used under another `with` panics, and changes nothing the
     own = open([], 1000)
     _ = own.add(0, 5)
     expect own.key == stray.key
-    expect tasks.isolated(() => call.make(stray)) fails tasks.StopReport(_)
+    expect tasks.isolated(() => stray.make_any_call(call)) fails tasks.StopReport(_)
     expect own.close() == 5
   }
 }

@@ -1,0 +1,48 @@
+// This file is only here for its proof, that every call goes to its own counter's locks.
+
+part of milestones
+
+spec fn Counter.is_thread_lane(self, lane: Int, key: Key) -> Bool {
+  key == @key and 0 <= lane < @origin.lane_count
+}
+
+spec fn Counter.is_home(self, lane: Int, key: Key) -> Bool {
+  key == @key and lane == @origin.lane_count + key.home()
+}
+
+internal type AnyCall =
+  | add(Size, Amount)
+  | withdraw(Size, Amount)
+  | bounds(Size)
+  | total
+  | report
+  | close
+
+// Each operation has this counter's key, and goes to the lane that keeps what it's about.
+internal fn Counter.make_any_call(self, call: AnyCall) {
+  claim before Counters.spend(lane, key, _, _) { @is_thread_lane(lane, key) }
+  claim before Counters.stripe_bounds(lane, key, _) { @is_thread_lane(lane, key) }
+  claim before Counters.give_up(lane, key) { @is_thread_lane(lane, key) }
+  claim before Counters.renew(lane, key, offer) { key == @key and lane == offer.lane }
+  claim before Counters.seal(lane, key, offer) { key == @key and lane == offer.lane }
+  claim before Counters.submit(lane, key, _) { @is_home(lane, key) }
+  claim before Counters.resubmit(lane, key, _, _) { @is_home(lane, key) }
+  claim before Counters.peek(lane, key, _, _) { @is_home(lane, key) }
+  claim before Counters.exact_total(lane, key, _) { @is_home(lane, key) }
+  claim before Counters.start_gather(lane, key) { @is_home(lane, key) }
+  claim before Counters.finish_gather(lane, key, _) { @is_home(lane, key) }
+  claim before Counters.report(lane, key, _) { @is_home(lane, key) }
+  claim before Counters.hold(lane, key, _) { @is_home(lane, key) }
+  claim before Counters.release(lane, key) { @is_home(lane, key) }
+  claim before Counters.close_home(lane, key) { @is_home(lane, key) }
+  claim before Counters.free_key(lane, key) { key == @key and lane == 0 }
+
+  match call {
+    :add(thread, amount) => _ = @add(thread, amount)
+    :withdraw(thread, amount) => @withdraw(thread, amount)
+    :bounds(thread) => _ = @bounds(thread)
+    :total => _ = @total()
+    :report => _ = @report()
+    :close => _ = @close()
+  }
+}
