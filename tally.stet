@@ -41,6 +41,12 @@ pub type Tally {
 
 // Refuses a milestone that no addition could be the first to reach, since it would never fire.
 pub fn Tally.new(milestones: [Int], start: Int) -> Tally fails BadMilestone {
+  claim if fails {
+    milestones.any(
+      milestone => milestone <= start or milestones.count(other => other == milestone) > 1
+    )
+  }
+
   claim if succeeds {
     result.total == start and result.fired == 0 and is_permutation(result.milestones, milestones)
   }
