@@ -39,7 +39,8 @@
 - An amount can't be negative. Passing one is the caller's mistake, and panics.
 - Two threads may act on their milestones out of order, since each does so after its `add` returns.
 - A counter is also exact when it's new or `total` has just been read, until its next change, and
-  while `max_spread` covers fewer than about six recent changes. So is one on which a change is
+  while `max_spread` covers fewer than about six recent changes, which can take a thousand or two
+  to notice. So is one on which a change is
   making its last try. If a limit stops that thread just then, the counter stays exact for good,
   which is slower but still right.
 - A thread holds an allowance only once it has changed or read the counter, so `report` shows nothing

@@ -135,6 +135,10 @@ pub Lane is Counters {
       brought == request and Coordinator.settle(_, request.receipt) returned _
     }
 
+    claim before Coordinator.submit(_, _, has_run_out) {
+      has_run_out == (Coordinator.settle returned true and request.change != 0)
+    }
+
     claim Coordinator.submit.calls.size <= 1 and if succeeds { Coordinator.submit returned result }
 
     edit coordinator = @coordinators.at(key)

@@ -149,6 +149,7 @@ pub fn Counter.close(self) -> Int fails Closed uses Counters {
   }
 
   claim Counters.release never called and if succeeds { Counters.close_home returned result }
+  claim succeeds == Counters.free_key called
 
   @hold()  // It's never released.
   _ = @total()
@@ -271,6 +272,8 @@ fn Counter.seal(self, offers: [Offer]) -> List<Receipt> {
 }
 
 fn Counter.lane(self, thread: Size) -> u8 {
+  claim result == thread % @origin.lane_count
+
   count = @origin.lane_count
   u8(if thread < count { thread } else { thread % count })  // Dividing is slow.
 }

@@ -97,6 +97,90 @@ test "changes are local again soon after a thread stops in the middle of a gathe
   expect counter.report().visits < 25 and counter.total() == 1003
 }
 
+test "each thread has a stripe of its own, and later numbers wrap around" {
+  threads: Threads = each(3, 256)
+  with Counters = for_threads(threads) {
+    for thread in 0..2 * threads {
+      counter = open([], 1_000_000)
+      _ = counter.add(thread, 1)
+      expect counter.report().allowances.find_where(allowance => allowance.up > 0)
+        == thread % threads
+    }
+  }
+}
+
+// The tests of how many changes stay local all go by the report.
+test "the report counts every visit and gather" with Counters = for_threads(2) {
+  counter = open([5000], 1000)
+  for step in 0..6000 { _ = counter.add(step, 1) }
+  visits = Counters.submit.calls.size + Counters.resubmit.calls.size
+  expect counter.report().visits == visits and visits > 10
+
+  gathers = counter.report().gathers
+  for step in 0..3 {
+    _ = counter.add(step, 1)
+    _ = counter.total()
+  }
+
+  expect counter.report().gathers == gathers + 3
+}
+
+test "running out in either direction starts a gather, but only near a milestone"
+    with Counters = for_threads(2) {
+  is_near = each(true, false)
+  counter = open([if is_near { 10_000 } else { 1_000_000 }], 20_000)
+  for thread in 0..2 { _ = counter.add(thread, 1) }
+  allowance = counter.report().allowances[0]
+  if each(true, false) {
+    for _ in 0..=allowance.up { _ = counter.add(0, 1) }
+  } else {
+    for _ in 0..=allowance.down { counter.withdraw(0, 1) }
+  }
+
+  expect counter.report().gathers == if is_near { 1 } else { 0 }
+}
+
+// Most top-ups don't look at the size of their change, so this takes a while.
+test "a counter becomes exact once max_spread covers too few changes"
+    with Counters = for_threads(64) {
+  counter = open([], 100_000)
+  _ = counter.add(1, 1)
+  for _ in 0..2000 { _ = counter.add(0, 50_000) }
+  expect counter.bounds(0) == Bounds { low: 100_000_001, high: 100_000_001 }
+}
+
+test "a place is used again and again, even if a thread skips some of its counters"
+    with Counters = for_threads(2) {
+  var closed = List<Counter>()
+  for turn in 0..10 {
+    counter = open([], 1000)
+    thread = if turn % 3 == 0 { 1 } else { 0 }
+    _ = counter.add(thread, 1)
+    for stale in closed {
+      expect stale.key.position == counter.key.position
+      expect stale.add(thread, 1) fails Closed(_)
+    }
+
+    _ = counter.add(thread, 1)
+    expect counter.report().visits == 1 and counter.close() == 2
+    closed.push(counter)
+  }
+}
+
+test "an offer that arrives after its counter has closed does nothing"
+    with Counters = for_threads(1) {
+  ended = open([], 1000)
+  request = Request { receipt: Receipt { lane: 0 }, change: 5 }
+  :changed(_, some(late)) = Counters.submit(ended.home(), ended.key, request) else panic("no offer")
+  expect ended.close() == 5
+
+  next = open([], 1000)
+  if each(true, false) { _ = next.add(0, 0) }
+  Counters.renew(0, ended.key, late)
+  expect ended.add(0, 1) fails Closed(_)
+  expect next.add(0, 1) is none and next.close() == 1
+}
+
 test "quick bounds stay local, whether a thread changes the counter or only reads it"
     with Counters = for_threads(3) {
   counter = open([], 10_000)
