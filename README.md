@@ -103,8 +103,11 @@ threads. Near a milestone even idle threads count, so don't ask `for_threads` fo
 have. The answers are just as exact either way.
 
 ## What's proved
-A call holds one lock at a time. proved.stet runs the real stripes and coordinator through any list
-of those locked steps, including steps from a thread that was paused for any length of time.
+A call holds one lock at a time, so however threads interleave, a counter goes through a list of
+locked steps. The proofs come in three layers.
+
+**One counter, for any list of steps** (proved.stet and runs.stet). These run the real stripes and
+coordinator, with threads that may be paused for any length of time.
 - No change is lost or counted twice.
 - Each milestone is announced at most once, to the addition that carried the total to it, and the
   total never reaches one that isn't announced.
@@ -112,18 +115,45 @@ of those locked steps, including steps from a thread that was paused for any len
 - Quick bounds contain the total, and are at most `max_spread` wide.
 - An open stripe takes any change that its allowance covers, without allocating. An exact counter takes
   any change that doesn't overflow.
-- No sum or index in the package panics, short of a count that passes 2^63. Seven explicit panics
-  check its own bookkeeping at run time.
+- If an allowance runs out while a milestone is the limit, all the others are recalled. So they are
+  if a gather is left waiting until its patience has run out.
+
+**The calls that take several steps,** whatever other threads do between them (calls.stet).
+- An exact total is one that the counter really had during the call.
+- A change's last try isn't sent back.
+- Closing gives the true total, and leaves every stripe sealed.
+
+**The public calls and the locks** (milestones.stet, routes.stet, lanes.stet and slots.stet).
+- A call that succeeds makes its change once, and one that fails doesn't make it. It retries at most
+  nine times, and returns what the stripe or the coordinator answered.
+- Each call goes to its own counter's locks, and leaves the other open counters there alone.
+- No two counters are given the same place, as long as each is freed only once.
+- `open` refuses only a milestone that's repeated or already reached.
+
+No sum or index in the package panics, short of a count that passes 2^63.
+
+### Where the proofs stop
+- **No proof joins the layers.** calls.stet writes out the steps of `total`, `close` and a last try
+  for itself. The real calls are proved to ask for those in the same order, but a reader has to
+  compare the two. That a locked operation takes just the steps that it's named for is proved only
+  in part.
+- **They're about calls that return.** Nine explicit panics check the package's own bookkeeping at
+  run time, and nothing proves that they can't happen. A counter's `with` is also checked at run
+  time, on every call.
+- **The runtime's locks are assumed to work.**
 
 ## What's only tested
-- **The calls in the table,** which choose those steps and send them to the right counter's locks.
-  That includes that a gather finishes, that `total` is exact, and opening and closing. Simulated
-  races are compared with a plain counter, and test/stress.stet races up to 256 real threads.
-- **That most changes stay local:** over 98% with up to 16 threads, under even, skewed and bursty
-  traffic, and with withdrawals.
+- **The calls in the table, from end to end.** That includes that they succeed on an open counter,
+  that a closed one stays closed when its place is used again, and what `report` says. Simulated
+  races are compared with a plain counter, and one test has 5,000 counters open. test/stress.stet
+  races up to 256 real threads, and test/bounds.stet checks their bounds in the middle of a race.
+- **That most changes stay local,** within the limits under Speed. With milestones thousands of
+  changes apart, it's over 98% for up to 16 threads, under even, skewed and bursty traffic, and with
+  withdrawals.
 - **That quick bounds stay local** under a wide `max_spread`, even for a thread that only reads.
 - **That allowances follow recent activity,** and shrink to nothing at a milestone.
+- **That dealing starts again** after a last try, or a gather whose thread has stopped.
 
 A change retries if another thread finishes its gather first and deals again. After eight retries it
-stops all dealing until it has been made, so its next try is its last. A gather waits for any thread
+stops all dealing until it has been made, so the ninth is its last. A gather waits for any thread
 that the system has paused inside its own lock, which slows programs with more threads than cores.
