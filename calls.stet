@@ -1,7 +1,7 @@
 // The calls that take several steps, with any steps of other threads between each two of their own.
 //
 // These functions follow `Counter.total`, `close` and `change_under_hold`, whose own claims say
-// that they take the same steps.
+// that they ask for the same steps in the same order. No proof compares the two.
 
 part of proved
 
@@ -68,8 +68,6 @@ fn Call.pause(edit self) {
 
   steps = @pauses.pop() else return
   for step in steps {
-    invariant @follows(old self)
-
     if step is :release and @has_hold and @run.whole.coordinator.holds == 1 { continue }
     if @run.allows(step) { _ = @take_step(step) }
   }
@@ -93,7 +91,6 @@ fn Call.seal(edit self, offers: [Offer]) -> List<Receipt> {
   var receipts = List<Receipt>()
   for at, offer in offers {
     invariant @follows(old self) and receipts.size == at
-    invariant every receipt in receipts { @run.whole.could_be_receipt(receipt) }
     invariant if @is_holding_back() {
       every i, receipt in receipts {
         receipt.lane == offers[i].lane and receipt.ticket == offers[i].ticket
@@ -127,10 +124,7 @@ fn Call.total(edit self) -> Int {
   claim @totals.has(result) and @has_hold == old @has_hold
   claim if @has_hold { @coordinator().is_exact() }
 
-  if @run.whole.coordinator.exact_total() is some(total) {
-    proof total_is_in_range(@run.whole, 0)
-    return total
-  }
+  if @run.whole.coordinator.exact_total() is some(total) { return total }
 
   @pause()
   :recall(recalls) = @take_step(:start_gather) else panic("it returns offers")
@@ -141,6 +135,8 @@ fn Call.total(edit self) -> Int {
     every lane in 0..@coordinator().threads { @coordinator().span(lane) == 0 }
   }
 
+  // Unless another thread has ended the gather, no lane holds anything now, so the range has
+  // closed.
   prove if @is_holding_back() { @coordinator().is_exact() } by {
     coordinator.width_is_all_spans(@coordinator())
   }

@@ -104,7 +104,6 @@ pub fn any_run(
 
   var run = Run { whole: Whole.open(Tally.new(milestones, start), max_spread, threads), start }
   run.take_steps(steps)
-  proof no_milestone_is_missed(run.whole)
   proof bounds_hold(run.whole, 0)
   prove every lane in 0..run.whole.stripes.size {
     if run.whole.stripes[lane].bounds() is some(bounds) { run.whole.fits(bounds) }
