@@ -24,7 +24,7 @@
    withdrawn before or after.
 3. The allowances together are never enough to reach the next milestone unnoticed.
 4. Quick bounds always contain the true total.
-5. Most additions touch only their own thread's lock, given room for allowances (see above).
+5. Most additions touch only their own thread's lock.
 6. Allowances follow each thread's recent activity, and shrink to nothing near a milestone.
 7. Other threads can't keep a call retrying, and one that stops between two locks holds nobody up.
 8. A call reaches only its own counter. README.md gives the one exception, which an `id` rules out.
@@ -40,9 +40,9 @@
 - Two threads may act on their milestones out of order, since each does so after its `add` returns.
 - A counter is also exact when it's new or `total` has just been read, until its next change, and
   while `max_spread` covers fewer than about six recent changes, which can take a thousand or two
-  to notice. So is one on which a change is
-  making its last try. If a limit stops that thread just then, the counter stays exact for good,
-  which is slower but still right.
+  to notice.
+- A counter is exact while a change makes its last try. If a limit stops that thread just then, it
+  stays exact for good, which is slower but still right.
 - A thread holds an allowance only once it has changed or read the counter, so `report` shows nothing
   for the others. A gather takes every allowance back.
 - Quick bounds may be the whole `max_spread` wide, even if only one thread uses the counter.
