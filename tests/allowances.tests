@@ -159,3 +159,18 @@ test "threads that never come cost the busy ones little"
   for step in 0..20_000 { _ = counter.add(16 * (step % 4), 1) }
   expect counter.report().visits < 200
 }
+
+test "an idle thread's allowance is taken back, even if the busy ones keep reading the bounds"
+    with Counters = milestones.for_threads(4) {
+  counter = milestones.open([], 12_000)
+  for _ in 0..20_000 { _ = counter.add(3, 10) }
+
+  visits = counter.report().visits
+  for step in 0..20_000 {
+    _ = counter.add(step % 2, 10)
+    _ = counter.bounds(step % 2)
+  }
+
+  expect counter.report().allowances[3] == milestones.Allowance {}
+  expect counter.report().visits - visits < 400
+}
