@@ -1,0 +1,78 @@
+// Tests that allowances settle on the traffic that a counter has now, however it was used before.
+
+import milestones { Counter, Counters, Threads }
+import random
+
+table Crowd | threads: Threads {
+  pair      | 2
+  few       | 4
+  several   | 16
+  many      | 64
+}
+
+table Refunds | in_ten: Size {
+  no          | 0
+  rare        | 1
+  half        | 5
+  most        | 7
+  only        | 10
+}
+
+table Reading | in_ten: Size {
+  no          | 0
+  sometimes   | 1
+  always      | 10
+}
+
+// How many changes `max_spread` covers for each thread.
+table Pledges | covered: Size {
+  large       | 100
+  medium      | 300
+  small       | 2000
+}
+
+const spread_per_thread = 180_000
+
+// A spell of steady traffic, in which some of the threads take random turns.
+data Shift { first: u8, busy: Crowd, refunds: Refunds, reading: Reading }
+
+type Site { counter: Counter, threads: Threads, rng: random.Rng }
+
+// Returns how many times these changes visited the coordinator.
+fn Site.play(edit self, shift: Shift, typical: Size, changes: Size) -> Int {
+  before = @counter.report().visits
+  for _ in 0..changes {
+    thread = shift.first + @rng.below(min(shift.busy.threads, @threads))
+    amount = @rng.between(typical / 2, 3 * typical / 2)
+    if @rng.below(10) < shift.refunds.in_ten {
+      @counter.withdraw(thread, amount)
+    } else {
+      _ = @counter.add(thread, amount)
+    }
+
+    if @rng.below(10) < shift.reading.in_ten { _ = @counter.bounds(thread) }
+  }
+
+  @counter.report().visits - before
+}
+
+test "three changes in four are local, whichever threads were busy before" (
+  crowd: Crowd,
+  earlier: [Shift; 2],
+  now: Shift,
+  pledges: Pledges,
+  seed: Int,
+) {
+  threads = crowd.threads
+  max_spread = threads * spread_per_thread
+  with Counters = milestones.for_threads(threads) {
+    var site = Site { counter: milestones.open([], max_spread), threads, rng: random.new(seed) }
+
+    // Larger amounts make a long history quickly.
+    for shift in earlier { _ = site.play(shift, max_spread / 50, 2000) }
+
+    // While the old shares are fading, as many as a fifth of these may visit the coordinator.
+    changes = 5000 + 200 * threads
+    expect site.play(now, spread_per_thread / pledges.covered, changes) < changes / 4
+  }
+}
