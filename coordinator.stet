@@ -148,8 +148,8 @@ inline fn Coordinator.can_top_up(self, lane: u8, change: Change) -> Bool {
 }
 
 // Gathers every stripe if an allowance has run out near a milestone, or the change may reach one.
-// Otherwise it recalls just those whose windows the change would leave, or that have gone idle
-// while this thread is short.
+// Otherwise it recalls just those whose windows the change would leave. If there are any, or this
+// thread is short, it recalls the idle ones too.
 fn Coordinator.consider(edit self, request: Request, has_run_out: Bool) -> Answer fails Overflow {
   proved require @has_fresh_ticket()
   claim if fails {
@@ -174,11 +174,12 @@ fn Coordinator.consider(edit self, request: Request, has_run_out: Bool) -> Answe
       or has_run_out and @is_near() {
     return :recall(@start_gather())
   } else if not @slack().covers(change) {
-    return :recall(@offers(seat => @is_in_the_way(seat, change)))
+    // If idle threads hold most of the budget, the busy ones keep leaving each other's windows.
+    return :recall(@offers(seat => @is_in_the_way(seat, change) or @is_idle(seat)))
   } else if @seats.get(request.receipt.lane)?.was_short == true
       and @busy.visits - @last_sweep > @threads {
     @last_sweep = @busy.visits
-    idle = @offers(seat => @busy.visits - seat.ticket > visits_until_idle * @threads)
+    idle = @offers(seat => @is_idle(seat))
     if not idle.is_empty() { return :recall(idle) }
   }
 
@@ -378,6 +379,10 @@ fn Coordinator.is_in_the_way(self, seat: Seat, change: Change) -> Bool {
   seat.window is some(window)
     and @busy.ledger.holders[window] > 0
     and not @busy.ledger.slack_in(window, @max_spread).covers(change)
+}
+
+fn Coordinator.is_idle(self, seat: Seat) -> Bool {
+  seat.ticket < @busy.visits - visits_until_idle * @threads
 }
 
 fn Coordinator.slack(self) -> Allowance { @busy.ledger.slack(@max_spread, @ceiling) }
