@@ -174,3 +174,13 @@ test "an idle thread's allowance is taken back, even if the busy ones keep readi
   expect counter.report().allowances[3] == milestones.Allowance {}
   expect counter.report().visits - visits < 400
 }
+
+test "a thread that has long been idle earns room to withdraw, even among 256"
+    with Counters = milestones.for_threads(256) {
+  counter = milestones.open([], 256 * 300 * typical_pledge)
+  for _ in 0..5000 { _ = counter.add(0, 5000 * typical_pledge) }
+
+  visits = counter.report().visits
+  for _ in 0..10_000 { counter.withdraw(1, typical_pledge) }
+  expect counter.report().visits - visits < 400
+}
