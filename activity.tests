@@ -41,6 +41,28 @@ test "two small budgets outweigh a long history of large ones" {
   expect shares[1].up > 2 * shares[0].up
 }
 
+test "a thread that keeps running out earns most of the budget, from however small a start" (
+  budget: Amount,
+  size: Amount,
+) {
+  threads: Threads = each(2, 64, max_threads)
+  change = each(size, -size)
+  var crowd = Crowd.new(threads)
+  crowd.play([budget], budget, times: each(0, 100))
+
+  // The last thread spends all that it's given, and then brings the change that didn't fit.
+  edit last = crowd.threads[threads - 1]
+  var room = 0
+  for _ in 0..100 {
+    for moved in [change.sign() * room, change] { crowd.traffic.record(edit last, moved, budget) }
+    crowd.traffic.age(edit last, 0)
+    allowance = last.plan(last.share(threads)).allowance(budget)
+    room = if change < 0 { allowance.down } else { allowance.up }
+  }
+
+  expect change == 0 or room >= budget / 2
+}
+
 test "a time in which nothing moved changes nothing" {
   var crowd = Crowd.new(2)
   crowd.play([500, 0], 1000)

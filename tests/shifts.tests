@@ -8,6 +8,7 @@ table Crowd | threads: Threads {
   few       | 4
   several   | 16
   many      | 64
+  most      | 256
 }
 
 table Refunds | in_ten: Size {
