@@ -74,7 +74,10 @@ pub fn Traffic.newcomer(self, change: Change, total: Int, threads: Threads) -> A
 
 // Takes in how far one thread has moved the total.
 pub inline fn Traffic.record(edit self, edit activity: Activity, moved: Change, budget: Amount) {
-  ticks = u32((F32(moved.abs()) * (ticks_per_budget / F32(budget))).to_int_clamped(0, 1 << 16))
+  if moved == 0 { return }
+
+  // The smallest allowances are under a tick, and couldn't grow if they counted for nothing.
+  ticks = u32((F32(moved.abs()) * (ticks_per_budget / F32(budget))).to_int_clamped(1, 1 << 16))
   @clock +%= ticks
   if moved < 0 { activity.down += F32(ticks) } else { activity.up += F32(ticks) }
 }
