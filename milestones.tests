@@ -194,6 +194,17 @@ test "quick bounds stay local, whether a thread changes the counter or only read
   expect Counters.stripe_bounds.calls.size == 1200 and Counters.peek.calls.size < 60
 }
 
+test "two threads that read the bounds after every change read them locally"
+    with Counters = for_threads(2) {
+  counter = open([], 1600)
+  for step in 0..2000 {
+    _ = counter.add(step, 10)
+    _ = counter.bounds(step)
+  }
+
+  expect Counters.peek.calls.size < 100
+}
+
 // Just before each retry, thread 1 finishes the gather itself and is dealt a new allowance.
 shared type Rival { counter: Counter }
 
