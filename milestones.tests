@@ -205,6 +205,27 @@ test "two threads that read the bounds after every change read them locally"
   expect Counters.peek.calls.size < 100
 }
 
+type WideShare = Int where 70 <= it <= 1000
+
+test "so does any thread whose share covers 70 changes, however often it reads" (share: WideShare) {
+  threads: Threads = each(1, 2, 3, 8)
+  (changes_between, reads) = each((10, 1), (1, 1), (1, 3))
+  with Counters = for_threads(threads) {
+    counter = open([], 10 * threads * share)
+    var early_peeks = 0
+    for step in 0..2000 {
+      if step == 1000 { early_peeks = Counters.peek.calls.size }  // Windows take a while to earn.
+      _ = counter.add(step, 10)
+      if step / threads % changes_between == 0 {
+        for _ in 0..reads { _ = counter.bounds(step) }
+      }
+    }
+
+    later_reads = 1000 * reads / changes_between
+    expect Counters.peek.calls.size - early_peeks < later_reads / 10
+  }
+}
+
 // Just before each retry, thread 1 finishes the gather itself and is dealt a new allowance.
 shared type Rival { counter: Counter }
 
