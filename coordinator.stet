@@ -371,7 +371,7 @@ inline fn Coordinator.deal(edit self, lane: u8) -> Offer? {
 }
 
 fn Coordinator.deserves_window(self, earned: F32, reads: u8) -> Bool {
-  share = if reads >= eager_reads { 0.25 } else { earned }
+  share = if reads >= eager_reads { max(earned, 0.25) } else { earned }
   reads > 0 and share * F32(@budget()) > fewest_changes_for_window * @busy.traffic.typical()
 }
 
