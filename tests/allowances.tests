@@ -184,3 +184,22 @@ test "a thread that has long been idle earns room to withdraw, even among 256"
   for _ in 0..10_000 { counter.withdraw(1, typical_pledge) }
   expect counter.report().visits - visits < 400
 }
+
+test "changes stay local while refunds take the total away from a milestone, and bounds are read"
+    with Counters = milestones.for_threads(64) {
+  counter = milestones.open([64 * 500 * typical_pledge], 1_000_000_000)
+  var rng = random.new(1)
+  for _ in 0..100_000 {
+    thread = rng.below(64)
+    amount = rng.between(5, 2 * typical_pledge - 5)
+    if rng.below(100) < 60 {
+      counter.withdraw(thread, amount)
+    } else {
+      _ = counter.add(thread, amount)
+    }
+
+    _ = counter.bounds(thread)
+  }
+
+  expect counter.report().visits < 3000
+}
