@@ -77,3 +77,19 @@ test "three changes in four are local, whichever threads were busy before" (
     expect site.play(now, spread_per_thread / pledges.covered, changes) < changes / 4
   }
 }
+
+test "short of a milestone, 19 changes in 20 are local, whichever way the total is going" (
+  crowd: Crowd,
+  now: Shift,
+  pledges: Pledges,
+  seed: Int,
+) {
+  threads = crowd.threads
+  with Counters = milestones.for_threads(threads) {
+    // That's at least 500 changes away for each thread.
+    counter = milestones.open([5 * threads * spread_per_thread], Int.max_value())
+    var site = Site { counter, threads, rng: random.new(seed) }
+    changes = 5000 + 200 * threads
+    expect site.play(now, spread_per_thread / pledges.covered, changes) < changes / 20
+  }
+}
