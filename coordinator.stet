@@ -360,7 +360,10 @@ inline fn Coordinator.deal(edit self, lane: u8) -> Offer? {
   ledger.deal(allowance)
   var offer = Offer { lane, ticket: seat.ticket, allowance }
   if seat.plan.has_window() {
-    spare = min(free - allowance.up - allowance.down, ledger.room(@ceiling).down)
+    // Near a milestone, each allowance to withdraw adds to the next thread's budget. So the later
+    // ones can need up to twice what's free, and one that's cut to nothing soon starts a gather.
+    wanted = min(free.saturating_add(free), @max_spread - ledger.width())
+    spare = min(wanted, ledger.room(@ceiling).down)
     window = ledger.hold_window(seat.plan.margin_of(spare))
     seat.window = window
     floor = ledger.floors[window]
