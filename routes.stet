@@ -1,9 +1,14 @@
-// This file is only here for its proof, that every call goes to its own counter's locks.
+// This file is only here for its proof, that every call goes to its own counter's locks, and starts
+// at its own thread's.
 
 part of milestones
 
-spec fn Counter.is_thread_lane(self, lane: Int, key: Key) -> Bool {
-  key == @key and 0 <= lane < @origin.lane_count
+spec fn Counter.is_own_lane(self, call: AnyCall, lane: Int, key: Key) -> Bool {
+  match call {
+    :add(thread, _) | :withdraw(thread, _) | :bounds(thread) =>
+      key == @key and lane == thread % @origin.lane_count
+    :total | :report | :close => false
+  }
 }
 
 spec fn Counter.is_home(self, lane: Int, key: Key) -> Bool {
@@ -20,9 +25,9 @@ internal type AnyCall =
 
 // Each operation has this counter's key, and goes to the lane that keeps what it's about.
 internal fn Counter.make_any_call(self, call: AnyCall) {
-  claim before Counters.spend(lane, key, _, _) { @is_thread_lane(lane, key) }
-  claim before Counters.stripe_bounds(lane, key, _) { @is_thread_lane(lane, key) }
-  claim before Counters.give_up(lane, key) { @is_thread_lane(lane, key) }
+  claim before Counters.spend(lane, key, _, _) { @is_own_lane(call, lane, key) }
+  claim before Counters.stripe_bounds(lane, key, _) { @is_own_lane(call, lane, key) }
+  claim before Counters.give_up(lane, key) { @is_own_lane(call, lane, key) }
   claim before Counters.renew(lane, key, offer) { key == @key and lane == offer.lane }
   claim before Counters.seal(lane, key, offer) { key == @key and lane == offer.lane }
   claim before Counters.submit(lane, key, _) { @is_home(lane, key) }
