@@ -16,7 +16,15 @@
   almost nothing. The counter then stays exact, and is slower. README.md says where that starts.
 - **May the package need a grant?** It could then make its own `id` for each `with`, and catch every
   counter that's used under the wrong one. But each program that uses it would stop building until
-  it granted `may use tasks`. So the caller passes the `id`, and may leave it out.
+  it granted `may use tasks`. So the caller passes the `id`, and may leave it out. Without one, a
+  stray handle silently adds to another counter, and takes its milestones. Requiring the `id` would
+  rule that out with no grant, but each call of `for_threads(n)` would have to change.
+- **May a thread that's stopped on a change's last try slow its counter for good?** It does now: the
+  counter stays exact, so every change visits the coordinator. About one change in a million has a
+  last try. A cleanup would mend it, but a program that uses two `with`s in one `tasks.isolated`
+  would stop building.
+- **Should a milestone be told again if its thread is stopped before acting on it?** It isn't, since
+  SPEC.md says "exactly once". Otherwise callers would have to confirm each one.
 
 ## Rules that must always hold
 1. No addition or withdrawal is lost or counted twice.
@@ -41,8 +49,11 @@
 - A counter is also exact when it's new or `total` has just been read, until its next change, and
   while `max_spread` covers fewer than about six recent changes, which can take a thousand or two
   to notice.
-- A counter is exact while a change makes its last try. If a limit stops that thread just then, it
-  stays exact for good, which is slower but still right.
+- A counter is exact while a change makes its last try, or while it's being closed.
+- When traffic moves to other threads, up to a fifth of the changes may visit the coordinator until
+  the old shares have faded. An idle thread's allowance is taken back soon after others need it.
+- If 64 or more threads only read while the total falls, there are spells in which as many as two
+  fifths of their reads ask the coordinator.
 - A thread holds an allowance only once it has changed or read the counter, so `report` shows nothing
   for the others. A gather takes every allowance back.
 - Quick bounds may be the whole `max_spread` wide, even if only one thread uses the counter.

@@ -39,7 +39,7 @@ fn main() {
 | `open(milestones, max_spread, start = 0)` | Returns a `Counter`, a handle that any thread can copy. |
 | `add(thread, amount)` | Adds, and returns the milestones that this reached, if any, with the exact total. |
 | `withdraw(thread, amount)` | Subtracts. A milestone that has fired stays fired. |
-| `bounds(thread)` | Returns a range that contains the total, and is at most `max_spread` wide. It takes only that thread's lock if its share of `max_spread` covers about 50 changes, and otherwise asks the coordinator. |
+| `bounds(thread)` | Returns a range that contains the total, and is at most `max_spread` wide. It usually takes only that thread's lock, if the thread reads often and its share of `max_spread` covers 70 changes. Otherwise it asks the coordinator. |
 | `total()` | Returns the exact total. That takes a gather, so use `bounds` for frequent reads. |
 | `report()` | Returns the next milestone, the allowances, and how often the coordinator was needed. |
 | `close()` | Returns the final total and frees the counter. Later calls fail with `Closed`. |
@@ -51,6 +51,8 @@ fn main() {
 - **Use a counter only under the `with` that it was opened in.** Under another, each call panics
   and changes nothing. To tell two apart that have the same number of threads, that needs an `id`,
   so pass a new one as above. If neither has one, a call can still reach the wrong counter.
+- **Only one call hears of a milestone.** If a panic or a limit stops that thread before it has acted,
+  nobody else is told. The milestones below `report().next_milestone` have all fired, so check there.
 - **Nothing is saved.** After a restart, open the counter with your stored total as `start`, and the
   milestones that haven't fired.
 
@@ -90,7 +92,8 @@ hovers at a milestone or its `max_spread` is small, is slower than a single lock
 ### When changes stop being local
 Each thread's allowance is a share of the distance to the next milestone, or of `max_spread` if
 that's less. So what matters is how many typical changes that leaves for each thread. Here's the most
-of each 100 changes that visit the coordinator, when 4 to 256 threads take random turns.
+of each 100 changes that visit the coordinator, when 4 to 256 threads take random turns at adding
+amounts of a similar size.
 
 | Changes for each thread | 2 | 10 | 20 | 100 | 500 |
 |-|-:|-:|-:|-:|-:|
@@ -101,6 +104,10 @@ of each 100 changes that visit the coordinator, when 4 to 256 threads take rando
 below about 5 hardly any do. For $90 pledges and milestones $100,000 apart, that's up to about 55
 threads. Near a milestone even idle threads count, so don't ask `for_threads` for more than you
 have. The answers are just as exact either way.
+
+A few very large amounts cost more than their number suggests. If one pledge in 100 is 60 times the
+usual size, expect up to three times the visits between milestones. Quick bounds may then need a
+share that covers 70 of the large ones.
 
 ## What's proved
 A call holds one lock at a time, so however threads interleave, a counter goes through a list of
@@ -127,6 +134,7 @@ coordinator, with threads that may be paused for any length of time.
 - A call that succeeds makes its change once, and one that fails doesn't make it. It retries at most
   nine times, and returns what the stripe or the coordinator answered.
 - Each call goes to its own counter's locks, and leaves the other open counters there alone.
+- `add`, `withdraw` and `bounds` start at the lock of the thread that they're given.
 - No two counters are given the same place, as long as each is freed only once.
 - `open` refuses only a milestone that's repeated or already reached.
 
@@ -149,7 +157,7 @@ No sum or index in the package panics, short of a count that passes 2^63.
   races up to 256 real threads, and test/bounds.stet checks their bounds in the middle of a race.
 - **That most changes stay local,** within the limits under Speed. With milestones thousands of
   changes apart, it's over 98% for up to 16 threads, under even, skewed and bursty traffic, and with
-  withdrawals.
+  withdrawals. When traffic moves to other threads or turns to refunds, it's over 75% for up to 256.
 - **That quick bounds stay local** under a wide `max_spread`, even for a thread that only reads.
 - **That allowances follow recent activity,** and shrink to nothing at a milestone.
 - **That dealing starts again** after a last try, or a gather whose thread has stopped.

@@ -122,8 +122,8 @@ pub fn Counter.total(self) -> Int fails Closed uses Counters {
   Counters.finish_gather(@home(), @key, @seal(recalls))
 }
 
-// Returns a range that contains the total, without a gather. If `max_spread` is wide, that usually
-// takes only this thread's lock. Near a milestone the range is a single number.
+// Returns a range that contains the total. If `max_spread` is wide, that usually takes only this
+// thread's lock. Near a milestone the range is a single number.
 pub fn Counter.bounds(self, thread: Size) -> Bounds fails Closed uses Counters {
   claim before Counters.submit(_, _, request) { request.change == 0 }
   claim if succeeds {
