@@ -4,7 +4,7 @@
 part of milestones
 
 // What tells one `with` from another. Each of its lanes and counters has a copy.
-internal data Origin { lane_count: Threads, id: tasks.Notify? }
+internal data Origin { lane_count: Threads, id: tasks.Notify }
 
 // The counter was opened under another `with`.
 internal data Foreign {}
@@ -237,9 +237,10 @@ pub Lane is Counters {
   }
 }
 
-// Whether an operation has left every counter but this key's alone.
+// Whether an operation has left the lane's origin alone, and every counter but this key's.
 spec fn keeps_others(lane: Lane, before: Lane, key: Key) -> Bool {
-  lane.stripes.keeps_others(before.stripes, key)
+  lane.origin == before.origin
+    and lane.stripes.keeps_others(before.stripes, key)
     and lane.coordinators.keeps_others(before.coordinators, key)
 }
 

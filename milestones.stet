@@ -53,6 +53,7 @@ pub data Report {
 // reach one that belongs there. The package would need a grant to make an id itself.
 pub fn for_threads(threads: Threads, id: tasks.Notify? = none) -> List<Lane> {
   claim result.size == threads + slots.home_count
+  claim every lane in result { lane.origin == Origin { lane_count: threads, id } }
 
   List.filled_by(threads + slots.home_count, _ => Lane {
     origin: Origin { lane_count: threads, id },

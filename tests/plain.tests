@@ -5,8 +5,9 @@ import cores
 import milestones { Counter, Counters }
 import random
 import sim
+import tasks
 
-type Request = add(Int) | withdraw(Int) | total | bounds | close
+type Request = add(milestones.Amount) | withdraw(milestones.Amount) | total | bounds | close
 type Answer = reached(List<Int>, Int) | changed | overflow | closed | total(Int) | bounds(Int, Int)
 
 data Plain { total: Int, pending: List<Int>, max_spread: Int, is_closed: Bool = false }
@@ -195,4 +196,45 @@ test "threads open, share and close counters at the same time"
 
   expect totals == [[2, 2], [102, 102], [202, 202]]
   expect common.close() == 6
+}
+
+type Campaign = Int where 0 <= it < 2
+data Step { campaign: Campaign, is_stray: Bool, thread: u8, request: Request }
+
+fn open_all(models: [Plain]) -> List<Counter> {
+  models.map(model => milestones.open(model.pending, model.max_spread, model.total))
+}
+
+// Takes the steps under the `with` that opened `own`. The plain counters never hear of a stray
+// call.
+fn take_steps(edit models: [Plain], own: [Counter], strays: [Counter], steps: [Step]) {
+  for step in steps {
+    (i, request) = (step.campaign, step.request)
+    if step.is_stray {
+      expect tasks.isolated(() => ask(strays[i], step.thread, request)) fails tasks.StopReport(_)
+    } else {
+      expect models[i].accepts(request, ask(own[i], step.thread, request))
+    }
+  }
+
+  for i, counter in own { expect models[i].accepts(:total, ask(counter, 0, :total)) }
+}
+
+test "counters match their plain ones, whatever is asked of another `with`'s" (
+  threads: FewThreads,
+  steps: List<Step>,
+) {
+  sim.allow_panics(2 * steps.size)
+  var outer_models = [0, 1].map(total => Plain { total, pending: [50, 400], max_spread: 100 })
+  var inner_models = [2, 3].map(total => Plain { total, pending: [10, 300], max_spread: 100 })
+  with Counters = milestones.for_threads(threads, id: tasks.Notify.new()) {
+    outer = open_all(outer_models)
+    inner = with Counters = milestones.for_threads(each(threads, 256), id: tasks.Notify.new()) {
+      opened = open_all(inner_models)
+      take_steps(edit inner_models, opened, outer, steps)
+      opened
+    }
+
+    take_steps(edit outer_models, outer, inner, steps)
+  }
 }
