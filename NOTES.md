@@ -14,11 +14,6 @@
 - **Must most additions be local however many threads there are?** SPEC.md sets no limit. But if
   milestones are only a few changes apart for each thread, allowances that stop short of one cover
   almost nothing. The counter then stays exact, and is slower. README.md says where that starts.
-- **May the package need a grant?** It could then make its own `id` for each `with`, and catch every
-  counter that's used under the wrong one. But each program that uses it would stop building until
-  it granted `may use tasks`. So the caller passes the `id`, and may leave it out. Without one, a
-  stray handle silently adds to another counter, and takes its milestones. Requiring the `id` would
-  rule that out with no grant, but each call of `for_threads(n)` would have to change.
 - **May a thread that's stopped on a change's last try slow its counter for good?** It does now: the
   counter stays exact, so every change visits the coordinator. About one change in a million has a
   last try. A cleanup would mend it, but a program that uses two `with`s in one `tasks.isolated`
@@ -28,14 +23,14 @@
 
 ## Rules that must always hold
 1. No addition or withdrawal is lost or counted twice.
-2. Each milestone fires exactly once, on the first addition that really reaches it, whatever is
-   withdrawn before or after.
+2. Each milestone fires exactly once, on the first addition to its own counter that really reaches
+   it, whatever is withdrawn before or after.
 3. The allowances together are never enough to reach the next milestone unnoticed.
 4. Quick bounds always contain the true total.
 5. Most additions touch only their own thread's lock.
 6. Allowances follow each thread's recent activity, and shrink to nothing near a milestone.
 7. Other threads can't keep a call retrying, and one that stops between two locks holds nobody up.
-8. A call reaches only its own counter. README.md gives the one exception, which an `id` rules out.
+8. If each `with` has an `id` of its own, no call reads or changes any counter but its own.
 
 ## Other rules that a user would notice
 - `open` takes milestones in any order. It fails with `BadMilestone` if one is listed twice or isn't

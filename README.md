@@ -35,7 +35,7 @@ fn main() {
 
 | Call | What it does |
 |-|-|
-| `for_threads(n, id = none)` | Makes the locks for 1 to 256 threads, which any number of counters share. Put its `with` around the call that starts the threads. |
+| `for_threads(n, id)` | Makes the locks for 1 to 256 threads, which any number of counters share. Pass `tasks.Notify.new()` as the `id`. Put its `with` around the call that starts the threads. |
 | `open(milestones, max_spread, start = 0)` | Returns a `Counter`, a handle that any thread can copy. |
 | `add(thread, amount)` | Adds, and returns the milestones that this reached, if any, with the exact total. |
 | `withdraw(thread, amount)` | Subtracts. A milestone that has fired stays fired. |
@@ -49,8 +49,11 @@ fn main() {
 - **`max_spread`** trades tight bounds for speed. Allow at least a few hundred typical amounts for
   each thread that's running at once. At 0, the counter is always exact.
 - **Use a counter only under the `with` that it was opened in.** Under another, each call panics
-  and changes nothing. To tell two apart that have the same number of threads, that needs an `id`,
-  so pass a new one as above. If neither has one, a call can still reach the wrong counter.
+  and changes nothing. That includes a `with` inside its own.
+- **Give each `with` one new `id`,** by calling `for_threads` for it as above. The package can't tell
+  two apart if they're given the same `id` and number of threads, or copies of one result of
+  `for_threads`. A call under the wrong one may then read, change or close another counter, with no
+  error. An addition there takes that counter's milestones, so its own additions never hear of them.
 - **Only one call hears of a milestone.** If a panic or a limit stops that thread before it has acted,
   nobody else is told. The milestones below `report().next_milestone` have all fired, so check there.
 - **Nothing is saved.** After a restart, open the counter with your stored total as `start`, and the

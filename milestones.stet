@@ -49,9 +49,10 @@ pub data Report {
 // Returns the provider of `Counters`, which has a lock for each thread. Put its `with` around the
 // call that starts the threads.
 //
-// Pass a new `id` each time. A counter that's used under another `with` then panics, and can't
-// reach one that belongs there. The package would need a grant to make an id itself.
-pub fn for_threads(threads: Threads, id: tasks.Notify? = none) -> List<Lane> {
+// Call this once for each `with`, with a new `id`. A counter that's used under another `with` then
+// panics. If two share an `id`, or copies of one result, it can reach a counter that belongs there
+// instead. The package would need a grant to make an id itself.
+pub fn for_threads(threads: Threads, id: tasks.Notify) -> List<Lane> {
   claim result.size == threads + slots.home_count
   claim every lane in result { lane.origin == Origin { lane_count: threads, id } }
 

@@ -1,7 +1,8 @@
 import cores
 import sim
 
-test "only the addition that reaches a milestone is told" with Counters = for_threads(2) {
+test "only the addition that reaches a milestone is told"
+    with Counters = for_threads(2, id: tasks.Notify.new()) {
   raised = open([1000, 2000], 10_000)
   expect raised.add(0, 100) is none
   raised.withdraw(1, 50)
@@ -11,14 +12,14 @@ test "only the addition that reaches a milestone is told" with Counters = for_th
   expect raised.total() == 1000 and raised.report().next_milestone == 2000
 }
 
-test "counters don't affect each other" with Counters = for_threads(2) {
+test "counters don't affect each other" with Counters = for_threads(2, id: tasks.Notify.new()) {
   counters = List.filled_by(5, i => open([100], 50, start: 10 * i))
   for thread, counter in counters { expect counter.add(thread, 59) is none }
   expect counters.map(counter => counter.total()) == [59, 69, 79, 89, 99]
 }
 
 test "thousands of counters keep their own totals, as some close and others take their places"
-    with Counters = for_threads(2) {
+    with Counters = for_threads(2, id: tasks.Notify.new()) {
   var counters = List.filled_by(5000, i => open([i + 3], 1000, start: i))
   for counter in counters { _ = counter.add(0, 1) }
 
@@ -38,12 +39,14 @@ test "thousands of counters keep their own totals, as some close and others take
   for i, counter in counters { expect counter.close() == i + 3 }
 }
 
-test "a milestone that could never fire is refused" with Counters = for_threads(2) {
+test "a milestone that could never fire is refused"
+    with Counters = for_threads(2, id: tasks.Notify.new()) {
   expect open([5, 5], 10) fails :repeated(5)
   expect open([5], 10, start: 5) fails :already_reached(5)
 }
 
-test "overflow is judged by the exact total" with Counters = for_threads(2) {
+test "overflow is judged by the exact total"
+    with Counters = for_threads(2, id: tasks.Notify.new()) {
   counter = open([], Int.max_value(), start: Int.max_value() - 100)
   _ = counter.add(0, 10)
   expect counter.add(1, 91) fails Overflow {}
@@ -52,7 +55,7 @@ test "overflow is judged by the exact total" with Counters = for_threads(2) {
 }
 
 test "a closed counter refuses every call, even once its slot is reused"
-    with Counters = for_threads(2) {
+    with Counters = for_threads(2, id: tasks.Notify.new()) {
   ended = open([], 1000)
   for thread in 0..2 { _ = ended.add(thread, 5) }
   expect ended.close() == 10
@@ -67,17 +70,13 @@ test "a closed counter refuses every call, even once its slot is reused"
   expect next.add(1, 7) == Crossing { milestones: [7], total: 7 }
 }
 
-fn id_if(has_id: Bool) -> tasks.Notify? {
-  if has_id { tasks.Notify.new() } else { none }
-}
-
 test "a counter that's used under another `with` panics, and changes nothing there" {
   sim.allow_panics(1)
   call: AnyCall = each(:add(0, 1), :withdraw(0, 1), :bounds(0), :total, :report, :close)
-  (threads, has_id, other_has_id) =
-    each((2, true, true), (2, true, false), (2, false, true), (3, false, false))
-  stray = with Counters = for_threads(threads, id_if(has_id)) { open([], 1000) }
-  with Counters = for_threads(2, id_if(other_has_id)) {
+  id = tasks.Notify.new()
+  (threads, stray_id) = each((2, tasks.Notify.new()), (3, tasks.Notify.new()), (3, id))
+  stray = with Counters = for_threads(threads, stray_id) { open([], 1000) }
+  with Counters = for_threads(2, id) {
     own = open([], 1000)
     _ = own.add(0, 5)
     expect own.key == stray.key
@@ -87,7 +86,7 @@ test "a counter that's used under another `with` panics, and changes nothing the
 }
 
 test "changes are local again soon after a thread stops in the middle of a gather"
-    with Counters = for_threads(64) {
+    with Counters = for_threads(64, id: tasks.Notify.new()) {
   counter = open([], 1_000_000)
   for thread in 0..3 { _ = counter.add(thread, 1) }
   recalls = Counters.start_gather(counter.home(), counter.key)
@@ -99,7 +98,7 @@ test "changes are local again soon after a thread stops in the middle of a gathe
 
 test "each thread has a stripe of its own, and later numbers wrap around" {
   threads: Threads = each(3, 256)
-  with Counters = for_threads(threads) {
+  with Counters = for_threads(threads, id: tasks.Notify.new()) {
     for thread in 0..2 * threads {
       counter = open([], 1_000_000)
       _ = counter.add(thread, 1)
@@ -110,7 +109,8 @@ test "each thread has a stripe of its own, and later numbers wrap around" {
 }
 
 // The tests of how many changes stay local all go by the report.
-test "the report counts every visit and gather" with Counters = for_threads(2) {
+test "the report counts every visit and gather"
+    with Counters = for_threads(2, id: tasks.Notify.new()) {
   counter = open([5000], 1000)
   for step in 0..6000 { _ = counter.add(step, 1) }
   visits = Counters.submit.calls.size + Counters.resubmit.calls.size
@@ -126,7 +126,7 @@ test "the report counts every visit and gather" with Counters = for_threads(2) {
 }
 
 test "running out in either direction starts a gather, but only near a milestone"
-    with Counters = for_threads(2) {
+    with Counters = for_threads(2, id: tasks.Notify.new()) {
   is_near = each(true, false)
   counter = open([if is_near { 10_000 } else { 1_000_000 }], 20_000)
   for thread in 0..2 { _ = counter.add(thread, 1) }
@@ -142,7 +142,7 @@ test "running out in either direction starts a gather, but only near a milestone
 
 // Most top-ups don't look at the size of their change, so this takes a while.
 test "a counter becomes exact once max_spread covers too few changes"
-    with Counters = for_threads(64) {
+    with Counters = for_threads(64, id: tasks.Notify.new()) {
   counter = open([], 100_000)
   _ = counter.add(1, 1)
   for _ in 0..2000 { _ = counter.add(0, 50_000) }
@@ -150,7 +150,7 @@ test "a counter becomes exact once max_spread covers too few changes"
 }
 
 test "a place is used again and again, even if a thread skips some of its counters"
-    with Counters = for_threads(2) {
+    with Counters = for_threads(2, id: tasks.Notify.new()) {
   var closed = List<Counter>()
   for turn in 0..10 {
     counter = open([], 1000)
@@ -168,7 +168,7 @@ test "a place is used again and again, even if a thread skips some of its counte
 }
 
 test "an offer that arrives after its counter has closed does nothing"
-    with Counters = for_threads(1) {
+    with Counters = for_threads(1, id: tasks.Notify.new()) {
   ended = open([], 1000)
   request = Request { receipt: Receipt { lane: 0 }, change: 5 }
   :changed(_, some(late)) = Counters.submit(ended.home(), ended.key, request) else panic("no offer")
@@ -182,7 +182,7 @@ test "an offer that arrives after its counter has closed does nothing"
 }
 
 test "quick bounds stay local, whether a thread changes the counter or only reads it"
-    with Counters = for_threads(3) {
+    with Counters = for_threads(3, id: tasks.Notify.new()) {
   counter = open([], 10_000)
   for step in 0..2000 {
     _ = counter.add(step % 2, 10)
@@ -195,7 +195,7 @@ test "quick bounds stay local, whether a thread changes the counter or only read
 }
 
 test "two threads that read the bounds after every change read them locally"
-    with Counters = for_threads(2) {
+    with Counters = for_threads(2, id: tasks.Notify.new()) {
   counter = open([], 1600)
   for step in 0..2000 {
     _ = counter.add(step, 10)
@@ -210,7 +210,7 @@ type WideShare = Int where 70 <= it <= 1000
 test "so does any thread whose share covers 70 changes, however often it reads" (share: WideShare) {
   threads: Threads = each(1, 2, 3, 8)
   (changes_between, reads) = each((10, 1), (1, 1), (1, 3))
-  with Counters = for_threads(threads) {
+  with Counters = for_threads(threads, id: tasks.Notify.new()) {
     counter = open([], 10 * threads * share)
     var early_peeks = 0
     for step in 0..2000 {
@@ -258,7 +258,7 @@ Rival is Counters {
 }
 
 test "a change that another thread keeps getting ahead of is made after a few retries"
-    with Counters = for_threads(2) {
+    with Counters = for_threads(2, id: tasks.Notify.new()) {
   counter = open([1_000_000], 10_000)
   _ = counter.add(1, 1)
   crossing = with Counters = Rival { counter } { counter.add(0, 1_000_000) }
@@ -270,7 +270,8 @@ test "a change that another thread keeps getting ahead of is made after a few re
   expect counter.report().visits - visits < 10
 }
 
-test "a last try that overflows releases its hold too" with Counters = for_threads(2) {
+test "a last try that overflows releases its hold too"
+    with Counters = for_threads(2, id: tasks.Notify.new()) {
   counter = open([], 10_000)
   _ = counter.add(1, 1)
   with Counters = Rival { counter } { expect counter.add(0, Int.max_value()) fails Overflow {} }
@@ -304,7 +305,7 @@ fn add_three_times(counter: Counter, thread: u8, closes: Bool) -> Outcome {
 }
 
 test "last tries race with each other, with ordinary changes and with closing"
-    with Counters = for_threads(3) {
+    with Counters = for_threads(3, id: tasks.Notify.new()) {
   counter = open([500], 1000)
   closes = each(false, true)
   for thread in 0..3 { _ = counter.add(thread, 1) }

@@ -6,6 +6,7 @@
 import cores
 import milestones { Amount, Counter, Counters, Threads }
 import random
+import tasks
 import unicode
 
 const counter_count = 1000
@@ -38,7 +39,7 @@ fn main() {
 // Returns how long the campaign took.
 fn run(threads: Threads, max_spread: Amount, gap: Int) -> Text {
   start = Clock.monotonic()
-  with Counters = milestones.for_threads(threads) {
+  with Counters = milestones.for_threads(threads, id: tasks.Notify.new()) {
     counters = List.filled_by(counter_count, i => {
       goals = List.filled_by(goal_count, n => (n + 1) * if i == 0 { busy_gap } else { gap })
       milestones.open(goals, max_spread)

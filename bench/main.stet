@@ -3,6 +3,7 @@
 import cores
 import milestones { Amount, Counters }
 import random
+import tasks
 import unicode
 
 const changes_per_thread = 2_000_000
@@ -65,7 +66,7 @@ fn main() {
       run(load, threads, (_, amount) => Plain.change(amount))
     }
 
-    with Counters = milestones.for_threads(threads) {
+    with Counters = milestones.for_threads(threads, id: tasks.Notify.new()) {
       counter = milestones.open(load.goals, load.max_spread)
       (time, fired) = run(load, threads, (thread, amount) => {
         change(counter, thread, amount) catch e { panic("{e}") }

@@ -6,6 +6,7 @@
 import cores
 import milestones { Amount, Bounds, Counter, Counters, Threads }
 import random
+import tasks
 
 const rounds = 20
 
@@ -45,7 +46,7 @@ fn possible_since(before: Posts) -> Bounds {
 
 fn race(threads: Threads, lanes: Threads, changes: Size, max_spread: Amount) {
   goals = List.filled_by(10, i => (i + 1) * 5 * max_spread)
-  with Counters = milestones.for_threads(lanes), Board = Posted {} {
+  with Counters = milestones.for_threads(lanes, id: tasks.Notify.new()), Board = Posted {} {
     counter = milestones.open(goals, max_spread)
     var inexact = 0, windows = 0
     for round in 0..rounds {

@@ -3,6 +3,7 @@
 import cores
 import milestones { Amount, Counter, Counters, Threads }
 import random
+import tasks
 
 const goal_gap = 5003
 
@@ -26,7 +27,7 @@ fn Filed.all(self) -> List<Record> { @records }
 
 fn race(threads: Threads, lanes: Threads, changes: Size, max_spread: Amount) {
   goals = List.filled_by(1000, i => (i + 1) * goal_gap * (i / 100 + 1))
-  with Counters = milestones.for_threads(lanes), Records = Filed {} {
+  with Counters = milestones.for_threads(lanes, id: tasks.Notify.new()), Records = Filed {} {
     counter = milestones.open(goals, max_spread)
     cores.each(threads, thread => Records.file(work(counter, thread, changes, max_spread)))
 

@@ -2,6 +2,7 @@
 
 import milestones { Counter, Counters, Threads }
 import random
+import tasks
 
 // Returns the percentage of all the allowances that one thread may add.
 fn share(counter: Counter, thread: Size) -> Int {
@@ -24,7 +25,7 @@ fn Traffic.thread(self, threads: Threads, step: Int, edit rng: random.Rng) -> Si
 test "over 98% of changes stay local, on the way past four milestones" {
   traffic = each(Traffic.all)
   threads: Threads = each(1, 4, 16)
-  with Counters = milestones.for_threads(threads) {
+  with Counters = milestones.for_threads(threads, id: tasks.Notify.new()) {
     counter = milestones.open([500_000, 1_000_000, 1_500_000, 2_000_000], 1_000_000)
     var rng = random.new(1)
     for step in 0..100_000 {
@@ -46,7 +47,7 @@ const typical_pledge = 90
 
 // Has the threads take random turns, and returns how many of each 100 changes weren't local.
 fn visits_in_100(threads: Threads, changes: Size, gap: Size, max_spread: Size) -> Int {
-  with Counters = milestones.for_threads(threads) {
+  with Counters = milestones.for_threads(threads, id: tasks.Notify.new()) {
     goals = List.filled_by(changes * typical_pledge / gap + 1, i => (i + 1) * gap)
     counter = milestones.open(goals, max_spread)
     var rng = random.new(1)
@@ -78,16 +79,19 @@ test "far from a milestone, it depends on how many of each thread's max_spread c
 }
 
 test "a milestone that's a thousand times as far takes only a few more gathers" {
-  gathers = [1000, 1_000_000].map(goal => with Counters = milestones.for_threads(4) {
-    counter = milestones.open([goal], goal)
-    for step in 0..goal { _ = counter.add(step, 1) }
-    counter.report().gathers
-  })
+  gathers = [1000, 1_000_000].map(
+    goal => with Counters = milestones.for_threads(4, id: tasks.Notify.new()) {
+      counter = milestones.open([goal], goal)
+      for step in 0..goal { _ = counter.add(step, 1) }
+      counter.report().gathers
+    }
+  )
 
   expect gathers[1] <= gathers[0] + 6
 }
 
-test "allowances move to the thread that's busy now" with Counters = milestones.for_threads(4) {
+test "allowances move to the thread that's busy now"
+    with Counters = milestones.for_threads(4, id: tasks.Notify.new()) {
   counter = milestones.open([], 1000)
   for busy in [0, 3, 1] {
     for _ in 0..10_000 { _ = counter.add(busy, 1) }  // About a dozen rounds.
@@ -97,7 +101,8 @@ test "allowances move to the thread that's busy now" with Counters = milestones.
   }
 }
 
-test "allowances are in proportion to what threads add" with Counters = milestones.for_threads(2) {
+test "allowances are in proportion to what threads add"
+    with Counters = milestones.for_threads(2, id: tasks.Notify.new()) {
   counter = milestones.open([], 1000)
   for _ in 0..3000 {
     _ = counter.add(0, 3)
@@ -108,7 +113,7 @@ test "allowances are in proportion to what threads add" with Counters = mileston
 }
 
 test "allowances only shrink on the way to a milestone, and end at nothing"
-    with Counters = milestones.for_threads(3) {
+    with Counters = milestones.for_threads(3, id: tasks.Notify.new()) {
   counter = milestones.open([3000], 1_000_000)
   var last_dealt = [3000; 3]
   for total in 1..3000 {
@@ -125,7 +130,7 @@ test "allowances only shrink on the way to a milestone, and end at nothing"
 }
 
 test "a total that hovers at a milestone doesn't keep taking every lock"
-    with Counters = milestones.for_threads(4) {
+    with Counters = milestones.for_threads(4, id: tasks.Notify.new()) {
   counter = milestones.open([1], 1_000_000)
   for step in 0..1000 {
     counter.withdraw(step, 50)
@@ -136,7 +141,7 @@ test "a total that hovers at a milestone doesn't keep taking every lock"
 }
 
 test "rare huge additions don't keep the others from staying local"
-    with Counters = milestones.for_threads(4) {
+    with Counters = milestones.for_threads(4, id: tasks.Notify.new()) {
   counter = milestones.open([], 10_000)
   for step in 0..10_000 {
     _ = counter.add(step, if step % 1000 == 0 { 1_000_000 } else { 1 })
@@ -146,7 +151,7 @@ test "rare huge additions don't keep the others from staying local"
 }
 
 test "a spread of only a dozen changes keeps most of them local"
-    with Counters = milestones.for_threads(4) {
+    with Counters = milestones.for_threads(4, id: tasks.Notify.new()) {
   counter = milestones.open([], 1000)
   var rng = random.new(1)
   for step in 0..10_000 { _ = counter.add(step, rng.between(5, 150)) }
@@ -154,14 +159,14 @@ test "a spread of only a dozen changes keeps most of them local"
 }
 
 test "threads that never come cost the busy ones little"
-    with Counters = milestones.for_threads(64) {
+    with Counters = milestones.for_threads(64, id: tasks.Notify.new()) {
   counter = milestones.open([], 1000)
   for step in 0..20_000 { _ = counter.add(16 * (step % 4), 1) }
   expect counter.report().visits < 200
 }
 
 test "an idle thread's allowance is taken back, even if the busy ones keep reading the bounds"
-    with Counters = milestones.for_threads(4) {
+    with Counters = milestones.for_threads(4, id: tasks.Notify.new()) {
   counter = milestones.open([], 12_000)
   for _ in 0..20_000 { _ = counter.add(3, 10) }
 
@@ -176,7 +181,7 @@ test "an idle thread's allowance is taken back, even if the busy ones keep readi
 }
 
 test "a thread that has long been idle earns room to withdraw, even among 256"
-    with Counters = milestones.for_threads(256) {
+    with Counters = milestones.for_threads(256, id: tasks.Notify.new()) {
   counter = milestones.open([], 256 * 300 * typical_pledge)
   for _ in 0..5000 { _ = counter.add(0, 5000 * typical_pledge) }
 
@@ -186,7 +191,7 @@ test "a thread that has long been idle earns room to withdraw, even among 256"
 }
 
 test "changes stay local while refunds take the total away from a milestone, and bounds are read"
-    with Counters = milestones.for_threads(64) {
+    with Counters = milestones.for_threads(64, id: tasks.Notify.new()) {
   counter = milestones.open([64 * 500 * typical_pledge], 1_000_000_000)
   var rng = random.new(1)
   for _ in 0..100_000 {

@@ -73,7 +73,7 @@ fn try_to_ask(counter: Counter, thread: Size, request: Request) -> Answer {
 fn compare(take plain: Plain, threads: milestones.Threads, changes: [(u8, Signed)]) {
   var model = plain
   read_every = each(1, 100)
-  with Counters = milestones.for_threads(threads) {
+  with Counters = milestones.for_threads(threads, id: tasks.Notify.new()) {
     counter = milestones.open(model.pending, model.max_spread, model.total)
     for step, (thread, amount) in changes {
       request: Request = if amount < 0 { :withdraw(-amount) } else { :add(amount) }
@@ -152,7 +152,7 @@ fn race(plain: Plain, counter: Counter, choose: fn() -> Request) {
 
 test "threads that race get answers that some order of their calls explains" {
   plain = Plain { total: 0, pending: [each(8, 70), 75, 300], max_spread: 200 }
-  with Counters = milestones.for_threads(each(2, 3)) {
+  with Counters = milestones.for_threads(each(2, 3), id: tasks.Notify.new()) {
     race(plain, milestones.open(plain.pending, plain.max_spread), random_request)
   }
 }
@@ -168,7 +168,7 @@ fn request_that_moves_far() -> Request {
 
 test "so do threads that give their own bounds, while others move the total out of them" {
   plain = Plain { total: 3, pending: [each(700, 5000)], max_spread: 400 }
-  with Counters = milestones.for_threads(each(2, 3)) {
+  with Counters = milestones.for_threads(each(2, 3), id: tasks.Notify.new()) {
     counter = milestones.open(plain.pending, plain.max_spread)
 
     // Small changes and many reads earn each thread a window.
@@ -186,7 +186,7 @@ fn fits(edit plain: Plain, call: Call<Request, Answer>) -> Bool {
 }
 
 test "threads open, share and close counters at the same time"
-    with Counters = milestones.for_threads(3) {
+    with Counters = milestones.for_threads(3, id: tasks.Notify.new()) {
   common = milestones.open([], 1000)
   totals = simulate(only: [], () => cores.map([0, 1, 2], thread => List.filled_by(2, _ => {
     own = milestones.open([], 1000, start: 100 * thread)

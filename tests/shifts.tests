@@ -2,6 +2,7 @@
 
 import milestones { Counter, Counters, Threads }
 import random
+import tasks
 
 table Crowd | threads: Threads {
   pair      | 2
@@ -66,7 +67,7 @@ test "three changes in four are local, whichever threads were busy before" (
 ) {
   threads = crowd.threads
   max_spread = threads * spread_per_thread
-  with Counters = milestones.for_threads(threads) {
+  with Counters = milestones.for_threads(threads, id: tasks.Notify.new()) {
     var site = Site { counter: milestones.open([], max_spread), threads, rng: random.new(seed) }
 
     // Larger amounts make a long history quickly.
@@ -85,7 +86,7 @@ test "short of a milestone, 19 changes in 20 are local, whichever way the total 
   seed: Int,
 ) {
   threads = crowd.threads
-  with Counters = milestones.for_threads(threads) {
+  with Counters = milestones.for_threads(threads, id: tasks.Notify.new()) {
     // That's at least 500 changes away for each thread.
     counter = milestones.open([5 * threads * spread_per_thread], Int.max_value())
     var site = Site { counter, threads, rng: random.new(seed) }
