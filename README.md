@@ -137,6 +137,8 @@ coordinator, with threads that may be paused for any length of time.
 - A call that succeeds makes its change once, and one that fails doesn't make it. It retries at most
   nine times, and returns what the stripe or the coordinator answered.
 - Each call goes to its own counter's locks, and leaves the other open counters there alone.
+- Each lock of a `with` refuses a counter that has another `id`, and changes nothing. No call goes
+  further, or succeeds, until a lock has accepted its counter's `id`.
 - `add`, `withdraw` and `bounds` start at the lock of the thread that they're given.
 - No two counters are given the same place, as long as each is freed only once.
 - `open` refuses only a milestone that's repeated or already reached.
@@ -158,6 +160,9 @@ No sum or index in the package panics, short of a count that passes 2^63.
   that a closed one stays closed when its place is used again, and what `report` says. Simulated
   races are compared with a plain counter, and one test has 5,000 counters open. test/stress.stet
   races up to 256 real threads, and test/bounds.stet checks their bounds in the middle of a race.
+- **That a call under the wrong `with` ends in a panic,** whether that `with` comes after its own or
+  inside it. test/callers.sh runs the example above with no grant, and checks that it doesn't build
+  without its `id`.
 - **That most changes stay local,** within the limits under Speed. With milestones thousands of
   changes apart, it's over 98% for up to 16 threads, under even, skewed and bursty traffic, and with
   withdrawals. When traffic moves to other threads or turns to refunds, it's over 75% for up to 256.
