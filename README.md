@@ -38,7 +38,7 @@ fn main() {
 | `for_threads(n, id)` | Makes the locks for 1 to 256 threads, which any number of counters share. Pass `tasks.Notify.new()` as the `id`. Put its `with` around the call that starts the threads. |
 | `open(milestones, max_spread, start = 0)` | Returns a `Counter`, a handle that any thread can copy. |
 | `add(thread, amount)` | Adds, and returns the milestones that this reached, if any, with the exact total. |
-| `withdraw(thread, amount)` | Subtracts. A milestone that has fired stays fired. |
+| `withdraw(thread, amount)` | Subtracts. A milestone that has fired never fires again, even if the total falls below it and comes back. |
 | `bounds(thread)` | Returns a range that contains the total, and is at most `max_spread` wide. It usually takes only that thread's lock, if the thread reads often and its share of `max_spread` covers 70 changes. Otherwise it asks the coordinator. |
 | `total()` | Returns the exact total. That takes a gather, so use `bounds` for frequent reads. |
 | `report()` | Returns the next milestone, the allowances, and how often the coordinator was needed. |
@@ -56,6 +56,9 @@ fn main() {
   error. An addition there takes that counter's milestones, so its own additions never hear of them.
 - **Only one call hears of a milestone.** If a panic or a limit stops that thread before it has acted,
   nobody else is told. The milestones below `report().next_milestone` have all fired, so check there.
+- **A stopped thread can slow a counter for good.** If a panic or a limit stops a thread on a change's
+  last try, that counter may stay exact, so that every change visits the coordinator. Its answers stay
+  right. Only a change that has been retried eight times has a last try, about one in a million.
 - **Nothing is saved.** After a restart, open the counter with your stored total as `start`, and the
   milestones that haven't fired.
 
@@ -168,7 +171,8 @@ No sum or index in the package panics, short of a count that passes 2^63.
   withdrawals. When traffic moves to other threads or turns to refunds, it's over 75% for up to 256.
 - **That quick bounds stay local** under a wide `max_spread`, even for a thread that only reads.
 - **That allowances follow recent activity,** and shrink to nothing at a milestone.
-- **That dealing starts again** after a last try, or a gather whose thread has stopped.
+- **That dealing starts again** after a last try that finishes, or a gather whose thread has stopped.
+  If a thread stops on its last try, the test is that the answers stay right.
 
 A change retries if another thread finishes its gather first and deals again. After eight retries it
 stops all dealing until it has been made, so the ninth is its last. A gather waits for any thread

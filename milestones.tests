@@ -281,6 +281,24 @@ test "a last try that overflows releases its hold too"
   expect counter.report().visits - visits < 10 and counter.total() == 1002 + most_retries
 }
 
+test "a counter's answers stay right after a thread stops on its last try"
+    with Counters = for_threads(2, id: tasks.Notify.new()) {
+  counter = open([1000], 10_000)
+  for thread in 0..2 { _ = counter.add(thread, 1) }
+  counter.hold()  // The thread stops here, or after its gather.
+  if each(true, false) { _ = counter.total() }
+
+  for total in 3..1000 {
+    expect counter.add(total, 1) is none
+    bounds = counter.bounds(total)
+    expect bounds.low <= total <= bounds.high
+  }
+
+  expect counter.add(0, 1) == Crossing { milestones: [1000], total: 1000 }
+  counter.withdraw(1, 10)
+  expect counter.add(1, 20) is none and counter.close() == 1010
+}
+
 // What one thread added, and what it was told.
 data Outcome { added: Int = 0, fired: List<Int> = [], final_total: Int? = none }
 
