@@ -140,8 +140,8 @@ coordinator, with threads that may be paused for any length of time.
 - A call that succeeds makes its change once, and one that fails doesn't make it. It retries at most
   nine times, and returns what the stripe or the coordinator answered.
 - Each call goes to its own counter's locks, and leaves the other open counters there alone.
-- Each lock of a `with` refuses a counter that has another `id`, and changes nothing. No call goes
-  further, or succeeds, until a lock has accepted its counter's `id`.
+- A call on a counter can't succeed, or reach any counter, until a lock has accepted its `id`. A lock
+  accepts only its own `with`'s, and changes nothing when it refuses.
 - `add`, `withdraw` and `bounds` start at the lock of the thread that they're given.
 - No two counters are given the same place, as long as each is freed only once.
 - `open` refuses only a milestone that's repeated or already reached.

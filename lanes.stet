@@ -51,6 +51,7 @@ pub locked type Lane {
   stripes: Stripes = Stripes.new(),
   coordinators: Coordinators = Coordinators.new(),
 }
+  claim every method { @origin == old @origin }
 
 pub Lane is Counters {
   fn origin(self, _lane: Int) -> Origin { @origin }
@@ -237,10 +238,9 @@ pub Lane is Counters {
   }
 }
 
-// Whether an operation has left the lane's origin alone, and every counter but this key's.
+// Whether an operation has left every counter but this key's alone.
 spec fn keeps_others(lane: Lane, before: Lane, key: Key) -> Bool {
-  lane.origin == before.origin
-    and lane.stripes.keeps_others(before.stripes, key)
+  lane.stripes.keeps_others(before.stripes, key)
     and lane.coordinators.keeps_others(before.coordinators, key)
 }
 
