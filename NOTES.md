@@ -5,8 +5,8 @@ None.
 
 ## Rules that must always hold
 1. No addition or withdrawal is lost or counted twice.
-2. Each milestone fires exactly once, on the first addition to its own counter that really reaches
-   it, whatever is withdrawn before or after.
+2. Unless it's dropped first, each milestone fires exactly once, on the first addition to its own
+   counter that really reaches it after it's given, whatever is withdrawn before or after.
 3. The allowances together are never enough to reach the next milestone unnoticed.
 4. Quick bounds always contain the true total.
 5. Most additions touch only their own thread's lock, within the limits that are given below and
@@ -14,21 +14,26 @@ None.
 6. Allowances follow each thread's recent activity, and shrink to nothing near a milestone.
 7. Other threads can't keep a call retrying, and one that stops between two locks holds nobody up.
 8. If each `with` has an `id` of its own, no call reads or changes any counter but its own.
+9. However calls race, a revision is made whole or not at all. A milestone that it drops doesn't fire,
+   unless it's announced again.
+10. A listing's fired milestones are just those that additions have fired, once each, with the same
+    totals.
 
 ## Other rules that a user would notice
 - `open` takes milestones in any order. It fails with `BadMilestone` if one is listed twice or isn't
   above the starting total, since no addition could be the first to reach it.
-- A counter's milestones are fixed when it's opened.
+- A revision takes a gather unless the counter is exact already, even if it's empty or refused.
+  `report` counts that gather, but neither a revision nor a listing counts as a visit.
 - Reaching a milestone means a total at or above it. One addition may reach several, and is given
   them lowest first.
 - A change that would take the exact total outside an Int fails with `Overflow`, and changes nothing.
 - A total may go below zero, so a site that refunds only what was pledged has to check that itself.
 - An amount can't be negative. Passing one is the caller's mistake, and panics.
 - Two threads may act on their milestones out of order, since each does so after its `add` returns.
-- A counter is also exact when it's new or `total` has just been read, until its next change, and
-  while `max_spread` covers fewer than about six recent changes, which can take a thousand or two
+- A counter is also exact when it's new, or just after `total` or a revision, until its next change,
+  and while `max_spread` covers fewer than about six recent changes, which can take a thousand or two
   to notice.
-- A counter is exact while a change makes its last try, or while it's being closed.
+- A counter is exact while a change or a revision makes its last try, or while it's being closed.
 - When traffic moves to other threads, up to a fifth of the changes may visit the coordinator until
   the old shares have faded. An idle thread's allowance is taken back soon after others need it.
 - If 64 or more threads only read while the total falls, there are spells in which as many as two
