@@ -39,6 +39,7 @@ pub port Counters {
   internal exact_total(lane: Int, key: Key, origin: Origin) -> Int? fails Closed | Foreign
   internal start_gather(lane: Int, key: Key) -> List<Offer> fails Closed
   internal finish_gather(lane: Int, key: Key, receipts: [Receipt]) -> Int fails Closed
+  internal listing(lane: Int, key: Key, origin: Origin) -> Listing fails Closed | Foreign
   internal report(lane: Int, key: Key, origin: Origin) -> Report fails Closed | Foreign
   internal hold(lane: Int, key: Key, origin: Origin) fails Closed | Foreign
   internal release(lane: Int, key: Key)
@@ -193,6 +194,16 @@ pub Lane is Counters {
     edit coordinator = @coordinators.at(key)
     for receipt in receipts { _ = coordinator.settle(receipt) }
     coordinator.finish_gather()
+  }
+
+  fn listing(self, _lane: Int, key: Key, origin: Origin) -> Listing fails Closed | Foreign {
+    claim if origin != @origin { fails Foreign(_) }
+    claim if succeeds {
+      @coordinators.find(key) is some(found) and result == found.tally.listing()
+    }
+
+    if origin != @origin { fail Foreign {} }
+    @coordinators.at(key).tally.listing()
   }
 
   fn report(self, _lane: Int, key: Key, origin: Origin) -> Report fails Closed | Foreign {

@@ -28,6 +28,8 @@ pub type BadMilestone = tally.BadMilestone
 pub type Bounds = stripe.Bounds
 pub type Closed = slots.Closed
 pub type Crossing = tally.Crossing
+pub type Fired = tally.Fired
+pub type Listing = tally.Listing
 pub type Overflow = tally.Overflow
 pub type Threads = activity.Threads
 
@@ -135,6 +137,15 @@ pub fn Counter.bounds(self, thread: Size) -> Bounds fails Closed uses Counters {
   lane = @lane(thread)
   (local, reads) = Counters.stripe_bounds(lane, @key, @origin) catch Foreign(_) { refuse_foreign() }
   local else @ask_for_bounds(lane, reads)
+}
+
+// Returns the pending and the fired milestones, as of some moment during the call. Look here for
+// one whose thread was stopped before it could act. This takes no gather, and recalls no allowance.
+pub fn Counter.listing(self) -> Listing fails Closed uses Counters {
+  claim if succeeds { Counters.listing returned result }
+  claim never uses Counters except [Counters.listing]
+
+  Counters.listing(@home(), @key, @origin) catch Foreign(_) { refuse_foreign() }
 }
 
 pub fn Counter.report(self) -> Report fails Closed uses Counters {

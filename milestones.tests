@@ -65,6 +65,7 @@ test "a closed counter refuses every call, even once its slot is reused"
   expect ended.withdraw(1, 7) fails Closed(_)
   expect ended.bounds(1) fails Closed(_)
   expect ended.total() fails Closed(_)
+  expect ended.listing() fails Closed(_)
   expect ended.report() fails Closed(_)
   expect ended.close() fails Closed(_)
   expect next.add(1, 7) == Crossing { milestones: [7], total: 7 }
@@ -72,7 +73,7 @@ test "a closed counter refuses every call, even once its slot is reused"
 
 test "a counter that's used under another `with` panics, and changes nothing there" {
   sim.allow_panics(1)
-  call: AnyCall = each(:add(0, 1), :withdraw(0, 1), :bounds(0), :total, :report, :close)
+  call: AnyCall = each(:add(0, 1), :withdraw(0, 1), :bounds(0), :total, :listing, :report, :close)
   id = tasks.Notify.new()
   (threads, stray_id) = each((2, tasks.Notify.new()), (3, tasks.Notify.new()), (3, id))
   stray = with Counters = for_threads(threads, stray_id) { open([], 1000) }
@@ -244,6 +245,7 @@ Rival is Counters {
     exact_total,
     start_gather,
     finish_gather,
+    listing,
     report,
     hold,
     release,

@@ -7,7 +7,7 @@ spec fn Counter.is_own_lane(self, call: AnyCall, lane: Int, key: Key) -> Bool {
   match call {
     :add(thread, _) | :withdraw(thread, _) | :bounds(thread) =>
       key == @key and lane == thread % @origin.lane_count
-    :total | :report | :close => false
+    :total | :listing | :report | :close => false
   }
 }
 
@@ -20,6 +20,7 @@ spec fn Counter.is_admitted(self) -> Bool {
   Counters.spend(origin: @origin) returned _
     or Counters.stripe_bounds(origin: @origin) returned _
     or Counters.exact_total(origin: @origin) returned _
+    or Counters.listing(origin: @origin) returned _
     or Counters.report(origin: @origin) returned _
     or Counters.hold(origin: @origin) returned _
 }
@@ -29,6 +30,7 @@ internal type AnyCall =
   | withdraw(Size, Amount)
   | bounds(Size)
   | total
+  | listing
   | report
   | close
 
@@ -45,6 +47,7 @@ internal fn Counter.make_any_call(self, call: AnyCall) {
   claim before Counters.exact_total(lane, key, _) { @is_home(lane, key) }
   claim before Counters.start_gather(lane, key) { @is_home(lane, key) }
   claim before Counters.finish_gather(lane, key, _) { @is_home(lane, key) }
+  claim before Counters.listing(lane, key, _) { @is_home(lane, key) }
   claim before Counters.report(lane, key, _) { @is_home(lane, key) }
   claim before Counters.hold(lane, key, _) { @is_home(lane, key) }
   claim before Counters.release(lane, key) { @is_home(lane, key) }
@@ -56,6 +59,7 @@ internal fn Counter.make_any_call(self, call: AnyCall) {
   claim before Counters.spend(origin: origin) { origin == @origin }
   claim before Counters.stripe_bounds(origin: origin) { origin == @origin }
   claim before Counters.exact_total(origin: origin) { origin == @origin }
+  claim before Counters.listing(origin: origin) { origin == @origin }
   claim before Counters.report(origin: origin) { origin == @origin }
   claim before Counters.hold(origin: origin) { origin == @origin }
   claim before Counters.give_up { @is_admitted() }
@@ -76,6 +80,7 @@ internal fn Counter.make_any_call(self, call: AnyCall) {
     :withdraw(thread, amount) => @withdraw(thread, amount)
     :bounds(thread) => _ = @bounds(thread)
     :total => _ = @total()
+    :listing => _ = @listing()
     :report => _ = @report()
     :close => _ = @close()
   }

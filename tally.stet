@@ -8,6 +8,18 @@ pub data Crossing {
   total: Int,             // The exact total just after it.
 }
 
+pub data Fired {
+  milestone: Int,
+  amount: Int,  // That of the addition that reached it.
+  total: Int,   // The exact total just after that addition.
+}
+
+// A counter's milestones at one moment.
+pub data Listing {
+  pending: List<Int>,  // Lowest first.
+  fired: List<Fired>,  // In the order that they fired. Those of one addition come lowest first.
+}
+
 pub type BadMilestone = repeated(Int) | already_reached(Int)
 
 BadMilestone is Shown {
@@ -31,6 +43,7 @@ pub type Tally {
   pub readonly total: Int,
   pub readonly milestones: List<Int>,
   pub readonly fired: Size,
+  pub readonly history: List<Fired> = [],
 } where fired <= milestones.size
   claim every i in 0..@milestones.size {
     every j in 0..i { @milestones[j] < @milestones[i] }
@@ -61,6 +74,10 @@ pub fn Tally.new(milestones: [Int], start: Int) -> Tally fails BadMilestone {
 }
 
 pub fn Tally.next_milestone(self) -> Int? { copy @milestones.get(@fired) }
+
+pub fn Tally.listing(self) -> Listing {
+  Listing { pending: @milestones[@fired..], fired: @history }
+}
 
 // Returns the highest total that reaches no pending milestone.
 pub fn Tally.ceiling(self) -> Int {
@@ -99,7 +116,10 @@ pub fn Tally.change(edit self, amount: Int) -> Crossing? fails Overflow {
   total = @total.checked_add(amount) else fail Overflow {}
   first = @fired
   var end = first
-  while end < @milestones.size and @milestones[end] <= total { end += 1 }
+  while end < @milestones.size and @milestones[end] <= total {
+    @history.push(Fired { milestone: @milestones[end], amount, total })
+    end += 1
+  }
 
   @total = total
   @fired = end

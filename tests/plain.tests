@@ -2,21 +2,42 @@
 
 import concurrency_check { Call, Timing }
 import cores
-import milestones { Counter, Counters }
+import milestones { Counter, Counters, Fired, Listing }
 import random
 import sim
 import tasks
 
-type Request = add(milestones.Amount) | withdraw(milestones.Amount) | total | bounds | close
-type Answer = reached(List<Int>, Int) | changed | overflow | closed | total(Int) | bounds(Int, Int)
+type Request =
+  | add(milestones.Amount)
+  | withdraw(milestones.Amount)
+  | total
+  | bounds
+  | listing
+  | close
 
-data Plain { total: Int, pending: List<Int>, max_spread: Int, is_closed: Bool = false }
+type Answer =
+  | reached(List<Int>, Int)
+  | changed
+  | overflow
+  | closed
+  | total(Int)
+  | bounds(Int, Int)
+  | listing(Listing)
+
+data Plain {
+  total: Int,
+  pending: List<Int>,
+  fired: List<Fired> = [],
+  max_spread: Int,
+  is_closed: Bool = false,
+}
 
 fn Plain.change(edit self, amount: Int) -> Answer {
   @total = @total.checked_add(amount) else return :overflow
   total = @total
   reached = @pending.filter(milestone => milestone <= total).sorted()
   @pending.retain(milestone => milestone > total)
+  for milestone in reached { @fired.push(Fired { milestone, amount, total }) }
   if reached.is_empty() { :changed } else { :reached(reached, total) }
 }
 
@@ -27,6 +48,7 @@ fn Plain.accepts(edit self, request: Request, answer: Answer) -> Bool {
     :add(amount) => answer == @change(amount)
     :withdraw(amount) => answer == @change(-amount)
     :total => answer == :total(@total)
+    :listing => answer == :listing(Listing { pending: @pending.sorted(), fired: @fired })
     :close => {
       @is_closed = true
       answer == :total(@total)
@@ -60,6 +82,7 @@ fn try_to_ask(counter: Counter, thread: Size, request: Request) -> Answer {
       :changed
     }
     :total => :total(counter.total())
+    :listing => :listing(counter.listing())
     :close => :total(counter.close())
     :bounds => {
       bounds = counter.bounds(thread)
@@ -80,6 +103,7 @@ fn compare(take plain: Plain, threads: milestones.Threads, changes: [(u8, Signed
       expect model.accepts(request, ask(counter, thread, request))
       if (step + 1) % read_every == 0 { expect model.accepts(:total, ask(counter, thread, :total)) }
       for reader in 0..threads { expect model.accepts(:bounds, ask(counter, reader, :bounds)) }
+      expect model.accepts(:listing, ask(counter, thread, :listing))
       expect counter.report().next_milestone == model.pending.min()
     }
 
@@ -126,11 +150,12 @@ test "the ends of Int match the plain counter" {
 
 fn random_request() -> Request {
   if Sim.below(60) == 0 { return :close }
-  match Sim.below(8) {
+  match Sim.below(9) {
     0 => :total
     1 | 2 => :bounds
     3 => :withdraw(Sim.below(12))
     4 => :add(Sim.below(60))
+    5 => :listing
     else => :add(Sim.below(6))
   }
 }
