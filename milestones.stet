@@ -18,6 +18,7 @@ must only panic explicitly
 import tasks
 import ./activity
 import ./coordinator { Answer, Coordinator }
+import ./history
 import ./slots { Coordinators, Key, KeyPool, Stripes }
 import ./stripe { Change, Offer, Receipt, Request, Stripe }
 import ./tally { Tally }
@@ -28,7 +29,7 @@ pub type BadMilestone = tally.BadMilestone
 pub type Bounds = stripe.Bounds
 pub type Closed = slots.Closed
 pub type Crossing = tally.Crossing
-pub type Fired = tally.Fired
+pub type Fired = history.Fired
 pub type Listing = tally.Listing
 pub type Overflow = tally.Overflow
 pub type Threads = activity.Threads

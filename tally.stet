@@ -2,16 +2,12 @@
 
 must only panic explicitly
 
+import ./history { Fired, History }
+
 // What an addition that reached at least one milestone is told.
 pub data Crossing {
   milestones: List<Int>,  // The ones that it reached, lowest first.
   total: Int,             // The exact total just after it.
-}
-
-pub data Fired {
-  milestone: Int,
-  amount: Int,  // That of the addition that reached it.
-  total: Int,   // The exact total just after that addition.
 }
 
 // A counter's milestones at one moment.
@@ -43,7 +39,7 @@ pub type Tally {
   pub readonly total: Int,
   pub readonly milestones: List<Int>,
   pub readonly fired: Size,
-  pub readonly history: List<Fired> = [],
+  pub readonly history: History = History.new(),
 } where fired <= milestones.size
   claim every i in 0..@milestones.size {
     every j in 0..i { @milestones[j] < @milestones[i] }
@@ -76,7 +72,7 @@ pub fn Tally.new(milestones: [Int], start: Int) -> Tally fails BadMilestone {
 pub fn Tally.next_milestone(self) -> Int? { copy @milestones.get(@fired) }
 
 pub fn Tally.listing(self) -> Listing {
-  Listing { pending: @milestones[@fired..], fired: @history }
+  Listing { pending: @milestones[@fired..], fired: @history.entries }
 }
 
 // Returns the highest total that reaches no pending milestone.
@@ -117,7 +113,7 @@ pub fn Tally.change(edit self, amount: Int) -> Crossing? fails Overflow {
   first = @fired
   var end = first
   while end < @milestones.size and @milestones[end] <= total {
-    @history.push(Fired { milestone: @milestones[end], amount, total })
+    @history.record(Fired { milestone: @milestones[end], amount, total })
     end += 1
   }
 
