@@ -3,6 +3,7 @@
 must only panic explicitly
 
 import ./history { Fired, History }
+import ./revision { BadRevision, Revision, has_sorted }
 
 // What an addition that reached at least one milestone is told.
 pub data Crossing {
@@ -34,7 +35,7 @@ Overflow is Shown {
   fn text(self) -> Text { "the total would no longer fit in an Int" }
 }
 
-// The milestones before `fired` have fired, and the rest are pending.
+// The milestones before `fired` have fired, in that order. The rest are pending, lowest first.
 pub type Tally {
   pub readonly total: Int,
   pub readonly milestones: List<Int>,
@@ -42,7 +43,11 @@ pub type Tally {
   pub readonly history: History = History.new(),
 } where fired <= milestones.size
   claim every i in 0..@milestones.size {
-    every j in 0..i { @milestones[j] < @milestones[i] }
+    every j in 0..i { @milestones[j] != @milestones[i] }
+  }
+
+  claim every i in @fired..@milestones.size {
+    every j in @fired..i { @milestones[j] < @milestones[i] }
   }
 
   // No milestone is reached without firing.
@@ -71,9 +76,9 @@ pub fn Tally.new(milestones: [Int], start: Int) -> Tally fails BadMilestone {
 
 pub fn Tally.next_milestone(self) -> Int? { copy @milestones.get(@fired) }
 
-pub fn Tally.listing(self) -> Listing {
-  Listing { pending: @milestones[@fired..], fired: @history.entries }
-}
+pub fn Tally.pending(self) -> [Int] { @milestones[@fired..] }
+
+pub fn Tally.listing(self) -> Listing { Listing { pending: @pending(), fired: @history.entries } }
 
 // Returns the highest total that reaches no pending milestone.
 pub fn Tally.ceiling(self) -> Int {
@@ -120,4 +125,45 @@ pub fn Tally.change(edit self, amount: Int) -> Crossing? fails Overflow {
   @total = total
   @fired = end
   if end == first { none } else { Crossing { milestones: copy @milestones[first..end], total } }
+}
+
+// Makes all of a revision, or none of it.
+pub fn Tally.revise(edit self, revision: Revision) fails BadRevision {
+  @check(revision)
+  toggle(edit @milestones, @fired, revision.listed)
+}
+
+fn Tally.check(self, revision: Revision) fails BadRevision {
+  for i, number in revision.listed {
+    if revision.listed.get(i + 1) == number { fail :listed_twice(number) }
+    if @history.has(number) { fail :fired(number) }
+
+    is_pending = has_sorted(@pending(), number)
+    if revision.drops(number) {
+      if not is_pending { fail :not_pending(number) }
+    } else {
+      if is_pending { fail :already_pending(number) }
+      if number <= @total { fail :reached(number) }
+    }
+  }
+}
+
+// Takes each number out of `milestones[first..]` if it's there, and otherwise puts it in. Both are
+// in rising order. Only the stretch that the numbers span is rebuilt, and the rest moves once.
+fn toggle(edit milestones: List<Int>, first: Size, numbers: [Int]) {
+  proved require first <= milestones.size
+
+  lowest = numbers.first() else return
+  start = first + milestones[first..].partition_point(milestone => milestone < lowest)
+  var stretch = List<Int>(), end = start
+  for number in numbers {
+    while end < milestones.size and milestones[end] < number {
+      stretch.push(milestones[end])
+      end += 1
+    }
+
+    if milestones.get(end) == number { end += 1 } else { stretch.push(number) }
+  }
+
+  milestones.replace_range(start, end, stretch)
 }
