@@ -12,12 +12,16 @@ must only panic explicitly
 
 import ./activity { Activity, Plan, Threads, Traffic }
 import ./ledger { Ledger, Window, window_count }
+import ./revision { BadRevision, Revision }
 import ./stripe { Allowance, Amount, Bounds, Change, Offer, Receipt, Request }
 import ./tally { Crossing, Overflow, Tally }
 
 // Either the change was made, perhaps with an allowance for later ones, or the caller has to seal
 // some offers and bring it again with their receipts.
 pub type Answer = changed(Crossing?, Offer?) | recall(List<Offer>)
+
+// The same for a revision, which is told the exact total once it's made.
+pub type RevisionAnswer = revised(Int) | recall(List<Offer>)
 
 // A budget has to cover this many typical changes to be worth dealing. Near a milestone it has to
 // cover that many for each thread, since running out takes a gather.
@@ -204,6 +208,17 @@ pub fn Coordinator.resubmit(edit self, request: Request) -> Answer fails Overflo
   }
 
   @make(request)
+}
+
+// Makes or refuses a revision, once every stripe has been gathered. Either way the gather ends, so
+// the next change is dealt an allowance again.
+pub fn Coordinator.revise(edit self, revision: Revision) -> RevisionAnswer fails BadRevision {
+  total = @exact_total() else return :recall(@start_gather())
+  @end_gather()
+  @tally.move_to(total)
+  @tally.revise(revision)
+  @ceiling = @tally.ceiling()
+  :revised(total)
 }
 
 // Stops dealing until every allowance is back, and returns the offers that are out.

@@ -35,6 +35,14 @@ pub port Counters {
   internal resubmit(lane: Int, key: Key, request: Request, receipts: [Receipt]) -> Answer
     fails Closed | Overflow
 
+  internal revise(
+    lane: Int,
+    key: Key,
+    origin: Origin,
+    revision: Revision,
+    receipts: [Receipt],
+  ) -> RevisionAnswer fails Closed | BadRevision | Foreign
+
   internal peek(lane: Int, key: Key, reader: u8, reads: u8) -> (Bounds, Bool) fails Closed
   internal exact_total(lane: Int, key: Key, origin: Origin) -> Int? fails Closed | Foreign
   internal start_gather(lane: Int, key: Key) -> List<Offer> fails Closed
@@ -158,6 +166,20 @@ pub Lane is Counters {
     edit coordinator = @coordinators.at(key)
     for receipt in receipts { _ = coordinator.settle(receipt) }
     coordinator.resubmit(request)
+  }
+
+  fn revise(
+    edit self,
+    _lane: Int,
+    key: Key,
+    origin: Origin,
+    revision: Revision,
+    receipts: [Receipt],
+  ) -> RevisionAnswer fails Closed | BadRevision | Foreign {
+    if origin != @origin { fail Foreign {} }
+    edit coordinator = @coordinators.at(key)
+    for receipt in receipts { _ = coordinator.settle(receipt) }
+    coordinator.revise(revision)
   }
 
   fn peek(self, _lane: Int, key: Key, reader: u8, reads: u8) -> (Bounds, Bool) fails Closed {

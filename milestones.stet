@@ -17,8 +17,9 @@ must only panic explicitly
 
 import tasks
 import ./activity
-import ./coordinator { Answer, Coordinator }
+import ./coordinator { Answer, Coordinator, RevisionAnswer }
 import ./history
+import ./revision { Revision }
 import ./slots { Coordinators, Key, KeyPool, Stripes }
 import ./stripe { Change, Offer, Receipt, Request, Stripe }
 import ./tally { Tally }
@@ -26,6 +27,7 @@ import ./tally { Tally }
 pub type Allowance = stripe.Allowance
 pub type Amount = stripe.Amount
 pub type BadMilestone = tally.BadMilestone
+pub type BadRevision = revision.BadRevision
 pub type Bounds = stripe.Bounds
 pub type Closed = slots.Closed
 pub type Crossing = tally.Crossing
@@ -34,8 +36,8 @@ pub type Listing = tally.Listing
 pub type Overflow = tally.Overflow
 pub type Threads = activity.Threads
 
-// A change that has been sent back this many times takes a hold, which slows the other threads. In
-// bench/campaign.stet, about one change in a million gets that far at worst.
+// A change or a revision that has been sent back this many times takes a hold, which slows the
+// other threads. In bench/campaign.stet, about one change in a million gets that far at worst.
 const most_retries = 8
 
 // A handle that any thread can copy and keep. Use it only under the `with` that it was opened in.
@@ -138,6 +140,22 @@ pub fn Counter.bounds(self, thread: Size) -> Bounds fails Closed uses Counters {
   lane = @lane(thread)
   (local, reads) = Counters.stripe_bounds(lane, @key, @origin) catch Foreign(_) { refuse_foreign() }
   local else @ask_for_bounds(lane, reads)
+}
+
+// Announces some milestones and drops others, all at one moment during the call, and returns the
+// exact total at that moment. If any number is at fault, none of the revision is made.
+//
+// Like `total`, this takes a gather unless the counter is exact already.
+pub fn Counter.revise(self, announce: [Int] = [], drop: [Int] = []) -> Int
+    fails Closed | BadRevision uses Counters {
+  revision = Revision.new(announce, drop)
+  var answer = @bring(revision, [])
+  for _ in 0..most_retries {
+    :recall(recalls) = answer else break
+    answer = @bring(revision, @seal(recalls))
+  }
+
+  if answer is :revised(total) { total } else { @revise_under_hold(revision) }
 }
 
 // Returns the pending and the fired milestones, as of some moment during the call. Look here for
@@ -265,6 +283,24 @@ fn Counter.change_under_hold(self, request: Request) -> Crossing? {
   Counters.release(@home(), @key)
   :changed(crossing, _) = take answer else panic("a counter stays exact under a hold")
   crossing
+}
+
+// A revision's last try, which works as a change's does.
+fn Counter.revise_under_hold(self, revision: Revision) -> Int {
+  @hold()
+  _ = @total()
+  answer = @bring(revision, []) catch BadRevision(refusal) {
+    Counters.release(@home(), @key)
+    fail refusal
+  }
+
+  Counters.release(@home(), @key)
+  :revised(total) = answer else panic("a counter stays exact under a hold")
+  total
+}
+
+fn Counter.bring(self, revision: Revision, receipts: [Receipt]) -> RevisionAnswer {
+  Counters.revise(@home(), @key, @origin, revision, receipts) catch Foreign(_) { refuse_foreign() }
 }
 
 fn Counter.hold(self) {

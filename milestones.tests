@@ -65,6 +65,7 @@ test "a closed counter refuses every call, even once its slot is reused"
   expect ended.withdraw(1, 7) fails Closed(_)
   expect ended.bounds(1) fails Closed(_)
   expect ended.total() fails Closed(_)
+  expect ended.revise(drop: [7]) fails Closed(_)
   expect ended.listing() fails Closed(_)
   expect ended.report() fails Closed(_)
   expect ended.close() fails Closed(_)
@@ -73,7 +74,16 @@ test "a closed counter refuses every call, even once its slot is reused"
 
 test "a counter that's used under another `with` panics, and changes nothing there" {
   sim.allow_panics(1)
-  call: AnyCall = each(:add(0, 1), :withdraw(0, 1), :bounds(0), :total, :listing, :report, :close)
+  call: AnyCall = each(
+    :add(0, 1),
+    :withdraw(0, 1),
+    :bounds(0),
+    :total,
+    :revise([9], []),
+    :listing,
+    :report,
+    :close,
+  )
   id = tasks.Notify.new()
   (threads, stray_id) = each((2, tasks.Notify.new()), (3, tasks.Notify.new()), (3, id))
   stray = with Counters = for_threads(threads, stray_id) { open([], 1000) }
@@ -82,7 +92,7 @@ test "a counter that's used under another `with` panics, and changes nothing the
     _ = own.add(0, 5)
     expect own.key == stray.key
     expect tasks.isolated(() => stray.make_any_call(call)) fails tasks.StopReport(_)
-    expect own.close() == 5
+    expect own.listing().pending.is_empty() and own.close() == 5
   }
 }
 
@@ -241,6 +251,7 @@ Rival is Counters {
     seal,
     open_home,
     submit,
+    revise,
     peek,
     exact_total,
     start_gather,

@@ -7,7 +7,7 @@ spec fn Counter.is_own_lane(self, call: AnyCall, lane: Int, key: Key) -> Bool {
   match call {
     :add(thread, _) | :withdraw(thread, _) | :bounds(thread) =>
       key == @key and lane == thread % @origin.lane_count
-    :total | :listing | :report | :close => false
+    :total | :revise(_, _) | :listing | :report | :close => false
   }
 }
 
@@ -30,6 +30,7 @@ internal type AnyCall =
   | withdraw(Size, Amount)
   | bounds(Size)
   | total
+  | revise(List<Int>, List<Int>)
   | listing
   | report
   | close
@@ -80,6 +81,7 @@ internal fn Counter.make_any_call(self, call: AnyCall) {
     :withdraw(thread, amount) => @withdraw(thread, amount)
     :bounds(thread) => _ = @bounds(thread)
     :total => _ = @total()
+    :revise(announce, drop) => _ = @revise(announce, drop)
     :listing => _ = @listing()
     :report => _ = @report()
     :close => _ = @close()
