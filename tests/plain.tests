@@ -1,8 +1,8 @@
-// A plain counter, written from SPEC.md, and tests that the package can't be told apart from it.
+// A plain counter, written from the rules, and tests that the package can't be told apart from it.
 
 import concurrency_check { Call, Timing }
 import cores
-import milestones { Counter, Counters, Fired, Listing }
+import milestones { BadRevision, Counter, Counters, Fired, Listing }
 import random
 import sim
 import tasks
@@ -12,6 +12,7 @@ type Request =
   | withdraw(milestones.Amount)
   | total
   | bounds
+  | revise(List<Int>, List<Int>)
   | listing
   | close
 
@@ -22,6 +23,7 @@ type Answer =
   | closed
   | total(Int)
   | bounds(Int, Int)
+  | refused(BadRevision)
   | listing(Listing)
 
 data Plain {
@@ -41,6 +43,21 @@ fn Plain.change(edit self, amount: Int) -> Answer {
   if reached.is_empty() { :changed } else { :reached(reached, total) }
 }
 
+fn Plain.revise(edit self, announce: [Int], drop: [Int]) -> Answer {
+  listed = announce + drop
+  for number in listed.sorted() {
+    is_pending = @pending.has(number)
+    if listed.count(other => other == number) > 1 { return :refused(:listed_twice(number)) }
+    if @fired.any(fired => fired.milestone == number) { return :refused(:fired(number)) }
+    if drop.has(number) and not is_pending { return :refused(:not_pending(number)) }
+    if announce.has(number) and is_pending { return :refused(:already_pending(number)) }
+    if announce.has(number) and number <= @total { return :refused(:reached(number)) }
+  }
+
+  @pending = @pending.filter(milestone => not drop.has(milestone)) + announce
+  :total(@total)
+}
+
 // Carries out the request, and says whether the package's answer to it was right.
 fn Plain.accepts(edit self, request: Request, answer: Answer) -> Bool {
   if @is_closed { return answer == :closed }
@@ -48,6 +65,7 @@ fn Plain.accepts(edit self, request: Request, answer: Answer) -> Bool {
     :add(amount) => answer == @change(amount)
     :withdraw(amount) => answer == @change(-amount)
     :total => answer == :total(@total)
+    :revise(announce, drop) => answer == @revise(announce, drop)
     :listing => answer == :listing(Listing { pending: @pending.sorted(), fired: @fired })
     :close => {
       @is_closed = true
@@ -67,6 +85,7 @@ fn ask(counter: Counter, thread: Size, request: Request) -> Answer {
     match e {
       milestones.Closed(_) => :closed
       milestones.Overflow(_) => :overflow
+      BadRevision(refusal) => :refused(refusal)
     }
   }
 }
@@ -82,6 +101,7 @@ fn try_to_ask(counter: Counter, thread: Size, request: Request) -> Answer {
       :changed
     }
     :total => :total(counter.total())
+    :revise(announce, drop) => :total(counter.revise(announce, drop))
     :listing => :listing(counter.listing())
     :close => :total(counter.close())
     :bounds => {
@@ -148,6 +168,39 @@ test "the ends of Int match the plain counter" {
   compare(plain, 2, [(0, each(amounts)), (1, each(amounts)), (0, each(amounts))])
 }
 
+// Round numbers near the total, so that they're often pending, fired or reached.
+fn goals_near(total: Int, count: Size, edit rng: random.Rng) -> List<Int> {
+  List.filled_by(count, _ => 50 * (total / 50 + rng.between(-1, 20)))
+}
+
+test "a campaign whose milestones keep changing matches the plain counter" (
+  threads: FewThreads,
+  spread: u16,
+  seed: Int,
+) {
+  var rng = random.new(seed), model = Plain { total: 0, pending: [500, 2000], max_spread: spread }
+  with Counters = milestones.for_threads(threads, id: tasks.Notify.new()) {
+    counter = milestones.open(model.pending, model.max_spread)
+    for _ in 0..400 {
+      announce = goals_near(model.total, rng.below(4), edit rng)
+      request: Request = match rng.below(40) {
+        0 => :revise(announce, goals_near(model.total, rng.below(3), edit rng))
+        1 | 2 => :revise(announce, model.pending.last_items(rng.below(3)))
+        3 => :withdraw(rng.below(600))
+        4 => :add(rng.below(600))
+        else => :add(rng.below(8))
+      }
+
+      for asked in [request, :listing] {
+        expect model.accepts(asked, ask(counter, rng.below(7), asked))
+      }
+
+      for reader in 0..threads { expect model.accepts(:bounds, ask(counter, reader, :bounds)) }
+      expect counter.report().next_milestone == model.pending.min()
+    }
+  }
+}
+
 fn random_request() -> Request {
   if Sim.below(60) == 0 { return :close }
   match Sim.below(9) {
@@ -206,6 +259,23 @@ test "so do threads that give their own bounds, while others move the total out 
   }
 }
 
+fn request_among_revisions() -> Request {
+  goals = [8, 40, 70, 75, 150]
+  match Sim.below(8) {
+    0 => :revise([sim.one_of(goals)], [])
+    1 => :revise([], [sim.one_of(goals)])
+    2 => :revise([sim.one_of(goals)], [sim.one_of(goals)])
+    else => random_request()
+  }
+}
+
+test "so do threads that revise the milestones, while others change, read or close the counter" {
+  plain = Plain { total: 0, pending: [each(8, 70), 75, 300], max_spread: 200 }
+  with Counters = milestones.for_threads(each(2, 3), id: tasks.Notify.new()) {
+    race(plain, milestones.open(plain.pending, plain.max_spread), request_among_revisions)
+  }
+}
+
 fn fits(edit plain: Plain, call: Call<Request, Answer>) -> Bool {
   call.result is some(answer) and plain.accepts(call.request, answer)
 }
@@ -242,7 +312,10 @@ fn take_steps(edit models: [Plain], own: [Counter], strays: [Counter], steps: [S
     }
   }
 
-  for i, counter in own { expect models[i].accepts(:total, ask(counter, 0, :total)) }
+  for i, counter in own {
+    expect models[i].accepts(:total, ask(counter, 0, :total))
+    expect models[i].accepts(:listing, ask(counter, 0, :listing))
+  }
 }
 
 test "counters match their plain ones, whatever is asked of another `with`'s" (

@@ -1,6 +1,8 @@
 // Tests of announcing, moving and dropping milestones while a counter is in use.
 
+import cores
 import milestones { Counter, Counters, Crossing, Fired, Listing }
+import sim
 import tasks
 
 with Counters = milestones.for_threads(4, id: tasks.Notify.new())
@@ -71,4 +73,25 @@ test "none of a refused revision is made, and a closed counter doesn't look at o
   _ = raised.close()
   expect raised.listing() fails milestones.Closed(_)
   expect raised.revise(announce: [50, 50]) fails milestones.Closed(_)
+}
+
+// What a thread was told.
+type Told = added(Crossing?) | revised(Int) | refused(milestones.BadRevision)
+
+test "a milestone that's moved as it's reached either fires or moves" {
+  raised = campaign([1000])
+  _ = raised.add(0, 999)
+  told = simulate(only: [], () => cores.map([true, false], adds => {
+    if adds { return Told.added(raised.add(1, 1)) }
+    Told.revised(raised.revise([1500], [1000])) catch milestones.BadRevision(refusal) {
+      :refused(refusal)
+    }
+  }))
+
+  if told[0] == :added(none) {
+    expect told[1] == :revised(999) and raised.listing() == Listing { pending: [1500], fired: [] }
+  } else {
+    expect told[0] == :added(Crossing { milestones: [1000], total: 1000 })
+    expect told[1] == :refused(:fired(1000)) and raised.listing().pending.is_empty()
+  }
 }

@@ -4,6 +4,7 @@
 import random
 import ../activity { Threads }
 import ../coordinator { Answer, Coordinator }
+import ../revision { Revision }
 import ../stripe { Amount, Bounds, Change, Offer, Receipt, Request, Stripe }
 import ../tally { Tally }
 
@@ -13,7 +14,8 @@ type World {
   offers: List<Offer> = [],
   receipts: List<Receipt> = [],
   total: Int = 0,      // The true total.
-  pending: List<Int>,  // The milestones that it has never reached.
+  pending: List<Int>,  // The milestones that it has yet to reach, lowest first.
+  fired: List<Int> = [],
 }
 
 // Mostly a recent item, since only those are likely to matter.
@@ -21,12 +23,12 @@ fn pick<T: Copy>(items: [T], edit rng: random.Rng) -> T? {
   copy rng.choice(if rng.below(8) == 0 { items } else { items.last_items(3) })
 }
 
-fn World.step(edit self, edit rng: random.Rng) {
+fn World.step(edit self, revises: Bool, edit rng: random.Rng) {
   lane = u8(rng.below(@stripes.size))
   change = if rng.below(30) == 0 { rng.between(-300, 300) } else { rng.between(-8, 20) }
   receipt = pick(@receipts, edit rng) else Receipt { lane }
   request = Request { receipt, change, reads: u8(100 * rng.below(3)) }
-  match rng.below(40) {
+  match rng.below(if revises { 42 } else { 40 }) {
     0 => _ = @coordinator.start_gather()
     1 => {
       total = @coordinator.finish_gather()
@@ -43,6 +45,7 @@ fn World.step(edit self, edit rng: random.Rng) {
     }
     20..=21 => @hear(change, @coordinator.resubmit(request))
     22..=25 => _ = @coordinator.settle(receipt)
+    40..=41 => @move_milestone(@total + rng.between(-50, 1000))
     else => if @stripes[lane].spend(change) {
       @total += change
     } else {
@@ -59,8 +62,27 @@ fn World.hear(edit self, change: Change, answer: Answer) {
       total = @total
       expect (crossing?.milestones else []) == @pending.filter(goal => goal <= total)
       expect (crossing?.total else total) == total
+      @fired.extend(crossing?.milestones else [])
       @pending.retain(goal => goal > total)
       if offered is some(offer) { @offers.push(offer) }
+    }
+  }
+}
+
+// Tries to put a new milestone in place of the lowest.
+fn World.move_milestone(edit self, goal: Int) {
+  drop = copy @pending.first_items(1)
+  is_allowed = goal > @total and not @pending.has(goal) and not @fired.has(goal)
+  answer = @coordinator.revise(Revision.new([goal], drop)) catch _ {
+    expect not is_allowed
+    return
+  }
+
+  match answer {
+    :recall(recalls) => @offers.extend(recalls)
+    :revised(total) => {
+      expect is_allowed and total == @total
+      @pending = (@pending[drop.size..] + [goal]).sorted()
     }
   }
 }
@@ -85,8 +107,9 @@ test "no order of steps loses a change, misses a milestone or breaks the bounds"
     pending,
   }
 
+  revises = each(false, true)
   for _ in 0..1000 {
-    world.step(edit rng)
+    world.step(revises, edit rng)
     expect world.fits(world.coordinator.bounds())
     for stripe in world.stripes {
       if stripe.bounds() is some(bounds) { expect world.fits(bounds) }
