@@ -251,7 +251,6 @@ Rival is Counters {
     seal,
     open_home,
     submit,
-    revise,
     peek,
     exact_total,
     start_gather,
@@ -267,6 +266,19 @@ Rival is Counters {
     _ = Counters.finish_gather(lane, key, receipts)
     _ = @counter.add(1, 1)
     Counters.resubmit(lane, key, request, receipts)
+  }
+
+  fn revise(
+    self,
+    lane: Int,
+    key: Key,
+    origin: Origin,
+    revision: Revision,
+    receipts: [Receipt],
+  ) -> RevisionAnswer fails Closed | BadRevision | Foreign {
+    _ = Counters.finish_gather(lane, key, receipts)
+    _ = @counter.add(1, 1) catch Overflow(_) { panic("these totals are small") }
+    Counters.revise(lane, key, origin, revision, receipts)
   }
 }
 
@@ -310,6 +322,66 @@ test "a counter's answers stay right after a thread stops on its last try"
   expect counter.add(0, 1) == Crossing { milestones: [1000], total: 1000 }
   counter.withdraw(1, 10)
   expect counter.add(1, 20) is none and counter.close() == 1010
+}
+
+// Has two threads add 1,000 in all, and returns how often they visited the coordinator.
+fn visits_for_1000(counter: Counter) -> Int {
+  visits = counter.report().visits
+  for step in 0..1000 { expect counter.add(step % 2, 1) is none }
+  counter.report().visits - visits
+}
+
+test "a revision that another thread keeps getting ahead of is made or refused after a few retries"
+    with Counters = for_threads(2, id: tasks.Notify.new()) {
+  counter = open([1_000_000], 10_000)
+  tries = most_retries + 2  // The rival adds 1 before each.
+  with Counters = Rival { counter } {
+    if each(true, false) {
+      expect counter.revise(announce: [500_000]) == tries
+      expect counter.listing().pending == [500_000, 1_000_000]
+    } else {
+      expect counter.revise(announce: [tries, 500_000]) fails :reached(_)
+      expect counter.listing().pending == [1_000_000]
+    }
+  }
+
+  expect visits_for_1000(counter) < 10
+}
+
+test "a thread that stops in the middle of a revision's gather leaves it unmade, and slows nobody"
+    with Counters = for_threads(64, id: tasks.Notify.new()) {
+  counter = open([5_000_000], 1_000_000)
+  for thread in 0..3 { _ = counter.add(thread, 1) }
+  :recall(recalls) = counter.bring(Revision.new([10], [5_000_000]), []) else panic("it was made")
+  _ = counter.seal(recalls[..each(0..=3)])
+
+  if each(true, false) { expect counter.revise() == 3 }
+  expect visits_for_1000(counter) < 25
+  expect counter.total() == 1003 and counter.listing().pending == [5_000_000]
+}
+
+test "other threads can still revise a counter after one stops on its last try"
+    with Counters = for_threads(2, id: tasks.Notify.new()) {
+  counter = open([1000], 10_000)
+  for thread in 0..2 { _ = counter.add(thread, 1) }
+  counter.hold()
+  expect counter.revise(announce: [1500], drop: [1000]) == 2
+  expect counter.add(0, 1500) == Crossing { milestones: [1500], total: 1502 }
+}
+
+test "of two revisions whose last tries race to move a milestone, just one is made"
+    with Counters = for_threads(3, id: tasks.Notify.new()) {
+  counter = open([50_000], 10_000)
+  are_made = simulate(only: [], () => cores.map([0, 1], thread => {
+    _ = counter.add(thread, 1)
+    revision = Revision.new([60_000 + thread], [50_000])
+    _ = counter.revise_under_hold(revision) catch :not_pending(_) { return false }
+    true
+  }))
+
+  expect are_made[0] != are_made[1]
+  expect counter.listing().pending == [if are_made[0] { 60_000 } else { 60_001 }]
+  expect visits_for_1000(counter) < 10
 }
 
 // What one thread added, and what it was told.
