@@ -3,7 +3,8 @@
 must only panic explicitly
 
 import ./history { Fired, History }
-import ./revision { BadRevision, Revision, has_sorted }
+import ./ordered
+import ./revision { BadRevision, Revision }
 
 // What an addition that reached at least one milestone is told.
 pub data Crossing {
@@ -49,6 +50,9 @@ pub type Tally {
   claim every i in @fired..@milestones.size {
     every j in @fired..i { @milestones[j] < @milestones[i] }
   }
+
+  claim @history.entries.size == @fired
+  claim every i in 0..@fired { @history.entries[i].milestone == @milestones[i] }
 
   // No milestone is reached without firing.
   claim every i in @fired..@milestones.size { @total < @milestones[i] }
@@ -113,6 +117,7 @@ pub fn Tally.change(edit self, amount: Int) -> Crossing? fails Overflow {
   }
 
   claim every i in old @fired..@fired { old @total < @milestones[i] <= @total }
+  claim @has_recorded(old self, amount, @total)
 
   total = @total.checked_add(amount) else fail Overflow {}
   first = @fired
@@ -127,18 +132,92 @@ pub fn Tally.change(edit self, amount: Int) -> Crossing? fails Overflow {
   if end == first { none } else { Crossing { milestones: copy @milestones[first..end], total } }
 }
 
+// Whether the history has only grown, and each new entry is for this addition.
+pub spec fn Tally.has_recorded(self, before: Tally, amount: Int, total: Int) -> Bool {
+  before.fired <= @fired
+    and @history.entries[..before.fired] == before.history.entries
+    and every i in before.fired..@fired {
+      @history.entries[i].amount == amount and @history.entries[i].total == total
+    }
+}
+
+pub spec fn Tally.is_pending(self, number: Int) -> Bool {
+  any i in @fired..@milestones.size { @milestones[i] == number }
+}
+
+pub spec fn Tally.has_fired(self, number: Int) -> Bool {
+  any i in 0..@fired { @milestones[i] == number }
+}
+
+// Whether none of the five reasons fits a number that's listed.
+spec fn Tally.allows(self, revision: Revision, total: Int, number: Int) -> Bool {
+  not revision.repeats(number)
+    and not @has_fired(number)
+    and if revision.dropped.has(number) {
+      @is_pending(number)
+    } else {
+      not @is_pending(number) and number > total
+    }
+}
+
+// Whether this is the lowest number at fault, with the first reason that fits it.
+pub spec fn Tally.refuses(self, revision: Revision, total: Int, refusal: BadRevision) -> Bool {
+  number = refusal.number()
+  is_new = not revision.repeats(number) and not @has_fired(number)
+  is_dropped = revision.dropped.has(number)
+  is_first_reason = match refusal {
+    :listed_twice(_) => revision.repeats(number)
+    :fired(_) => not revision.repeats(number) and @has_fired(number)
+    :not_pending(_) => is_new and is_dropped and not @is_pending(number)
+    :already_pending(_) => is_new and not is_dropped and @is_pending(number)
+    :reached(_) => is_new and not is_dropped and not @is_pending(number) and number <= total
+  }
+
+  is_first_reason and revision.listed.has(number) and every lower in revision.listed {
+    if lower < number { @allows(revision, total, lower) }
+  }
+}
+
+// Whether no number was at fault, and the whole revision has been made and nothing else.
+pub spec fn Tally.has_revised(self, before: Tally, revision: Revision, total: Int) -> Bool {
+  (every number in revision.listed { before.allows(revision, total, number) })
+    and every number: Int {
+      @is_pending(number)
+        == if revision.listed.has(number) {
+          not revision.dropped.has(number)
+        } else {
+          before.is_pending(number)
+        }
+    }
+}
+
 // Makes all of a revision, or none of it.
 pub fn Tally.revise(edit self, revision: Revision) fails BadRevision {
+  claim @total == old @total and @fired == old @fired and @history.entries == old @history.entries
+  claim if succeeds { @has_revised(old self, revision, @total) }
+  claim if fails BadRevision(refusal) {
+    identical(self, old self) and @refuses(revision, @total, refusal)
+  }
+
   @check(revision)
-  toggle(edit @milestones, @fired, revision.listed)
+  ordered.toggle(edit @milestones, @fired, revision.listed)
+  prove every i in @fired..@milestones.size { @milestones[@fired..].has(@milestones[i]) }
 }
 
 fn Tally.check(self, revision: Revision) fails BadRevision {
+  claim if succeeds {
+    every number in revision.listed { @allows(revision, @total, number) }
+  }
+
+  claim if fails BadRevision(refusal) { @refuses(revision, @total, refusal) }
+
   for i, number in revision.listed {
+    invariant every j in 0..i { @allows(revision, @total, revision.listed[j]) }
+
     if revision.listed.get(i + 1) == number { fail :listed_twice(number) }
     if @history.has(number) { fail :fired(number) }
 
-    is_pending = has_sorted(@pending(), number)
+    is_pending = ordered.has(@pending(), number)
     if revision.drops(number) {
       if not is_pending { fail :not_pending(number) }
     } else {
@@ -146,24 +225,4 @@ fn Tally.check(self, revision: Revision) fails BadRevision {
       if number <= @total { fail :reached(number) }
     }
   }
-}
-
-// Takes each number out of `milestones[first..]` if it's there, and otherwise puts it in. Both are
-// in rising order. Only the stretch that the numbers span is rebuilt, and the rest moves once.
-fn toggle(edit milestones: List<Int>, first: Size, numbers: [Int]) {
-  proved require first <= milestones.size
-
-  lowest = numbers.first() else return
-  start = first + milestones[first..].partition_point(milestone => milestone < lowest)
-  var stretch = List<Int>(), end = start
-  for number in numbers {
-    while end < milestones.size and milestones[end] < number {
-      stretch.push(milestones[end])
-      end += 1
-    }
-
-    if milestones.get(end) == number { end += 1 } else { stretch.push(number) }
-  }
-
-  milestones.replace_range(start, end, stretch)
 }
