@@ -1,7 +1,8 @@
 // The calls that take several steps, with any steps of other threads between each two of their own.
 //
-// These functions follow `Counter.total`, `close` and `change_under_hold`, whose own claims say
-// that they ask for the same steps in the same order. No proof compares the two.
+// These functions follow `Counter.total`, `close`, `change_under_hold` and `revise_under_hold`,
+// whose own claims say that they ask for the same steps in the same order. No proof compares the
+// two.
 
 part of proved
 
@@ -185,6 +186,19 @@ pub fn last_try_is_last(
   call.hold_and_gather()
   told = call.take_step(:resubmit(request))
   (told, call)
+}
+
+// Nor is a revision's.
+pub fn last_revision_is_last(
+  take run: Run,
+  revision: Revision,
+  take pauses: List<List<Step>>,
+) -> Outcome {
+  claim result is :revised(_) | :refused(_)
+
+  var call = Call.begin(run, pauses)
+  call.hold_and_gather()
+  call.take_step(:revise(revision))
 }
 
 // Closing returns the true total, and leaves no stripe that could still take a change.

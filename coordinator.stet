@@ -213,6 +213,25 @@ pub fn Coordinator.resubmit(edit self, request: Request) -> Answer fails Overflo
 // Makes or refuses a revision, once every stripe has been gathered. Either way the gather ends, so
 // the next change is dealt an allowance again.
 pub fn Coordinator.revise(edit self, revision: Revision) -> RevisionAnswer fails BadRevision {
+  claim if fails BadRevision(refusal) {
+    (old self).is_exact()
+      and @keeps_books(old self)
+      and (old @tally).refuses(revision, @low(), refusal)
+  }
+
+  claim if succeeds {
+    match result {
+      :revised(total) => @has_revised(old self, revision, total)
+      :recall(offers) => not (old self).is_exact()
+        and @keeps_books(old self)
+        and @has_recalled(offers)
+        and every offer in offers { @is_out(offer) }
+    }
+  }
+
+  claim @keeps_gather(old self) and @holds == old @holds
+  claim if (old self).is_exact() { not @is_gathering() }
+
   total = @exact_total() else return :recall(@start_gather())
   @end_gather()
   @tally.move_to(total)
@@ -319,6 +338,8 @@ fn Coordinator.make(edit self, request: Request) -> Answer fails Overflow {
   }
 
   if @patience is some(left) { @patience = left.saturating_sub(1) }
+  prove @has_offered(old self, request.change, none)
+  prove @has_fired(old self, request.change, crossing)
   :changed(crossing, if @is_worth_dealing() { @plan_and_deal(request) } else { none })
 }
 

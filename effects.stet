@@ -39,10 +39,9 @@ pub spec fn Coordinator.overflows(self, change: Int) -> Bool {
 }
 
 // Whether all lanes but one hold what they held before. For all of them, pass -1.
-pub spec fn Coordinator.keeps_lanes(self, before: Coordinator, except: Int) -> Bool {
+pub spec fn Coordinator.keeps_seats(self, before: Coordinator, except: Int) -> Bool {
   @threads == before.threads
     and @max_spread == before.max_spread
-    and @tally.milestones == before.tally.milestones
     and (@ceiling == before.ceiling or before.low() == before.high())
     and every lane in 0..@threads {
       lane == except
@@ -53,8 +52,17 @@ pub spec fn Coordinator.keeps_lanes(self, before: Coordinator, except: Int) -> B
     }
 }
 
+// The same, with the milestones as they were.
+pub spec fn Coordinator.keeps_lanes(self, before: Coordinator, except: Int) -> Bool {
+  @keeps_seats(before, except) and @tally.milestones == before.tally.milestones
+}
+
+pub spec fn Coordinator.fires_nothing(self, before: Coordinator) -> Bool {
+  @tally.fired == before.tally.fired and @tally.history.entries == before.tally.history.entries
+}
+
 pub spec fn Coordinator.keeps_books(self, before: Coordinator) -> Bool {
-  @keeps_lanes(before, -1) and @low() == before.low() and @tally.fired == before.tally.fired
+  @keeps_lanes(before, -1) and @low() == before.low() and @fires_nothing(before)
 }
 
 pub spec fn Coordinator.has_settled(self, before: Coordinator, receipt: Receipt) -> Bool {
@@ -62,7 +70,7 @@ pub spec fn Coordinator.has_settled(self, before: Coordinator, receipt: Receipt)
     and @ticket(receipt.lane) == receipt.ticket
     and @span(receipt.lane) == 0
     and @low() == before.low() + receipt.level
-    and @tally.fired == before.tally.fired
+    and @fires_nothing(before)
 }
 
 // Whether the total has moved by `change`, and the only other news is this offer, if there is one.
@@ -81,9 +89,7 @@ pub spec fn Coordinator.has_offered(
 }
 
 spec fn Coordinator.has_dealt(self, before: Coordinator, offered: Offer?) -> Bool {
-  @has_offered(before, 0, offered)
-    and @ceiling == before.ceiling
-    and @tally.fired == before.tally.fired
+  @has_offered(before, 0, offered) and @ceiling == before.ceiling and @fires_nothing(before)
 }
 
 // Only an exact counter fires milestones, and then just those that this change carried it to.
@@ -93,11 +99,12 @@ pub spec fn Coordinator.has_fired(
   change: Int,
   crossed: Crossing?,
 ) -> Bool {
-  crossing = crossed else return @tally.fired == before.tally.fired
+  crossing = crossed else return @fires_nothing(before)
   before.low() == before.high()
     and @tally.fired > before.tally.fired
     and crossing.total == before.low() + change
     and crossing.milestones == @tally.milestones[before.tally.fired..@tally.fired]
+    and @tally.has_recorded(before.tally, change, crossing.total)
     and every i in before.tally.fired..@tally.fired {
       before.low() < @tally.milestones[i] <= crossing.total
     }
@@ -117,6 +124,21 @@ pub spec fn Coordinator.has_answered(
       and @keeps_books(before)
       and every offer in offers { @is_out(offer) }
   }
+}
+
+// Only an exact counter makes a revision, and nothing else about it changes.
+pub spec fn Coordinator.has_revised(
+  self,
+  before: Coordinator,
+  revision: Revision,
+  total: Int,
+) -> Bool {
+  total == before.low()
+    and total == before.high()
+    and total == @low()
+    and @keeps_seats(before, -1)
+    and @fires_nothing(before)
+    and @tally.has_revised(before.tally, revision, total)
 }
 
 pub spec fn Coordinator.is_gathering(self) -> Bool { @patience is not none }

@@ -176,6 +176,16 @@ pub Lane is Counters {
     revision: Revision,
     receipts: [Receipt],
   ) -> RevisionAnswer fails Closed | BadRevision | Foreign {
+    claim keeps_others(self, old self, key)
+    claim if origin != old @origin { fails Foreign(_) and identical(self, old self) }
+    claim before Coordinator.revise(_, brought) { brought == revision and has_settled(receipts) }
+    claim Coordinator.revise.calls.size <= 1
+    claim if succeeds {
+      Coordinator.revise returned result
+    } else {
+      Coordinator.revise never returned _
+    }
+
     if origin != @origin { fail Foreign {} }
     edit coordinator = @coordinators.at(key)
     for receipt in receipts { _ = coordinator.settle(receipt) }

@@ -148,6 +148,14 @@ pub fn Counter.bounds(self, thread: Size) -> Bounds fails Closed uses Counters {
 // Like `total`, this takes a gather unless the counter is exact already.
 pub fn Counter.revise(self, announce: [Int] = [], drop: [Int] = []) -> Int
     fails Closed | BadRevision uses Counters {
+  // The caller's revision is made once if this succeeds, and otherwise not at all.
+  claim before Counters.revise(revision: brought) {
+    brought.is_of(announce, drop) and not is_revised()
+  }
+
+  claim if succeeds { Counters.revise returned :revised(result) } else { not is_revised() }
+  claim Counters.revise.calls.size <= 10
+
   revision = Revision.new(announce, drop)
   var answer = @bring(revision, [])
   for _ in 0..most_retries {
@@ -287,6 +295,11 @@ fn Counter.change_under_hold(self, request: Request) -> Crossing? {
 
 // A revision's last try, which works as a change's does.
 fn Counter.revise_under_hold(self, revision: Revision) -> Int {
+  claim before Counter.total(_) { Counters.hold returned _ }
+  claim before Counters.revise { Counter.total returned _ and Counters.release never called }
+  claim before Counters.release(_, _) { Counters.hold returned _ and Counters.release never called }
+  claim Counters.hold.calls.size <= 1 and (Counters.release called or fails Closed(_))
+
   @hold()
   _ = @total()
   answer = @bring(revision, []) catch BadRevision(refusal) {
@@ -311,6 +324,8 @@ fn Counter.hold(self) {
 spec fn is_made() -> Bool {
   Counters.submit returned :changed(_, _) or Counters.resubmit returned :changed(_, _)
 }
+
+spec fn is_revised() -> Bool { Counters.revise returned :revised(_) }
 
 fn Counter.seal(self, offers: [Offer]) -> List<Receipt> {
   claim if succeeds {

@@ -12,8 +12,10 @@ part runs, calls
 
 import ./activity { Threads }
 import ./coordinator { Answer, Coordinator }
+import ./history { Fired }
+import ./revision { BadRevision, Revision }
 import ./stripe { Amount, Bounds, Change, Offer, Receipt, Request, Stripe }
-import ./tally { BadMilestone, Crossing, Tally }
+import ./tally { BadMilestone, Crossing, Listing, Tally }
 
 pub type Step =
   | spend(u8, Change)
@@ -24,13 +26,20 @@ pub type Step =
   | settle(Receipt)  // Real calls settle and then do one of the next few under the same lock.
   | submit(Request, Bool)
   | resubmit(Request)
+  | revise(Revision)
   | start_gather
   | finish_gather
   | hold
   | release
 
 // What the thread that took a step is told.
-pub type Outcome = changed(Change, Crossing?, Offer?) | recall(List<Offer>) | total(Int) | unchanged
+pub type Outcome =
+  | changed(Change, Crossing?, Offer?)
+  | recall(List<Offer>)
+  | total(Int)
+  | revised(Int)
+  | refused(BadRevision)
+  | unchanged
 
 // All of one counter's state, without the locks.
 pub type Whole { coordinator: Coordinator, stripes: List<Stripe> }
@@ -83,6 +92,7 @@ pub spec fn Whole.could_be_receipt(self, held: Receipt) -> Bool {
 
 pub spec fn Whole.milestones(self) -> [Int] { @coordinator.tally.milestones }
 pub spec fn Whole.fired(self) -> Int { @coordinator.tally.fired }
+pub spec fn Whole.history(self) -> [Fired] { @coordinator.tally.history.entries }
 
 pub proof fn receipts_start_out_possible(whole: Whole, lane: u8) {
   require lane < whole.stripes.size
@@ -94,7 +104,8 @@ pub spec fn Whole.is_possible(self, step: Step) -> Bool {
     :spend(lane, _) | :give_up(lane) | :note_read(lane) => lane < @stripes.size
     :renew(offer) | :seal(offer) => @could_be_offer(offer)
     :settle(receipt) => @could_be_receipt(receipt)
-    :submit(_, _) | :resubmit(_) | :start_gather | :finish_gather | :hold | :release => true
+    :submit(_, _) | :resubmit(_) | :revise(_) | :start_gather | :finish_gather | :hold | :release =>
+      true
   }
 }
 
@@ -122,14 +133,26 @@ pub fn Whole.take_step(edit self, step: Step) -> Outcome {
       == (Int.min_value() <= (old self).total() + request.change <= Int.max_value())
   }
 
+  // A revision is judged by the true total, and only one that's made changes the milestones.
+  claim match result {
+    :revised(total) => step is :revise(revision)
+      and total == @total()
+      and @coordinator.tally.has_revised(old @coordinator.tally, revision, total)
+    :refused(refusal) =>
+      step is :revise(revision) and (old @coordinator.tally).refuses(revision, @total(), refusal)
+    else => not (step is :revise(_) and (old @coordinator).is_exact())
+  }
+
+  claim result is :revised(_) or @milestones() == (old self).milestones()
+
   // The caller is told of just the milestones that fire, and none ever goes back to pending.
-  claim @milestones() == (old self).milestones() and @fired() >= (old self).fired()
-  claim if result is :changed(_, some(crossing), _) {
+  claim if result is :changed(change, some(crossing), _) {
     crossing.milestones == @milestones()[(old self).fired()..@fired()]
       and crossing.total == @total()
       and @fired() > (old self).fired()
+      and @coordinator.tally.has_recorded(old @coordinator.tally, change, crossing.total)
   } else {
-    @fired() == (old self).fired()
+    @fired() == (old self).fired() and @history() == (old self).history()
   }
 
   // This very change carried the total to each of them.
@@ -215,6 +238,13 @@ fn Whole.apply(edit self, step: Step) -> Outcome {
     :resubmit(request) => {
       answer = @coordinator.resubmit(request) catch _ { return :unchanged }
       return outcome(request.change, answer)
+    }
+    :revise(revision) => {
+      answer = @coordinator.revise(revision) catch refusal { return :refused(refusal) }
+      match take answer {
+        :revised(total) => return :revised(total)
+        :recall(offers) => return :recall(offers)
+      }
     }
     :start_gather => return :recall(@coordinator.start_gather())
     :finish_gather => return :total(@coordinator.finish_gather())

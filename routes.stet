@@ -20,6 +20,7 @@ spec fn Counter.is_admitted(self) -> Bool {
   Counters.spend(origin: @origin) returned _
     or Counters.stripe_bounds(origin: @origin) returned _
     or Counters.exact_total(origin: @origin) returned _
+    or Counters.revise(origin: @origin) returned _
     or Counters.listing(origin: @origin) returned _
     or Counters.report(origin: @origin) returned _
     or Counters.hold(origin: @origin) returned _
@@ -48,6 +49,7 @@ internal fn Counter.make_any_call(self, call: AnyCall) {
   claim before Counters.exact_total(lane, key, _) { @is_home(lane, key) }
   claim before Counters.start_gather(lane, key) { @is_home(lane, key) }
   claim before Counters.finish_gather(lane, key, _) { @is_home(lane, key) }
+  claim before Counters.revise(lane, key, _, _, _) { @is_home(lane, key) }
   claim before Counters.listing(lane, key, _) { @is_home(lane, key) }
   claim before Counters.report(lane, key, _) { @is_home(lane, key) }
   claim before Counters.hold(lane, key, _) { @is_home(lane, key) }
@@ -60,6 +62,7 @@ internal fn Counter.make_any_call(self, call: AnyCall) {
   claim before Counters.spend(origin: origin) { origin == @origin }
   claim before Counters.stripe_bounds(origin: origin) { origin == @origin }
   claim before Counters.exact_total(origin: origin) { origin == @origin }
+  claim before Counters.revise(origin: origin) { origin == @origin }
   claim before Counters.listing(origin: origin) { origin == @origin }
   claim before Counters.report(origin: origin) { origin == @origin }
   claim before Counters.hold(origin: origin) { origin == @origin }

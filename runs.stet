@@ -8,13 +8,26 @@ pub type Run {
   offers: List<Offer> = [],
   receipts: List<Receipt> = [],
   start: Int,
-  changes: List<Change> = [],  // The ones that succeeded.
-  announced: List<Int> = [],
+  changes: List<Change> = [],      // The ones that succeeded.
+  heard: List<Fired> = [],         // What those were told.
+  opening: List<Int>,              // The milestones that it was opened with.
+  revisions: List<Revision> = [],  // The ones that were made.
 }
   claim every offer in @offers { @whole.could_be_offer(offer) }
   claim every receipt in @receipts { @whole.could_be_receipt(receipt) }
   claim @whole.total() == @start + @changes.sum()
-  claim @announced == @whole.milestones()[..@whole.fired()]
+  claim @heard == @whole.history()
+  claim every number: Int {
+    @whole.milestones().has(number) == stands(number, @opening, @revisions)
+  }
+  claim if @revisions.is_empty() { @whole.milestones() == @opening }
+
+// Whether a milestone has been given, at opening or later, and not dropped since.
+spec fn stands(number: Int, opening: [Int], revisions: [Revision]) -> Bool {
+  latest = revisions.last() else return opening.has(number)
+  if latest.listed.has(number) { return not latest.dropped.has(number) }
+  stands(number, opening, revisions[..revisions.size - 1])
+}
 
 // A thread can bring any offer or receipt that was ever made, however late or often, but no other.
 fn Run.allows(self, step: Step) -> Bool {
@@ -26,24 +39,32 @@ fn Run.allows(self, step: Step) -> Bool {
     :renew(offer) | :seal(offer) => @offers.has(offer)
     :settle(receipt) => @receipts.has(receipt) or (receipt.ticket == 0 and receipt.lane < lanes)
     :release => @whole.coordinator.holds > 0
-    :submit(_, _) | :resubmit(_) | :start_gather | :finish_gather | :hold => true
+    :submit(_, _) | :resubmit(_) | :revise(_) | :start_gather | :finish_gather | :hold => true
   }
 }
 
 fn Run.take_step(edit self, step: Step) -> Outcome {
   proved require @whole.is_possible(step)
-  claim @start == old @start and @whole.milestones() == (old @whole).milestones()
+  claim @start == old @start and @opening == old @opening
   claim @whole.coordinator.max_spread == old @whole.coordinator.max_spread
 
   told = @whole.take_step(step)
   match told {
     :changed(change, crossing, offered) => {
       @changes.push(change)
-      if crossing is some(it) { @announced.extend(it.milestones) }
+      if crossing is some(it) {
+        @heard.extend(it.milestones.map(milestone => Fired {
+          milestone,
+          amount: change,
+          total: it.total,
+        }))
+      }
+
       if offered is some(offer) { @offers.push(offer) }
     }
     :recall(offers) => @offers.extend(offers)
-    :total(_) | :unchanged => {}
+    :revised(_) => if step is :revise(revision) { @revisions.push(revision) }
+    :total(_) | :refused(_) | :unchanged => {}
   }
 
   if stripe_of(step) is some(lane) { @receipts.push(@whole.stripes[lane].receipt(lane)) }
@@ -60,7 +81,7 @@ fn stripe_of(step: Step) -> u8? {
 }
 
 fn Run.take_steps(edit self, steps: [Step]) {
-  claim @start == old @start and @whole.milestones() == (old @whole).milestones()
+  claim @start == old @start and @opening == old @opening
   claim @whole.coordinator.max_spread == old @whole.coordinator.max_spread
 
   for step in steps {
@@ -79,16 +100,32 @@ pub fn any_run(
   // The total has each change once.
   claim if succeeds { result.whole.total() == start + result.changes.sum() }
 
-  // The milestones that were announced are the lowest few, once each.
+  // No milestone is heard of twice.
   claim if succeeds {
-    is_permutation(result.whole.milestones(), milestones)
-      and result.announced == result.whole.milestones()[..result.announced.size]
-      and every i in 1..result.announced.size { result.announced[i - 1] < result.announced[i] }
+    every i, fired in result.heard {
+      every j in 0..i { result.heard[j].milestone != fired.milestone }
+    }
   }
 
-  // Even if every allowance were spent, the total wouldn't reach one of the others.
+  // Each one that stands has been heard of or is pending, and no other number is either.
   claim if succeeds {
-    every i in result.announced.size..milestones.size {
+    is_permutation(result.opening, milestones)
+      and result.heard.size == result.whole.fired()
+      and (every i, fired in result.heard { fired.milestone == result.whole.milestones()[i] })
+      and every number: Int {
+        result.whole.milestones().has(number) == stands(number, result.opening, result.revisions)
+      }
+  }
+
+  // Until there's a revision, those that were heard of are the lowest few, in order.
+  claim if succeeds and result.revisions.is_empty() {
+    result.whole.milestones() == result.opening
+      and every i in 1..result.opening.size { result.opening[i - 1] < result.opening[i] }
+  }
+
+  // Even if every allowance were spent, the total wouldn't reach one that's pending.
+  claim if succeeds {
+    every i in result.heard.size..result.whole.milestones().size {
       result.whole.total() <= result.whole.coordinator.high() < result.whole.milestones()[i]
     }
   }
@@ -102,7 +139,8 @@ pub fn any_run(
       }
   }
 
-  var run = Run { whole: Whole.open(Tally.new(milestones, start), max_spread, threads), start }
+  tally = Tally.new(milestones, start)
+  var run = Run { opening: tally.milestones, whole: Whole.open(tally, max_spread, threads), start }
   run.take_steps(steps)
   proof bounds_hold(run.whole, 0)
   prove every lane in 0..run.whole.stripes.size {
@@ -112,4 +150,17 @@ pub fn any_run(
   }
 
   run
+}
+
+// A listing has just what additions were told, and then the other milestones that stand.
+pub fn Run.listing(self) -> Listing {
+  claim result.fired == @heard
+  claim every i in 1..result.pending.size { result.pending[i - 1] < result.pending[i] }
+  claim every number: Int {
+    result.pending.has(number)
+      == (stands(number, @opening, @revisions)
+        and every fired in @heard { fired.milestone != number })
+  }
+
+  @whole.coordinator.tally.listing()
 }
