@@ -19,7 +19,7 @@ test "a pledge under the wrong `with` isn't credited to the campaign that's ther
 }
 
 test "every other call is refused there too, and that campaign stays open" {
-  sim.allow_panics(5)
+  sim.allow_panics(8)
   stray = with Counters = milestones.for_threads(each(4, 3), id: tasks.Notify.new()) {
     milestones.open([1000], 100)
   }
@@ -30,9 +30,12 @@ test "every other call is refused there too, and that campaign stays open" {
     expect tasks.isolated(() => stray.withdraw(0, 1)) fails tasks.StopReport(_)
     expect tasks.isolated(() => stray.bounds(0)) fails tasks.StopReport(_)
     expect tasks.isolated(() => stray.total()) fails tasks.StopReport(_)
+    expect tasks.isolated(() => stray.revise([400], [300])) fails tasks.StopReport(_)
+    expect tasks.isolated(() => stray.revise([50, 50], [])) fails tasks.StopReport(_)
+    expect tasks.isolated(() => stray.listing()) fails tasks.StopReport(_)
     expect tasks.isolated(() => stray.report()) fails tasks.StopReport(_)
     expect tasks.isolated(() => stray.close()) fails tasks.StopReport(_)
-    expect own.close() == 5
+    expect own.listing().pending == [300] and own.close() == 5
   }
 }
 
