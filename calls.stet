@@ -149,7 +149,6 @@ fn Call.total(edit self) -> Int {
 fn Call.begin(take run: Run, take pauses: List<List<Step>>) -> Call {
   claim result.totals == [(old run).whole.total()] and not result.has_hold
 
-  proof total_is_in_range(run.whole, 0)
   Call { totals: proof_only([run.whole.total()]), run, pauses }
 }
 

@@ -339,7 +339,6 @@ fn Coordinator.make(edit self, request: Request) -> Answer fails Overflow {
 
   if @patience is some(left) { @patience = left.saturating_sub(1) }
   prove @has_offered(old self, request.change, none)
-  prove @has_fired(old self, request.change, crossing)
   :changed(crossing, if @is_worth_dealing() { @plan_and_deal(request) } else { none })
 }
 

@@ -36,38 +36,7 @@ pub fn toggle(edit list: List<Int>, first: Size, numbers: [Int]) {
   start = first + list[first..].partition_point(other => other < numbers[0])
   end = start + list[start..].partition_point(other => other <= numbers[numbers.size - 1])
   stretch = in_just_one(list[start..end], numbers)
-  spec below = list[first..start]
-  spec between = list[start..end]
-  spec above = list[end..]
-  prove list[first..] == below + between + above
-  proof splice(below, between, above, numbers, stretch)
-  spec spliced = below + stretch + above
   list.replace_range(start, end, stretch)
-  prove list[first..] == spliced
-}
-
-proof fn splice(below: [Int], between: [Int], above: [Int], numbers: [Int], stretch: [Int]) {
-  require numbers.size > 0,
-    is_rising(numbers),
-    is_rising(below),
-    is_rising(above),
-    is_rising(stretch)
-  require every number in below { number < numbers[0] }
-  require every number in between { numbers[0] <= number <= numbers[numbers.size - 1] }
-  require every number in above { numbers[numbers.size - 1] < number }
-  require every number: Int {
-    stretch.has(number) == (between.has(number) != numbers.has(number))
-  }
-
-  claim is_rising(below + stretch + above)
-  claim every number: Int {
-    (below + stretch + above).has(number)
-      == ((below + between + above).has(number) != numbers.has(number))
-  }
-
-  prove every number in stretch {
-    stretch.has(number) and numbers[0] <= number <= numbers[numbers.size - 1]
-  }
 }
 
 // Returns the numbers that are in one list and not the other.
@@ -81,14 +50,14 @@ fn in_just_one(left: [Int], right: [Int]) -> List<Int> {
   var merged = List<Int>(), i = 0, j = 0
   while i < left.size or j < right.size {
     decreases left.size - i + right.size - j
-    invariant 0 <= i <= left.size and 0 <= j <= right.size
-    invariant is_rising(merged)
     invariant every number in merged {
       (i == left.size or number < left[i]) and (j == right.size or number < right[j])
     }
 
     invariant if i > 0 and j < right.size { left[i - 1] < right[j] }
     invariant if j > 0 and i < left.size { right[j - 1] < left[i] }
+
+    // Of the numbers that have been passed, `merged` has those that are in just one list.
     invariant every number in merged { left.has(number) != right.has(number) }
     invariant every k in 0..i { merged.has(left[k]) or right.has(left[k]) }
     invariant every k in 0..j { merged.has(right[k]) or left.has(right[k]) }

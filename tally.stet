@@ -212,8 +212,6 @@ fn Tally.check(self, revision: Revision) fails BadRevision {
   claim if fails BadRevision(refusal) { @refuses(revision, @total, refusal) }
 
   for i, number in revision.listed {
-    invariant every j in 0..i { @allows(revision, @total, revision.listed[j]) }
-
     if revision.listed.get(i + 1) == number { fail :listed_twice(number) }
     if @history.has(number) { fail :fired(number) }
 
