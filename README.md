@@ -41,6 +41,8 @@ fn main() {
 | `withdraw(thread, amount)` | Subtracts. A milestone that has fired never fires again, even if the total falls below it and comes back. |
 | `bounds(thread)` | Returns a range that contains the total, and is at most `max_spread` wide. It usually takes only that thread's lock, if the thread reads often and its share of `max_spread` covers 70 changes. Otherwise it asks the coordinator. |
 | `total()` | Returns the exact total. That takes a gather, so use `bounds` for frequent reads. |
+| `revise(announce = [], drop = [])` | Announces some milestones and drops others, all at one moment, and returns the exact total then. Like `total`, it takes a gather. |
+| `listing()` | Returns the `pending` milestones, lowest first, and the `fired` ones in the order that they fired. Each of those has its `milestone`, the `amount` of the addition that reached it and the exact `total` just after. It takes no gather, and recalls no allowance. |
 | `report()` | Returns the next milestone, the allowances, and how often the coordinator was needed. |
 | `close()` | Returns the final total and frees the counter. Later calls fail with `Closed`. |
 
@@ -54,15 +56,40 @@ fn main() {
   two apart if they're given the same `id` and number of threads, or copies of one result of
   `for_threads`. A call under the wrong one may then read, change or close another counter, with no
   error. An addition there takes that counter's milestones, so its own additions never hear of them.
-- **Only one call hears of a milestone.** If a panic or a limit stops that thread before it has acted,
-  nobody else is told. The milestones below `report().next_milestone` have all fired, so check there.
-- **A stopped thread can slow a counter for good.** If a panic or a limit stops a thread on a change's
-  last try, that counter may stay exact, so that every change visits the coordinator. Its answers stay
-  right. Only a change that has been retried eight times has a last try, about one in a million.
+- **Only one addition hears of a milestone.** If a panic or a limit stops that thread before it has
+  acted, no other is told. **To find a goal that you missed, look in `listing().fired`.** It's there
+  by the time its addition returns. Don't go by `report().next_milestone`, since a number below that
+  may have been dropped, and one above it may have fired.
+- **A stopped thread can slow a counter for good.** If a panic or a limit stops a thread on the last
+  try of a change or a revision, that counter may stay exact, so that every change visits the
+  coordinator. Its answers stay right. Only a call that has been retried eight times has a last try.
+  That's about one change in a million, and one revision in a thousand while other threads add as
+  fast as they can.
 - **Nothing is saved.** After a restart, open the counter with your stored total as `start`, and the
   milestones that haven't fired.
 
 demo/main.stet plays out a campaign: `stet build demo/main.stet -o tmp/demo && tmp/demo`.
+
+## Revising the milestones
+Any thread can announce, move or drop a goal while the others carry on, and every handle keeps
+working. To move one from 500 to 800, call `raised.revise(announce: [800], drop: [500])`. Each list
+may be in any order, or empty. A revision fires nothing, and leaves the total alone. It's made whole
+or not at all, even if its thread is stopped, and revisions that race take effect one after another.
+
+A milestone is pending from when it's given until it fires or is dropped. If any number is at fault,
+the revision fails with a `BadRevision`, which can be printed. That has the lowest such number, and
+the first of these reasons that fits it.
+
+| Reason | The number |
+|-|-|
+| `:listed_twice(n)` | Is listed twice, in one list or across both. |
+| `:fired(n)` | Has fired, even if withdrawals have since taken the total below it. |
+| `:not_pending(n)` | Is to be dropped, but isn't pending. |
+| `:already_pending(n)` | Is to be announced, but is pending already. |
+| `:reached(n)` | Is to be announced, but isn't above the exact total. |
+
+A dropped number may be announced again. After withdrawals, a new milestone may lie below one that
+has fired, and it fires like any other.
 
 ## Speed
 These are from a four-core virtual machine, where runs vary by a third or so.
@@ -78,8 +105,9 @@ one, and reads the bounds after every tenth. Here are its seconds and peak memor
 | $1,000,000 | 0.9 | 0.9 | 1.2 |
 | Memory | 2.7 MB | 5.7 MB | 16 MB |
 
-A counter takes about 200 bytes, 8 for each milestone, and up to 112 for each thread. The rest of
-that memory is mostly the threads' own.
+A counter takes about 300 bytes, 8 for each milestone, and up to 112 for each thread. A milestone
+takes 24 more once it has fired, and a place in a hash set too if any has fired out of order. The
+rest of that memory is mostly the threads' own.
 
 bench/main.stet has four threads change one counter as fast as they can. These are nanoseconds for
 each change, over all the threads.
@@ -94,6 +122,11 @@ each change, over all the threads.
 
 So it pays while allowances cover many changes. A counter that stays exact or nearly so, because it
 hovers at a milestone or its `max_spread` is small, is slower than a single lock.
+
+Revisions stay quick as fired milestones pile up: firing 100,000, with a revision after each, takes
+about 50 ms. A revision does shift the pending milestones above its lowest number, which takes about
+15 µs for 100,000 of them. A listing copies every milestone, in about 1 ms for 100,000 fired, and
+changes that need the coordinator wait for that.
 
 ### When changes stop being local
 Each thread's allowance is a share of the distance to the next milestone, or of `max_spread` if
@@ -122,8 +155,13 @@ locked steps. The proofs come in three layers.
 **One counter, for any list of steps** (proved.stet and runs.stet). These run the real stripes and
 coordinator, with threads that may be paused for any length of time.
 - No change is lost or counted twice.
-- Each milestone is announced at most once, to the addition that carried the total to it, and the
-  total never reaches one that isn't announced.
+- Each milestone fires at most once, on the addition that carried the total to it, and the total
+  never reaches one that's still pending.
+- A revision is judged by the true total. It's made whole if no number is at fault. Otherwise none
+  of it is, and the refusal has the lowest such number and the first reason that fits.
+- The pending and fired milestones are just those that have been given and not dropped since.
+- A listing has just the milestones that additions were told of, in that order, with their amounts
+  and totals. It has the pending ones lowest first.
 - All the allowances together fall short of the next milestone.
 - Quick bounds contain the total, and are at most `max_spread` wide.
 - An open stripe takes any change that its allowance covers, without allocating. An exact counter takes
@@ -133,12 +171,13 @@ coordinator, with threads that may be paused for any length of time.
 
 **The calls that take several steps,** whatever other threads do between them (calls.stet).
 - An exact total is one that the counter really had during the call.
-- A change's last try isn't sent back.
+- The last try of a change or a revision isn't sent back.
 - Closing gives the true total, and leaves every stripe sealed.
 
 **The public calls and the locks** (milestones.stet, routes.stet, lanes.stet and slots.stet).
-- A call that succeeds makes its change once, and one that fails doesn't make it. It retries at most
-  nine times, and returns what the stripe or the coordinator answered.
+- A call that succeeds makes its change or revision once, and one that fails doesn't make it. It
+  retries at most nine times, and returns what the stripe or the coordinator answered.
+- A listing only reads its coordinator, so it takes no gather.
 - Each call goes to its own counter's locks, and leaves the other open counters there alone.
 - A call on a counter can't succeed, or reach any counter, until a lock has accepted its `id`. A lock
   accepts only its own `with`'s, and changes nothing when it refuses.
@@ -153,27 +192,31 @@ No sum or index in the package panics, short of a count that passes 2^63.
   for itself. The real calls are proved to ask for those in the same order, but a reader has to
   compare the two. That a locked operation takes just the steps that it's named for is proved only
   in part.
-- **They're about calls that return.** Nine explicit panics check the package's own bookkeeping at
+- **They're about calls that return.** Ten explicit panics check the package's own bookkeeping at
   run time, and nothing proves that they can't happen. A counter's `with` is also checked at run
   time, on every call.
-- **The runtime's locks are assumed to work.**
+- **The runtime's locks are assumed to work,** and no thread to be stopped while it edits under one.
 
 ## What's only tested
 - **The calls in the table, from end to end.** That includes that they succeed on an open counter,
   that a closed one stays closed when its place is used again, and what `report` says. Simulated
   races are compared with a plain counter, and one test has 5,000 counters open. test/stress.stet
   races up to 256 real threads, and test/bounds.stet checks their bounds in the middle of a race.
+- **That a refusal reaches the caller as the coordinator gave it, and that revisions stay quick.**
+  test/revisions.stet times them, and races them on real threads.
 - **That a call under the wrong `with` ends in a panic,** whether that `with` comes after its own or
   inside it. test/callers.sh runs the example above with no grant, and checks that it doesn't build
   without its `id`.
 - **That most changes stay local,** within the limits under Speed. With milestones thousands of
   changes apart, it's over 98% for up to 16 threads, under even, skewed and bursty traffic, and with
   withdrawals. When traffic moves to other threads or turns to refunds, it's over 75% for up to 256.
+  They're local again after a revision, whether it's made or refused.
 - **That quick bounds stay local** under a wide `max_spread`, even for a thread that only reads.
 - **That allowances follow recent activity,** and shrink to nothing at a milestone.
 - **That dealing starts again** after a last try that finishes, or a gather whose thread has stopped.
   If a thread stops on its last try, the test is that the answers stay right.
 
-A change retries if another thread finishes its gather first and deals again. After eight retries it
-stops all dealing until it has been made, so the ninth is its last. A gather waits for any thread
-that the system has paused inside its own lock, which slows programs with more threads than cores.
+A change or a revision retries if another thread finishes its gather first and deals again. After
+eight retries it stops all dealing until it has its answer, so the ninth is its last. A gather waits
+for any thread that the system has paused inside its own lock, which slows programs with more threads
+than cores.
