@@ -1,7 +1,11 @@
 # Notes
 
 ## Open questions
-None.
+- **Should a withdrawal that would take the total below zero be refused?** The owner wants the low
+  end of quick bounds to stop at zero, and withdrawals to give the same answers as before. So a total
+  can still be negative, and bounds that stopped at zero then would break rule 4. Rule 4 is kept:
+  the low end is below zero just while the total is. Only a negative `start`, or a refund that's
+  larger than its pledge or gets ahead of it, can cause that.
 
 ## Rules that must always hold
 1. No addition or withdrawal is lost or counted twice.
@@ -18,6 +22,8 @@ None.
    unless it's announced again.
 10. A listing's fired milestones are just those that additions have fired, once each, with the same
     totals.
+11. However calls race, quick bounds go below zero only while the true total is below zero.
+12. Quick bounds are as cheap to read early in a campaign as later on.
 
 ## Other rules that a user would notice
 - `open` takes milestones in any order. It fails with `BadMilestone` if one is listed twice or isn't
