@@ -125,6 +125,12 @@ pub fn Plan.allowance(self, budget: Amount) -> Allowance {
   Allowance { up: part_of(budget, @up), down: part_of(budget, @down) }
 }
 
+// Returns the whole share's part of the room in each direction.
+pub fn Plan.share_of(self, room: Allowance) -> Allowance {
+  share = @up.saturating_add(@down)
+  Allowance { up: part_of(room.up, share), down: part_of(room.down, share) }
+}
+
 // Returns how much of a window's slack to leave below the total, which is little if that's rising.
 pub fn Plan.margin_of(self, slack: Amount) -> Amount { part_of(slack, @margin) }
 

@@ -11,6 +11,7 @@ part effects
 must only panic explicitly
 
 import ./activity { Activity, Plan, Threads, Traffic }
+import ./fence { Fence }
 import ./ledger { Ledger, Window, window_count }
 import ./revision { BadRevision, Revision }
 import ./stripe { Allowance, Amount, Bounds, Change, Offer, Receipt, Request }
@@ -63,6 +64,7 @@ pub type Coordinator {
   pub readonly max_spread: Amount,
   pub readonly gathers: Int = 0,
   pub readonly threads: Threads,
+  pub readonly fence: Fence = Fence.new(),
   busy: Box<Busy>,
   seats: List<Seat> = [],       // One for each lane, from the first deal on.
   last_sweep: Int = 0,          // The visit that last looked for idle threads.
@@ -95,9 +97,15 @@ pub fn Coordinator.exact_total(self) -> Int? {
   if @is_exact() { @busy.ledger.low } else { none }
 }
 
-pub fn Coordinator.bounds(self) -> Bounds {
-  Bounds { low: @busy.ledger.low, high: @busy.ledger.high }
+pub fn Coordinator.bounds(self) -> Bounds { @busy.ledger.range() }
+
+// Returns the range, unless it reaches across zero and the reader has to gather to learn which side
+// the total is on.
+pub fn Coordinator.quick_bounds(self) -> Bounds? {
+  if @bounds().spans_zero() and not @fence.is_abandoned() { none } else { @bounds() }
 }
+
+pub fn Coordinator.note_read(edit self) { @fence.note_read() }
 
 pub fn Coordinator.visits(self) -> Int { @busy.visits }
 
@@ -129,6 +137,8 @@ pub inline fn Coordinator.submit(edit self, request: Request, has_run_out: Bool)
   }
 
   @busy.visits += 1
+  @fence.note_visit(@bounds(), request.change, @max_spread)
+  if request.reads > 0 { @note_read() }
 
   // Most visits end here, and other threads are waiting, so this does as little as it can.
   lane = request.receipt.lane
@@ -151,9 +161,9 @@ inline fn Coordinator.can_top_up(self, lane: u8, change: Change) -> Bool {
     and @slack().covers(change)
 }
 
-// Gathers every stripe if an allowance has run out near a milestone, or the change may reach one.
-// Otherwise it recalls just those whose windows the change would leave. If there are any, or this
-// thread is short, it recalls the idle ones too.
+// Gathers every stripe if an allowance has run out near a milestone, or the change may reach one
+// or cross zero. Otherwise it recalls just those whose windows the change would leave. If there are
+// any, or this thread is short, it recalls the idle ones too.
 fn Coordinator.consider(edit self, request: Request, has_run_out: Bool) -> Answer fails Overflow {
   proved require @has_fresh_ticket()
   claim if fails {
@@ -173,6 +183,7 @@ fn Coordinator.consider(edit self, request: Request, has_run_out: Bool) -> Answe
   if @is_exact() {
     if @patience == 0 { @end_gather() }
   } else if not @busy.ledger.room(@ceiling).covers(change)
+      or not @room_to_zero().covers(change)
       or not @is_worth_dealing()
       or @patience == 0
       or has_run_out and @is_near() {
@@ -383,7 +394,9 @@ inline fn Coordinator.deal(edit self, lane: u8) -> Offer? {
   claim @has_dealt(old self, result)
 
   budget = @budget()
-  slack = @slack()
+
+  // A thread gets only its share of the way to zero. If it took all, the next would have to gather.
+  slack = @slack().at_most(@seats[lane].plan.share_of(@room_to_zero()))
   edit seat = @seats[lane]
   edit ledger = @busy.ledger
   free = max(budget - ledger.width(), 0)
@@ -399,7 +412,8 @@ inline fn Coordinator.deal(edit self, lane: u8) -> Offer? {
     // ones can need up to twice what's free, and one that's cut to nothing soon starts a gather.
     wanted = min(free.saturating_add(free), @max_spread - ledger.width())
     spare = min(wanted, ledger.room(@ceiling).down)
-    window = ledger.hold_window(seat.plan.margin_of(spare))
+    margin = @fence.fit_margin(seat.plan.margin_of(spare), ledger.range()) else return offer
+    window = ledger.hold_window(margin)
     seat.window = window
     floor = ledger.floors[window]
     offer.window = Bounds { low: floor, high: min(floor.saturating_add(@max_spread), @ceiling) }
@@ -423,7 +437,11 @@ fn Coordinator.is_idle(self, seat: Seat) -> Bool {
   seat.ticket < @busy.visits - visits_until_idle * @threads
 }
 
-fn Coordinator.slack(self) -> Allowance { @busy.ledger.slack(@max_spread, @ceiling) }
+fn Coordinator.slack(self) -> Allowance {
+  @busy.ledger.slack(@max_spread, @ceiling).at_most(@room_to_zero())
+}
+
+fn Coordinator.room_to_zero(self) -> Allowance { @fence.room(@bounds()) }
 
 fn Coordinator.distance(self) -> Amount { @ceiling.saturating_sub(@busy.ledger.low) }
 

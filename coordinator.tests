@@ -1,6 +1,16 @@
-// Returns a counter at zero, and the offer that each thread got for a change of nothing.
-fn start(milestones: [Int], max_spread: Amount, threads: Threads) -> (Coordinator, List<Offer>) {
+// Returns a counter at zero whose fence is down, so that only milestones and `max_spread` limit it.
+fn unfenced(milestones: [Int], max_spread: Amount, threads: Threads) -> Coordinator {
   var coordinator = Coordinator.new(Tally.new(milestones, 0), max_spread, threads)
+  for _ in 0..fence.full_patience {
+    coordinator.fence.note_visit(Bounds { low: 0, high: 0 }, -1, max_spread)
+  }
+
+  coordinator
+}
+
+// Returns such a counter, and the offer that each thread got for a change of nothing.
+fn start(milestones: [Int], max_spread: Amount, threads: Threads) -> (Coordinator, List<Offer>) {
+  var coordinator = unfenced(milestones, max_spread, threads)
   var offers = List<Offer>()
   for lane in 0..threads { offers.push(offer_in(coordinator.ask(u8(lane), 0))) }
 
@@ -220,9 +230,9 @@ test "a counter stays exact until every hold has been released" {
   expect coordinator.ask(0, 1) is :changed(none, some(_))
 }
 
-// Returns a counter at zero whose two threads hold windows, and their offers.
+// Returns a counter, far from zero, whose two threads hold windows, and their offers.
 fn start_with_windows(max_spread: Amount) -> (Coordinator, List<Offer>) {
-  var coordinator = Coordinator.new(Tally.new([], 0), max_spread, 2), offers = List<Offer>()
+  var coordinator = Coordinator.new(Tally.new([], 1_000_000), max_spread, 2), offers = List<Offer>()
   for lane in [u8(0), 1] {
     request = Request { receipt: Receipt { lane }, change: 0, reads: 4 }
     offers.push(offer_in(coordinator.submit(request, false)))

@@ -43,7 +43,7 @@ pub port Counters {
     receipts: [Receipt],
   ) -> RevisionAnswer fails Closed | BadRevision | Foreign
 
-  internal peek(lane: Int, key: Key, reader: u8, reads: u8) -> (Bounds, Bool) fails Closed
+  internal peek(lane: Int, key: Key, reader: u8, reads: u8) -> (Bounds?, Bool) fails Closed
   internal exact_total(lane: Int, key: Key, origin: Origin) -> Int? fails Closed | Foreign
   internal start_gather(lane: Int, key: Key) -> List<Offer> fails Closed
   internal finish_gather(lane: Int, key: Key, receipts: [Receipt]) -> Int fails Closed
@@ -192,13 +192,15 @@ pub Lane is Counters {
     coordinator.revise(revision)
   }
 
-  fn peek(self, _lane: Int, key: Key, reader: u8, reads: u8) -> (Bounds, Bool) fails Closed {
+  fn peek(edit self, _lane: Int, key: Key, reader: u8, reads: u8) -> (Bounds?, Bool) fails Closed {
+    claim keeps_others(self, old self, key)
     claim if succeeds {
-      @coordinators.find(key) is some(found) and result.0 == found.bounds()
+      @coordinators.find(key) is some(found) and result.0 == found.quick_bounds()
     }
 
-    coordinator = @coordinators.at(key)
-    (coordinator.bounds(), coordinator.would_give_window(reader, reads))
+    edit coordinator = @coordinators.at(key)
+    coordinator.note_read()
+    (coordinator.quick_bounds(), coordinator.would_give_window(reader, reads))
   }
 
   fn exact_total(self, _lane: Int, key: Key, origin: Origin) -> Int? fails Closed | Foreign {

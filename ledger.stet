@@ -3,7 +3,7 @@
 
 must only panic explicitly
 
-import ./stripe { Allowance, Amount, Change }
+import ./stripe { Allowance, Amount, Bounds, Change }
 
 // More would let allowances be a little larger, but wouldn't fit in the coordinator's cache line.
 pub const window_count = 3
@@ -31,6 +31,8 @@ pub spec fn Ledger.is_within(self, max_spread: Int, ceiling: Int) -> Bool {
 pub fn Ledger.exactly(total: Int) -> Ledger { Ledger { low: total, high: total } }
 
 pub fn Ledger.is_exact(self) -> Bool { @low == @high }
+
+pub fn Ledger.range(self) -> Bounds { Bounds { low: @low, high: @high } }
 
 pub fn Ledger.width(self) -> Amount { @high - @low }
 

@@ -134,7 +134,9 @@ pub fn Counter.total(self) -> Int fails Closed uses Counters {
 pub fn Counter.bounds(self, thread: Size) -> Bounds fails Closed uses Counters {
   claim before Counters.submit(_, _, request) { request.change == 0 }
   claim if succeeds {
-    Counters.stripe_bounds returned (some(result), _) or Counters.peek returned (result, _)
+    Counters.stripe_bounds returned (some(result), _)
+      or Counters.peek returned (some(result), _)
+      or (Counter.total returned result.low and result.high == result.low)
   }
 
   lane = @lane(thread)
@@ -222,7 +224,11 @@ fn Counter.change(self, thread: Size, change: Change) -> Crossing? {
 }
 
 fn Counter.ask_for_bounds(self, lane: u8, reads: u8) -> Bounds {
-  (bounds, would_give_window) = Counters.peek(@home(), @key, lane, reads)
+  (quick, would_give_window) = Counters.peek(@home(), @key, lane, reads)
+  bounds = quick else {
+    total = @total()
+    return Bounds { low: total, high: total }
+  }
 
   // Trade this stripe for one with a window, so that the next call stays local.
   if would_give_window {

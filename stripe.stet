@@ -25,6 +25,9 @@ internal fn Allowance.cut_to(self, span: Amount) -> Allowance {
 // A range that includes both of its ends.
 pub data Bounds { low: Int, high: Int }
 
+// Whether it has both negative totals and others.
+internal fn Bounds.spans_zero(self) -> Bool { @low < 0 <= @high }
+
 // An allowance on its way to a stripe. Each of a counter's offers has a higher ticket than the
 // last.
 //

@@ -31,10 +31,12 @@ data Plain {
   pending: List<Int>,
   fired: List<Fired> = [],
   max_spread: Int,
+  has_been_negative: Bool = false,  // Before its last change.
   is_closed: Bool = false,
 }
 
 fn Plain.change(edit self, amount: Int) -> Answer {
+  if @total < 0 { @has_been_negative = true }
   @total = @total.checked_add(amount) else return :overflow
   total = @total
   reached = @pending.filter(milestone => milestone <= total).sorted()
@@ -74,6 +76,7 @@ fn Plain.accepts(edit self, request: Request, answer: Answer) -> Bool {
     :bounds => {
       :bounds(low, high) = answer else return false
       low <= @total <= high
+        and (low >= 0 or @total < 0 or @has_been_negative)
         and i128(high) - low <= @max_spread
         and @pending.all(milestone => high < milestone)
     }

@@ -86,9 +86,13 @@ test "short of a milestone, 19 changes in 20 are local, whichever way the total 
   seed: Int,
 ) {
   threads = crowd.threads
+
+  // A total that's being read, and hovers just above zero without ever going below, isn't local.
+  may_hover = now.refunds is :half and now.reading is not :no
+  start = if may_hover { each(-1, threads * spread_per_thread) } else { 0 }
   with Counters = milestones.for_threads(threads, id: tasks.Notify.new()) {
     // That's at least 500 changes away for each thread.
-    counter = milestones.open([5 * threads * spread_per_thread], Int.max_value())
+    counter = milestones.open([start + 5 * threads * spread_per_thread], Int.max_value(), start)
     var site = Site { counter, threads, rng: random.new(seed) }
     changes = 5000 + 200 * threads
     expect site.play(now, spread_per_thread / pledges.covered, changes) < changes / 20

@@ -1,0 +1,137 @@
+// Tests that quick bounds stop at zero, and what that costs.
+
+import milestones { Amount, Bounds, Counter, Counters, Crossing }
+import tasks
+
+const threads = 4
+
+// A counter, and the total that it should have.
+type Campaign { counter: Counter, max_spread: Amount, total: Int }
+
+fn Campaign.open(goal: Int = 1_000_000, max_spread: Amount = 10_000, start: Int = 0) -> Campaign {
+  Campaign { counter: milestones.open([goal], max_spread, start), max_spread, total: start }
+}
+
+fn Campaign.change(edit self, thread: Size, amount: Int) {
+  if amount < 0 { @counter.withdraw(thread, -amount) } else { _ = @counter.add(thread, amount) }
+  @total += amount
+}
+
+// Expects a good read, which is below zero only if the total is.
+fn Campaign.read(self, thread: Size) -> Bounds {
+  bounds = @counter.bounds(thread)
+  expect bounds.low <= @total <= bounds.high <= bounds.low + @max_spread
+  expect bounds.low >= 0 or @total < 0
+  bounds
+}
+
+// The threads take turns to make a change, and every thread reads after each.
+fn Campaign.take_turns(edit self, amount: Int, changes: Size) {
+  for turn in 0..changes {
+    @change(turn, amount)
+    for reader in 0..threads { _ = @read(reader) }
+  }
+}
+
+// Returns the visits and gathers so far.
+fn Campaign.cost(self) -> Int {
+  report = @counter.report()
+  report.visits + report.gathers
+}
+
+// One thread pledges and the next refunds it, with no reads.
+fn Campaign.hover(edit self, pledges: Size) {
+  for turn in 0..pledges {
+    @change(2 * turn, 10)
+    @change(2 * turn + 1, -10)
+  }
+}
+
+with Counters = milestones.for_threads(threads, id: tasks.Notify.new())
+
+test "bounds stop at zero from the moment that a counter is opened" {
+  var campaign = Campaign.open()
+  for reader in 0..threads { expect campaign.read(reader) == Bounds { low: 0, high: 0 } }
+  campaign.take_turns(10, 100)
+  expect campaign.counter.total() == 1000
+}
+
+test "they stop at zero as other threads refund every pledge" {
+  var campaign = Campaign.open()
+  for thread in 0..threads { campaign.change(thread, 25) }
+  offset = each(1..threads)
+  for thread in 0..threads {
+    campaign.change(thread + offset, -25)
+    for reader in 0..threads { _ = campaign.read(reader) }
+  }
+
+  expect campaign.total == 0 and campaign.counter.total() == 0
+}
+
+test "they stop at zero as a stored total is refunded" {
+  var campaign = Campaign.open(start: 300)
+  campaign.take_turns(-10, 30)
+  expect campaign.counter.total() == 0
+}
+
+test "they stop at zero after a milestone has fired and another is announced" {
+  var campaign = Campaign.open(goal: 500)
+  expect campaign.counter.add(0, 600) == Crossing { milestones: [500], total: 600 }
+  campaign.counter.withdraw(1, 590)
+  campaign.total = 10
+  expect campaign.counter.revise(announce: [50_000]) == 10
+  campaign.take_turns(10, 20)
+  expect campaign.counter.add(0, 49_790) == Crossing { milestones: [50_000], total: 50_000 }
+}
+
+test "reads are cheap early in a campaign, with or without refunds" {
+  has_refunds = each(false, true)
+  var campaign = Campaign.open(goal: 100_000_000, max_spread: 1_000_000)
+  for turn in 1..=50_000 {
+    campaign.change(turn, if has_refunds and turn % 10 == 0 { -10 } else { 10 })
+    _ = campaign.read(turn)
+  }
+
+  expect campaign.cost() < 500 and Counters.peek.calls.size < 100
+  expect campaign.counter.total() == if has_refunds { 400_000 } else { 500_000 }
+}
+
+test "so are those of a thread that only reads, which take no gather however late they start" {
+  unread = each(0, 5000)
+  var campaign = Campaign.open(goal: 100_000_000, max_spread: 1_000_000)
+  for turn in 1..=10_000 {
+    campaign.change(turn % 3, if turn % 10 == 0 { -10 } else { 10 })
+    if turn > unread { _ = campaign.read(3) }
+  }
+
+  // It takes 16 reads to earn a window.
+  expect Counters.start_gather never called and Counters.peek.calls.size <= 16
+}
+
+test "a total that hovers at zero stays local if nobody reads it, and its next read is good" {
+  var campaign = Campaign.open(goal: each(5000, 1_000_000), max_spread: 100_000)
+  campaign.hover(1000)
+  cost = campaign.cost()
+  campaign.hover(1000)
+  expect campaign.cost() - cost < 200
+
+  // One gather puts the fence back up.
+  campaign.take_turns(10, 100)
+  expect Counters.start_gather.calls.size == 1
+}
+
+test "while a total that hovers at zero is being read, no read takes a gather" {
+  var campaign = Campaign.open()
+  for turn in 0..1000 {
+    campaign.hover(1)
+    _ = campaign.read(turn)
+  }
+
+  expect Counters.start_gather never called
+}
+
+test "bounds still contain a total that's below zero" {
+  var campaign = Campaign.open(start: each(-300, 0, 300))
+  campaign.take_turns(-10, 100)
+  expect campaign.total < 0 and campaign.counter.total() == campaign.total
+}
