@@ -64,7 +64,7 @@ pub type Coordinator {
   pub readonly max_spread: Amount,
   pub readonly gathers: Int = 0,
   pub readonly threads: Threads,
-  pub readonly fence: Fence = Fence.new(),
+  pub readonly fence: Fence,
   busy: Box<Busy>,
   seats: List<Seat> = [],       // One for each lane, from the first deal on.
   last_sweep: Int = 0,          // The visit that last looked for idle threads.
@@ -88,7 +88,14 @@ pub type Coordinator {
 
 pub fn Coordinator.new(take tally: Tally, max_spread: Amount, threads: Threads) -> Coordinator {
   busy = Box.of(Busy { ledger: Ledger.exactly(tally.total) })
-  Coordinator { ceiling: tally.ceiling(), tally, max_spread, threads, busy }
+  Coordinator {
+    ceiling: tally.ceiling(),
+    tally,
+    max_spread,
+    threads,
+    fence: Fence.new(threads),
+    busy,
+  }
 }
 
 pub fn Coordinator.is_exact(self) -> Bool { @busy.ledger.is_exact() }
@@ -137,7 +144,8 @@ pub inline fn Coordinator.submit(edit self, request: Request, has_run_out: Bool)
   }
 
   @busy.visits += 1
-  @fence.note_visit(@bounds(), request.change, @max_spread)
+  @fence.note_range(@bounds(), @max_spread)
+  @fence.note_visit(@bounds(), request.change, @budget())
   if request.reads > 0 { @note_read() }
 
   // Most visits end here, and other threads are waiting, so this does as little as it can.
@@ -412,7 +420,8 @@ inline fn Coordinator.deal(edit self, lane: u8) -> Offer? {
     // ones can need up to twice what's free, and one that's cut to nothing soon starts a gather.
     wanted = min(free.saturating_add(free), @max_spread - ledger.width())
     spare = min(wanted, ledger.room(@ceiling).down)
-    margin = @fence.fit_margin(seat.plan.margin_of(spare), ledger.range()) else return offer
+    margin =
+      @fence.fit_margin(seat.plan.margin_of(spare), ledger.range(), @max_spread) else return offer
     window = ledger.hold_window(margin)
     seat.window = window
     floor = ledger.floors[window]

@@ -1,7 +1,7 @@
 // Returns a counter at zero whose fence is down, so that only milestones and `max_spread` limit it.
 fn unfenced(milestones: [Int], max_spread: Amount, threads: Threads) -> Coordinator {
   var coordinator = Coordinator.new(Tally.new(milestones, 0), max_spread, threads)
-  for _ in 0..fence.full_patience {
+  while coordinator.fence.is_up() {
     coordinator.fence.note_visit(Bounds { low: 0, high: 0 }, -1, max_spread)
   }
 

@@ -3,55 +3,60 @@
 // Cutting the bounds off wouldn't do, since a total may be negative and they have to contain it.
 // So allowances and windows stop short of zero, and a change that may cross it takes a gather.
 //
-// That's slow for a total that hovers at zero, so the fence comes down if it's in the way too
-// often. A read puts it back up, unless the total has been below zero, as no campaign's is.
+// That's slow for a total that hovers at zero, so the fence comes down if it's often in the way. A
+// read puts it back up, unless the total has been below zero, which a campaign's never is.
 
 must only panic explicitly
 
+import ./activity { Threads }
 import ./stripe { Allowance, Amount, Bounds, Change }
 
-// The fence comes down once this many changes near zero have come to the coordinator heading for
-// it.
-pub const full_patience = 100
-
 pub type Fence {
-  patience: u8 = full_patience,
+  visits: u16 = 0,  // Those that it may have caused, since it was last put up.
+  most_visits: u16 where it > 0,
 
-  // Whether the total has been seen below zero, and hasn't been `max_spread` above it since.
+  // Whether the total has been seen below zero, and not `max_spread` above it since.
   pub readonly has_dipped: Bool = false,
 }
 
-pub fn Fence.new() -> Fence { Fence {} }
+// This is enough for a brief stay at zero, and few enough that 19 changes in 20 are still local.
+pub fn Fence.new(threads: Threads) -> Fence { Fence { most_visits: u16(80 + threads) } }
 
-fn Fence.is_up(self) -> Bool { @patience > 0 and not @has_dipped }
+pub fn Fence.is_up(self) -> Bool { @visits < @most_visits }
 
 // Whether quick bounds may reach across zero.
-pub fn Fence.is_abandoned(self) -> Bool { @has_dipped }
+pub fn Fence.is_abandoned(self) -> Bool { @has_dipped and not @is_up() }
 
 // This and the next write only what has changed, since other cores read the same cache line.
 pub fn Fence.note_read(edit self) {
-  if @patience < full_patience and not @has_dipped { @patience = full_patience }
+  if @visits > 0 and not @has_dipped { @visits = 0 }
 }
 
-pub fn Fence.note_visit(edit self, range: Bounds, change: Change, max_spread: Amount) {
-  if range.low >= max_spread {
-    if @has_dipped { @has_dipped = false }
-    return
+pub fn Fence.note_range(edit self, range: Bounds, max_spread: Amount) {
+  if @has_dipped {
+    if range.low >= max_spread { @has_dipped = false }
+  } else if range.high < 0 {
+    @has_dipped = true
   }
+}
 
-  if range.high < 0 and not @has_dipped { @has_dipped = true }
-  if change < 0 and @patience > 0 { @patience -= 1 }
+// Counts a change that's heading for zero, from near enough for its allowance to have been cut.
+pub fn Fence.note_visit(edit self, range: Bounds, change: Change, budget: Amount) {
+  room = @room(range)
+  if (change < 0 and room.down < budget) or (change > 0 and room.up < budget) { @visits += 1 }
 }
 
 // Returns how far the range can move or grow each way before it meets the fence.
 pub fn Fence.room(self, range: Bounds) -> Allowance {
-  var room = Allowance { up: Int.max_value(), down: Int.max_value() }
-  if @is_up() and range.low >= 0 { room.down = range.low }
-  room
+  Allowance {
+    up: if @is_up() and range.high < 0 { -1 - range.high } else { Int.max_value() },
+    down: if @is_up() and range.low >= 0 { range.low } else { Int.max_value() },
+  }
 }
 
 // Returns the nearest margin to this one that gives a window that readers may be told, if any does.
-pub fn Fence.fit_margin(self, margin: Amount, range: Bounds) -> Amount? {
+pub fn Fence.fit_margin(self, margin: Amount, range: Bounds, max_spread: Amount) -> Amount? {
   if @is_abandoned() { return margin }
-  if range.low >= 0 { min(margin, range.low) } else { none }
+  if range.spans_zero() { return none }
+  if range.low >= 0 { min(margin, range.low) } else { max(margin, range.low + 1 + max_spread) }
 }

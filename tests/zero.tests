@@ -135,3 +135,50 @@ test "bounds still contain a total that's below zero" {
   campaign.take_turns(-10, 100)
   expect campaign.total < 0 and campaign.counter.total() == campaign.total
 }
+
+test "they stop at zero again as soon as the total is back" {
+  var campaign = Campaign.open(start: each(-50_000, -1000, -1, 0, 300))
+  for _ in 0..2 {
+    campaign.take_turns(-10, 40)
+    campaign.take_turns(10, (200 - campaign.total) / 10)
+  }
+
+  expect Counters.start_gather never called
+}
+
+test "so they do each time that a refund gets ahead of its pledge" {
+  var campaign = Campaign.open()
+  for _ in 0..10 {
+    campaign.take_turns(-25, 1)
+    campaign.take_turns(25, 1)
+  }
+
+  campaign.take_turns(10, 2000)
+}
+
+test "refunds near a milestone don't count against a total that was once below zero" {
+  var campaign = Campaign.open(goal: 1000, max_spread: 1_000_000, start: -10)
+  _ = campaign.counter.revise(announce: [1_000_000])
+  campaign.take_turns(10, 99)
+  campaign.hover(500)
+  campaign.take_turns(10, 100)
+}
+
+test "a total that keeps crossing zero stays local, and is fenced again once it has risen clear" {
+  var campaign = Campaign.open(start: -5)
+  for _ in 0..2 {
+    cost = campaign.cost()
+    for turn in 0..20_000 {
+      campaign.change(turn, if turn % 2 == 0 { 10 } else { -10 })
+      bounds = campaign.counter.bounds(turn)
+      expect bounds.low <= campaign.total <= bounds.high <= bounds.low + campaign.max_spread
+    }
+
+    expect campaign.cost() - cost < 1000
+
+    campaign.change(0, 30_005)
+    campaign.take_turns(-10, 3000)
+    expect campaign.total == 0
+    campaign.take_turns(-5, 1)
+  }
+}
