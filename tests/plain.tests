@@ -262,6 +262,30 @@ test "so do threads that give their own bounds, while others move the total out 
   }
 }
 
+// Each pledge is refunded later, and perhaps on another stripe.
+fn pledge_and_refund(counter: Counter, thread: Size) -> List<Int> {
+  List.filled_by(3, turn => {
+    _ = counter.add(thread, 7)
+    counter.withdraw(thread + turn, 7)
+    counter.bounds(thread).low
+  })
+}
+
+test "bounds don't go below zero however pledges and their refunds race"
+    with Counters = milestones.for_threads(3, id: tasks.Notify.new()) {
+  counter = milestones.open([1_000_000], 10_000)
+
+  // If nobody has been reading, the first reads race to put the fence back up.
+  for turn in 0..each(0, 200) {
+    _ = counter.add(turn, 7)
+    counter.withdraw(turn + 1, 7)
+  }
+
+  lows =
+    simulate(only: [], () => cores.map([0, 1, 2], thread => pledge_and_refund(counter, thread)))
+  expect lows.all(own => own.all(low => 0 <= low <= 14)) and counter.total() == 0
+}
+
 fn request_among_revisions() -> Request {
   goals = [8, 40, 70, 75, 150]
   match Sim.below(8) {

@@ -108,11 +108,17 @@ test "no order of steps loses a change, misses a milestone or breaks the bounds"
   }
 
   revises = each(false, true)
+  var has_been_negative = false
   for _ in 0..1000 {
     world.step(revises, edit rng)
     expect world.fits(world.coordinator.bounds())
     for stripe in world.stripes {
       if stripe.bounds() is some(bounds) { expect world.fits(bounds) }
+    }
+
+    if world.total < 0 { has_been_negative = true }
+    for quick in world.stripes.map(stripe => stripe.bounds()) + [world.coordinator.quick_bounds()] {
+      if quick is some(bounds) { expect bounds.low >= 0 or has_been_negative }
     }
   }
 }
