@@ -112,8 +112,6 @@ pub fn Coordinator.quick_bounds(self) -> Bounds? {
   if @bounds().spans_zero() and not @fence.is_abandoned() { none } else { @bounds() }
 }
 
-pub fn Coordinator.note_read(edit self) { @fence.note_read() }
-
 pub fn Coordinator.visits(self) -> Int { @busy.visits }
 
 pub fn Coordinator.next_milestone(self) -> Int? { @tally.next_milestone() }
@@ -146,7 +144,7 @@ pub inline fn Coordinator.submit(edit self, request: Request, has_run_out: Bool)
   @busy.visits += 1
   @fence.note_range(@bounds(), @max_spread)
   @fence.note_visit(@bounds(), request.change, @budget())
-  if request.reads > 0 { @note_read() }
+  if request.reads > 0 { @fence.note_read() }
 
   // Most visits end here, and other threads are waiting, so this does as little as it can.
   lane = request.receipt.lane

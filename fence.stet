@@ -27,6 +27,9 @@ pub fn Fence.is_up(self) -> Bool { @visits < @most_visits }
 // Whether quick bounds may reach across zero.
 pub fn Fence.is_abandoned(self) -> Bool { @has_dipped and not @is_up() }
 
+// Whether a reader should make itself known now, so that the fence is up for its next read.
+pub fn Fence.needs_read(self) -> Bool { @visits >= @most_visits / 2 and not @has_dipped }
+
 // This and the next write only what has changed, since other cores read the same cache line.
 pub fn Fence.note_read(edit self) {
   if @visits > 0 and not @has_dipped { @visits = 0 }

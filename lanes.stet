@@ -192,15 +192,15 @@ pub Lane is Counters {
     coordinator.revise(revision)
   }
 
-  fn peek(edit self, _lane: Int, key: Key, reader: u8, reads: u8) -> (Bounds?, Bool) fails Closed {
-    claim keeps_others(self, old self, key)
+  // Also says whether the reader should visit. This mustn't edit, so that readers share the lock.
+  fn peek(self, _lane: Int, key: Key, reader: u8, reads: u8) -> (Bounds?, Bool) fails Closed {
     claim if succeeds {
       @coordinators.find(key) is some(found) and result.0 == found.quick_bounds()
     }
 
-    edit coordinator = @coordinators.at(key)
-    coordinator.note_read()
-    (coordinator.quick_bounds(), coordinator.would_give_window(reader, reads))
+    coordinator = @coordinators.at(key)
+    should_visit = coordinator.would_give_window(reader, reads) or coordinator.fence.needs_read()
+    (coordinator.quick_bounds(), should_visit)
   }
 
   fn exact_total(self, _lane: Int, key: Key, origin: Origin) -> Int? fails Closed | Foreign {

@@ -131,6 +131,8 @@ pub fn Counter.total(self) -> Int fails Closed uses Counters {
 
 // Returns a range that contains the total. If `max_spread` is wide, that usually takes only this
 // thread's lock. Near a milestone the range is a single number.
+//
+// The low end is never below zero, unless the total has been.
 pub fn Counter.bounds(self, thread: Size) -> Bounds fails Closed uses Counters {
   claim before Counters.submit(_, _, request) { request.change == 0 }
   claim if succeeds {
@@ -224,19 +226,18 @@ fn Counter.change(self, thread: Size, change: Change) -> Crossing? {
 }
 
 fn Counter.ask_for_bounds(self, lane: u8, reads: u8) -> Bounds {
-  (quick, would_give_window) = Counters.peek(@home(), @key, lane, reads)
-  bounds = quick else {
-    total = @total()
-    return Bounds { low: total, high: total }
-  }
+  (quick, should_visit) = Counters.peek(@home(), @key, lane, reads)
 
-  // Trade this stripe for one with a window, so that the next call stays local.
-  if would_give_window {
+  // Trade this stripe for one with a window, so that the next call stays local. The visit also
+  // tells the fence that the counter is being read.
+  if should_visit {
     request = Request { receipt: Counters.give_up(lane, @key), change: 0, reads }
     _ = @coordinate(request) catch Overflow(_) { panic("a change of nothing can't overflow") }
   }
 
-  bounds
+  if quick is some(bounds) { return bounds }
+  total = @total()
+  Bounds { low: total, high: total }
 }
 
 // The coordinator may recall a few stripes, and then all of them. It asks for more only if another

@@ -121,10 +121,11 @@ test "a total that hovers at zero stays local if nobody reads it, and its next r
 }
 
 test "while a total that hovers at zero is being read, no read takes a gather" {
-  var campaign = Campaign.open()
-  for turn in 0..1000 {
+  // Under the narrow spread, no reader is given a window.
+  var campaign = Campaign.open(max_spread: each(500, 10_000))
+  for _ in 0..1000 {
     campaign.hover(1)
-    _ = campaign.read(turn)
+    _ = campaign.read(3)
   }
 
   expect Counters.start_gather never called
