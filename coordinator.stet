@@ -64,11 +64,11 @@ pub type Coordinator {
   pub readonly max_spread: Amount,
   pub readonly gathers: Int = 0,
   pub readonly threads: Threads,
-  pub readonly fence: Fence,
   busy: Box<Busy>,
   seats: List<Seat> = [],       // One for each lane, from the first deal on.
   last_sweep: Int = 0,          // The visit that last looked for idle threads.
   gathered_total: Int = 0,      // The exact total when the last gather ended.
+  pub readonly fence: Fence,    // Here it fits in the next field's padding.
   patience: u8? = none,         // Nothing is dealt while there's a gather, and this counts it down.
   pub readonly holds: Int = 0,  // Nor while there are any of these.
 }
@@ -400,9 +400,13 @@ inline fn Coordinator.deal(edit self, lane: u8) -> Offer? {
   claim @has_dealt(old self, result)
 
   budget = @budget()
+  var slack = @slack()
 
   // A thread gets only its share of the way to zero. If it took all, the next would have to gather.
-  slack = @slack().at_most(@seats[lane].plan.share_of(@room_to_zero()))
+  if @busy.ledger.low < budget {
+    slack = slack.at_most(@seats[lane].plan.share_of(@room_to_zero()))
+  }
+
   edit seat = @seats[lane]
   edit ledger = @busy.ledger
   free = max(budget - ledger.width(), 0)

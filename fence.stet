@@ -45,6 +45,7 @@ pub fn Fence.note_range(edit self, range: Bounds, max_spread: Amount) {
 
 // Counts a change that's heading for zero, from near enough for its allowance to have been cut.
 pub fn Fence.note_visit(edit self, range: Bounds, change: Change, budget: Amount) {
+  if range.low >= budget { return }  // Most visits are far from zero, and others are waiting.
   room = @room(range)
   if (change < 0 and room.down < budget) or (change > 0 and room.up < budget) { @visits += 1 }
 }
