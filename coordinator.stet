@@ -81,6 +81,10 @@ pub type Coordinator {
     @busy.ledger.holders[window]
       == @seats.count(seat => seat.window is some(held) and held == window)
   }
+  claim @fence.is_abandoned() or every window in 0..window_count {
+    floor = @busy.ledger.floors[window]
+    if @busy.ledger.holders[window] > 0 { floor >= 0 or floor + @max_spread < 0 }
+  }
   claim every seat in @seats {
     0 <= seat.ticket <= @busy.visits
       and if seat.is_holding() { seat.ticket > 0 } else { seat.window is none }
@@ -137,6 +141,7 @@ pub inline fn Coordinator.submit(edit self, request: Request, has_run_out: Bool)
 
   claim @keeps_gather(old self) and @holds == old @holds and if succeeds { @holds_back(result) }
   claim if succeeds { @has_waited(old self, result) }
+  claim if @fence.has_dipped { old @fence.has_dipped or (old self).high() < 0 }
   claim if has_run_out and (old self).is_sharing_distance() {
     succeeds and @has_recalled_all(result)
   }

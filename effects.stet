@@ -197,3 +197,10 @@ pub proof fn width_is_all_spans(coordinator: Coordinator) {
   claim coordinator.high() - coordinator.low()
     == range_list(0, coordinator.threads).sum(lane => coordinator.span(lane))
 }
+
+// No window reaches across zero, until the fence is abandoned.
+pub proof fn window_is_on_one_side(coordinator: Coordinator, lane: Int) {
+  claim if coordinator.floor(lane) is some(floor) and not coordinator.fence.is_abandoned() {
+    floor >= 0 or floor + coordinator.max_spread < 0
+  }
+}

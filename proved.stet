@@ -112,6 +112,7 @@ pub spec fn Whole.is_possible(self, step: Step) -> Bool {
 pub fn Whole.open(take tally: Tally, max_spread: Amount, threads: Threads) -> Whole {
   claim result.total() == tally.total and result.milestones() == tally.milestones
   claim result.fired() == tally.fired and result.coordinator.max_spread == max_spread
+  claim not result.coordinator.fence.has_dipped
 
   Whole {
     coordinator: Coordinator.new(tally, max_spread, threads),
@@ -126,6 +127,11 @@ pub fn Whole.take_step(edit self, step: Step) -> Outcome {
   claim @total() == (old self).total() + if result is :changed(change, _, _) { change } else { 0 }
 
   claim @coordinator.max_spread == old @coordinator.max_spread
+
+  // The fence is told of a dip only if the total really was below zero.
+  claim if @coordinator.fence.has_dipped {
+    old @coordinator.fence.has_dipped or (old self).total() < 0
+  }
 
   // An exact counter takes any change whose result fits in an Int.
   claim if step is :submit(request, _) | :resubmit(request) and (old @coordinator).is_exact() {
@@ -281,6 +287,21 @@ pub proof fn bounds_hold(whole: Whole, lane: Size) {
   claim if whole.stripes[lane].bounds() is some(bounds) { whole.fits(bounds) }
 
   total_is_in_range(whole, lane)
+}
+
+// Whether a stripe or the coordinator would give a reader these bounds.
+pub spec fn Whole.gives(self, lane: Int, bounds: Bounds) -> Bool {
+  @stripes[lane].bounds() == bounds or @coordinator.quick_bounds() == bounds
+}
+
+// Until the fence is abandoned, a reader's bounds are below zero only while the total is.
+pub proof fn bounds_stop_at_zero(whole: Whole, lane: Size, bounds: Bounds) {
+  require lane < whole.stripes.size and whole.gives(lane, bounds)
+  claim whole.fits(bounds)
+  claim bounds.low >= 0 or whole.total() < 0 or whole.coordinator.fence.is_abandoned()
+
+  bounds_hold(whole, lane)
+  coordinator.window_is_on_one_side(whole.coordinator, lane)
 }
 
 spec fn Whole.fits(self, bounds: Bounds) -> Bool {

@@ -16,11 +16,18 @@ pub type Run {
   claim every offer in @offers { @whole.could_be_offer(offer) }
   claim every receipt in @receipts { @whole.could_be_receipt(receipt) }
   claim @whole.total() == @start + @changes.sum()
+  claim if @whole.coordinator.fence.has_dipped { has_been_negative(@start, @changes) }
   claim @heard == @whole.history()
   claim every number: Int {
     @whole.milestones().has(number) == stands(number, @opening, @revisions)
   }
   claim if @revisions.is_empty() { @whole.milestones() == @opening }
+
+// Whether the total was below zero at the start, or after any of these changes.
+spec fn has_been_negative(start: Int, changes: [Change]) -> Bool {
+  start + changes.sum() < 0
+    or (not changes.is_empty() and has_been_negative(start, changes[..changes.size - 1]))
+}
 
 // Whether a milestone has been given, at opening or later, and not dropped since.
 spec fn stands(number: Int, opening: [Int], revisions: [Revision]) -> Bool {
@@ -150,6 +157,14 @@ pub fn any_run(
   }
 
   run
+}
+
+// If the total has never been below zero, no reader is told that it may be.
+pub proof fn no_campaign_looks_overdrawn(run: Run, lane: Size, bounds: Bounds) {
+  require lane < run.whole.stripes.size and run.whole.gives(lane, bounds)
+  claim bounds.low >= 0 or has_been_negative(run.start, run.changes)
+
+  bounds_stop_at_zero(run.whole, lane, bounds)
 }
 
 // A listing has just what additions were told, and then the other milestones that stand.
