@@ -3,9 +3,13 @@
 ## Open questions
 - **Should a withdrawal that would take the total below zero be refused?** The owner wants the low
   end of quick bounds to stop at zero, and withdrawals to give the same answers as before. So a total
-  can still be negative, and bounds that stopped at zero then would break rule 4. Rule 4 is kept:
-  the low end is below zero just while the total is. Only a negative `start`, or a refund that's
-  larger than its pledge or gets ahead of it, can cause that.
+  can still be negative, and bounds that stopped at zero then would break rule 4. Rule 4 is kept, and
+  the low end is negative while the total is. If such a total then keeps running into zero, rule 5 is
+  kept too, and the low end may be negative until the total has risen clear.
+- **Is it all right that a total that hovers just above zero is slower, while its bounds are read?**
+  To know that it isn't negative, either refunds or reads have to look at other threads' stripes. The
+  owner wants both rule 11 and rule 12, so refunds gather, and additions then have to fetch new
+  allowances. That's a new limit on rules 5 and 12, which README.md gives under Near zero.
 
 ## Rules that must always hold
 1. No addition or withdrawal is lost or counted twice.
@@ -22,8 +26,9 @@
    unless it's announced again.
 10. A listing's fired milestones are just those that additions have fired, once each, with the same
     totals.
-11. However calls race, quick bounds go below zero only while the true total is below zero.
-12. Quick bounds are as cheap to read early in a campaign as later on.
+11. However calls race, quick bounds don't go below zero unless the true total has.
+12. Quick bounds are as cheap to read early in a campaign as later on, within the limit that's
+    given under Near zero in README.md.
 
 ## Other rules that a user would notice
 - `open` takes milestones in any order. It fails with `BadMilestone` if one is listed twice or isn't
@@ -46,4 +51,6 @@
   fifths of their reads ask the coordinator.
 - A thread holds an allowance only once it has changed or read the counter, so `report` shows nothing
   for the others. A gather takes every allowance back.
+- Within `max_spread` of zero, a thread's allowance toward zero is at most its share of the way
+  there, so `report` may show no allowance to withdraw early in a campaign.
 - Quick bounds may be the whole `max_spread` wide, even if only one thread uses the counter.

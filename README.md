@@ -39,7 +39,7 @@ fn main() {
 | `open(milestones, max_spread, start = 0)` | Returns a `Counter`, a handle that any thread can copy. |
 | `add(thread, amount)` | Adds, and returns the milestones that this reached, if any, with the exact total. |
 | `withdraw(thread, amount)` | Subtracts. A milestone that has fired never fires again, even if the total falls below it and comes back. |
-| `bounds(thread)` | Returns a range that contains the total, and is at most `max_spread` wide. It usually takes only that thread's lock, if the thread reads often and its share of `max_spread` covers 70 changes. Otherwise it asks the coordinator. |
+| `bounds(thread)` | Returns a range that contains the total, and is at most `max_spread` wide. Its low end stops at zero, as described below. It usually takes only that thread's lock, if the thread reads often and its share of `max_spread` covers 70 changes. Otherwise it asks the coordinator. |
 | `total()` | Returns the exact total. That takes a gather, so use `bounds` for frequent reads. |
 | `revise(announce = [], drop = [])` | Announces some milestones and drops others, all at one moment, and returns the exact total then. Like `total`, it takes a gather. |
 | `listing()` | Returns the `pending` milestones, lowest first, and the `fired` ones in the order that they fired. Each of those has its `milestone`, the `amount` of the addition that reached it and the exact `total` just after. It takes no gather, and recalls no allowance. |
@@ -69,6 +69,20 @@ fn main() {
   milestones that haven't fired.
 
 demo/main.stet plays out a campaign: `stet build demo/main.stet -o tmp/demo && tmp/demo`.
+
+## The low end of quick bounds
+**If the total has never been below zero, neither is the low end,** so a site can print it as "at
+least this much raised". That holds for every thread, from the moment that the counter is opened,
+and however pledges and refunds race. It may be exactly zero, and may fall from one read to the next.
+
+**The bounds always contain the total, so the low end is negative while the total is.** That takes a
+negative `start`, or a withdrawal of more than has been added, which isn't refused. So make a refund
+only after its pledge's `add` has returned.
+
+After a brief dip, the low end stops at zero again as soon as the total is back. But once a total has
+been negative, the counter only pays so much for that: 80 visits, and one more for each thread, by
+changes that are heading for zero from nearby. Then its low end may be negative though its total
+isn't, until the total has risen to about twice `max_spread`.
 
 ## Revising the milestones
 Any thread can announce, move or drop a goal while the others carry on, and every handle keeps
@@ -148,6 +162,16 @@ A few very large amounts cost more than their number suggests. If one pledge in 
 usual size, expect up to three times the visits between milestones. Quick bounds may then need a
 share that covers 70 of the large ones.
 
+### Near zero
+Allowances stop short of zero, so a withdrawal that may cross it takes a gather. A campaign that
+grows hardly notices, and reads its bounds as cheaply at the start as later on.
+
+**A total that hovers just above zero while its bounds are read is like one that hovers at a
+milestone.** If it stays within a few changes for each thread, and refunds go to other stripes than
+their pledges did, most changes and reads may need the coordinator. At 100 changes for each thread,
+19 changes in 20 are local. If nobody reads the bounds, it's soon local at any distance, and the next
+read may then take a gather.
+
 ## What's proved
 A call holds one lock at a time, so however threads interleave, a counter goes through a list of
 locked steps. The proofs come in three layers.
@@ -164,6 +188,8 @@ coordinator, with threads that may be paused for any length of time.
   and totals. It has the pending ones lowest first.
 - All the allowances together fall short of the next milestone.
 - Quick bounds contain the total, and are at most `max_spread` wide.
+- Quick bounds don't go below zero if the total never has. If it has, they're below zero only while
+  it is, until the counter gives that up. When it does so is only tested.
 - An open stripe takes any change that its allowance covers, without allocating. An exact counter takes
   any change that doesn't overflow.
 - If an allowance runs out while a milestone is the limit, all the others are recalled. So they are
@@ -209,9 +235,12 @@ No sum or index in the package panics, short of a count that passes 2^63.
   without its `id`.
 - **That most changes stay local,** within the limits under Speed. With milestones thousands of
   changes apart, it's over 98% for up to 16 threads, under even, skewed and bursty traffic, and with
-  withdrawals. When traffic moves to other threads or turns to refunds, it's over 75% for up to 256.
+  withdrawals. When traffic moves to other threads or turns to refunds, it's over 75% for up to 256,
+  unless the total hovers at zero.
   They're local again after a revision, whether it's made or refused.
 - **That quick bounds stay local** under a wide `max_spread`, even for a thread that only reads.
+- **That reads are cheap early in a campaign, and that the low end stops at zero again after a dip.**
+  test/zero.stet races pledges and their refunds against a reader, on real threads.
 - **That allowances follow recent activity,** and shrink to nothing at a milestone.
 - **That dealing starts again** after a last try that finishes, or a gather whose thread has stopped.
   If a thread stops on its last try, the test is that the answers stay right.
