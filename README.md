@@ -188,36 +188,41 @@ coordinator, with threads that may be paused for any length of time.
   and totals. It has the pending ones lowest first.
 - All the allowances together fall short of the next milestone.
 - Quick bounds contain the total, and are at most `max_spread` wide.
-- Quick bounds don't go below zero if the total never has. If it has, they're below zero only while
-  it is, until the counter gives that up. When it does so is only tested.
-- An open stripe takes any change that its allowance covers, without allocating. An exact counter takes
-  any change that doesn't overflow.
-- If an allowance runs out while a milestone is the limit, all the others are recalled. So they are
-  if a gather is left waiting until its patience has run out.
+- Quick bounds don't go below zero if the total never has. That they stop at zero again after a dip
+  is only tested.
+- A stripe takes any change that's within what's left of its allowance, without allocating. An exact
+  counter takes any change that doesn't overflow.
+- If an allowance runs out while it's a milestone that limits them, and not `max_spread`, all the
+  others are recalled.
+- If a gather's thread doesn't come back, later changes take the gather over. How soon is only tested.
 
 **The calls that take several steps,** whatever other threads do between them (calls.stet).
 - An exact total is one that the counter really had during the call.
-- The last try of a change or a revision isn't sent back.
-- Closing gives the true total, and leaves every stripe sealed.
+- The last try of a change or a revision gets an answer, and needs no retry.
+- Closing gives the true total, and leaves no stripe that could take another change.
 
 **The public calls and the locks** (milestones.stet, routes.stet, lanes.stet and slots.stet).
-- A call that succeeds makes its change or revision once, and one that fails doesn't make it. It
-  retries at most nine times, and returns what the stripe or the coordinator answered.
+- A change or a revision that succeeds is made once, and returns what the stripe or the coordinator
+  answered. It retries at most nine times. Once it's told that it has been made, it doesn't fail.
 - A listing only reads its coordinator, so it takes no gather.
-- Each call goes to its own counter's locks, and leaves the other open counters there alone.
-- A call on a counter can't succeed, or reach any counter, until a lock has accepted its `id`. A lock
-  accepts only its own `with`'s, and changes nothing when it refuses.
+- Each call on a counter goes to that counter's locks, and leaves the other open counters there alone.
+- Under a `with` that has another `id`, a call on a counter can't succeed, or read or change any
+  counter. Giving each `with` an `id` of its own is up to you.
 - `add`, `withdraw` and `bounds` start at the lock of the thread that they're given.
-- No two counters are given the same place, as long as each is freed only once.
-- `open` refuses only a milestone that's repeated or already reached.
+- The pool that `open` draws from doesn't give out a place that's in use, as long as each is freed
+  only once.
+- `open`'s check of its milestones refuses only one that's repeated or already reached.
 
 No sum or index in the package panics, short of a count that passes 2^63.
 
 ### Where the proofs stop
 - **No proof joins the layers.** calls.stet writes out the steps of `total`, `close` and a last try
   for itself. The real calls are proved to ask for those in the same order, but a reader has to
-  compare the two. That a locked operation takes just the steps that it's named for is proved only
-  in part.
+  compare the two.
+- **Every rule above relies on the code that takes each step under its lock** (lanes.stet), which is
+  proved only in part. It's only tested that a stripe gets the allowance that it was dealt, that
+  closing and a last try really stop the dealing, that a change that fails hasn't been made, and that
+  `open` leaves the other counters alone.
 - **They're about calls that return.** Ten explicit panics check the package's own bookkeeping at
   run time, and nothing proves that they can't happen. A counter's `with` is also checked at run
   time, on every call.
