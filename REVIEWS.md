@@ -78,3 +78,79 @@ README.md or NOTES.md allows each of these, but each could hurt a site.
 - **A thread that's stopped on its last try slows a counter for good.** I left a hold as such a thread
   would, and all of the next 1,000 additions visited the coordinator. No field of `report` shows the
   hold, and no call clears it.
+
+## 2027-01-07, a second review, at d6173fe
+I found one bug in the cost of reads, and three small ones. None loses a change, misses a milestone or
+gives wrong bounds. The code hasn't changed since the review above, so its bugs are still open.
+
+### What I tried
+That review mostly looked near zero, so I looked elsewhere.
+- Visits and gathers under over 8,000 mixes of traffic, with bursts, waves of refunds, one busy thread,
+  threads that only read, and amounts from 0 to billions. I checked the bounds at every read.
+- README.md's figures under Speed, with other amounts and more reads. The benchmarks and the memory
+  for a million counters agree with it.
+- Real stops, by limits on CPU time and memory, inside additions, totals, reads, revisions and
+  listings. No lock was left held, and I saw no revision half made.
+- The package in an HTTP server on four cores, with 16 callers at once. Each milestone fired once.
+- 12 million counters opened and closed by four threads, with no growth in memory, and 500,000
+  milestones fired out of order (120 ms). Readers and listings didn't shut an adding thread out.
+
+### Bugs
+**1. If pledges come in bursts and a milestone is within `max_spread`, most reads can need the
+coordinator.**
+
+Take 256 threads, and `open([1_280_000], max_spread: 1_280_000)`, which is 500 changes for each
+thread. For each i in `0..100_000`, call `add(i / 1000, 10)` and then `bounds(i)`, with no race. So one
+thread at a time takes 1,000 pledges, and all of them take turns to read. At the end, the milestone is
+still over 100 changes away for each thread.
+
+- Right: most reads are local. README.md says that `bounds` "usually takes only that thread's lock, if
+  the thread reads often and its share of `max_spread` covers 70 changes", and that it stays local
+  "even for a thread that only reads". NOTES.md excepts only a falling total. With the milestone at
+  200,000,000, 4,312 of these reads ask the coordinator, and there are 786 visits and no gather.
+- Seen: 63,274 of the 100,000 reads ask the coordinator (`Counters.peek.calls`), and `report` has
+  57,460 visits and 263 gathers. Without the reads, it has 446 and 99. With 64 threads, 320,000 for both
+  numbers and 25,000 additions, it's 5,494 reads and 65 gathers, against 1,072 and none. The additions
+  themselves stay local. It's much the same from a `start` of 100,000,000, and at cb88f46, so it isn't
+  one of the bugs near zero.
+
+**2. A large `thread` panics.**
+
+Call `add(1_300_000_000_000_000_000, 1)` with that number in an Int, as a site might if it picked a
+stripe by a 64-bit id or a hash.
+
+- Right: it adds 1. README.md says "`thread` is any number from 0, and wraps around".
+- Seen: a panic, "not a valid Size". 2^56 works, and 2^56 + 1 doesn't. Only the signature shows that.
+
+**3. With more than 192 threads, a local addition can wait for another counter's coordinator.**
+
+Take `for_threads(256, …)`, and open two counters. Give the second 10^15 as its `start` and its
+`max_spread`, and add 1 to it from each thread, so that all have allowances. For two seconds, have one
+real thread announce and drop 2,000,000 milestones on the first counter, while another times
+`add(thread, 1)` on the second, for each `thread` in turn.
+
+- Right: no addition waits, since none visits a coordinator. README.md says that each thread spends
+  its allowance "under a lock of its own", and that just "changes that need the coordinator" wait.
+- Seen: 32 of thread 0's additions took over 3 ms, and no other thread's did. It's the same with 193
+  threads if the revised counter is the 64th to be opened, and doesn't happen with 192.
+
+**4. Two of README.md's limits on visits are too low with many threads.**
+
+In both cases, the threads take random turns, with no race.
+
+- Take 256 threads, with 11,520,000 as `max_spread` and between milestones, and make 1,280,000
+  additions of 5 to 175. That takes 35,432 visits. If one in 100 is 60 times as large, README.md says
+  "up to three times the visits". Seen: 200,508, or 125,657 if the gap and the spread grow to keep 500
+  changes for each thread.
+- Take 64 threads and `open([], 6400)`. Add 10, 100,000 times, and have a random thread read after
+  each. The table allows 12 changes in 100 to visit, and doesn't say that reads must be rare. Seen:
+  18,759 of the additions visit.
+
+### Named gaps, for the owner to decide
+- **A real stop does slow a counter for good.** The review above only imitated one. I had three threads
+  add while a fourth kept revising, and stopped each 100 times by a CPU limit. Of 40 counters, 8 were
+  left with every change visiting the coordinator. When the fourth added, read bounds or took totals
+  instead, none of 120 was.
+- **A stopped `add` may have been made, and a site that tries it again counts the pledge twice.** Under
+  a memory limit of 1 MB, an addition that reached a million milestones was stopped, and the total had
+  its amount. README.md warns that a milestone may be missed then, but says nothing of the amount.
