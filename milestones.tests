@@ -119,6 +119,28 @@ test "each thread has a stripe of its own, and later numbers wrap around" {
   }
 }
 
+test "a thread's number may be an id or a hash"
+    with Counters = for_threads(4, id: tasks.Notify.new()) {
+  ids: List<Int> = [1_300_000_000_000_000_000, Int.max_value()]
+  counter = open([10], 1000)
+  expect counter.add(ids[0], 7) is none
+  counter.withdraw(ids[1], 2)
+  bounds = counter.bounds(ids[1])
+  expect 0 <= bounds.low <= 5 <= bounds.high <= bounds.low + 1000 and counter.total() == 5
+  expect counter.add(ids[1], 5) == Crossing { milestones: [10], total: 10 }
+}
+
+test "a negative thread number panics, and changes nothing"
+    with Counters = for_threads(4, id: tasks.Notify.new()) {
+  sim.allow_panics(3)
+  thread = each(-1, -4, Int.min_value())
+  counter = open([10], 1000)
+  expect tasks.isolated(() => counter.add(thread, 7)) fails tasks.StopReport(_)
+  expect tasks.isolated(() => counter.withdraw(thread, 2)) fails tasks.StopReport(_)
+  expect tasks.isolated(() => counter.bounds(thread)) fails tasks.StopReport(_)
+  expect counter.total() == 0
+}
+
 // The tests of how many changes stay local all go by the report.
 test "the report counts every visit and gather"
     with Counters = for_threads(2, id: tasks.Notify.new()) {
