@@ -36,6 +36,9 @@ pub type Listing = tally.Listing
 pub type Overflow = tally.Overflow
 pub type Threads = activity.Threads
 
+// Picks a stripe, and wraps around, so it may be an id or a hash.
+pub type Thread = Int where it >= 0
+
 // A change or a revision that has been sent back this many times takes a hold, which slows the
 // other threads. In bench/campaign.stet, about one change in a million gets that far at worst.
 const most_retries = 8

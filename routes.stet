@@ -27,9 +27,9 @@ spec fn Counter.is_admitted(self) -> Bool {
 }
 
 internal type AnyCall =
-  | add(Size, Amount)
-  | withdraw(Size, Amount)
-  | bounds(Size)
+  | add(Thread, Amount)
+  | withdraw(Thread, Amount)
+  | bounds(Thread)
   | total
   | revise(List<Int>, List<Int>)
   | listing
