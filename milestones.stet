@@ -99,7 +99,7 @@ pub fn open(milestones: [Int], max_spread: Amount, start: Int = 0) -> Counter fa
 // Adds to the total. If that reaches any milestones, this call returns them, and no other does.
 //
 // `thread` picks a stripe, and wraps around. Threads that share a stripe are slower, but as exact.
-pub fn Counter.add(self, thread: Size, amount: Amount) -> Crossing? fails Closed | Overflow
+pub fn Counter.add(self, thread: Thread, amount: Amount) -> Crossing? fails Closed | Overflow
     uses Counters {
   claim before Counter.change(_, _, change) { change == amount and Counter.change never called }
   claim if succeeds { Counter.change returned result } else { Counter.change never returned _ }
@@ -108,7 +108,8 @@ pub fn Counter.add(self, thread: Size, amount: Amount) -> Crossing? fails Closed
 }
 
 // Subtracts from the total, which may go below zero. A milestone that has fired stays fired.
-pub fn Counter.withdraw(self, thread: Size, amount: Amount) fails Closed | Overflow uses Counters {
+pub fn Counter.withdraw(self, thread: Thread, amount: Amount) fails Closed | Overflow
+    uses Counters {
   claim before Counter.change(_, _, change) { change == -amount and Counter.change never called }
   claim succeeds == Counter.change returned _
 
@@ -136,7 +137,7 @@ pub fn Counter.total(self) -> Int fails Closed uses Counters {
 // thread's lock. Near a milestone the range is a single number.
 //
 // The low end is never below zero, unless the total has been.
-pub fn Counter.bounds(self, thread: Size) -> Bounds fails Closed uses Counters {
+pub fn Counter.bounds(self, thread: Thread) -> Bounds fails Closed uses Counters {
   claim before Counters.submit(_, _, request) { request.change == 0 }
   claim if succeeds {
     Counters.stripe_bounds returned (some(result), _)
@@ -208,7 +209,7 @@ pub fn Counter.close(self) -> Int fails Closed uses Counters {
   total
 }
 
-fn Counter.change(self, thread: Size, change: Change) -> Crossing? {
+fn Counter.change(self, thread: Thread, change: Change) -> Crossing? {
   // The change goes to the coordinator only if the stripe didn't take it.
   claim before Counters.spend(_, _, _, spent) { spent == change and Counters.spend never called }
   claim before Counter.coordinate(_, request) {
@@ -346,7 +347,7 @@ fn Counter.seal(self, offers: [Offer]) -> List<Receipt> {
   offers.map(offer => Counters.seal(offer.lane, @key, offer))
 }
 
-fn Counter.lane(self, thread: Size) -> u8 {
+fn Counter.lane(self, thread: Thread) -> u8 {
   claim result == thread % @origin.lane_count
 
   count = @origin.lane_count
