@@ -47,6 +47,11 @@ fn Campaign.hover(edit self, pledges: Size) {
   }
 }
 
+// Thread 0 pledges and thread 1 refunds it, with no reads.
+fn Campaign.pass_back(edit self, pledges: Size) {
+  for _ in 0..pledges { @hover(1) }
+}
+
 with Counters = milestones.for_threads(threads, id: tasks.Notify.new())
 
 test "bounds stop at zero from the moment that a counter is opened" {
@@ -181,5 +186,14 @@ test "a total that keeps crossing zero stays local, and is fenced again once it 
     campaign.take_turns(-10, 3000)
     expect campaign.total == 0
     campaign.take_turns(-5, 1)
+  }
+}
+
+test "reads stay exact after a total or a revision, however many refunds came before" {
+  var campaign = Campaign.open()
+  campaign.pass_back(each(50, 100, 1000))
+  expect each(campaign.counter.total(), campaign.counter.revise()) == 0
+  for reader in 0..threads {
+    for _ in 0..100 { expect campaign.read(reader) == Bounds { low: 0, high: 0 } }
   }
 }
