@@ -139,6 +139,16 @@ pub fn Whole.take_step(edit self, step: Step) -> Outcome {
       == (Int.min_value() <= (old self).total() + request.change <= Int.max_value())
   }
 
+  // It stays exact until it's brought a change, however late a reader's visit comes.
+  claim if (old @coordinator).is_exact() and not @coordinator.is_exact() {
+    match step {
+      // If that visit has just settled an allowance, the counter wasn't exact when it came.
+      :submit(request, has_settled) => has_settled or not request.is_read
+      :resubmit(request) => not request.is_read
+      else => false
+    }
+  }
+
   // A revision is judged by the true total, and only one that's made changes the milestones.
   claim match result {
     :revised(total) => step is :revise(revision)

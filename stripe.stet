@@ -119,4 +119,4 @@ pub fn Stripe.receipt(self, lane: u8) -> Receipt {
 }
 
 // What a thread brings to the coordinator when its stripe can't help.
-pub data Request { receipt: Receipt, change: Change, reads: u8 = 0 }
+pub data Request { receipt: Receipt, change: Change, reads: u8 = 0, is_read: Bool = false }

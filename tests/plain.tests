@@ -286,6 +286,26 @@ test "bounds don't go below zero however pledges and their refunds race"
   expect lows.all(own => own.all(low => 0 <= low <= 14)) and counter.total() == 0
 }
 
+test "reads that race a total or a revision leave the counter exact"
+    with Counters = milestones.for_threads(3, id: tasks.Notify.new()) {
+  start = each(0, 500_000)
+  counter = milestones.open([1_000_000], 10_000, start)
+  for turn in 0..each(1, 60, 200) {
+    _ = counter.add(turn % 2, 7)
+    counter.withdraw(2, 7)
+  }
+
+  gather: Request = each(:total, :revise([], []))
+  simulate(only: [], () => cores.each(3, thread => {
+    if thread == 0 { _ = ask(counter, thread, gather) }
+    for _ in 0..2 { _ = counter.bounds(thread) }
+  }))
+
+  for reader in 0..3 {
+    expect ask(counter, reader, :bounds) == :bounds(start, start)
+  }
+}
+
 fn request_among_revisions() -> Request {
   goals = [8, 40, 70, 75, 150]
   match Sim.below(8) {
