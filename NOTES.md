@@ -29,6 +29,7 @@
 11. However calls race, quick bounds don't go below zero unless the true total has.
 12. Quick bounds are as cheap to read early in a campaign as later on, within the limit that's
     given under Near zero in README.md.
+13. Reading never makes an exact counter's bounds wider.
 
 ## Other rules that a user would notice
 - `open` takes milestones in any order. It fails with `BadMilestone` if one is listed twice or isn't

@@ -131,7 +131,7 @@ pub fn Coordinator.would_give_window(self, lane: u8, reads: u8) -> Bool {
 
 // Makes a change, unless some stripes have to be gathered first. Settle its receipt before this,
 // and say whether that ended an allowance.
-pub inline fn Coordinator.submit(edit self, request: Request, has_run_out: Bool) -> Answer
+pub inline fn Coordinator.submit(edit self, request: Request, has_settled: Bool) -> Answer
     fails Overflow {
   claim if fails {
     @keeps_books(old self) and (old self).overflows(request.change)
@@ -141,8 +141,9 @@ pub inline fn Coordinator.submit(edit self, request: Request, has_run_out: Bool)
 
   claim @keeps_gather(old self) and @holds == old @holds and if succeeds { @holds_back(result) }
   claim if succeeds { @has_waited(old self, result) }
+  claim if request.is_read and not has_settled and (old self).is_exact() { @is_exact() }
   claim if @fence.has_dipped { old @fence.has_dipped or (old self).high() < 0 }
-  claim if has_run_out and (old self).is_sharing_distance() {
+  claim if has_settled and request.change != 0 and (old self).is_sharing_distance() {
     succeeds and @has_recalled_all(result)
   }
 
@@ -153,14 +154,14 @@ pub inline fn Coordinator.submit(edit self, request: Request, has_run_out: Bool)
 
   // Most visits end here, and other threads are waiting, so this does as little as it can.
   lane = request.receipt.lane
-  if has_run_out and @can_top_up(lane, request.change) {
+  if has_settled and request.change != 0 and @can_top_up(lane, request.change) {
     @seats[lane].top_ups_left -= 1
     @busy.ledger.shift(request.change)
     @busy.traffic.record(edit @seats[lane].activity, request.change, @max_spread)
     return :changed(none, @deal(lane))
   }
 
-  @consider(request, has_run_out)
+  @consider(request, has_settled)
 }
 
 inline fn Coordinator.can_top_up(self, lane: u8, change: Change) -> Bool {
@@ -175,7 +176,7 @@ inline fn Coordinator.can_top_up(self, lane: u8, change: Change) -> Bool {
 // Gathers every stripe if an allowance has run out near a milestone, or the change may reach one
 // or cross zero. Otherwise it recalls just those whose windows the change would leave. If there are
 // any, or this thread is short, it recalls the idle ones too.
-fn Coordinator.consider(edit self, request: Request, has_run_out: Bool) -> Answer fails Overflow {
+fn Coordinator.consider(edit self, request: Request, has_settled: Bool) -> Answer fails Overflow {
   proved require @has_fresh_ticket()
   claim if fails {
     @keeps_books(old self) and (old self).overflows(request.change)
@@ -185,12 +186,17 @@ fn Coordinator.consider(edit self, request: Request, has_run_out: Bool) -> Answe
 
   claim @keeps_gather(old self) and @holds == old @holds and if succeeds { @holds_back(result) }
   claim if succeeds { @has_waited(old self, result) }
-  claim if has_run_out and (old self).is_sharing_distance() {
+  claim if request.is_read and not has_settled and (old self).is_exact() { @is_exact() }
+  claim if has_settled and request.change != 0 and (old self).is_sharing_distance() {
     succeeds and @has_recalled_all(result)
   }
 
   change = request.change
+  has_run_out = has_settled and change != 0
   @busy.traffic.note_size(change)
+
+  // A reader may trade in the only allowance that's out, unless a gather was waiting for it.
+  stays_exact = request.is_read and @is_exact() and not (has_settled and @may_deal())
   if @is_exact() {
     if @patience == 0 { @end_gather() }
   } else if not @busy.ledger.room(@ceiling).covers(change)
@@ -209,7 +215,7 @@ fn Coordinator.consider(edit self, request: Request, has_run_out: Bool) -> Answe
     if not idle.is_empty() { return :recall(idle) }
   }
 
-  @make(request)
+  @make(request, stays_exact)
 }
 
 // Brings a change again, once the receipts that were asked for have been settled.
@@ -221,6 +227,7 @@ pub fn Coordinator.resubmit(edit self, request: Request) -> Answer fails Overflo
   }
 
   claim @keeps_gather(old self) and @holds == old @holds and if succeeds { @holds_back(result) }
+  claim if request.is_read and (old self).is_exact() { @is_exact() }
 
   @busy.visits += 1
   if @is_exact() {
@@ -229,7 +236,7 @@ pub fn Coordinator.resubmit(edit self, request: Request) -> Answer fails Overflo
     return :recall(@start_gather())
   }
 
-  @make(request)
+  @make(request, stays_exact: request.is_read and @is_exact())
 }
 
 // Makes or refuses a revision, once every stripe has been gathered. Either way the gather ends, so
@@ -299,6 +306,7 @@ pub inline fn Coordinator.settle(edit self, receipt: Receipt) -> Bool {
   claim result
     == (receipt.ticket == (old self).ticket(receipt.lane) and (old self).span(receipt.lane) > 0)
   claim if result { @has_settled(old self, receipt) } else { @keeps_books(old self) }
+  claim if (old self).is_exact() { @is_exact() and not result }
 
   budget = @budget()
   edit seat = @seats.get(receipt.lane) else return false
@@ -332,7 +340,7 @@ fn Coordinator.offers(self, is_wanted: fn(Seat) -> Bool) -> List<Offer> {
 }
 
 // Makes a change that no allowance or window stands in the way of.
-fn Coordinator.make(edit self, request: Request) -> Answer fails Overflow {
+fn Coordinator.make(edit self, request: Request, stays_exact: Bool) -> Answer fails Overflow {
   proved require @is_exact() or @slack().covers(request.change)
   proved require @has_fresh_ticket()
   claim if fails {
@@ -343,6 +351,7 @@ fn Coordinator.make(edit self, request: Request) -> Answer fails Overflow {
 
   claim @gathered_total == old @gathered_total and @holds == old @holds
   claim @is_gathering() == (old self).is_gathering()
+  claim if stays_exact and (old self).is_exact() { @is_exact() }
   claim if succeeds {
     @holds_back(result)
       and result is :changed(_, _)
@@ -361,7 +370,8 @@ fn Coordinator.make(edit self, request: Request) -> Answer fails Overflow {
 
   if @patience is some(left) { @patience = left.saturating_sub(1) }
   prove @has_offered(old self, request.change, none)
-  :changed(crossing, if @is_worth_dealing() { @plan_and_deal(request) } else { none })
+  if stays_exact or not @is_worth_dealing() { return :changed(crossing, none) }
+  :changed(crossing, @plan_and_deal(request))
 }
 
 fn Coordinator.plan_and_deal(edit self, request: Request) -> Offer? {

@@ -34,8 +34,8 @@ fn lanes_in(answer: Answer) -> List<u8> {
 
 fn Coordinator.ask(edit self, lane: u8, change: Change, own: Receipt? = none) -> Answer {
   receipt = own else Receipt { lane }
-  has_run_out = @settle(receipt)
-  @submit(Request { receipt, change }, has_run_out)
+  has_settled = @settle(receipt)
+  @submit(Request { receipt, change }, has_settled)
 }
 
 fn Coordinator.ask_again(edit self, lane: u8, change: Change, receipts: [Receipt]) -> Answer {

@@ -145,15 +145,15 @@ pub Lane is Counters {
       brought == request and Coordinator.settle(_, request.receipt) returned _
     }
 
-    claim before Coordinator.submit(_, _, has_run_out) {
-      has_run_out == (Coordinator.settle returned true and request.change != 0)
+    claim before Coordinator.submit(_, _, is_settled) {
+      is_settled == Coordinator.settle returned true
     }
 
     claim Coordinator.submit.calls.size <= 1 and if succeeds { Coordinator.submit returned result }
 
     edit coordinator = @coordinators.at(key)
-    has_run_out = coordinator.settle(request.receipt) and request.change != 0
-    coordinator.submit(request, has_run_out)
+    is_settled = coordinator.settle(request.receipt)
+    coordinator.submit(request, is_settled)
   }
 
   fn resubmit(edit self, _lane: Int, key: Key, request: Request, receipts: [Receipt]) -> Answer

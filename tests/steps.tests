@@ -40,8 +40,8 @@ fn World.step(edit self, revises: Bool, edit rng: random.Rng) {
     }
     8..=15 => if pick(@offers, edit rng) is some(made) { @stripes[made.lane].renew(made) }
     16..=19 => {
-      has_run_out = @coordinator.settle(receipt)
-      @hear(change, @coordinator.submit(request, has_run_out))
+      has_settled = @coordinator.settle(receipt)
+      @hear(change, @coordinator.submit(request, has_settled))
     }
     20..=21 => @hear(change, @coordinator.resubmit(request))
     22..=25 => _ = @coordinator.settle(receipt)
