@@ -1,29 +1,10 @@
 // Tests that quick bounds stop at zero, and what that costs.
 
-import milestones { Amount, Bounds, Counter, Counters, Crossing }
+import milestones { Bounds, Counters, Crossing }
 import tasks
+import ./campaigns { Campaign }
 
 const threads = 4
-
-// A counter, and the total that it should have.
-type Campaign { counter: Counter, max_spread: Amount, total: Int }
-
-fn Campaign.open(goal: Int = 1_000_000, max_spread: Amount = 10_000, start: Int = 0) -> Campaign {
-  Campaign { counter: milestones.open([goal], max_spread, start), max_spread, total: start }
-}
-
-fn Campaign.change(edit self, thread: Size, amount: Int) {
-  if amount < 0 { @counter.withdraw(thread, -amount) } else { _ = @counter.add(thread, amount) }
-  @total += amount
-}
-
-// Expects a good read, which is below zero only if the total is.
-fn Campaign.read(self, thread: Size) -> Bounds {
-  bounds = @counter.bounds(thread)
-  expect bounds.low <= @total <= bounds.high <= bounds.low + @max_spread
-  expect bounds.low >= 0 or @total < 0
-  bounds
-}
 
 // The threads take turns to make a change, and every thread reads after each.
 fn Campaign.take_turns(edit self, amount: Int, changes: Size) {
@@ -31,12 +12,6 @@ fn Campaign.take_turns(edit self, amount: Int, changes: Size) {
     @change(turn, amount)
     for reader in 0..threads { _ = @read(reader) }
   }
-}
-
-// Returns the visits and gathers so far.
-fn Campaign.cost(self) -> Int {
-  report = @counter.report()
-  report.visits + report.gathers
 }
 
 // One thread pledges and the next refunds it, with no reads.
