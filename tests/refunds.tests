@@ -1,6 +1,7 @@
 // Tests that changes and reads stay local near zero, whichever threads make the refunds.
 
 import milestones { Counters, Threads }
+import random
 import tasks
 import ./campaigns { Campaign, changes_that_visited }
 
@@ -31,5 +32,43 @@ test "so is a total that hovers at 100 changes for each thread" {
     var campaign = Campaign.open(goal: 100_000_000, max_spread: 100_000_000, start: 1000 * threads)
     campaign.play(threads, 100_000, refund_every: 2, is_read: each(true, false))
     expect campaign.counter.report().visits <= 5000 and campaign.counter.total() == 1000 * threads
+  }
+}
+
+// These are in changes for each thread.
+table Limits    | goal: Size | max_spread: Size {
+  near_goal     | 500        | 500
+  wide_spread   | 40_000     | 40_000
+  narrow_spread | 1_000_000  | 500
+}
+
+// The first few threads make the refunds, and the rest pledge. Each keeps its turn for `burst`.
+data Desk { refunders: u8, burst: u8, is_read: Bool, limits: Limits }
+
+test "19 changes in 20 are local at that height, however many threads make the refunds" (
+  desk: Desk,
+  seed: Int,
+) {
+  set_time_limit(120s)
+  threads: Threads = each(4, 64, 256)
+  refunders = 1 + desk.refunders % (threads - 1)
+  start = 1000 * threads
+  pairs = 1000 + 150 * threads
+  with Counters = milestones.for_threads(threads, id: tasks.Notify.new()) {
+    goal = start + 10 * threads * desk.limits.goal
+    var campaign = Campaign.open(goal, 10 * threads * desk.limits.max_spread, start)
+    var rng = random.new(seed), pledger = 0, refunder = 0
+    for turn in 0..pairs {
+      if turn % (1 + Int(desk.burst)) == 0 {
+        pledger = refunders + rng.below(threads - refunders)
+        refunder = rng.below(refunders)
+      }
+
+      campaign.change(pledger, 10)
+      campaign.change(refunder, -10)
+      if desk.is_read { _ = campaign.read(rng.below(threads)) }
+    }
+
+    expect changes_that_visited() <= 2 * pairs / 20 and Counters.peek.calls.size <= pairs / 5
   }
 }
