@@ -10,6 +10,11 @@
   To know that it isn't negative, either refunds or reads have to look at other threads' stripes. The
   owner wants both rule 11 and rule 12, so refunds gather, and additions then have to fetch new
   allowances. That's a new limit on rules 5 and 12, which README.md gives under Near zero.
+- **Does a half share count as an allowance that no milestone limited?** SPEC.md gathers whenever an
+  allowance runs out, and the owner excepts one that no milestone limited. With bursts, a gather each
+  time would cost every reader its window, and break rule 5. So after an allowance has run out early,
+  threads are dealt half shares, and those are renewed without a gather while over a quarter of the way
+  to the milestone is undealt.
 
 ## Rules that must always hold
 1. No addition or withdrawal is lost or counted twice.
@@ -17,8 +22,8 @@
    counter that really reaches it after it's given, whatever is withdrawn before or after.
 3. The allowances together are never enough to reach the next milestone unnoticed.
 4. Quick bounds always contain the true total.
-5. Most additions touch only their own thread's lock, within the limits that are given below and
-   under Speed in README.md.
+5. Most changes and reads touch only their own thread's lock, within the limits that are given below
+   and under Speed in README.md, whether or not pledges come in bursts.
 6. Allowances follow each thread's recent activity, and shrink to nothing near a milestone.
 7. Other threads can't keep a call retrying, and one that stops between two locks holds nobody up.
 8. If each `with` has an `id` of its own, no call reads or changes any counter but its own.

@@ -67,7 +67,8 @@ pub type Coordinator {
   busy: Box<Busy>,
   seats: List<Seat> = [],       // One for each lane, from the first deal on.
   last_sweep: Int = 0,          // The visit that last looked for idle threads.
-  gathered_total: Int = 0,      // The exact total when the last gather ended.
+  gathered_total: Int,          // The exact total when the last gather ended, or at the start.
+  has_reserve: Bool = false,    // Whether it deals half shares near a milestone. See `end_gather`.
   pub readonly fence: Fence,    // Here it fits in the next field's padding.
   patience: u8? = none,         // Nothing is dealt while there's a gather, and this counts it down.
   pub readonly holds: Int = 0,  // Nor while there are any of these.
@@ -94,6 +95,7 @@ pub fn Coordinator.new(take tally: Tally, max_spread: Amount, threads: Threads) 
   busy = Box.of(Busy { ledger: Ledger.exactly(tally.total) })
   Coordinator {
     ceiling: tally.ceiling(),
+    gathered_total: tally.total,
     tally,
     max_spread,
     threads,
@@ -173,9 +175,9 @@ inline fn Coordinator.can_top_up(self, lane: u8, change: Change) -> Bool {
     and @slack().covers(change)
 }
 
-// Gathers every stripe if an allowance has run out near a milestone, or the change may reach one
-// or cross zero. Otherwise it recalls just those whose windows the change would leave. If there are
-// any, or this thread is short, it recalls the idle ones too.
+// Gathers every stripe if an allowance has run out near a milestone with nothing in reserve, or the
+// change may reach one or cross zero. Otherwise it recalls just those whose windows the change
+// would leave. If there are any, or this thread is short, it recalls the idle ones too.
 fn Coordinator.consider(edit self, request: Request, has_settled: Bool) -> Answer fails Overflow {
   proved require @has_fresh_ticket()
   claim if fails {
@@ -202,8 +204,10 @@ fn Coordinator.consider(edit self, request: Request, has_settled: Bool) -> Answe
   } else if not @busy.ledger.room(@ceiling).covers(change)
       or not @room_to_zero().covers(change)
       or not @is_worth_dealing()
-      or @patience == 0
-      or has_run_out and @is_near() {
+      or @patience == 0 {
+    return :recall(@start_gather())
+  } else if has_run_out and @is_near() and not @can_renew_from_reserve() {
+    @has_reserve = true  // Until the gather shows that there's no need.
     return :recall(@start_gather())
   } else if not @slack().covers(change) {
     // If idle threads hold most of the budget, the busy ones keep leaving each other's windows.
@@ -296,7 +300,12 @@ pub fn Coordinator.release(edit self) {
 
 fn Coordinator.may_deal(self) -> Bool { @patience is none and @holds == 0 }
 
+// If an allowance ran out before the total had come a quarter of the way to the milestone, the
+// shares went to the wrong threads, as they do when pledges come in bursts. Dealing it all again
+// would soon take another gather, which costs every reader its window. So the coordinator keeps a
+// reserve.
 fn Coordinator.end_gather(edit self) {
+  if i128(@busy.ledger.low) - @gathered_total > @distance() / 3 { @has_reserve = false }
   @gathered_total = @busy.ledger.low
   @patience = none
 }
@@ -366,6 +375,7 @@ fn Coordinator.make(edit self, request: Request, stays_exact: Bool) -> Answer fa
     crossing = @tally.change(request.change)
     @busy.ledger = Ledger.exactly(@tally.total)
     @ceiling = @tally.ceiling()
+    @has_reserve = false
   }
 
   if @patience is some(left) { @patience = left.saturating_sub(1) }
@@ -396,7 +406,7 @@ fn Coordinator.plan_and_deal(edit self, request: Request) -> Offer? {
   // Windows are renewed one at a time, so the oldest has to cover two turns of allowances.
   is_near = @is_near()
   is_windowed = not is_near and (has_window or @busy.ledger.has_windows())
-  share = if is_windowed { earned / 2.0 } else { earned }
+  share = if is_windowed or (is_near and @has_reserve) { earned / 2.0 } else { earned }
   may_deal = @may_deal()
   edit seat = @seats[lane]
   is_steady = is_fair_sample and (share - seat.plan.share()).abs() < share / 6.0
@@ -449,7 +459,9 @@ inline fn Coordinator.deal(edit self, lane: u8) -> Offer? {
 }
 
 fn Coordinator.deserves_window(self, earned: F32, reads: u8) -> Bool {
-  share = if reads >= eager_reads { max(earned, 0.25) } else { earned }
+  // Near a milestone a window halves nothing, so a thread that only reads counts as an average one.
+  least: F32 = if @is_near() { 1.0 / F32(@threads) } else { 0.0 }
+  share = max(least, if reads >= eager_reads { max(earned, 0.25) } else { earned })
   reads > 0 and share * F32(@budget()) > fewest_changes_for_window * @busy.traffic.typical()
 }
 
@@ -477,6 +489,10 @@ fn Coordinator.budget(self) -> Amount { min(@distance(), @max_spread) }
 
 // Whether it's the distance to a milestone that limits the allowances, and not `max_spread`.
 fn Coordinator.is_near(self) -> Bool { @distance() <= @max_spread }
+
+fn Coordinator.can_renew_from_reserve(self) -> Bool {
+  @has_reserve and @may_deal() and @distance() - @busy.ledger.width() > @distance() / 4
+}
 
 fn Coordinator.is_worth_dealing(self) -> Bool {
   sharers = if @is_near() { @threads } else { 1 }

@@ -126,6 +126,25 @@ test "running out takes a gather if it's a milestone that limits the allowance" 
   expect next.allowance.up < offers[0].allowance.up / 2
 }
 
+test "after an allowance runs out early, the next ones are renewed from a reserve while it lasts" {
+  (started, offers) = start([100_000], 1_000_000, 4)
+  var coordinator = started
+  expect lanes_in(coordinator.ask(0, 1, receipt_for(offers[0], 20_000))) == [1, 2, 3]
+  var answer = coordinator.ask_again(0, 1, unspent(offers[1..])), renewals = -1
+  others = [u8(1), 2, 3].map(lane => offer_in(coordinator.ask(lane, 0)))
+  while answer is :changed(_, some(offer)) {
+    renewals += 1
+    answer = coordinator.ask(0, 1, receipt_for(offer, offer.allowance.up))
+  }
+
+  expect renewals >= 2 and lanes_in(answer) == [1, 2, 3] and coordinator.gathers == 2
+
+  // That got most of the way, so whole shares are dealt again, and running out takes a gather.
+  next = offer_in(coordinator.ask_again(0, 1, unspent(others)))
+  _ = coordinator.ask(1, 0)
+  expect lanes_in(coordinator.ask(0, 1, receipt_for(next, next.allowance.up))) == [1]
+}
+
 test "a thread that was being topped up starts a gather once the milestone is near" {
   (started, offers) = start([5500], 1000, 2)
   var coordinator = started, latest = offers

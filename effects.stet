@@ -187,9 +187,13 @@ spec fn Coordinator.has_waited(self, before: Coordinator, answer: Answer) -> Boo
   }
 }
 
-// Whether allowances are out, and it's a milestone that limits them.
+// Whether allowances are out, and it's a milestone that limits them. It doesn't while over a
+// quarter of the way there is kept in reserve.
 spec fn Coordinator.is_sharing_distance(self) -> Bool {
-  @low() < @high() and @tally.next_milestone() is some(next) and next - 1 - @low() <= @max_spread
+  @low() < @high()
+    and @tally.next_milestone() is some(next)
+    and next - 1 - @low() <= @max_spread
+    and not (@has_reserve and 4 * (next - 1 - @high()) > next - 1 - @low())
 }
 
 // The range is as wide as all the lanes' allowances.
