@@ -23,7 +23,8 @@
 3. The allowances together are never enough to reach the next milestone unnoticed.
 4. Quick bounds always contain the true total.
 5. Most changes and reads touch only their own thread's lock, within the limits that are given below
-   and under Speed in README.md, whether or not pledges come in bursts.
+   and under Speed in README.md, whichever threads make the refunds, and whether or not pledges come
+   in bursts.
 6. Allowances follow each thread's recent activity, and shrink to nothing near a milestone.
 7. Other threads can't keep a call retrying, and one that stops between two locks holds nobody up.
 8. If each `with` has an `id` of its own, no call reads or changes any counter but its own.

@@ -126,8 +126,8 @@ pub fn Plan.allowance(self, budget: Amount) -> Allowance {
 }
 
 // Returns the whole share's part of the room in each direction.
-pub fn Plan.share_of(self, room: Allowance) -> Allowance {
-  share = @up.saturating_add(@down)
+pub fn Plan.share_of(self, room: Allowance, at_least: F32) -> Allowance {
+  share = max(@up.saturating_add(@down), fraction(at_least))
   Allowance { up: part_of(room.up, share), down: part_of(room.down, share) }
 }
 

@@ -160,7 +160,7 @@ pub inline fn Coordinator.submit(edit self, request: Request, has_settled: Bool)
     @seats[lane].top_ups_left -= 1
     @busy.ledger.shift(request.change)
     @busy.traffic.record(edit @seats[lane].activity, request.change, @max_spread)
-    return :changed(none, @deal(lane))
+    return :changed(none, @deal(lane, request.change))
   }
 
   @consider(request, has_settled)
@@ -416,11 +416,11 @@ fn Coordinator.plan_and_deal(edit self, request: Request) -> Offer? {
   is_refused = seat.is_holding() or not may_deal
   seat.was_short = is_refused or 0.75 * share * F32(budget) > F32(budget - @busy.ledger.width())
   seat.top_ups_left = if is_steady and not seat.was_short { top_ups_per_plan } else { 0 }
-  if is_refused { none } else { @deal(lane) }
+  if is_refused { none } else { @deal(lane, request.change) }
 }
 
-// Deals as much of a thread's plan as is free.
-inline fn Coordinator.deal(edit self, lane: u8) -> Offer? {
+// Deals as much of its plan as is free, to a thread that has just made this change.
+inline fn Coordinator.deal(edit self, lane: u8, change: Change) -> Offer? {
   proved require lane < @seats.size and not @seats[lane].is_holding() and @has_fresh_ticket()
   claim @has_dealt(old self, result)
 
@@ -429,7 +429,7 @@ inline fn Coordinator.deal(edit self, lane: u8) -> Offer? {
 
   // A thread gets only its share of the way to zero. If it took all, the next would have to gather.
   if @busy.ledger.low < budget {
-    slack = slack.at_most(@seats[lane].plan.share_of(@room_to_zero()))
+    slack = slack.at_most(@share_to_zero(@seats[lane].plan, change))
   }
 
   edit seat = @seats[lane]
@@ -456,6 +456,14 @@ inline fn Coordinator.deal(edit self, lane: u8) -> Offer? {
   }
 
   offer
+}
+
+// The way to zero can be so much less than a budget that the plans never learn who uses it. So a
+// thread that's heading there gets two even shares. Much more would be stranded when a burst ends.
+fn Coordinator.share_to_zero(self, plan: Plan, change: Change) -> Allowance {
+  is_heading_there = if @busy.ledger.low < 0 { change > 0 } else { change < 0 }
+  part: F32 = if is_heading_there { min(2.0 / F32(@threads), 0.5) } else { 0.0 }
+  plan.share_of(@room_to_zero(), at_least: part)
 }
 
 fn Coordinator.deserves_window(self, earned: F32, reads: u8) -> Bool {

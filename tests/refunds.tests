@@ -35,6 +35,21 @@ test "so is a total that hovers at 100 changes for each thread" {
   }
 }
 
+test "so is a young campaign in which any thread may refund, three changes in ten"
+    with Counters = milestones.for_threads(256, id: tasks.Notify.new()) {
+  var campaign = Campaign.open(goal: 100_000_000, max_spread: 1_000_000_000)
+  var rng = random.new(each(0..20))
+  for _ in 0..50_000 {
+    thread = rng.below(256)
+    amount = rng.between(5, 15)
+    is_refund = rng.below(10) < 3 and amount <= campaign.total
+    campaign.change(thread, if is_refund { -amount } else { amount })
+    _ = campaign.read(thread)
+  }
+
+  expect campaign.cost() < 2500
+}
+
 // These are in changes for each thread.
 table Limits    | goal: Size | max_spread: Size {
   near_goal     | 500        | 500
@@ -45,14 +60,15 @@ table Limits    | goal: Size | max_spread: Size {
 // The first few threads make the refunds, and the rest pledge. Each keeps its turn for `burst`.
 data Desk { refunders: u8, burst: u8, is_read: Bool, limits: Limits }
 
-test "19 changes in 20 are local at that height, however many threads make the refunds" (
+test "19 changes in 20 are local while it hovers, however many threads make the refunds" (
   desk: Desk,
+  is_below_zero: Bool,
   seed: Int,
 ) {
   set_time_limit(120s)
   threads: Threads = each(4, 64, 256)
   refunders = 1 + desk.refunders % (threads - 1)
-  start = 1000 * threads
+  start = threads * if is_below_zero { -1000 } else { 1000 }
   pairs = 1000 + 150 * threads
   with Counters = milestones.for_threads(threads, id: tasks.Notify.new()) {
     goal = start + 10 * threads * desk.limits.goal
