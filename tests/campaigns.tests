@@ -18,6 +18,14 @@ pub fn Campaign.change(edit self, thread: Size, amount: Int) {
   @total += amount
 }
 
+// Thread 0 pledges and thread 1 refunds it, with no reads.
+pub fn Campaign.pass_back(edit self, pledges: Size) {
+  for _ in 0..pledges {
+    @change(0, 10)
+    @change(1, -10)
+  }
+}
+
 // Expects a good read, which is below zero only if the total is.
 pub fn Campaign.read(self, thread: Size) -> Bounds {
   bounds = @counter.bounds(thread)

@@ -22,11 +22,6 @@ fn Campaign.hover(edit self, pledges: Size) {
   }
 }
 
-// Thread 0 pledges and thread 1 refunds it, with no reads.
-fn Campaign.pass_back(edit self, pledges: Size) {
-  for _ in 0..pledges { @hover(1) }
-}
-
 with Counters = milestones.for_threads(threads, id: tasks.Notify.new())
 
 test "bounds stop at zero from the moment that a counter is opened" {
