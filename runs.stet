@@ -29,6 +29,17 @@ spec fn has_been_negative(start: Int, changes: [Change]) -> Bool {
     or (not changes.is_empty() and has_been_negative(start, changes[..changes.size - 1]))
 }
 
+// How often these changes took the total below zero. A negative start counts as once.
+spec fn dips(start: Int, changes: [Change]) -> Int {
+  is_negative = start + changes.sum() < 0
+  if changes.is_empty() {
+    return if is_negative { 1 } else { 0 }
+  }
+
+  earlier = changes[..changes.size - 1]
+  dips(start, earlier) + if is_negative and start + earlier.sum() >= 0 { 1 } else { 0 }
+}
+
 // Whether a milestone has been given, at opening or later, and not dropped since.
 spec fn stands(number: Int, opening: [Int], revisions: [Revision]) -> Bool {
   latest = revisions.last() else return opening.has(number)
@@ -159,10 +170,10 @@ pub fn any_run(
   run
 }
 
-// If the total has never been below zero, no reader is told that it may be.
+// A reader is told that the total may be below zero only while it is, unless it keeps going there.
 pub proof fn no_campaign_looks_overdrawn(run: Run, lane: Size, bounds: Bounds) {
   require lane < run.whole.stripes.size and run.whole.gives(lane, bounds)
-  claim bounds.low >= 0 or has_been_negative(run.start, run.changes)
+  claim bounds.low >= 0 or run.start + run.changes.sum() < 0 or dips(run.start, run.changes) > 10
 
   bounds_stop_at_zero(run.whole, lane, bounds)
 }

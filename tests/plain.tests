@@ -31,14 +31,14 @@ data Plain {
   pending: List<Int>,
   fired: List<Fired> = [],
   max_spread: Int,
-  has_been_negative: Bool = false,  // Before its last change.
+  dips: Int = 0,  // How often the total has come back from below zero.
   is_closed: Bool = false,
 }
 
 fn Plain.change(edit self, amount: Int) -> Answer {
-  if @total < 0 { @has_been_negative = true }
-  @total = @total.checked_add(amount) else return :overflow
-  total = @total
+  total = @total.checked_add(amount) else return :overflow
+  if @total < 0 <= total { @dips += 1 }
+  @total = total
   reached = @pending.filter(milestone => milestone <= total).sorted()
   @pending.retain(milestone => milestone > total)
   for milestone in reached { @fired.push(Fired { milestone, amount, total }) }
@@ -76,7 +76,7 @@ fn Plain.accepts(edit self, request: Request, answer: Answer) -> Bool {
     :bounds => {
       :bounds(low, high) = answer else return false
       low <= @total <= high
-        and (low >= 0 or @total < 0 or @has_been_negative)
+        and (low >= 0 or @total < 0 or @dips > 10)
         and i128(high) - low <= @max_spread
         and @pending.all(milestone => high < milestone)
     }

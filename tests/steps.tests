@@ -108,17 +108,18 @@ test "no order of steps loses a change, misses a milestone or breaks the bounds"
   }
 
   revises = each(false, true)
-  var has_been_negative = false
+  var dips = 0
   for _ in 0..1000 {
+    before = world.total
     world.step(revises, edit rng)
     expect world.fits(world.coordinator.bounds())
     for stripe in world.stripes {
       if stripe.bounds() is some(bounds) { expect world.fits(bounds) }
     }
 
-    if world.total < 0 { has_been_negative = true }
+    if world.total < 0 <= before { dips += 1 }
     for quick in world.stripes.map(stripe => stripe.bounds()) + [world.coordinator.quick_bounds()] {
-      if quick is some(bounds) { expect bounds.low >= 0 or has_been_negative }
+      if quick is some(bounds) { expect bounds.low >= 0 or world.total < 0 or dips > 10 }
     }
   }
 }
