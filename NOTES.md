@@ -1,15 +1,10 @@
 # Notes
 
 ## Open questions
-- **Should a withdrawal that would take the total below zero be refused?** The owner wants the low
-  end of quick bounds to stop at zero, and withdrawals to give the same answers as before. So a total
-  can still be negative, and bounds that stopped at zero then would break rule 4. Rule 4 is kept, and
-  the low end is negative while the total is. If such a total then keeps running into zero, rule 5 is
-  kept too, and the low end may be negative until the total has risen clear.
-- **Is it all right that a total that hovers just above zero is slower, while its bounds are read?**
-  To know that it isn't negative, either refunds or reads have to look at other threads' stripes. The
-  owner wants both rule 11 and rule 12, so refunds gather, and additions then have to fetch new
-  allowances. That's a new limit on rules 5 and 12, which README.md gives under Near zero.
+- **Is "more than ten times below zero" what the owner means by a total that keeps running into zero?**
+  One that dips once and then rises slowly can't be told from one that hovers. So until its eleventh
+  dip, a total that hovers on either side of zero while it's read keeps rule 11, and is slower. The
+  owner has allowed that only for one that hovers just above zero.
 - **Does a half share count as an allowance that no milestone limited?** SPEC.md gathers whenever an
   allowance runs out, and the owner excepts one that no milestone limited. With bursts, a gather each
   time would cost every reader its window, and break rule 5. So after an allowance has run out early,
@@ -32,7 +27,8 @@
    unless it's announced again.
 10. A listing's fired milestones are just those that additions have fired, once each, with the same
     totals.
-11. However calls race, quick bounds don't go below zero unless the true total has.
+11. However calls race, quick bounds go below zero only while the true total is below it, unless it
+    has gone there more than ten times.
 12. Quick bounds are as cheap to read early in a campaign as later on, within the limit that's
     given under Near zero in README.md.
 13. Reading never makes an exact counter's bounds wider.

@@ -144,7 +144,10 @@ pub inline fn Coordinator.submit(edit self, request: Request, has_settled: Bool)
   claim @keeps_gather(old self) and @holds == old @holds and if succeeds { @holds_back(result) }
   claim if succeeds { @has_waited(old self, result) }
   claim if request.is_read and not has_settled and (old self).is_exact() { @is_exact() }
-  claim if @fence.has_dipped { old @fence.has_dipped or (old self).high() < 0 }
+  claim every total in (old self).low()..=(old self).high() {
+    @fence.dips_at(total) <= (old @fence).dips_at(total)
+  }
+
   claim if has_settled and request.change != 0 and (old self).is_sharing_distance() {
     succeeds and @has_recalled_all(result)
   }

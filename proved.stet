@@ -112,7 +112,7 @@ pub spec fn Whole.is_possible(self, step: Step) -> Bool {
 pub fn Whole.open(take tally: Tally, max_spread: Amount, threads: Threads) -> Whole {
   claim result.total() == tally.total and result.milestones() == tally.milestones
   claim result.fired() == tally.fired and result.coordinator.max_spread == max_spread
-  claim not result.coordinator.fence.has_dipped
+  claim result.coordinator.fence.dips == 0
 
   Whole {
     coordinator: Coordinator.new(tally, max_spread, threads),
@@ -128,10 +128,9 @@ pub fn Whole.take_step(edit self, step: Step) -> Outcome {
 
   claim @coordinator.max_spread == old @coordinator.max_spread
 
-  // The fence is told of a dip only if the total really was below zero.
-  claim if @coordinator.fence.has_dipped {
-    old @coordinator.fence.has_dipped or (old self).total() < 0
-  }
+  // The fence counts a dip only if the total really is below zero, and only once.
+  claim @coordinator.fence.dips_at((old self).total())
+    <= (old @coordinator.fence).dips_at((old self).total())
 
   // An exact counter takes any change whose result fits in an Int.
   claim if step is :submit(request, _) | :resubmit(request) and (old @coordinator).is_exact() {

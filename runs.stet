@@ -16,18 +16,12 @@ pub type Run {
   claim every offer in @offers { @whole.could_be_offer(offer) }
   claim every receipt in @receipts { @whole.could_be_receipt(receipt) }
   claim @whole.total() == @start + @changes.sum()
-  claim if @whole.coordinator.fence.has_dipped { has_been_negative(@start, @changes) }
+  claim @whole.coordinator.fence.dips_at(@whole.total()) <= dips(@start, @changes)
   claim @heard == @whole.history()
   claim every number: Int {
     @whole.milestones().has(number) == stands(number, @opening, @revisions)
   }
   claim if @revisions.is_empty() { @whole.milestones() == @opening }
-
-// Whether the total was below zero at the start, or after any of these changes.
-spec fn has_been_negative(start: Int, changes: [Change]) -> Bool {
-  start + changes.sum() < 0
-    or (not changes.is_empty() and has_been_negative(start, changes[..changes.size - 1]))
-}
 
 // How often these changes took the total below zero. A negative start counts as once.
 spec fn dips(start: Int, changes: [Change]) -> Int {

@@ -38,24 +38,37 @@ const spread_per_thread = 180_000
 // A spell of steady traffic, in which some of the threads take random turns.
 data Shift { first: u8, busy: Crowd, refunds: Refunds, reading: Reading }
 
-type Site { counter: Counter, threads: Threads, rng: random.Rng }
+fn Shift.may_hover(self) -> Bool { @refunds is :half and @reading is not :no }
 
-// Returns how many times these changes visited the coordinator.
+type Site { counter: Counter, threads: Threads, rng: random.Rng, total: Int = 0 }
+
+// README.md's limit on a change's visits while the total hovers near zero, less the usual 1 in 20.
+fn Site.extra_visits(self, typical: Size) -> F64 {
+  changes_each = F64(@total.abs()) / F64(typical * @threads)
+  max(2.0 / (changes_each + 1.0) - 0.05, 0.0)
+}
+
+// Returns how many times these changes visited the coordinator, apart from those extra visits.
 fn Site.play(edit self, shift: Shift, typical: Size, changes: Size) -> Int {
   before = @counter.report().visits
+  var extra = 0.0, dips = if @total < 0 { 1 } else { 0 }
   for _ in 0..changes {
+    if shift.may_hover() and dips <= 10 { extra += @extra_visits(typical) }
     thread = shift.first + @rng.below(min(shift.busy.threads, @threads))
     amount = @rng.between(typical / 2, 3 * typical / 2)
     if @rng.below(10) < shift.refunds.in_ten {
       @counter.withdraw(thread, amount)
+      if 0 <= @total < amount { dips += 1 }
+      @total -= amount
     } else {
       _ = @counter.add(thread, amount)
+      @total += amount
     }
 
     if @rng.below(10) < shift.reading.in_ten { _ = @counter.bounds(thread) }
   }
 
-  @counter.report().visits - before
+  @counter.report().visits - before - (extra.floor().to_int() else panic("it's at most 2 a change"))
 }
 
 test "three changes in four are local, whichever threads were busy before" (
@@ -86,14 +99,11 @@ test "short of a milestone, 19 changes in 20 are local, whichever way the total 
   seed: Int,
 ) {
   threads = crowd.threads
-
-  // A total that's being read, and hovers just above zero without ever going below, isn't local.
-  may_hover = now.refunds is :half and now.reading is not :no
-  start = if may_hover { each(-1, threads * spread_per_thread) } else { 0 }
+  start = if now.may_hover() { each(-1, threads * spread_per_thread) } else { 0 }
   with Counters = milestones.for_threads(threads, id: tasks.Notify.new()) {
     // That's at least 500 changes away for each thread.
     counter = milestones.open([start + 5 * threads * spread_per_thread], Int.max_value(), start)
-    var site = Site { counter, threads, rng: random.new(seed) }
+    var site = Site { counter, threads, rng: random.new(seed), total: start }
     changes = 5000 + 200 * threads
     expect site.play(now, spread_per_thread / pledges.covered, changes) < changes / 20
   }
