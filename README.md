@@ -163,14 +163,19 @@ usual size, expect up to three times the visits between milestones. Quick bounds
 share that covers 70 of the large ones.
 
 ### Near zero
-Allowances stop short of zero, so a withdrawal that may cross it takes a gather. A campaign that
-grows hardly notices, and reads its bounds as cheaply at the start as later on.
+Allowances stop short of zero, so a change that may cross it takes a gather. **At 100 changes for each
+thread from zero, 19 changes in 20 are local,** whichever threads make the refunds. A campaign that
+grows soon gets there. If one of 256 threads makes a refund for every nine pledges, its first 50,000
+changes take fewer than 2,500 visits and gathers, with a read after each.
 
-**A total that hovers just above zero while its bounds are read is like one that hovers at a
-milestone.** If it stays within a few changes for each thread, and refunds go to other stripes than
-their pledges did, most changes and reads may need the coordinator. At 100 changes for each thread,
-19 changes in 20 are local. If nobody reads the bounds, it's soon local at any distance, and the next
-read may then take a gather.
+**A total that hovers closer than that while its bounds are read is slower,** on either side of zero.
+When it's n changes for each thread away, and the threads take random turns and read after their own
+changes, expect up to 2 / (n + 1) visits for each change, or 1 in 20 if that's more. So a campaign that
+starts at 0 and is half refunds isn't local. With 16 threads, its first 3,000 changes take under 1,000
+visits on average, and up to about 2,200 if it happens to stay close.
+
+That cost soon ends if nobody reads the bounds, and the next read may then take a gather. It also ends
+once the total has gone below zero more than ten times.
 
 ## What's proved
 A call holds one lock at a time, so however threads interleave, a counter goes through a list of

@@ -99,7 +99,7 @@ test "short of a milestone, 19 changes in 20 are local, whichever way the total 
   seed: Int,
 ) {
   threads = crowd.threads
-  start = if now.may_hover() { each(-1, threads * spread_per_thread) } else { 0 }
+  start = if now.may_hover() { each(-1, 0, threads * spread_per_thread) } else { 0 }
   with Counters = milestones.for_threads(threads, id: tasks.Notify.new()) {
     // That's at least 500 changes away for each thread.
     counter = milestones.open([start + 5 * threads * spread_per_thread], Int.max_value(), start)
@@ -107,4 +107,17 @@ test "short of a milestone, 19 changes in 20 are local, whichever way the total 
     changes = 5000 + 200 * threads
     expect site.play(now, spread_per_thread / pledges.covered, changes) < changes / 20
   }
+}
+
+test "a campaign that starts at 0, is half refunds and is read costs what README.md says"
+    with Counters = milestones.for_threads(16, id: tasks.Notify.new()) {
+  shift = Shift { first: 0, busy: :several, refunds: :half, reading: :always }
+  visits = List.filled_by(200, seed => {
+    counter = milestones.open([100_000_000], 100_000_000)
+    var site = Site { counter, threads: 16, rng: random.new(seed) }
+    _ = site.play(shift, 90, 3000)
+    counter.report().visits
+  })
+
+  expect visits.sum() / visits.size < 1000 and visits.all(count => count <= 2200)
 }
