@@ -52,8 +52,10 @@
   the old shares have faded. An idle thread's allowance is taken back soon after others need it.
 - If 64 or more threads only read while the total falls, there are spells in which as many as two
   fifths of their reads ask the coordinator.
+- Far from a milestone, a thread that only reads keeps asking the coordinator unless `max_spread`
+  covers about 200 changes in all.
 - A thread holds an allowance only once it has changed or read the counter, so `report` shows nothing
   for the others. A gather takes every allowance back.
-- Within `max_spread` of zero, a thread's allowance toward zero is at most its share of the way
+- Within `max_spread` of zero, a thread's allowance toward zero is only a part of the way
   there, so `report` may show no allowance to withdraw early in a campaign.
 - Quick bounds may be the whole `max_spread` wide, even if only one thread uses the counter.

@@ -7,7 +7,8 @@ of its own. When one runs out, a coordinator gathers the stripes and deals again
 threads that have been busy. Allowances shrink as the milestone nears, and for the last few changes
 there are none: the coordinator takes each change itself. While a milestone is farther off than the
 counter's `max_spread`, the distance is paid out that much at a time, and a thread that runs out is
-topped up without a gather.
+topped up without a gather. Closer in, if an allowance runs out early, the next ones are half shares,
+which are topped up in the same way from what's kept in reserve.
 
 Add the package with `stet add PATH/TO/THIS/FOLDER local/milestones`. It needs no grants.
 
@@ -39,15 +40,15 @@ fn main() {
 | `open(milestones, max_spread, start = 0)` | Returns a `Counter`, a handle that any thread can copy. |
 | `add(thread, amount)` | Adds, and returns the milestones that this reached, if any, with the exact total. |
 | `withdraw(thread, amount)` | Subtracts. A milestone that has fired never fires again, even if the total falls below it and comes back. |
-| `bounds(thread)` | Returns a range that contains the total, and is at most `max_spread` wide. Its low end stops at zero, as described below. It usually takes only that thread's lock, if the thread reads often and its share of `max_spread` covers 70 changes. Otherwise it asks the coordinator. |
+| `bounds(thread)` | Returns a range that contains the total, and is at most `max_spread` wide. Its low end stops at zero, as described below. It usually takes only that thread's lock, if the thread reads often and its share covers 70 changes. That's a share of `max_spread`, or of the distance to the next milestone if that's less. Otherwise it asks the coordinator. After `total` or `revise`, it's exact until the next change. |
 | `total()` | Returns the exact total. That takes a gather, so use `bounds` for frequent reads. |
 | `revise(announce = [], drop = [])` | Announces some milestones and drops others, all at one moment, and returns the exact total then. Like `total`, it takes a gather. |
 | `listing()` | Returns the `pending` milestones, lowest first, and the `fired` ones in the order that they fired. Each of those has its `milestone`, the `amount` of the addition that reached it and the exact `total` just after. It takes no gather, and recalls no allowance. |
 | `report()` | Returns the next milestone, the allowances, and how often the coordinator was needed. |
 | `close()` | Returns the final total and frees the counter. Later calls fail with `Closed`. |
 
-- **`thread`** is any number from 0, and wraps around. Threads that share a stripe are slower, but
-  just as exact.
+- **`thread`** is any Int from 0 to 2^63 - 1, and wraps around, so it may be an id or a hash. A
+  negative one panics. Threads that share a stripe are slower, but just as exact.
 - **`max_spread`** trades tight bounds for speed. Allow at least a few hundred typical amounts for
   each thread that's running at once. At 0, the counter is always exact.
 - **Use a counter only under the `with` that it was opened in.** Under another, each call panics
@@ -71,18 +72,16 @@ fn main() {
 demo/main.stet plays out a campaign: `stet build demo/main.stet -o tmp/demo && tmp/demo`.
 
 ## The low end of quick bounds
-**If the total has never been below zero, neither is the low end,** so a site can print it as "at
-least this much raised". That holds for every thread, from the moment that the counter is opened,
-and however pledges and refunds race. It may be exactly zero, and may fall from one read to the next.
+**The low end is below zero only while the total is, unless the total has gone below zero more than
+ten times.** So a site can print it as "at least this much raised". That holds for every thread, from
+the moment that the counter is opened, however deep or long a dip is, and however pledges and refunds
+race. It may be exactly zero, and may fall from one read to the next.
 
-**The bounds always contain the total, so the low end is negative while the total is.** That takes a
-negative `start`, or a withdrawal of more than has been added, which isn't refused. So make a refund
-only after its pledge's `add` has returned.
+A negative `start` counts as one of those times. The count begins again once the total has risen to
+about twice `max_spread`.
 
-After a brief dip, the low end stops at zero again as soon as the total is back. But once a total has
-been negative, the counter only pays so much for that: 80 visits, and one more for each thread, by
-changes that are heading for zero from nearby. Then its low end may be negative though its total
-isn't, until the total has risen to about twice `max_spread`.
+The bounds always contain the total, and a withdrawal of more than has been added isn't refused. So
+make a refund only after its pledge's `add` has returned.
 
 ## Revising the milestones
 Any thread can announce, move or drop a goal while the others carry on, and every handle keeps
@@ -146,7 +145,7 @@ changes that need the coordinator wait for that.
 Each thread's allowance is a share of the distance to the next milestone, or of `max_spread` if
 that's less. So what matters is how many typical changes that leaves for each thread. Here's the most
 of each 100 changes that visit the coordinator, when 4 to 256 threads take random turns at adding
-amounts of a similar size.
+amounts of a similar size, and read after every tenth. More reads can mean more visits.
 
 | Changes for each thread | 2 | 10 | 20 | 100 | 500 |
 |-|-:|-:|-:|-:|-:|
@@ -157,6 +156,9 @@ amounts of a similar size.
 below about 5 hardly any do. For $90 pledges and milestones $100,000 apart, that's up to about 55
 threads. Near a milestone even idle threads count, so don't ask `for_threads` for more than you
 have. The answers are just as exact either way.
+
+Bursts of pledges to one thread at a time stay local too. While a goal comes from 300 changes for each
+thread to 100, at least 19 changes in 20 and 4 reads in 5 are local, however long the bursts are.
 
 A few very large amounts cost more than their number suggests. If one pledge in 100 is 60 times the
 usual size, expect up to three times the visits between milestones. Quick bounds may then need a
@@ -175,7 +177,7 @@ starts at 0 and is half refunds isn't local. With 16 threads, its first 3,000 ch
 visits on average, and up to about 2,200 if it happens to stay close.
 
 That cost soon ends if nobody reads the bounds, and the next read may then take a gather. It also ends
-once the total has gone below zero more than ten times.
+soon after the total has gone below zero more than ten times while it's being read.
 
 ## What's proved
 A call holds one lock at a time, so however threads interleave, a counter goes through a list of
@@ -193,12 +195,15 @@ coordinator, with threads that may be paused for any length of time.
   and totals. It has the pending ones lowest first.
 - All the allowances together fall short of the next milestone.
 - Quick bounds contain the total, and are at most `max_spread` wide.
-- Quick bounds don't go below zero if the total never has. That they stop at zero again after a dip
-  is only tested.
+- Quick bounds go below zero only while the total is there, unless it has gone there more than ten
+  times. That the count begins again is only tested.
+- An exact counter stays exact until it's brought a change. A reader is dealt nothing then, unless it
+  has just handed in the last allowance itself.
 - A stripe takes any change that's within what's left of its allowance, without allocating. An exact
   counter takes any change that doesn't overflow.
 - If an allowance runs out while it's a milestone that limits them, and not `max_spread`, all the
-  others are recalled.
+  others are recalled, unless over a quarter of the way there is in reserve. When a reserve is kept is
+  only tested.
 - If a gather's thread doesn't come back, later changes take the gather over. How soon is only tested.
 
 **The calls that take several steps,** whatever other threads do between them (calls.stet).
@@ -213,7 +218,8 @@ coordinator, with threads that may be paused for any length of time.
 - Each call on a counter goes to that counter's locks, and leaves the other open counters there alone.
 - Under a `with` that has another `id`, a call on a counter can't succeed, or read or change any
   counter. Giving each `with` an `id` of its own is up to you.
-- `add`, `withdraw` and `bounds` start at the lock of the thread that they're given.
+- `add`, `withdraw` and `bounds` start at the lock of the thread that they're given, for any number
+  from 0.
 - The pool that `open` draws from doesn't give out a place that's in use, as long as each is freed
   only once.
 - `open`'s check of its milestones refuses only one that's repeated or already reached.
@@ -246,11 +252,13 @@ No sum or index in the package panics, short of a count that passes 2^63.
 - **That most changes stay local,** within the limits under Speed. With milestones thousands of
   changes apart, it's over 98% for up to 16 threads, under even, skewed and bursty traffic, and with
   withdrawals. When traffic moves to other threads or turns to refunds, it's over 75% for up to 256,
-  unless the total hovers at zero.
-  They're local again after a revision, whether it's made or refused.
-- **That quick bounds stay local** under a wide `max_spread`, even for a thread that only reads.
-- **That reads are cheap early in a campaign, and that the low end stops at zero again after a dip.**
-  test/zero.stet races pledges and their refunds against a reader, on real threads.
+  unless the total hovers near zero. They're local again after a revision, whether it's made or
+  refused.
+- **That quick bounds stay local** under a wide `max_spread`, even for a thread that only reads, and
+  when pledges come in bursts.
+- **The limits under Near zero.** test/zero.stet races pledges and their refunds against a reader, on
+  real threads.
+- **That reads that race `total` or `revise` leave the counter exact.**
 - **That allowances follow recent activity,** and shrink to nothing at a milestone.
 - **That dealing starts again** after a last try that finishes, or a gather whose thread has stopped.
   If a thread stops on its last try, the test is that the answers stay right.

@@ -65,11 +65,11 @@ pub type Coordinator {
   pub readonly gathers: Int = 0,
   pub readonly threads: Threads,
   busy: Box<Busy>,
-  seats: List<Seat> = [],       // One for each lane, from the first deal on.
-  last_sweep: Int = 0,          // The visit that last looked for idle threads.
-  gathered_total: Int,          // The exact total when the last gather ended, or at the start.
-  has_reserve: Bool = false,    // Whether it deals half shares near a milestone. See `end_gather`.
-  pub readonly fence: Fence,    // Here it fits in the next field's padding.
+  seats: List<Seat> = [],     // One for each lane, from the first deal on.
+  last_sweep: Int = 0,        // The visit that last looked for idle threads.
+  gathered_total: Int,        // The exact total when the last gather ended, or at the start.
+  has_reserve: Bool = false,  // Whether it deals half shares near a milestone. See `end_gather`.
+  pub readonly fence: Fence,
   patience: u8? = none,         // Nothing is dealt while there's a gather, and this counts it down.
   pub readonly holds: Int = 0,  // Nor while there are any of these.
 }

@@ -136,7 +136,7 @@ pub fn Counter.total(self) -> Int fails Closed uses Counters {
 // Returns a range that contains the total. If `max_spread` is wide, that usually takes only this
 // thread's lock. Near a milestone the range is a single number.
 //
-// The low end is never below zero, unless the total has been.
+// The low end is below zero only while the total is, unless that has gone there over ten times.
 pub fn Counter.bounds(self, thread: Thread) -> Bounds fails Closed uses Counters {
   claim before Counters.submit(_, _, request) { request.change == 0 and request.is_read }
   claim before Counters.resubmit(_, _, request, _) { request.change == 0 and request.is_read }
