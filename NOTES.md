@@ -1,37 +1,23 @@
 # Notes
 
-## Open questions
-- **Is "more than ten times below zero" what the owner means by a total that keeps running into zero?**
-  One that dips once and then rises slowly can't be told from one that hovers. So until its eleventh
-  dip, a total that hovers on either side of zero while it's read keeps rule 11, and is slower. The
-  owner has allowed that only for one that hovers just above zero.
-- **Does a half share count as an allowance that no milestone limited?** SPEC.md gathers whenever an
-  allowance runs out, and the owner excepts one that no milestone limited. With bursts, a gather each
-  time would cost every reader its window, and break rule 5. So after an allowance has run out early,
-  threads are dealt half shares, and those are renewed without a gather while over a quarter of the way
-  to the milestone is undealt.
-
 ## Rules that must always hold
 1. No addition or withdrawal is lost or counted twice.
 2. Unless it's dropped first, each milestone fires exactly once, on the first addition to its own
-   counter that really reaches it after it's given, whatever is withdrawn before or after.
-3. The allowances together are never enough to reach the next milestone unnoticed.
-4. Quick bounds always contain the true total.
-5. Most changes and reads touch only their own thread's lock, within the limits that are given below
-   and under Speed in README.md, whichever threads make the refunds, and whether or not pledges come
-   in bursts.
-6. Allowances follow each thread's recent activity, and shrink to nothing near a milestone.
-7. Other threads can't keep a call retrying, and one that stops between two locks holds nobody up.
-8. If each `with` has an `id` of its own, no call reads or changes any counter but its own.
-9. However calls race, a revision is made whole or not at all. A milestone that it drops doesn't fire,
-   unless it's announced again.
-10. A listing's fired milestones are just those that additions have fired, once each, with the same
-    totals.
-11. However calls race, quick bounds go below zero only while the true total is below it, unless it
-    has gone there more than ten times.
-12. Quick bounds are as cheap to read early in a campaign as later on, within the limit that's
-    given under Near zero in README.md.
-13. Reading never makes an exact counter's bounds wider.
+   counter that really reaches it after it's given, whatever is withdrawn before or after. One that's
+   dropped doesn't fire, unless it's announced again.
+3. Allowances follow each thread's recent activity, and shrink to nothing near a milestone. Together
+   they're never enough to reach it unnoticed.
+4. However calls race, quick bounds contain the true total. They go below zero only while the total is
+   below it, unless it has gone there more than ten times.
+5. Most changes and reads touch only their own thread's lock, within the limits under Speed in
+   README.md. That holds early in a campaign as well as later on, whichever threads make the refunds,
+   and whether or not pledges come in bursts.
+6. Other threads can't keep a call retrying, and one that stops between two locks holds nobody up.
+7. If each `with` has an `id` of its own, no call reads or changes any counter but its own.
+8. However calls race, a revision is made whole or not at all.
+9. A listing's fired milestones are just those that additions have fired, once each, with the same
+   totals.
+10. Reading never makes an exact counter's bounds wider.
 
 ## Other rules that a user would notice
 - `open` takes milestones in any order. It fails with `BadMilestone` if one is listed twice or isn't
