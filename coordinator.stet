@@ -13,6 +13,7 @@ must only panic explicitly
 import ./activity { Activity, Plan, Threads, Traffic }
 import ./fence { Fence }
 import ./ledger { Ledger, Window, window_count }
+import ./reserve { Reserve }
 import ./revision { BadRevision, Revision }
 import ./stripe { Allowance, Amount, Bounds, Change, Offer, Receipt, Request }
 import ./tally { Crossing, Overflow, Tally }
@@ -65,10 +66,10 @@ pub type Coordinator {
   pub readonly gathers: Int = 0,
   pub readonly threads: Threads,
   busy: Box<Busy>,
-  seats: List<Seat> = [],     // One for each lane, from the first deal on.
-  last_sweep: Int = 0,        // The visit that last looked for idle threads.
-  gathered_total: Int,        // The exact total when the last gather ended, or at the start.
-  has_reserve: Bool = false,  // Whether it deals half shares near a milestone. See `end_gather`.
+  seats: List<Seat> = [],  // One for each lane, from the first deal on.
+  last_sweep: Int = 0,     // The visit that last looked for idle threads.
+  gathered_total: Int,     // The exact total when the last gather ended, or at the start.
+  reserve: Reserve = Reserve.new(),
   pub readonly fence: Fence,
   patience: u8? = none,         // Nothing is dealt while there's a gather, and this counts it down.
   pub readonly holds: Int = 0,  // Nor while there are any of these.
@@ -210,7 +211,7 @@ fn Coordinator.consider(edit self, request: Request, has_settled: Bool) -> Answe
       or @patience == 0 {
     return :recall(@start_gather())
   } else if has_run_out and @is_near() and not @can_renew_from_reserve() {
-    @has_reserve = true  // Until the gather shows that there's no need.
+    @reserve.note_run_out()
     return :recall(@start_gather())
   } else if not @slack().covers(change) {
     // If idle threads hold most of the budget, the busy ones keep leaving each other's windows.
@@ -303,12 +304,8 @@ pub fn Coordinator.release(edit self) {
 
 fn Coordinator.may_deal(self) -> Bool { @patience is none and @holds == 0 }
 
-// If an allowance ran out before the total had come a quarter of the way to the milestone, the
-// shares went to the wrong threads, as they do when pledges come in bursts. Dealing it all again
-// would soon take another gather, which costs every reader its window. So the coordinator keeps a
-// reserve.
 fn Coordinator.end_gather(edit self) {
-  if i128(@busy.ledger.low) - @gathered_total > @distance() / 3 { @has_reserve = false }
+  @reserve.note_gather(from: @gathered_total, to: @busy.ledger.low, to_go: @distance())
   @gathered_total = @busy.ledger.low
   @patience = none
 }
@@ -378,7 +375,7 @@ fn Coordinator.make(edit self, request: Request, stays_exact: Bool) -> Answer fa
     crossing = @tally.change(request.change)
     @busy.ledger = Ledger.exactly(@tally.total)
     @ceiling = @tally.ceiling()
-    @has_reserve = false
+    @reserve.note_milestone()
   }
 
   if @patience is some(left) { @patience = left.saturating_sub(1) }
@@ -408,8 +405,8 @@ fn Coordinator.plan_and_deal(edit self, request: Request) -> Offer? {
 
   // Windows are renewed one at a time, so the oldest has to cover two turns of allowances.
   is_near = @is_near()
-  is_windowed = not is_near and (has_window or @busy.ledger.has_windows())
-  share = if is_windowed or (is_near and @has_reserve) { earned / 2.0 } else { earned }
+  is_windowed = has_window or @busy.ledger.has_windows()
+  share = if is_near { @reserve.share(earned) } else if is_windowed { earned / 2.0 } else { earned }
   may_deal = @may_deal()
   edit seat = @seats[lane]
   is_steady = is_fair_sample and (share - seat.plan.share()).abs() < share / 6.0
@@ -502,7 +499,7 @@ fn Coordinator.budget(self) -> Amount { min(@distance(), @max_spread) }
 fn Coordinator.is_near(self) -> Bool { @distance() <= @max_spread }
 
 fn Coordinator.can_renew_from_reserve(self) -> Bool {
-  @has_reserve and @may_deal() and @distance() - @busy.ledger.width() > @distance() / 4
+  @may_deal() and @reserve.can_renew(@distance() - @busy.ledger.width(), @distance())
 }
 
 fn Coordinator.is_worth_dealing(self) -> Bool {

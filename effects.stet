@@ -193,7 +193,7 @@ spec fn Coordinator.is_sharing_distance(self) -> Bool {
   @low() < @high()
     and @tally.next_milestone() is some(next)
     and next - 1 - @low() <= @max_spread
-    and not (@has_reserve and 4 * (next - 1 - @high()) > next - 1 - @low())
+    and not (@reserve.is_kept and 4 * (next - 1 - @high()) > next - 1 - @low())
 }
 
 // The range is as wide as all the lanes' allowances.
