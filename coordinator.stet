@@ -3,6 +3,8 @@
 //
 // A thread is dealt an allowance only when it comes here, so a gather skips idle threads.
 //
+// This file keeps the books that the proofs rest on. The guesses about speed are in policy.stet.
+//
 // A visit costs about as much as the cache lines that it takes from other cores. So the usual one
 // writes only `Busy`, which fills one line, and its own thread's `Seat`, which fills another.
 
@@ -13,6 +15,7 @@ must only panic explicitly
 import ./activity { Activity, Plan, Threads, Traffic }
 import ./fence { Fence }
 import ./ledger { Ledger, Window, window_count }
+import ./policy { Outlook }
 import ./reserve { Reserve }
 import ./revision { BadRevision, Revision }
 import ./stripe { Allowance, Amount, Bounds, Change, Offer, Receipt, Request }
@@ -25,26 +28,11 @@ pub type Answer = changed(Crossing?, Offer?) | recall(List<Offer>)
 // The same for a revision, which is told the exact total once it's made.
 pub type RevisionAnswer = revised(Int) | recall(List<Offer>)
 
-// A budget has to cover this many typical changes to be worth dealing. Near a milestone it has to
-// cover that many for each thread, since running out takes a gather.
-const fewest_changes: F32 = 6.0
-
-// Windows halve every thread's allowance. So a thread gets one only if its share covers this many
-// changes, or if it reads very often.
-const fewest_changes_for_window: F32 = 48.0
-const eager_reads = 64
-
-// A busy thread visits about once for each visit of every other. It counts as idle once there have
-// been this many for each thread without it.
-const visits_until_idle = 4
-
 // A gather waits this many changes for its thread to get back here. Then others take it over.
 const gather_patience = 16
 
-// A thread whose share is steady is dealt this many more allowances by the same plan.
-const top_ups_per_plan = 15
-
-// What the coordinator knows of one lane.
+// What the coordinator knows of one lane. The fields from `activity` on are kept for the policy,
+// and a record of their own would be padded past the cache line.
 type Seat {
   ticket: Int = 0,  // Its last offer's.
   allowance: Allowance = Allowance {},
@@ -129,7 +117,7 @@ pub fn Coordinator.allowances(self) -> List<Allowance> {
 
 pub fn Coordinator.would_give_window(self, lane: u8, reads: u8) -> Bool {
   seat = @seats.get(lane) else return false
-  not @is_exact() and @may_deal() and @deserves_window(seat.plan.share(), reads)
+  not @is_exact() and @may_deal() and @outlook().deserves_window(seat.plan.share(), reads)
 }
 
 // Makes a change, unless some stripes have to be gathered first. Settle its receipt before this,
@@ -205,10 +193,7 @@ fn Coordinator.consider(edit self, request: Request, has_settled: Bool) -> Answe
   stays_exact = request.is_read and @is_exact() and not (has_settled and @may_deal())
   if @is_exact() {
     if @patience == 0 { @end_gather() }
-  } else if not @busy.ledger.room(@ceiling).covers(change)
-      or not @room_to_zero().covers(change)
-      or not @is_worth_dealing()
-      or @patience == 0 {
+  } else if @must_gather(change) or not @outlook().is_worth_dealing() {
     return :recall(@start_gather())
   } else if has_run_out and @is_near() and not @can_renew_from_reserve() {
     @reserve.note_run_out()
@@ -216,14 +201,24 @@ fn Coordinator.consider(edit self, request: Request, has_settled: Bool) -> Answe
   } else if not @slack().covers(change) {
     // If idle threads hold most of the budget, the busy ones keep leaving each other's windows.
     return :recall(@offers(seat => @is_in_the_way(seat, change) or @is_idle(seat)))
-  } else if @seats.get(request.receipt.lane)?.was_short == true
-      and @busy.visits - @last_sweep > @threads {
+  } else if @wants_sweep(request.receipt.lane) {
     @last_sweep = @busy.visits
     idle = @offers(seat => @is_idle(seat))
     if not idle.is_empty() { return :recall(idle) }
   }
 
   @make(request, stays_exact)
+}
+
+// Whether a change may reach a milestone, overflow or cross zero, or has to take a gather over.
+fn Coordinator.must_gather(self, change: Change) -> Bool {
+  not @busy.ledger.room(@ceiling).covers(change)
+    or not @room_to_zero().covers(change)
+    or @patience == 0
+}
+
+fn Coordinator.wants_sweep(self, lane: u8) -> Bool {
+  @seats.get(lane)?.was_short == true and policy.is_sweep_due(@busy.visits - @last_sweep, @threads)
 }
 
 // Brings a change again, once the receipts that were asked for have been settled.
@@ -380,7 +375,7 @@ fn Coordinator.make(edit self, request: Request, stays_exact: Bool) -> Answer fa
 
   if @patience is some(left) { @patience = left.saturating_sub(1) }
   prove @has_offered(old self, request.change, none)
-  if stays_exact or not @is_worth_dealing() { return :changed(crossing, none) }
+  if stays_exact or not @outlook().is_worth_dealing() { return :changed(crossing, none) }
   :changed(crossing, @plan_and_deal(request))
 }
 
@@ -396,26 +391,16 @@ fn Coordinator.plan_and_deal(edit self, request: Request) -> Offer? {
     @seats = List.filled(@threads, Seat { activity })
   }
 
-  budget = @budget()
-  @busy.traffic.record(edit @seats[lane].activity, request.change, budget)
-  is_fair_sample = @busy.traffic.is_fair_sample(@seats[lane].activity)
-  @busy.traffic.age(edit @seats[lane].activity, @busy.ledger.low)
-  earned = @seats[lane].activity.share(@threads)
-  has_window = @deserves_window(earned, request.reads)
-
-  // Windows are renewed one at a time, so the oldest has to cover two turns of allowances.
-  is_near = @is_near()
-  is_windowed = has_window or @busy.ledger.has_windows()
-  share = if is_near { @reserve.share(earned) } else if is_windowed { earned / 2.0 } else { earned }
-  may_deal = @may_deal()
-  edit seat = @seats[lane]
-  is_steady = is_fair_sample and (share - seat.plan.share()).abs() < share / 6.0
-  seat.plan = seat.activity.plan(share, is_near, has_window)
-
   // Threads that share a lane can come here while its allowance is out.
-  is_refused = seat.is_holding() or not may_deal
-  seat.was_short = is_refused or 0.75 * share * F32(budget) > F32(budget - @busy.ledger.width())
-  seat.top_ups_left = if is_steady and not seat.was_short { top_ups_per_plan } else { 0 }
+  is_refused = @seats[lane].is_holding() or not @may_deal()
+  outlook = @outlook()
+  edit seat = @seats[lane]
+  @busy.traffic.record(edit seat.activity, request.change, outlook.budget)
+  proposal =
+    outlook.propose(@busy.traffic, edit seat.activity, seat.plan, request.reads, is_refused)
+  seat.plan = proposal.plan
+  seat.top_ups_left = proposal.top_ups
+  seat.was_short = proposal.is_short
   if is_refused { none } else { @deal(lane, request.change) }
 }
 
@@ -424,18 +409,15 @@ inline fn Coordinator.deal(edit self, lane: u8, change: Change) -> Offer? {
   proved require lane < @seats.size and not @seats[lane].is_holding() and @has_fresh_ticket()
   claim @has_dealt(old self, result)
 
-  budget = @budget()
+  outlook = @outlook()
   var slack = @slack()
-
-  // A thread gets only its share of the way to zero. If it took all, the next would have to gather.
-  if @busy.ledger.low < budget {
-    slack = slack.at_most(@share_to_zero(@seats[lane].plan, change))
+  if outlook.is_close_to_zero() {
+    slack = slack.at_most(outlook.share_to_zero(@seats[lane].plan, change, @room_to_zero()))
   }
 
   edit seat = @seats[lane]
   edit ledger = @busy.ledger
-  free = max(budget - ledger.width(), 0)
-  allowance = seat.plan.allowance(budget).at_most(slack).cut_to(free)
+  allowance = seat.plan.allowance(outlook.budget).at_most(slack).cut_to(outlook.free)
   if allowance == Allowance {} { return none }
 
   seat.ticket = @busy.visits
@@ -443,12 +425,9 @@ inline fn Coordinator.deal(edit self, lane: u8, change: Change) -> Offer? {
   ledger.deal(allowance)
   var offer = Offer { lane, ticket: seat.ticket, allowance }
   if seat.plan.has_window() {
-    // Near a milestone, each allowance to withdraw adds to the next thread's budget. So the later
-    // ones can need up to twice what's free, and one that's cut to nothing soon starts a gather.
-    wanted = min(free.saturating_add(free), @max_spread - ledger.width())
-    spare = min(wanted, ledger.room(@ceiling).down)
-    margin =
-      @fence.fit_margin(seat.plan.margin_of(spare), ledger.range(), @max_spread) else return offer
+    spare = min(@max_spread - ledger.width(), ledger.room(@ceiling).down)
+    wanted = outlook.margin(seat.plan, spare)
+    margin = @fence.fit_margin(wanted, ledger.range(), @max_spread) else return offer
     window = ledger.hold_window(margin)
     seat.window = window
     floor = ledger.floors[window]
@@ -458,19 +437,17 @@ inline fn Coordinator.deal(edit self, lane: u8, change: Change) -> Offer? {
   offer
 }
 
-// The way to zero can be so much less than a budget that the plans never learn who uses it. So a
-// thread that's heading there gets two even shares. Much more would be stranded when a burst ends.
-fn Coordinator.share_to_zero(self, plan: Plan, change: Change) -> Allowance {
-  is_heading_there = if @busy.ledger.low < 0 { change > 0 } else { change < 0 }
-  part: F32 = if is_heading_there { min(2.0 / F32(@threads), 0.5) } else { 0.0 }
-  plan.share_of(@room_to_zero(), at_least: part)
-}
-
-fn Coordinator.deserves_window(self, earned: F32, reads: u8) -> Bool {
-  // Near a milestone a window halves nothing, so a thread that only reads counts as an average one.
-  least: F32 = if @is_near() { 1.0 / F32(@threads) } else { 0.0 }
-  share = max(least, if reads >= eager_reads { max(earned, 0.25) } else { earned })
-  reads > 0 and share * F32(@budget()) > fewest_changes_for_window * @busy.traffic.typical()
+inline fn Coordinator.outlook(self) -> Outlook {
+  Outlook {
+    threads: @threads,
+    low: @busy.ledger.low,
+    budget: @budget(),
+    free: max(@budget() - @busy.ledger.width(), 0),
+    is_near: @is_near(),
+    has_windows: @busy.ledger.has_windows(),
+    reserve: @reserve,
+    typical: @busy.traffic.typical(),
+  }
 }
 
 fn Coordinator.is_in_the_way(self, seat: Seat, change: Change) -> Bool {
@@ -480,7 +457,7 @@ fn Coordinator.is_in_the_way(self, seat: Seat, change: Change) -> Bool {
 }
 
 fn Coordinator.is_idle(self, seat: Seat) -> Bool {
-  seat.ticket < @busy.visits - visits_until_idle * @threads
+  policy.is_idle(last_dealt: seat.ticket, now: @busy.visits, threads: @threads)
 }
 
 fn Coordinator.slack(self) -> Allowance {
@@ -500,9 +477,4 @@ fn Coordinator.is_near(self) -> Bool { @distance() <= @max_spread }
 
 fn Coordinator.can_renew_from_reserve(self) -> Bool {
   @may_deal() and @reserve.can_renew(@distance() - @busy.ledger.width(), @distance())
-}
-
-fn Coordinator.is_worth_dealing(self) -> Bool {
-  sharers = if @is_near() { @threads } else { 1 }
-  F32(@budget()) > fewest_changes * F32(sharers) * @busy.traffic.typical()
 }
