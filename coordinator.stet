@@ -28,6 +28,13 @@ pub type Answer = changed(Crossing?, Offer?) | recall(List<Offer>)
 // The same for a revision, which is told the exact total once it's made.
 pub type RevisionAnswer = revised(Int) | recall(List<Offer>)
 
+// What a request turns out to be, once its receipt has been settled.
+type Visit =
+  | run_out  // A change that didn't fit the allowance that its thread has just handed in.
+  | change   // Any other, such as one from a thread that held nothing.
+  | trade    // A read that has just handed in an allowance, which no gather was waiting for.
+  | read     // Any other. It's dealt nothing if the counter is exact, so that the counter stays so.
+
 // A gather waits this many changes for its thread to get back here. Then others take it over.
 const gather_patience = 16
 
@@ -121,41 +128,50 @@ pub fn Coordinator.would_give_window(self, lane: u8, reads: u8) -> Bool {
 }
 
 // Makes a change, unless some stripes have to be gathered first. Settle its receipt before this,
-// and say whether that ended an allowance.
-pub inline fn Coordinator.submit(edit self, request: Request, has_settled: Bool) -> Answer
+// and say whether that handed in an allowance.
+pub inline fn Coordinator.submit(edit self, request: Request, has_handed_in: Bool) -> Answer
     fails Overflow {
   claim if fails {
-    @keeps_books(old self) and (old self).overflows(request.change)
+    @keeps_books(old self) and (old self).overflows(request.change())
   } else {
-    @has_answered(old self, request.change, result)
+    @has_answered(old self, request.change(), result)
   }
 
   claim @keeps_gather(old self) and @holds == old @holds and if succeeds { @holds_back(result) }
   claim if succeeds { @has_waited(old self, result) }
-  claim if request.is_read and not has_settled and (old self).is_exact() { @is_exact() }
+  claim if request.errand is :read and not has_handed_in and (old self).is_exact() { @is_exact() }
   claim every total in (old self).low()..=(old self).high() {
     @fence.dips_at(total) <= (old @fence).dips_at(total)
   }
 
-  claim if has_settled and request.change != 0 and (old self).is_sharing_distance() {
+  claim if has_handed_in and request.change() != 0 and (old self).is_sharing_distance() {
     succeeds and @has_recalled_all(result)
   }
 
+  (lane, change) = (request.receipt.lane, request.change())
   @busy.visits += 1
   @fence.note_range(@bounds(), @max_spread)
-  @fence.note_visit(@bounds(), request.change, @budget())
+  @fence.note_visit(@bounds(), change, @budget())
   if request.reads > 0 { @fence.note_read() }
 
   // Most visits end here, and other threads are waiting, so this does as little as it can.
-  lane = request.receipt.lane
-  if has_settled and request.change != 0 and @can_top_up(lane, request.change) {
+  visit = @visit_for(request, has_handed_in)
+  if visit is :run_out and @can_top_up(lane, change) {
     @seats[lane].top_ups_left -= 1
-    @busy.ledger.shift(request.change)
-    @busy.traffic.record(edit @seats[lane].activity, request.change, @max_spread)
-    return :changed(none, @deal(lane, request.change))
+    @busy.ledger.shift(change)
+    @busy.traffic.record(edit @seats[lane].activity, change, @max_spread)
+    return :changed(none, @deal(lane, change))
   }
 
-  @consider(request, has_settled)
+  @consider(request, visit)
+}
+
+fn Coordinator.visit_for(self, request: Request, has_handed_in: Bool) -> Visit {
+  match request.errand {
+    // A change of nothing fits any allowance, so it comes only because its stripe was sealed.
+    :change(change) => if has_handed_in and change != 0 { :run_out } else { :change }
+    :read => if has_handed_in and @may_deal() { :trade } else { :read }
+  }
 }
 
 inline fn Coordinator.can_top_up(self, lane: u8, change: Change) -> Bool {
@@ -170,32 +186,28 @@ inline fn Coordinator.can_top_up(self, lane: u8, change: Change) -> Bool {
 // Gathers every stripe if an allowance has run out near a milestone with nothing in reserve, or the
 // change may reach one or cross zero. Otherwise it recalls just those whose windows the change
 // would leave. If there are any, or this thread is short, it recalls the idle ones too.
-fn Coordinator.consider(edit self, request: Request, has_settled: Bool) -> Answer fails Overflow {
+fn Coordinator.consider(edit self, request: Request, visit: Visit) -> Answer fails Overflow {
   proved require @has_fresh_ticket()
   claim if fails {
-    @keeps_books(old self) and (old self).overflows(request.change)
+    @keeps_books(old self) and (old self).overflows(request.change())
   } else {
-    @has_answered(old self, request.change, result)
+    @has_answered(old self, request.change(), result)
   }
 
   claim @keeps_gather(old self) and @holds == old @holds and if succeeds { @holds_back(result) }
   claim if succeeds { @has_waited(old self, result) }
-  claim if request.is_read and not has_settled and (old self).is_exact() { @is_exact() }
-  claim if has_settled and request.change != 0 and (old self).is_sharing_distance() {
+  claim if visit is :read and (old self).is_exact() { @is_exact() }
+  claim if visit is :run_out and (old self).is_sharing_distance() {
     succeeds and @has_recalled_all(result)
   }
 
-  change = request.change
-  has_run_out = has_settled and change != 0
+  change = request.change()
   @busy.traffic.note_size(change)
-
-  // A reader may trade in the only allowance that's out, unless a gather was waiting for it.
-  stays_exact = request.is_read and @is_exact() and not (has_settled and @may_deal())
   if @is_exact() {
     if @patience == 0 { @end_gather() }
   } else if @must_gather(change) or not @outlook().is_worth_dealing() {
     return :recall(@start_gather())
-  } else if has_run_out and @is_near() and not @can_renew_from_reserve() {
+  } else if visit is :run_out and @is_near() and not @can_renew_from_reserve() {
     @reserve.note_run_out()
     return :recall(@start_gather())
   } else if not @slack().covers(change) {
@@ -207,7 +219,7 @@ fn Coordinator.consider(edit self, request: Request, has_settled: Bool) -> Answe
     if not idle.is_empty() { return :recall(idle) }
   }
 
-  @make(request, stays_exact)
+  @make(request, visit)
 }
 
 // Whether a change may reach a milestone, overflow or cross zero, or has to take a gather over.
@@ -224,22 +236,22 @@ fn Coordinator.wants_sweep(self, lane: u8) -> Bool {
 // Brings a change again, once the receipts that were asked for have been settled.
 pub fn Coordinator.resubmit(edit self, request: Request) -> Answer fails Overflow {
   claim if fails {
-    @keeps_books(old self) and (old self).overflows(request.change)
+    @keeps_books(old self) and (old self).overflows(request.change())
   } else {
-    @has_answered(old self, request.change, result)
+    @has_answered(old self, request.change(), result)
   }
 
   claim @keeps_gather(old self) and @holds == old @holds and if succeeds { @holds_back(result) }
-  claim if request.is_read and (old self).is_exact() { @is_exact() }
+  claim if request.errand is :read and (old self).is_exact() { @is_exact() }
 
   @busy.visits += 1
   if @is_exact() {
     @end_gather()
-  } else if not @slack().covers(request.change) {
+  } else if not @slack().covers(request.change()) {
     return :recall(@start_gather())
   }
 
-  @make(request, stays_exact: request.is_read and @is_exact())
+  @make(request, @visit_for(request, has_handed_in: false))
 }
 
 // Makes or refuses a revision, once every stripe has been gathered. Either way the gather ends, so
@@ -305,7 +317,8 @@ fn Coordinator.end_gather(edit self) {
   @patience = none
 }
 
-// Takes in what a sealed stripe spent. A receipt that comes late or twice does nothing.
+// Takes in what a sealed stripe spent, and returns whether that handed in an allowance. A receipt
+// that comes late or twice does nothing.
 pub inline fn Coordinator.settle(edit self, receipt: Receipt) -> Bool {
   claim result
     == (receipt.ticket == (old self).ticket(receipt.lane) and (old self).span(receipt.lane) > 0)
@@ -344,18 +357,18 @@ fn Coordinator.offers(self, is_wanted: fn(Seat) -> Bool) -> List<Offer> {
 }
 
 // Makes a change that no allowance or window stands in the way of.
-fn Coordinator.make(edit self, request: Request, stays_exact: Bool) -> Answer fails Overflow {
-  proved require @is_exact() or @slack().covers(request.change)
+fn Coordinator.make(edit self, request: Request, visit: Visit) -> Answer fails Overflow {
+  proved require @is_exact() or @slack().covers(request.change())
   proved require @has_fresh_ticket()
   claim if fails {
-    @keeps_books(old self) and (old self).overflows(request.change)
+    @keeps_books(old self) and (old self).overflows(request.change())
   } else {
-    @has_answered(old self, request.change, result)
+    @has_answered(old self, request.change(), result)
   }
 
   claim @gathered_total == old @gathered_total and @holds == old @holds
   claim @is_gathering() == (old self).is_gathering()
-  claim if stays_exact and (old self).is_exact() { @is_exact() }
+  claim if visit is :read and (old self).is_exact() { @is_exact() }
   claim if succeeds {
     @holds_back(result)
       and result is :changed(_, _)
@@ -363,18 +376,19 @@ fn Coordinator.make(edit self, request: Request, stays_exact: Bool) -> Answer fa
   }
 
   var crossing: Crossing? = none
-  if @busy.ledger.room(@ceiling).covers(request.change) {
-    @busy.ledger.shift(request.change)
+  if @busy.ledger.room(@ceiling).covers(request.change()) {
+    @busy.ledger.shift(request.change())
   } else {
     @tally.move_to(@busy.ledger.low)
-    crossing = @tally.change(request.change)
+    crossing = @tally.change(request.change())
     @busy.ledger = Ledger.exactly(@tally.total)
     @ceiling = @tally.ceiling()
     @reserve.note_milestone()
   }
 
   if @patience is some(left) { @patience = left.saturating_sub(1) }
-  prove @has_offered(old self, request.change, none)
+  prove @has_offered(old self, request.change(), none)
+  stays_exact = visit is :read and @is_exact()
   if stays_exact or not @outlook().is_worth_dealing() { return :changed(crossing, none) }
   :changed(crossing, @plan_and_deal(request))
 }
@@ -387,7 +401,7 @@ fn Coordinator.plan_and_deal(edit self, request: Request) -> Offer? {
   if lane >= @threads { panic("a counter has a seat for each lane") }
 
   if @seats.is_empty() {
-    activity = @busy.traffic.newcomer(request.change, @busy.ledger.low, @threads)
+    activity = @busy.traffic.newcomer(request.change(), @busy.ledger.low, @threads)
     @seats = List.filled(@threads, Seat { activity })
   }
 
@@ -395,13 +409,13 @@ fn Coordinator.plan_and_deal(edit self, request: Request) -> Offer? {
   is_refused = @seats[lane].is_holding() or not @may_deal()
   outlook = @outlook()
   edit seat = @seats[lane]
-  @busy.traffic.record(edit seat.activity, request.change, outlook.budget)
+  @busy.traffic.record(edit seat.activity, request.change(), outlook.budget)
   proposal =
     outlook.propose(@busy.traffic, edit seat.activity, seat.plan, request.reads, is_refused)
   seat.plan = proposal.plan
   seat.top_ups_left = proposal.top_ups
   seat.was_short = proposal.is_short
-  if is_refused { none } else { @deal(lane, request.change) }
+  if is_refused { none } else { @deal(lane, request.change()) }
 }
 
 // Deals as much of its plan as is free, to a thread that has just made this change.

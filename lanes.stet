@@ -80,16 +80,20 @@ pub Lane is Counters {
       match result {
         none => Stripe.spend returned true
         some(request) => Stripe.spend never returned true
-          and request.change == change
+          and request.errand == :change(change)
           and request.receipt.lane == lane
       }
     }
 
     if origin != @origin { fail Foreign {} }
     edit stripe = @stripes.get(key)
-      else return Request { receipt: Receipt { lane: thread_lane(lane) }, change }
+      else return Request { receipt: Receipt { lane: thread_lane(lane) }, errand: :change(change) }
     if stripe.spend(change) { return none }
-    Request { receipt: stripe.receipt(thread_lane(lane)), change, reads: stripe.reads }
+    Request {
+      receipt: stripe.receipt(thread_lane(lane)),
+      errand: :change(change),
+      reads: stripe.reads,
+    }
   }
 
   fn stripe_bounds(edit self, _lane: Int, key: Key, origin: Origin) -> (Bounds?, u8)
@@ -145,21 +149,21 @@ pub Lane is Counters {
       brought == request and Coordinator.settle(_, request.receipt) returned _
     }
 
-    claim before Coordinator.submit(_, _, is_settled) {
-      is_settled == Coordinator.settle returned true
+    claim before Coordinator.submit(_, _, has_handed_in) {
+      has_handed_in == Coordinator.settle returned true
     }
 
     claim Coordinator.submit.calls.size <= 1 and if succeeds { Coordinator.submit returned result }
 
     edit coordinator = @coordinators.at(key)
-    is_settled = coordinator.settle(request.receipt)
-    coordinator.submit(request, is_settled)
+    has_handed_in = coordinator.settle(request.receipt)
+    coordinator.submit(request, has_handed_in)
   }
 
   fn resubmit(edit self, _lane: Int, key: Key, request: Request, receipts: [Receipt]) -> Answer
       fails Closed | Overflow {
     claim keeps_others(self, old self, key)
-    claim before Coordinator.resubmit(_, brought) { brought == request and has_settled(receipts) }
+    claim before Coordinator.resubmit(_, brought) { brought == request and are_settled(receipts) }
     claim Coordinator.resubmit.calls.size <= 1
       and if succeeds { Coordinator.resubmit returned result }
 
@@ -178,7 +182,7 @@ pub Lane is Counters {
   ) -> RevisionAnswer fails Closed | BadRevision | Foreign {
     claim keeps_others(self, old self, key)
     claim if origin != old @origin { fails Foreign(_) and identical(self, old self) }
-    claim before Coordinator.revise(_, brought) { brought == revision and has_settled(receipts) }
+    claim before Coordinator.revise(_, brought) { brought == revision and are_settled(receipts) }
     claim Coordinator.revise.calls.size <= 1
     claim if succeeds {
       Coordinator.revise returned result
@@ -222,7 +226,7 @@ pub Lane is Counters {
 
   fn finish_gather(edit self, _lane: Int, key: Key, receipts: [Receipt]) -> Int fails Closed {
     claim keeps_others(self, old self, key)
-    claim before Coordinator.finish_gather(_) { has_settled(receipts) }
+    claim before Coordinator.finish_gather(_) { are_settled(receipts) }
     claim if succeeds { Coordinator.finish_gather returned result }
 
     edit coordinator = @coordinators.at(key)
@@ -289,7 +293,7 @@ spec fn keeps_others(lane: Lane, before: Lane, key: Key) -> Bool {
     and lane.coordinators.keeps_others(before.coordinators, key)
 }
 
-spec fn has_settled(receipts: [Receipt]) -> Bool {
+spec fn are_settled(receipts: [Receipt]) -> Bool {
   every receipt in receipts { Coordinator.settle(_, receipt) returned _ }
 }
 

@@ -138,8 +138,8 @@ pub fn Counter.total(self) -> Int fails Closed uses Counters {
 //
 // The low end is below zero only while the total is, unless that has gone there over ten times.
 pub fn Counter.bounds(self, thread: Thread) -> Bounds fails Closed uses Counters {
-  claim before Counters.submit(_, _, request) { request.change == 0 and request.is_read }
-  claim before Counters.resubmit(_, _, request, _) { request.change == 0 and request.is_read }
+  claim before Counters.submit(_, _, request) { request.errand is :read }
+  claim before Counters.resubmit(_, _, request, _) { request.errand is :read }
   claim if succeeds {
     Counters.stripe_bounds returned (some(result), _)
       or Counters.peek returned (some(result), _)
@@ -236,7 +236,7 @@ fn Counter.ask_for_bounds(self, lane: u8, reads: u8) -> Bounds {
   // Trade this stripe for one with a window, so that the next call stays local. The visit also
   // tells the fence that the counter is being read.
   if should_visit {
-    request = Request { receipt: Counters.give_up(lane, @key), change: 0, reads, is_read: true }
+    request = Request { receipt: Counters.give_up(lane, @key), errand: :read, reads }
     _ = @coordinate(request) catch Overflow(_) { panic("a change of nothing can't overflow") }
   }
 

@@ -23,8 +23,8 @@ pub type Step =
   | note_read(u8)
   | renew(Offer)
   | seal(Offer)
-  | settle(Receipt)  // Real calls settle and then do one of the next few under the same lock.
-  | submit(Request, Bool)
+  | settle(Receipt)        // Real calls settle and then do one of the next few under the same lock.
+  | submit(Request, Bool)  // And whether settling its receipt handed in an allowance.
   | resubmit(Request)
   | revise(Revision)
   | start_gather
@@ -135,15 +135,15 @@ pub fn Whole.take_step(edit self, step: Step) -> Outcome {
   // An exact counter takes any change whose result fits in an Int.
   claim if step is :submit(request, _) | :resubmit(request) and (old @coordinator).is_exact() {
     (result is :changed(_, _, _))
-      == (Int.min_value() <= (old self).total() + request.change <= Int.max_value())
+      == (Int.min_value() <= (old self).total() + request.change() <= Int.max_value())
   }
 
   // It stays exact until it's brought a change, however late a reader's visit comes.
   claim if (old @coordinator).is_exact() and not @coordinator.is_exact() {
     match step {
-      // If that visit has just settled an allowance, the counter wasn't exact when it came.
-      :submit(request, has_settled) => has_settled or not request.is_read
-      :resubmit(request) => not request.is_read
+      // If that visit has just handed in an allowance, the counter wasn't exact when it came.
+      :submit(request, has_handed_in) => has_handed_in or request.errand is not :read
+      :resubmit(request) => request.errand is not :read
       else => false
     }
   }
@@ -246,13 +246,13 @@ fn Whole.apply(edit self, step: Step) -> Outcome {
     :renew(offer) => @stripes[offer.lane].renew(offer)
     :seal(offer) => @stripes[offer.lane].seal(offer)
     :settle(receipt) => _ = @coordinator.settle(receipt)
-    :submit(request, has_run_out) => {
-      answer = @coordinator.submit(request, has_run_out) catch _ { return :unchanged }
-      return outcome(request.change, answer)
+    :submit(request, has_handed_in) => {
+      answer = @coordinator.submit(request, has_handed_in) catch _ { return :unchanged }
+      return outcome(request.change(), answer)
     }
     :resubmit(request) => {
       answer = @coordinator.resubmit(request) catch _ { return :unchanged }
-      return outcome(request.change, answer)
+      return outcome(request.change(), answer)
     }
     :revise(revision) => {
       answer = @coordinator.revise(revision) catch refusal { return :refused(refusal) }

@@ -118,5 +118,20 @@ pub fn Stripe.receipt(self, lane: u8) -> Receipt {
   if @is_sealed { Receipt { lane, ticket: @ticket, level: @level } } else { Receipt { lane } }
 }
 
+// A reader comes to trade its allowance for one with a window, and to keep the fence up.
+pub type Errand = change(Change) | read
+
 // What a thread brings to the coordinator when its stripe can't help.
-pub data Request { receipt: Receipt, change: Change, reads: u8 = 0, is_read: Bool = false }
+pub data Request {
+  receipt: Receipt,
+  errand: Errand,
+  reads: u8 = 0,  // How much its stripe's bounds have been read lately, whatever its errand is.
+}
+
+// Returns how far it would move the total.
+pub fn Request.change(self) -> Change {
+  match @errand {
+    :change(change) => change
+    :read => 0
+  }
+}

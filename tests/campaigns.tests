@@ -42,5 +42,5 @@ pub fn Campaign.cost(self) -> Int {
 
 // Returns how many changes have visited a coordinator. A report also counts readers and retries.
 pub fn changes_that_visited() -> Int {
-  Counters.submit.calls.count(call => not call.args.request.is_read)
+  Counters.submit.calls.count(call => call.args.request.errand is :change(_))
 }

@@ -27,7 +27,7 @@ fn World.step(edit self, revises: Bool, edit rng: random.Rng) {
   lane = u8(rng.below(@stripes.size))
   change = if rng.below(30) == 0 { rng.between(-300, 300) } else { rng.between(-8, 20) }
   receipt = pick(@receipts, edit rng) else Receipt { lane }
-  request = Request { receipt, change, reads: u8(100 * rng.below(3)) }
+  request = Request { receipt, errand: :change(change), reads: u8(100 * rng.below(3)) }
   match rng.below(if revises { 42 } else { 40 }) {
     0 => _ = @coordinator.start_gather()
     1 => {
@@ -40,8 +40,8 @@ fn World.step(edit self, revises: Bool, edit rng: random.Rng) {
     }
     8..=15 => if pick(@offers, edit rng) is some(made) { @stripes[made.lane].renew(made) }
     16..=19 => {
-      has_settled = @coordinator.settle(receipt)
-      @hear(change, @coordinator.submit(request, has_settled))
+      has_handed_in = @coordinator.settle(receipt)
+      @hear(change, @coordinator.submit(request, has_handed_in))
     }
     20..=21 => @hear(change, @coordinator.resubmit(request))
     22..=25 => _ = @coordinator.settle(receipt)
