@@ -1,8 +1,7 @@
 // The calls that take several steps, with any steps of other threads between each two of their own.
 //
-// These functions follow `Counter.total`, `close`, `change_under_hold` and `revise_under_hold`,
-// whose own claims say that they ask for the same steps in the same order. No proof compares the
-// two.
+// These functions follow `Counter.total`, `close` and `last_try`. The claims in milestones.stet say
+// that those ask for the same steps in the same order. No proof compares the two.
 
 part of proved
 

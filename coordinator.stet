@@ -21,12 +21,17 @@ import ./revision { BadRevision, Revision }
 import ./stripe { Allowance, Amount, Bounds, Change, Offer, Receipt, Request }
 import ./tally { Crossing, Overflow, Tally }
 
-// Either the change was made, perhaps with an allowance for later ones, or the caller has to seal
-// some offers and bring it again with their receipts.
-pub type Answer = changed(Crossing?, Offer?) | recall(List<Offer>)
+// Either a change or a revision was made, or the caller has to seal some offers and bring it again
+// with their receipts.
+pub type Answer<Made> = made(Made) | recall(List<Offer>)
 
-// The same for a revision, which is told the exact total once it's made.
-pub type RevisionAnswer = revised(Int) | recall(List<Offer>)
+// What a change is told once it's made, perhaps with an allowance for later ones.
+pub data Changed { crossing: Crossing? = none, offer: Offer? = none }
+
+pub type ChangeAnswer = Answer<Changed>
+
+// A revision is told the exact total.
+pub type RevisionAnswer = Answer<Int>
 
 // What a request turns out to be, once its receipt has been settled.
 type Visit =
@@ -129,7 +134,7 @@ pub fn Coordinator.would_give_window(self, lane: u8, reads: u8) -> Bool {
 
 // Makes a change, unless some stripes have to be gathered first. Settle its receipt before this,
 // and say whether that handed in an allowance.
-pub inline fn Coordinator.submit(edit self, request: Request, has_handed_in: Bool) -> Answer
+pub inline fn Coordinator.submit(edit self, request: Request, has_handed_in: Bool) -> ChangeAnswer
     fails Overflow {
   claim if fails {
     @keeps_books(old self) and (old self).overflows(request.change())
@@ -160,7 +165,7 @@ pub inline fn Coordinator.submit(edit self, request: Request, has_handed_in: Boo
     @seats[lane].top_ups_left -= 1
     @busy.ledger.shift(change)
     @busy.traffic.record(edit @seats[lane].activity, change, @max_spread)
-    return :changed(none, @deal(lane, change))
+    return :made(Changed { offer: @deal(lane, change) })
   }
 
   @consider(request, visit)
@@ -186,7 +191,7 @@ inline fn Coordinator.can_top_up(self, lane: u8, change: Change) -> Bool {
 // Gathers every stripe if an allowance has run out near a milestone with nothing in reserve, or the
 // change may reach one or cross zero. Otherwise it recalls just those whose windows the change
 // would leave. If there are any, or this thread is short, it recalls the idle ones too.
-fn Coordinator.consider(edit self, request: Request, visit: Visit) -> Answer fails Overflow {
+fn Coordinator.consider(edit self, request: Request, visit: Visit) -> ChangeAnswer fails Overflow {
   proved require @has_fresh_ticket()
   claim if fails {
     @keeps_books(old self) and (old self).overflows(request.change())
@@ -234,7 +239,7 @@ fn Coordinator.wants_sweep(self, lane: u8) -> Bool {
 }
 
 // Brings a change again, once the receipts that were asked for have been settled.
-pub fn Coordinator.resubmit(edit self, request: Request) -> Answer fails Overflow {
+pub fn Coordinator.resubmit(edit self, request: Request) -> ChangeAnswer fails Overflow {
   claim if fails {
     @keeps_books(old self) and (old self).overflows(request.change())
   } else {
@@ -265,7 +270,7 @@ pub fn Coordinator.revise(edit self, revision: Revision) -> RevisionAnswer fails
 
   claim if succeeds {
     match result {
-      :revised(total) => @has_revised(old self, revision, total)
+      :made(total) => @has_revised(old self, revision, total)
       :recall(offers) => not (old self).is_exact()
         and @keeps_books(old self)
         and @has_recalled(offers)
@@ -281,7 +286,7 @@ pub fn Coordinator.revise(edit self, revision: Revision) -> RevisionAnswer fails
   @tally.move_to(total)
   @tally.revise(revision)
   @ceiling = @tally.ceiling()
-  :revised(total)
+  :made(total)
 }
 
 // Stops dealing until every allowance is back, and returns the offers that are out.
@@ -357,7 +362,7 @@ fn Coordinator.offers(self, is_wanted: fn(Seat) -> Bool) -> List<Offer> {
 }
 
 // Makes a change that no allowance or window stands in the way of.
-fn Coordinator.make(edit self, request: Request, visit: Visit) -> Answer fails Overflow {
+fn Coordinator.make(edit self, request: Request, visit: Visit) -> ChangeAnswer fails Overflow {
   proved require @is_exact() or @slack().covers(request.change())
   proved require @has_fresh_ticket()
   claim if fails {
@@ -371,7 +376,7 @@ fn Coordinator.make(edit self, request: Request, visit: Visit) -> Answer fails O
   claim if visit is :read and (old self).is_exact() { @is_exact() }
   claim if succeeds {
     @holds_back(result)
-      and result is :changed(_, _)
+      and result is :made(_)
       and if old @patience is some(left) { @patience == max(left - 1, 0) }
   }
 
@@ -389,8 +394,8 @@ fn Coordinator.make(edit self, request: Request, visit: Visit) -> Answer fails O
   if @patience is some(left) { @patience = left.saturating_sub(1) }
   prove @has_offered(old self, request.change(), none)
   stays_exact = visit is :read and @is_exact()
-  if stays_exact or not @outlook().is_worth_dealing() { return :changed(crossing, none) }
-  :changed(crossing, @plan_and_deal(request))
+  if stays_exact or not @outlook().is_worth_dealing() { return :made(Changed { crossing }) }
+  :made(Changed { crossing, offer: @plan_and_deal(request) })
 }
 
 fn Coordinator.plan_and_deal(edit self, request: Request) -> Offer? {

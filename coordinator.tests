@@ -19,10 +19,19 @@ fn start(milestones: [Int], max_spread: Amount, threads: Threads) -> (Coordinato
   (coordinator, offers)
 }
 
-fn offer_in(answer: Answer) -> Offer {
-  :changed(_, some(offer)) = answer else panic("there's no offer")
-  offer
+// The answer to a change that fired nothing, and was dealt nothing.
+const only_made = ChangeAnswer.made(Changed {})
+
+fn dealt(answer: ChangeAnswer) -> Offer? {
+  if answer is :made(changed) { changed.offer } else { none }
 }
+
+// Whether a change fired nothing, and was dealt an allowance.
+fn is_dealt(answer: ChangeAnswer) -> Bool {
+  answer is :made(Changed { crossing: none, offer: some(_) })
+}
+
+fn offer_in(answer: ChangeAnswer) -> Offer { dealt(answer) else panic("there's no offer") }
 
 fn receipt_for(offer: Offer, net: Int) -> Receipt {
   Receipt { lane: offer.lane, ticket: offer.ticket, level: offer.allowance.down + net }
@@ -30,17 +39,17 @@ fn receipt_for(offer: Offer, net: Int) -> Receipt {
 
 fn unspent(recalls: [Offer]) -> List<Receipt> { recalls.map(recall => receipt_for(recall, 0)) }
 
-fn lanes_in(answer: Answer) -> List<u8> {
+fn lanes_in(answer: ChangeAnswer) -> List<u8> {
   if answer is :recall(recalls) { recalls.map(recall => recall.lane) } else { [] }
 }
 
-fn Coordinator.ask(edit self, lane: u8, change: Change, own: Receipt? = none) -> Answer {
+fn Coordinator.ask(edit self, lane: u8, change: Change, own: Receipt? = none) -> ChangeAnswer {
   receipt = own else Receipt { lane }
   has_handed_in = @settle(receipt)
   @submit(Request { receipt, errand: :change(change) }, has_handed_in)
 }
 
-fn Coordinator.ask_again(edit self, lane: u8, change: Change, receipts: [Receipt]) -> Answer {
+fn Coordinator.ask_again(edit self, lane: u8, change: Change, receipts: [Receipt]) -> ChangeAnswer {
   for receipt in receipts { _ = @settle(receipt) }
   @resubmit(Request { receipt: Receipt { lane }, errand: :change(change) })
 }
@@ -52,7 +61,7 @@ fn Coordinator.hand_in(edit self, receipts: [Receipt]) -> Int {
 
 fn Coordinator.spread(self) -> Int { @bounds().high - @bounds().low }
 
-fn Coordinator.gather_and_submit(edit self, change: Change) -> Answer {
+fn Coordinator.gather_and_submit(edit self, change: Change) -> ChangeAnswer {
   recalls = @start_gather()
   @ask_again(0, change, unspent(recalls))
 }
@@ -74,9 +83,9 @@ test "nothing is dealt until a gather has every stripe" {
   (started, offers) = start([], 1000, 2)
   var coordinator = started
   _ = coordinator.start_gather()
-  expect coordinator.ask(0, 5, receipt_for(offers[0], 5)) == :changed(none, none)
-  expect coordinator.ask_again(0, 5, []) == :changed(none, none)
-  expect coordinator.ask_again(0, 5, [receipt_for(offers[1], 5)]) is :changed(none, some(_))
+  expect coordinator.ask(0, 5, receipt_for(offers[0], 5)) == only_made
+  expect coordinator.ask_again(0, 5, []) == only_made
+  expect is_dealt(coordinator.ask_again(0, 5, [receipt_for(offers[1], 5)]))
 }
 
 test "a gather skips threads that hold nothing" {
@@ -89,7 +98,7 @@ test "others finish a gather whose thread has stopped, and it still gets an exac
   var coordinator = start([], 1000, 2).0
   recalls = coordinator.start_gather()
   var answer = coordinator.ask(0, 1), total = 0
-  while answer is not :changed(_, some(_)) {
+  while dealt(answer) is none {
     answer = if answer is :recall(idle) {
       coordinator.ask_again(0, 1, unspent(idle))
     } else {
@@ -107,17 +116,17 @@ test "a gather is taken over as soon as its patience has run out" {
   var coordinator = Coordinator.new(Tally.new([], 0), 1_000_000, 64)
   offer = offer_in(coordinator.ask(9, 1))
   _ = coordinator.start_gather()
-  for _ in 0..gather_patience { expect coordinator.ask(0, 1) == :changed(none, none) }
+  for _ in 0..gather_patience { expect coordinator.ask(0, 1) == only_made }
   expect lanes_in(coordinator.ask(0, 1)) == [9]
-  expect coordinator.ask_again(0, 1, unspent([offer])) is :changed(none, some(_))
+  expect is_dealt(coordinator.ask_again(0, 1, unspent([offer])))
   expect coordinator.gathers == 1
 }
 
 test "dealing starts again if a gather's thread stops once nothing is out" {
   var coordinator = Coordinator.new(Tally.new([], 0), 1_000_000, 2)
   _ = coordinator.start_gather()
-  for _ in 0..gather_patience { expect coordinator.ask(0, 1) == :changed(none, none) }
-  expect coordinator.ask(0, 1) is :changed(none, some(_))
+  for _ in 0..gather_patience { expect coordinator.ask(0, 1) == only_made }
+  expect is_dealt(coordinator.ask(0, 1))
 }
 
 test "running out takes a gather if it's a milestone that limits the allowance" {
@@ -134,7 +143,7 @@ test "after an allowance runs out early, the next ones are renewed from a reserv
   expect lanes_in(coordinator.ask(0, 1, receipt_for(offers[0], 20_000))) == [1, 2, 3]
   var answer = coordinator.ask_again(0, 1, unspent(offers[1..])), renewals = -1
   others = [u8(1), 2, 3].map(lane => offer_in(coordinator.ask(lane, 0)))
-  while answer is :changed(_, some(offer)) {
+  while dealt(answer) is some(offer) {
     renewals += 1
     answer = coordinator.ask(0, 1, receipt_for(offer, offer.allowance.up))
   }
@@ -177,9 +186,9 @@ test "far from a milestone, a thread that runs out is dealt more without a gathe
 
 test "an idle thread's allowance is taken back" {
   (started, offers) = start([], 1000, 2)
-  var coordinator = started, answer = Answer.changed(none, offers[0])
+  var coordinator = started, answer = ChangeAnswer.made(Changed { offer: offers[0] })
   for _ in 0..3 * visits_until_idle {
-    :changed(_, some(offer)) = answer else break
+    offer = dealt(answer) else break
     answer = coordinator.ask(0, 1, receipt_for(offer, offer.allowance.up))
   }
 
@@ -190,8 +199,9 @@ test "a milestone fires on the stripes' sum, with withdrawals counted" {
   (started, offers) = start([1000], 10_000, 2)
   var coordinator = started
   expect lanes_in(coordinator.ask(0, 1000, receipt_for(offers[0], 0))) == [1]
-  expect coordinator.ask_again(0, 1000, [receipt_for(offers[1], -1)]) == :changed(none, none)
-  expect coordinator.ask(1, 1) is :changed(some(Crossing { milestones: [1000], total: 1000 }), _)
+  expect coordinator.ask_again(0, 1000, [receipt_for(offers[1], -1)]) == only_made
+  expect coordinator.ask(1, 1)
+    is :made(Changed { crossing: some(Crossing { milestones: [1000], total: 1000 }), .. })
 }
 
 test "allowances stay short of the milestone, and grow again beyond it" {
@@ -227,28 +237,28 @@ test "a change that would overflow leaves the total as it was" {
 test "near a milestone the coordinator takes each change itself, until it's past" {
   var coordinator = start([1000], 10_000, 2).0
   expect coordinator.ask(0, 980) is :recall(_)
-  expect coordinator.gather_and_submit(980) == :changed(none, none)
-  expect coordinator.ask(0, 10) == :changed(none, none)
+  expect coordinator.gather_and_submit(980) == only_made
+  expect coordinator.ask(0, 10) == only_made
   expect coordinator.bounds() == Bounds { low: 990, high: 990 }
-  expect coordinator.ask(1, 15)
-    is :changed(some(Crossing { milestones: [1000], total: 1005 }), some(_))
+  expect coordinator.ask(1, 15) is :made(Changed {
+    crossing: some(Crossing { milestones: [1000], total: 1005 }),
+    offer: some(_),
+  })
 }
 
 test "small changes among large ones don't start a gather" {
   var coordinator = start([], 1000, 2).0
-  for amount in [1, 1, 500, 1, 1, -500, 1] {
-    expect coordinator.ask(0, amount) == :changed(none, none)
-  }
+  for amount in [1, 1, 500, 1, 1, -500, 1] { expect coordinator.ask(0, amount) == only_made }
 }
 
 test "a counter stays exact until every hold has been released" {
   var coordinator = start([], 1000, 2).0
   for _ in 0..2 { coordinator.hold() }
-  expect coordinator.gather_and_submit(1) == :changed(none, none)
+  expect coordinator.gather_and_submit(1) == only_made
   coordinator.release()
-  expect coordinator.ask(0, 1) == :changed(none, none)
+  expect coordinator.ask(0, 1) == only_made
   coordinator.release()
-  expect coordinator.ask(0, 1) is :changed(none, some(_))
+  expect is_dealt(coordinator.ask(0, 1))
 }
 
 // Returns a counter, far from zero, whose two threads hold windows, and their offers.
@@ -275,7 +285,8 @@ test "a change that would leave a window waits for its stripe to be sealed" {
   _ = coordinator.ask(1, 1)
   change = each(900, -900)
   expect lanes_in(coordinator.ask(0, change, receipt_for(offers[0], 0))) == [1]
-  expect coordinator.ask_again(0, change, unspent([offers[1]])) is :changed(none, _)
+  expect coordinator.ask_again(0, change, unspent([offers[1]]))
+    is :made(Changed { crossing: none, .. })
   expect coordinator.gathers == 0
 }
 
@@ -296,5 +307,5 @@ test "a steady thread is topped up by the same plan, but not under a hold" {
   expect allowances.all(allowance => allowance == offer.allowance)
   expect coordinator.seats[0].top_ups_left == 1
   coordinator.hold()
-  expect coordinator.ask(0, 1, receipt_for(offer, 0)) == :changed(none, none)
+  expect coordinator.ask(0, 1, receipt_for(offer, 0)) == only_made
 }

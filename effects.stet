@@ -114,10 +114,10 @@ pub spec fn Coordinator.has_answered(
   self,
   before: Coordinator,
   change: Int,
-  answer: Answer,
+  answer: ChangeAnswer,
 ) -> Bool {
   match answer {
-    :changed(crossing, offer) => @has_offered(before, change, offer)
+    :made(Changed { crossing, offer }) => @has_offered(before, change, offer)
       and @has_fired(before, change, crossing)
       and not before.overflows(change)
     :recall(offers) => before.low() < before.high()
@@ -153,7 +153,7 @@ pub spec fn Coordinator.has_recalled(self, offers: [Offer]) -> Bool {
   }
 }
 
-spec fn Coordinator.has_recalled_all(self, answer: Answer) -> Bool {
+spec fn Coordinator.has_recalled_all(self, answer: ChangeAnswer) -> Bool {
   answer is :recall(offers) and @has_recalled(offers)
 }
 
@@ -164,8 +164,10 @@ pub spec fn Coordinator.keeps_gather(self, before: Coordinator) -> Bool {
 }
 
 // Nothing is dealt during a gather, or under a hold.
-pub spec fn Coordinator.holds_back(self, answer: Answer) -> Bool {
-  if @is_gathering() or @holds > 0 { answer is not :changed(_, some(_)) }
+pub spec fn Coordinator.holds_back(self, answer: ChangeAnswer) -> Bool {
+  if @is_gathering() or @holds > 0 {
+    if answer is :made(changed) { changed.offer is none }
+  }
 }
 
 // Whether every allowance that's out was out before.
@@ -178,10 +180,10 @@ pub spec fn Coordinator.has_dealt_nothing(self, before: Coordinator) -> Bool {
 }
 
 // Each change counts a gather's patience down, and the next one then takes it over or ends it.
-spec fn Coordinator.has_waited(self, before: Coordinator, answer: Answer) -> Bool {
+spec fn Coordinator.has_waited(self, before: Coordinator, answer: ChangeAnswer) -> Bool {
   left = before.patience else return true
   if left > 0 {
-    if answer is :changed(_, _) { @patience == left - 1 }
+    if answer is :made(_) { @patience == left - 1 }
   } else {
     if before.low() == before.high() { not @is_gathering() } else { @has_recalled_all(answer) }
   }

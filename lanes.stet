@@ -30,9 +30,9 @@ pub port Counters {
   // These go to the counter's home.
   internal open_home(lane: Int, key: Key, take coordinator: Coordinator)
 
-  internal submit(lane: Int, key: Key, request: Request) -> Answer fails Closed | Overflow
+  internal submit(lane: Int, key: Key, request: Request) -> ChangeAnswer fails Closed | Overflow
 
-  internal resubmit(lane: Int, key: Key, request: Request, receipts: [Receipt]) -> Answer
+  internal resubmit(lane: Int, key: Key, request: Request, receipts: [Receipt]) -> ChangeAnswer
     fails Closed | Overflow
 
   internal revise(
@@ -143,7 +143,8 @@ pub Lane is Counters {
     @coordinators.open(key, coordinator)
   }
 
-  fn submit(edit self, _lane: Int, key: Key, request: Request) -> Answer fails Closed | Overflow {
+  fn submit(edit self, _lane: Int, key: Key, request: Request) -> ChangeAnswer
+      fails Closed | Overflow {
     claim keeps_others(self, old self, key)
     claim before Coordinator.submit(_, brought) {
       brought == request and Coordinator.settle(_, request.receipt) returned _
@@ -160,8 +161,13 @@ pub Lane is Counters {
     coordinator.submit(request, has_handed_in)
   }
 
-  fn resubmit(edit self, _lane: Int, key: Key, request: Request, receipts: [Receipt]) -> Answer
-      fails Closed | Overflow {
+  fn resubmit(
+    edit self,
+    _lane: Int,
+    key: Key,
+    request: Request,
+    receipts: [Receipt],
+  ) -> ChangeAnswer fails Closed | Overflow {
     claim keeps_others(self, old self, key)
     claim before Coordinator.resubmit(_, brought) { brought == request and are_settled(receipts) }
     claim Coordinator.resubmit.calls.size <= 1

@@ -17,7 +17,7 @@ must only panic explicitly
 
 import tasks
 import ./activity
-import ./coordinator { Answer, Coordinator, RevisionAnswer }
+import ./coordinator { Answer, ChangeAnswer, Changed, Coordinator, RevisionAnswer }
 import ./history
 import ./revision { Revision }
 import ./slots { Coordinators, Key, KeyPool, Stripes }
@@ -162,17 +162,13 @@ pub fn Counter.revise(self, announce: [Int] = [], drop: [Int] = []) -> Int
     brought.is_of(announce, drop) and not is_revised()
   }
 
-  claim if succeeds { Counters.revise returned :revised(result) } else { not is_revised() }
+  claim if succeeds { Counters.revise returned :made(result) } else { not is_revised() }
   claim Counters.revise.calls.size <= 10
+  claim before Counters.revise { is_held_if_last(retries: Counters.revise.calls.size - 1) }
+  claim leaves_no_hold() or fails Closed(_)
 
   revision = Revision.new(announce, drop)
-  var answer = @bring(revision, [])
-  for _ in 0..most_retries {
-    :recall(recalls) = answer else break
-    answer = @bring(revision, @seal(recalls))
-  }
-
-  if answer is :revised(total) { total } else { @revise_under_hold(revision) }
+  @retry(@submit_revision(revision, []), receipts => @submit_revision(revision, receipts))
 }
 
 // Returns the pending and the fired milestones, as of some moment during the call. Look here for
@@ -245,8 +241,6 @@ fn Counter.ask_for_bounds(self, lane: u8, reads: u8) -> Bounds {
   Bounds { low: total, high: total }
 }
 
-// The coordinator may recall a few stripes, and then all of them. It asks for more only if another
-// thread has ended that gather and dealt again.
 fn Counter.coordinate(self, request: Request) -> Crossing? {
   // The change is made once if this succeeds, and otherwise not at all.
   claim before Counters.submit(_, _, brought) {
@@ -255,78 +249,83 @@ fn Counter.coordinate(self, request: Request) -> Crossing? {
 
   claim before Counters.resubmit(_, _, brought, _) { brought == request and not is_made() }
   claim if succeeds {
-    Counters.submit returned :changed(result, _) or Counters.resubmit returned :changed(result, _)
+    Counters.submit returned :made(Changed { crossing: result, .. })
+      or Counters.resubmit returned :made(Changed { crossing: result, .. })
   } else {
     not is_made()
   }
 
   claim Counters.resubmit.calls.size <= 9
+  claim before Counters.resubmit { is_held_if_last(retries: Counters.resubmit.calls.size) }
+  claim leaves_no_hold() or fails Closed(_)
 
   // The stripe is given only an offer that the coordinator made.
   claim before Counters.renew(_, _, offer) {
-    Counters.submit returned :changed(_, some(offer))
-      or Counters.resubmit returned :changed(_, some(offer))
+    Counters.submit returned :made(Changed { offer: some(offer), .. })
+      or Counters.resubmit returned :made(Changed { offer: some(offer), .. })
   }
 
-  var answer = Counters.submit(@home(), @key, request)
+  answer = Counters.submit(@home(), @key, request)
+  changed = @retry(answer, receipts => Counters.resubmit(@home(), @key, request, receipts))
+  if changed.offer is some(offer) { Counters.renew(offer.lane, @key, offer) }
+  changed.crossing
+}
+
+fn Counter.submit_revision(self, revision: Revision, receipts: [Receipt]) -> RevisionAnswer {
+  Counters.revise(@home(), @key, @origin, revision, receipts) catch Foreign(_) { refuse_foreign() }
+}
+
+// Seals the stripes that an answer recalls and asks again, until the change or the revision is
+// made.
+//
+// The coordinator may recall a few stripes, and then all of them. It asks for more only if another
+// thread has ended that gather and dealt again.
+inline fn Counter.retry<Made: Owned, E>(
+  self,
+  take first: Answer<Made>,
+  ask: fn([Receipt]) -> Answer<Made> fails E,
+) -> Made fails Closed | E {
+  var answer = first
   for _ in 0..most_retries {
     :recall(recalls) = answer else break
-    answer = Counters.resubmit(@home(), @key, request, @seal(recalls))
+    answer = ask(@seal(recalls))
   }
 
-  :changed(crossing, offered) = take answer else return @change_under_hold(request)
-  if offered is some(offer) { Counters.renew(offer.lane, @key, offer) }
-  crossing
+  :made(made) = take answer else return @last_try(ask)
+  made
 }
 
 // Stops all dealing, so that this try is the last. Other threads' changes still go through, but
-// each has to visit the coordinator until this one is made.
+// each has to visit the coordinator until this one has its answer.
 //
 // A cleanup could release the hold if this thread were stopped. But then a caller couldn't use two
 // providers of `Counters` inside `tasks.isolated`.
-fn Counter.change_under_hold(self, request: Request) -> Crossing? {
+fn Counter.last_try<Made: Owned, E>(self, ask: fn([Receipt]) -> Answer<Made> fails E) -> Made
+    fails Closed | E {
   claim before Counter.total(_) { Counters.hold returned _ }
-  claim before Counters.resubmit(_, _, _, _) {
-    Counter.total returned _ and Counters.release never called
-  }
-
   claim before Counters.release(_, _) { Counters.hold returned _ and Counters.release never called }
-  claim Counters.hold.calls.size <= 1 and (Counters.release called or fails Closed(_))
+  claim Counters.hold.calls.size <= 1
 
   @hold()
   _ = @total()
-  answer = Counters.resubmit(@home(), @key, request, []) catch Overflow(overflow) {
+  answer = ask([]) catch failure {
     Counters.release(@home(), @key)
-    fail overflow
+    fail failure
   }
 
   Counters.release(@home(), @key)
-  :changed(crossing, _) = take answer else panic("a counter stays exact under a hold")
-  crossing
+  :made(made) = take answer else panic("a counter stays exact under a hold")
+  made
 }
 
-// A revision's last try, which works as a change's does.
-fn Counter.revise_under_hold(self, revision: Revision) -> Int {
-  claim before Counter.total(_) { Counters.hold returned _ }
-  claim before Counters.revise { Counter.total returned _ and Counters.release never called }
-  claim before Counters.release(_, _) { Counters.hold returned _ and Counters.release never called }
-  claim Counters.hold.calls.size <= 1 and (Counters.release called or fails Closed(_))
-
-  @hold()
-  _ = @total()
-  answer = @bring(revision, []) catch BadRevision(refusal) {
-    Counters.release(@home(), @key)
-    fail refusal
-  }
-
-  Counters.release(@home(), @key)
-  :revised(total) = answer else panic("a counter stays exact under a hold")
-  total
+// Whether a try that follows this many retries is made under a hold and after its gather, if it's
+// the last.
+spec fn is_held_if_last(retries: Int) -> Bool {
+  (retries < most_retries and Counters.hold never called)
+    or (Counters.hold returned _ and Counter.total returned _ and Counters.release never called)
 }
 
-fn Counter.bring(self, revision: Revision, receipts: [Receipt]) -> RevisionAnswer {
-  Counters.revise(@home(), @key, @origin, revision, receipts) catch Foreign(_) { refuse_foreign() }
-}
+spec fn leaves_no_hold() -> Bool { Counters.hold never called or Counters.release called }
 
 fn Counter.hold(self) {
   Counters.hold(@home(), @key, @origin) catch Foreign(_) { refuse_foreign() }
@@ -334,10 +333,10 @@ fn Counter.hold(self) {
 
 // Whether the coordinator has made the change.
 spec fn is_made() -> Bool {
-  Counters.submit returned :changed(_, _) or Counters.resubmit returned :changed(_, _)
+  Counters.submit returned :made(_) or Counters.resubmit returned :made(_)
 }
 
-spec fn is_revised() -> Bool { Counters.revise returned :revised(_) }
+spec fn is_revised() -> Bool { Counters.revise returned :made(_) }
 
 fn Counter.seal(self, offers: [Offer]) -> List<Receipt> {
   claim if succeeds {

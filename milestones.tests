@@ -204,7 +204,8 @@ test "an offer that arrives after its counter has closed does nothing"
     with Counters = for_threads(1, id: tasks.Notify.new()) {
   ended = open([], 1000)
   request = Request { receipt: Receipt { lane: 0 }, errand: :change(5) }
-  :changed(_, some(late)) = Counters.submit(ended.home(), ended.key, request) else panic("no offer")
+  :made(changed) = Counters.submit(ended.home(), ended.key, request) else panic("it was recalled")
+  late = changed.offer else panic("there's no offer")
   expect ended.close() == 5
 
   next = open([], 1000)
@@ -283,7 +284,7 @@ Rival is Counters {
     release,
     close_home
 
-  fn resubmit(self, lane: Int, key: Key, request: Request, receipts: [Receipt]) -> Answer
+  fn resubmit(self, lane: Int, key: Key, request: Request, receipts: [Receipt]) -> ChangeAnswer
       fails Closed | Overflow {
     _ = Counters.finish_gather(lane, key, receipts)
     _ = @counter.add(1, 1)
@@ -374,7 +375,8 @@ test "a thread that stops in the middle of a revision's gather leaves it unmade,
     with Counters = for_threads(64, id: tasks.Notify.new()) {
   counter = open([5_000_000], 1_000_000)
   for thread in 0..3 { _ = counter.add(thread, 1) }
-  :recall(recalls) = counter.bring(Revision.new([10], [5_000_000]), []) else panic("it was made")
+  :recall(recalls) =
+    counter.submit_revision(Revision.new([10], [5_000_000]), []) else panic("it was made")
   _ = counter.seal(recalls[..each(0..=3)])
 
   if each(true, false) { expect counter.revise() == 3 }
@@ -397,7 +399,12 @@ test "of two revisions whose last tries race to move a milestone, just one is ma
   are_made = simulate(only: [], () => cores.map([0, 1], thread => {
     _ = counter.add(thread, 1)
     revision = Revision.new([60_000 + thread], [50_000])
-    _ = counter.revise_under_hold(revision) catch :not_pending(_) { return false }
+    _ = counter.last_try(
+      receipts => counter.submit_revision(revision, receipts)
+    ) catch :not_pending(_) {
+      return false
+    }
+
     true
   }))
 
@@ -412,7 +419,10 @@ data Outcome { added: Int = 0, fired: List<Int> = [], final_total: Int? = none }
 // Makes a large addition as if it were on its last try.
 fn add_somehow(counter: Counter, thread: u8, amount: Amount) -> Crossing? {
   if amount < 100 { return counter.add(thread, amount) }
-  counter.change_under_hold(Request { receipt: Receipt { lane: thread }, errand: :change(amount) })
+  request = Request { receipt: Receipt { lane: thread }, errand: :change(amount) }
+  counter.last_try(
+    receipts => Counters.resubmit(counter.home(), counter.key, request, receipts)
+  ).crossing
 }
 
 // Adds 1 twice, and 200 once. Thread 2 may then close the counter.

@@ -11,7 +11,7 @@
 part runs, calls
 
 import ./activity { Threads }
-import ./coordinator { Answer, Coordinator }
+import ./coordinator { ChangeAnswer, Coordinator }
 import ./history { Fired }
 import ./revision { BadRevision, Revision }
 import ./stripe { Amount, Bounds, Change, Offer, Receipt, Request, Stripe }
@@ -257,7 +257,7 @@ fn Whole.apply(edit self, step: Step) -> Outcome {
     :revise(revision) => {
       answer = @coordinator.revise(revision) catch refusal { return :refused(refusal) }
       match take answer {
-        :revised(total) => return :revised(total)
+        :made(total) => return :revised(total)
         :recall(offers) => return :recall(offers)
       }
     }
@@ -270,9 +270,9 @@ fn Whole.apply(edit self, step: Step) -> Outcome {
   :unchanged
 }
 
-fn outcome(change: Change, take answer: Answer) -> Outcome {
+fn outcome(change: Change, take answer: ChangeAnswer) -> Outcome {
   match take answer {
-    :changed(crossing, offer) => :changed(change, crossing, offer)
+    :made(changed) => :changed(change, changed.crossing, changed.offer)
     :recall(offers) => :recall(offers)
   }
 }

@@ -3,7 +3,7 @@
 
 import random
 import ../activity { Threads }
-import ../coordinator { Answer, Coordinator }
+import ../coordinator { ChangeAnswer, Changed, Coordinator }
 import ../revision { Revision }
 import ../stripe { Amount, Bounds, Change, Offer, Receipt, Request, Stripe }
 import ../tally { Tally }
@@ -54,10 +54,10 @@ fn World.step(edit self, revises: Bool, edit rng: random.Rng) {
   }
 }
 
-fn World.hear(edit self, change: Change, answer: Answer) {
+fn World.hear(edit self, change: Change, answer: ChangeAnswer) {
   match answer {
     :recall(recalls) => @offers.extend(recalls)
-    :changed(crossing, offered) => {
+    :made(Changed { crossing, offer: offered }) => {
       @total += change
       total = @total
       expect (crossing?.milestones else []) == @pending.filter(goal => goal <= total)
@@ -80,7 +80,7 @@ fn World.move_milestone(edit self, goal: Int) {
 
   match answer {
     :recall(recalls) => @offers.extend(recalls)
-    :revised(total) => {
+    :made(total) => {
       expect is_allowed and total == @total
       @pending = (@pending[drop.size..] + [goal]).sorted()
     }
