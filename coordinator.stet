@@ -83,7 +83,7 @@ pub type Coordinator {
     @busy.ledger.holders[window]
       == @seats.count(seat => seat.window is some(held) and held == window)
   }
-  claim @fence.is_abandoned() or every window in 0..window_count {
+  claim @fence.state() is :abandoned or every window in 0..window_count {
     floor = @busy.ledger.floors[window]
     if @busy.ledger.holders[window] > 0 { floor >= 0 or floor + @max_spread < 0 }
   }
@@ -116,7 +116,7 @@ pub fn Coordinator.bounds(self) -> Bounds { @busy.ledger.range() }
 // Returns the range, unless it reaches across zero and the reader has to gather to learn which side
 // the total is on.
 pub fn Coordinator.quick_bounds(self) -> Bounds? {
-  if @bounds().spans_zero() and not @fence.is_abandoned() { none } else { @bounds() }
+  if @bounds().spans_zero() and @fence.state() is not :abandoned { none } else { @bounds() }
 }
 
 pub fn Coordinator.visits(self) -> Int { @busy.visits }
@@ -156,7 +156,7 @@ pub inline fn Coordinator.submit(edit self, request: Request, has_handed_in: Boo
   (lane, change) = (request.receipt.lane, request.change())
   @busy.visits += 1
   @fence.note_range(@bounds(), @max_spread)
-  @fence.note_visit(@bounds(), change, @budget())
+  @fence.note_change(@bounds(), change, @budget())
   if request.reads > 0 { @fence.note_read() }
 
   // Most visits end here, and other threads are waiting, so this does as little as it can.

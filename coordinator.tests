@@ -3,8 +3,8 @@ import ./policy { eager_reads, top_ups_per_plan, visits_until_idle }
 // Returns a counter at zero whose fence is down, so that only milestones and `max_spread` limit it.
 fn unfenced(milestones: [Int], max_spread: Amount, threads: Threads) -> Coordinator {
   var coordinator = Coordinator.new(Tally.new(milestones, 0), max_spread, threads)
-  while coordinator.fence.is_up() {
-    coordinator.fence.note_visit(Bounds { low: 0, high: 0 }, -1, max_spread)
+  while coordinator.fence.state() is :up {
+    coordinator.fence.note_change(Bounds { low: 0, high: 0 }, -1, max_spread)
   }
 
   coordinator

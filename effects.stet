@@ -206,7 +206,7 @@ pub proof fn width_is_all_spans(coordinator: Coordinator) {
 
 // No window reaches across zero, until the fence is abandoned.
 pub proof fn window_is_on_one_side(coordinator: Coordinator, lane: Int) {
-  claim if coordinator.floor(lane) is some(floor) and not coordinator.fence.is_abandoned() {
+  claim if coordinator.floor(lane) is some(floor) and coordinator.fence.state() is not :abandoned {
     floor >= 0 or floor + coordinator.max_spread < 0
   }
 }

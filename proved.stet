@@ -307,7 +307,7 @@ pub spec fn Whole.gives(self, lane: Int, bounds: Bounds) -> Bool {
 pub proof fn bounds_stop_at_zero(whole: Whole, lane: Size, bounds: Bounds) {
   require lane < whole.stripes.size and whole.gives(lane, bounds)
   claim whole.fits(bounds)
-  claim bounds.low >= 0 or whole.total() < 0 or whole.coordinator.fence.is_abandoned()
+  claim bounds.low >= 0 or whole.total() < 0 or whole.coordinator.fence.state() is :abandoned
 
   bounds_hold(whole, lane)
   coordinator.window_is_on_one_side(whole.coordinator, lane)
