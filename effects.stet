@@ -52,36 +52,31 @@ pub spec fn Coordinator.keeps_seats(self, before: Coordinator, except: Int) -> B
     }
 }
 
-// The same, with the milestones as they were.
-pub spec fn Coordinator.keeps_lanes(self, before: Coordinator, except: Int) -> Bool {
-  @keeps_seats(before, except) and @tally.milestones == before.tally.milestones
-}
-
-pub spec fn Coordinator.fires_nothing(self, before: Coordinator) -> Bool {
-  @tally.fired == before.tally.fired and @tally.history.entries == before.tally.history.entries
+pub spec fn Coordinator.keeps_milestones(self, before: Coordinator) -> Bool {
+  @tally.keeps_milestones(before.tally)
 }
 
 pub spec fn Coordinator.keeps_books(self, before: Coordinator) -> Bool {
-  @keeps_lanes(before, -1) and @low() == before.low() and @fires_nothing(before)
+  @keeps_seats(before, -1) and @low() == before.low() and @keeps_milestones(before)
 }
 
 pub spec fn Coordinator.has_settled(self, before: Coordinator, receipt: Receipt) -> Bool {
-  @keeps_lanes(before, receipt.lane)
+  @keeps_seats(before, receipt.lane)
     and @ticket(receipt.lane) == receipt.ticket
     and @span(receipt.lane) == 0
     and @low() == before.low() + receipt.level
-    and @fires_nothing(before)
+    and @keeps_milestones(before)
 }
 
-// Whether the total has moved by `change`, and the only other news is this offer, if there is one.
+// Whether the total has moved by `change`, and the lanes' only news is this offer, if there is one.
 pub spec fn Coordinator.has_offered(
   self,
   before: Coordinator,
   change: Int,
   offered: Offer?,
 ) -> Bool {
-  offer = offered else return @keeps_lanes(before, -1) and @low() == before.low() + change
-  @keeps_lanes(before, offer.lane)
+  offer = offered else return @keeps_seats(before, -1) and @low() == before.low() + change
+  @keeps_seats(before, offer.lane)
     and @is_out(offer)
     and before.span(offer.lane) == 0
     and before.ticket(offer.lane) < offer.ticket
@@ -89,7 +84,7 @@ pub spec fn Coordinator.has_offered(
 }
 
 spec fn Coordinator.has_dealt(self, before: Coordinator, offered: Offer?) -> Bool {
-  @has_offered(before, 0, offered) and @ceiling == before.ceiling and @fires_nothing(before)
+  @has_offered(before, 0, offered) and @ceiling == before.ceiling and @keeps_milestones(before)
 }
 
 // Only an exact counter fires milestones, and then just those that this change carried it to.
@@ -99,15 +94,8 @@ pub spec fn Coordinator.has_fired(
   change: Int,
   crossed: Crossing?,
 ) -> Bool {
-  crossing = crossed else return @fires_nothing(before)
-  before.low() == before.high()
-    and @tally.fired > before.tally.fired
-    and crossing.total == before.low() + change
-    and crossing.milestones == @tally.milestones[before.tally.fired..@tally.fired]
-    and @tally.has_recorded(before.tally, change, crossing.total)
-    and every i in before.tally.fired..@tally.fired {
-      before.low() < @tally.milestones[i] <= crossing.total
-    }
+  crossing = crossed else return @keeps_milestones(before)
+  before.low() == before.high() and @tally.has_crossed(before.tally, before.low(), change, crossing)
 }
 
 pub spec fn Coordinator.has_answered(
@@ -137,7 +125,7 @@ pub spec fn Coordinator.has_revised(
     and total == before.high()
     and total == @low()
     and @keeps_seats(before, -1)
-    and @fires_nothing(before)
+    and @tally.fired() == before.tally.fired()
     and @tally.has_revised(before.tally, revision, total)
 }
 

@@ -79,8 +79,8 @@ pub fn open(milestones: [Int], max_spread: Amount, start: Int = 0) -> Counter fa
   claim before Counters.open_home(_, _, opened) {
     opened.exact_total() == start
       and opened.max_spread == max_spread
-      and opened.tally.fired == 0
-      and is_permutation(opened.tally.milestones, milestones)
+      and opened.tally.fired().is_empty()
+      and is_permutation(opened.tally.pending(), milestones)
   }
 
   claim if succeeds {

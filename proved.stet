@@ -90,9 +90,7 @@ pub spec fn Whole.could_be_receipt(self, held: Receipt) -> Bool {
         and held.level == @stripes[held.lane].level))
 }
 
-pub spec fn Whole.milestones(self) -> [Int] { @coordinator.tally.milestones }
-pub spec fn Whole.fired(self) -> Int { @coordinator.tally.fired }
-pub spec fn Whole.history(self) -> [Fired] { @coordinator.tally.history.entries }
+pub spec fn Whole.tally(self) -> Tally { @coordinator.tally }
 
 pub proof fn receipts_start_out_possible(whole: Whole, lane: u8) {
   require lane < whole.stripes.size
@@ -110,9 +108,8 @@ pub spec fn Whole.is_possible(self, step: Step) -> Bool {
 }
 
 pub fn Whole.open(take tally: Tally, max_spread: Amount, threads: Threads) -> Whole {
-  claim result.total() == tally.total and result.milestones() == tally.milestones
-  claim result.fired() == tally.fired and result.coordinator.max_spread == max_spread
-  claim result.coordinator.fence.dips == 0
+  claim result.total() == tally.total and result.tally().keeps_milestones(tally)
+  claim result.coordinator.max_spread == max_spread and result.coordinator.fence.dips == 0
 
   Whole {
     coordinator: Coordinator.new(tally, max_spread, threads),
@@ -148,31 +145,23 @@ pub fn Whole.take_step(edit self, step: Step) -> Outcome {
     }
   }
 
-  // A revision is judged by the true total, and only one that's made changes the milestones.
+  // A revision is judged by the true total.
   claim match result {
     :revised(total) => step is :revise(revision)
       and total == @total()
-      and @coordinator.tally.has_revised(old @coordinator.tally, revision, total)
+      and @tally().has_revised((old self).tally(), revision, total)
     :refused(refusal) =>
-      step is :revise(revision) and (old @coordinator.tally).refuses(revision, @total(), refusal)
+      step is :revise(revision) and (old self).tally().refuses(revision, @total(), refusal)
     else => not (step is :revise(_) and (old @coordinator).is_exact())
   }
 
-  claim result is :revised(_) or @milestones() == (old self).milestones()
-
-  // The caller is told of just the milestones that fire, and none ever goes back to pending.
-  claim if result is :changed(change, some(crossing), _) {
-    crossing.milestones == @milestones()[(old self).fired()..@fired()]
-      and crossing.total == @total()
-      and @fired() > (old self).fired()
-      and @coordinator.tally.has_recorded(old @coordinator.tally, change, crossing.total)
-  } else {
-    @fired() == (old self).fired() and @history() == (old self).history()
-  }
-
-  // This very change carried the total to each of them.
-  claim every i in (old self).fired()..@fired() {
-    (old self).total() < @milestones()[i] <= @total()
+  // The caller is told of just the milestones that fire, and its own change carried the total to
+  // each. Only that or a revision that's made changes the milestones.
+  claim match result {
+    :changed(change, some(crossing), _) =>
+      @tally().has_crossed((old self).tally(), (old self).total(), change, crossing)
+    :revised(_) => @tally().fired() == (old self).tally().fired()
+    else => @tally().keeps_milestones((old self).tally())
   }
 
   // The offers that this step makes are possible, and what other threads are carrying stays so.
@@ -281,9 +270,7 @@ fn outcome(change: Change, take answer: ChangeAnswer) -> Outcome {
 pub proof fn no_milestone_is_missed(whole: Whole) {
   spec most = whole.coordinator.bounds().high
 
-  claim every i in whole.fired()..whole.milestones().size {
-    whole.total() <= most < whole.milestones()[i]
-  }
+  claim every milestone in whole.tally().pending() { whole.total() <= most < milestone }
 
   total_is_in_range(whole, 0)
 }
@@ -316,7 +303,7 @@ pub proof fn bounds_stop_at_zero(whole: Whole, lane: Size, bounds: Bounds) {
 spec fn Whole.fits(self, bounds: Bounds) -> Bool {
   bounds.low <= @total() <= bounds.high
     and bounds.high - bounds.low <= @coordinator.max_spread
-    and every i in @fired()..@milestones().size { bounds.high < @milestones()[i] }
+    and every milestone in @tally().pending() { bounds.high < milestone }
 }
 
 // The other lanes can add no less than nothing to one lane's level, and no more than their spans.

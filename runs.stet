@@ -17,11 +17,14 @@ pub type Run {
   claim every receipt in @receipts { @whole.could_be_receipt(receipt) }
   claim @whole.total() == @start + @changes.sum()
   claim @whole.coordinator.fence.dips_at(@whole.total()) <= dips(@start, @changes)
-  claim @heard == @whole.history()
+  claim @heard == @whole.tally().fired()
   claim every number: Int {
-    @whole.milestones().has(number) == stands(number, @opening, @revisions)
+    (@whole.tally().is_pending(number) or @whole.tally().has_fired(number))
+      == stands(number, @opening, @revisions)
   }
-  claim if @revisions.is_empty() { @whole.milestones() == @opening }
+  claim if @revisions.is_empty() {
+    @heard.map(fired => fired.milestone) + @whole.tally().pending() == @opening
+  }
 
 // How often these changes took the total below zero. A negative start counts as once.
 spec fn dips(start: Int, changes: [Change]) -> Int {
@@ -122,23 +125,23 @@ pub fn any_run(
   // Each one that stands has been heard of or is pending, and no other number is either.
   claim if succeeds {
     is_permutation(result.opening, milestones)
-      and result.heard.size == result.whole.fired()
-      and (every i, fired in result.heard { fired.milestone == result.whole.milestones()[i] })
+      and result.heard == result.whole.tally().fired()
       and every number: Int {
-        result.whole.milestones().has(number) == stands(number, result.opening, result.revisions)
+        (result.whole.tally().has_fired(number) or result.whole.tally().is_pending(number))
+          == stands(number, result.opening, result.revisions)
       }
   }
 
   // Until there's a revision, those that were heard of are the lowest few, in order.
   claim if succeeds and result.revisions.is_empty() {
-    result.whole.milestones() == result.opening
+    result.heard.map(fired => fired.milestone) + result.whole.tally().pending() == result.opening
       and every i in 1..result.opening.size { result.opening[i - 1] < result.opening[i] }
   }
 
   // Even if every allowance were spent, the total wouldn't reach one that's pending.
   claim if succeeds {
-    every i in result.heard.size..result.whole.milestones().size {
-      result.whole.total() <= result.whole.coordinator.high() < result.whole.milestones()[i]
+    every milestone in result.whole.tally().pending() {
+      result.whole.total() <= result.whole.coordinator.high() < milestone
     }
   }
 
@@ -152,7 +155,7 @@ pub fn any_run(
   }
 
   tally = Tally.new(milestones, start)
-  var run = Run { opening: tally.milestones, whole: Whole.open(tally, max_spread, threads), start }
+  var run = Run { opening: tally.pending(), whole: Whole.open(tally, max_spread, threads), start }
   run.take_steps(steps)
   proof bounds_hold(run.whole, 0)
   prove every lane in 0..run.whole.stripes.size {

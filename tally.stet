@@ -4,6 +4,7 @@ must only panic explicitly
 
 import ./history { Fired, History }
 import ./ordered
+import ./queue { Queue }
 import ./revision { BadRevision, Revision }
 
 // What an addition that reached at least one milestone is told.
@@ -36,26 +37,13 @@ Overflow is Shown {
   fn text(self) -> Text { "the total would no longer fit in an Int" }
 }
 
-// The milestones before `fired` have fired, in that order. The rest are pending, lowest first.
-pub type Tally {
-  pub readonly total: Int,
-  pub readonly milestones: List<Int>,
-  pub readonly fired: Size,
-  pub readonly history: History = History.new(),
-} where fired <= milestones.size
-  claim every i in 0..@milestones.size {
-    every j in 0..i { @milestones[j] != @milestones[i] }
+// A milestone is in the queue until it fires, and from then on in the history.
+pub type Tally { pub readonly total: Int, queue: Queue, history: History = History.new() }
+  // No milestone is reached without firing, and none fires twice.
+  claim every milestone in @pending() { @total < milestone and not @has_fired(milestone) }
+  claim every i, entry in @fired() {
+    every j in 0..i { @fired()[j].milestone != entry.milestone }
   }
-
-  claim every i in @fired..@milestones.size {
-    every j in @fired..i { @milestones[j] < @milestones[i] }
-  }
-
-  claim @history.entries.size == @fired
-  claim every i in 0..@fired { @history.entries[i].milestone == @milestones[i] }
-
-  // No milestone is reached without firing.
-  claim every i in @fired..@milestones.size { @total < @milestones[i] }
 
 // Refuses a milestone that no addition could be the first to reach, since it would never fire.
 pub fn Tally.new(milestones: [Int], start: Int) -> Tally fails BadMilestone {
@@ -66,7 +54,9 @@ pub fn Tally.new(milestones: [Int], start: Int) -> Tally fails BadMilestone {
   }
 
   claim if succeeds {
-    result.total == start and result.fired == 0 and is_permutation(result.milestones, milestones)
+    result.total == start
+      and result.fired().is_empty()
+      and is_permutation(result.pending(), milestones)
   }
 
   sorted = milestones.sorted()
@@ -75,19 +65,23 @@ pub fn Tally.new(milestones: [Int], start: Int) -> Tally fails BadMilestone {
     if sorted[i - 1] == sorted[i] { fail :repeated(sorted[i]) }
   }
 
-  Tally { total: start, milestones: sorted, fired: 0 }
+  Tally { total: start, queue: Queue.new(sorted) }
 }
 
-pub fn Tally.next_milestone(self) -> Int? { copy @milestones.get(@fired) }
+// Lowest first.
+pub fn Tally.pending(self) -> [Int] { @queue.milestones() }
 
-pub fn Tally.pending(self) -> [Int] { @milestones[@fired..] }
+// In the order that they fired.
+pub fn Tally.fired(self) -> [Fired] { @history.entries }
 
-pub fn Tally.listing(self) -> Listing { Listing { pending: @pending(), fired: @history.entries } }
+pub fn Tally.next_milestone(self) -> Int? { copy @pending().first() }
+
+pub fn Tally.listing(self) -> Listing { Listing { pending: @pending(), fired: @fired() } }
 
 // Returns the highest total that reaches no pending milestone.
 pub fn Tally.ceiling(self) -> Int {
   claim @total <= result
-  claim every i in @fired..@milestones.size { result < @milestones[i] }
+  claim every milestone in @pending() { result < milestone }
 
   if @next_milestone() is some(next) { next - 1 } else { Int.max_value() }
 }
@@ -102,51 +96,53 @@ pub fn Tally.move_to(edit self, total: Int) {
 pub fn Tally.change(edit self, amount: Int) -> Crossing? fails Overflow {
   claim fails == not (Int.min_value() <= old @total + amount <= Int.max_value())
   claim if fails { identical(self, old self) } else { @total == old @total + amount }
-  claim @milestones == old @milestones and @fired >= old @fired
-
-  // The caller hears of just the milestones that fire, and its own amount carried the total there.
   claim if succeeds {
     match result {
-      none => @fired == old @fired
-      some(crossing) => {
-        @fired > old @fired
-          and crossing.milestones == @milestones[old @fired..@fired]
-          and crossing.total == @total
-      }
+      none => @keeps_milestones(old self)
+      some(crossing) => @has_crossed(old self, old @total, amount, crossing)
     }
   }
 
-  claim every i in old @fired..@fired { old @total < @milestones[i] <= @total }
-  claim @has_recorded(old self, amount, @total)
-
   total = @total.checked_add(amount) else fail Overflow {}
-  first = @fired
-  var end = first
-  while end < @milestones.size and @milestones[end] <= total {
-    @history.record(Fired { milestone: @milestones[end], amount, total })
-    end += 1
+  pending = @queue.milestones()
+  var count = 0
+  while count < pending.size and pending[count] <= total {
+    @history.record(Fired { milestone: pending[count], amount, total })
+    count += 1
   }
 
   @total = total
-  @fired = end
-  if end == first { none } else { Crossing { milestones: copy @milestones[first..end], total } }
+  if count == 0 { return none }
+  crossing = Crossing { milestones: copy pending[..count], total }
+  @queue.remove_lowest(count)
+  crossing
 }
 
-// Whether the history has only grown, and each new entry is for this addition.
-pub spec fn Tally.has_recorded(self, before: Tally, amount: Int, total: Int) -> Bool {
-  before.fired <= @fired
-    and @history.entries[..before.fired] == before.history.entries
-    and every i in before.fired..@fired {
-      @history.entries[i].amount == amount and @history.entries[i].total == total
-    }
+pub spec fn Tally.keeps_milestones(self, before: Tally) -> Bool {
+  @pending() == before.pending() and @fired() == before.fired()
 }
 
-pub spec fn Tally.is_pending(self, number: Int) -> Bool {
-  any i in @fired..@milestones.size { @milestones[i] == number }
+// Whether just this crossing's milestones have fired. They were the lowest that were pending, this
+// very amount carried the total to them from `start`, and the history says so.
+pub spec fn Tally.has_crossed(
+  self,
+  before: Tally,
+  start: Int,
+  amount: Int,
+  crossing: Crossing,
+) -> Bool {
+  Crossing { milestones, total } = crossing
+  total == start + amount
+    and not milestones.is_empty()
+    and (every milestone in milestones { start < milestone <= total })
+    and before.pending() == milestones + @pending()
+    and @fired() == before.fired() + milestones.map(milestone => Fired { milestone, amount, total })
 }
+
+pub spec fn Tally.is_pending(self, number: Int) -> Bool { @pending().has(number) }
 
 pub spec fn Tally.has_fired(self, number: Int) -> Bool {
-  any i in 0..@fired { @milestones[i] == number }
+  any entry in @fired() { entry.milestone == number }
 }
 
 // Whether none of the five reasons fits a number that's listed.
@@ -193,15 +189,14 @@ pub spec fn Tally.has_revised(self, before: Tally, revision: Revision, total: In
 
 // Makes all of a revision, or none of it.
 pub fn Tally.revise(edit self, revision: Revision) fails BadRevision {
-  claim @total == old @total and @fired == old @fired and @history.entries == old @history.entries
+  claim @total == old @total and @fired() == (old self).fired()
   claim if succeeds { @has_revised(old self, revision, @total) }
   claim if fails BadRevision(refusal) {
     identical(self, old self) and @refuses(revision, @total, refusal)
   }
 
   @check(revision)
-  ordered.toggle(edit @milestones, @fired, revision.listed)
-  prove every i in @fired..@milestones.size { @milestones[@fired..].has(@milestones[i]) }
+  @queue.toggle(revision.listed)
 }
 
 fn Tally.check(self, revision: Revision) fails BadRevision {

@@ -27,7 +27,7 @@ test "a milestone that could never fire is refused" {
 test "a change that would overflow is refused, and changes nothing" {
   var high = Tally.new([Int.max_value()], 1)
   expect high.change(Int.max_value()) fails Overflow {}
-  expect high.total == 1 and high.fired == 0
+  expect high.total == 1 and high.fired().is_empty()
 
   var low = Tally.new([], Int.min_value())
   expect low.change(-1) fails Overflow {}
