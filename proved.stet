@@ -267,6 +267,7 @@ fn outcome(change: Change, take answer: ChangeAnswer) -> Outcome {
 }
 
 // The total is below every pending milestone, and would be even if every stripe spent all it could.
+// That holds for any Whole, and so after any run.
 pub proof fn no_milestone_is_missed(whole: Whole) {
   spec most = whole.coordinator.bounds().high
 
@@ -291,7 +292,7 @@ pub spec fn Whole.gives(self, lane: Int, bounds: Bounds) -> Bool {
 }
 
 // Until the fence is abandoned, a reader's bounds are below zero only while the total is.
-pub proof fn bounds_stop_at_zero(whole: Whole, lane: Size, bounds: Bounds) {
+pub proof fn bounds_stop_at_zero_until_abandoned(whole: Whole, lane: Size, bounds: Bounds) {
   require lane < whole.stripes.size and whole.gives(lane, bounds)
   claim whole.fits(bounds)
   claim bounds.low >= 0 or whole.total() < 0 or whole.coordinator.fence.state() is :abandoned

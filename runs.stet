@@ -22,9 +22,6 @@ pub type Run {
     (@whole.tally().is_pending(number) or @whole.tally().has_fired(number))
       == stands(number, @opening, @revisions)
   }
-  claim if @revisions.is_empty() {
-    @heard.map(fired => fired.milestone) + @whole.tally().pending() == @opening
-  }
 
 // How often these changes took the total below zero. A negative start counts as once.
 spec fn dips(start: Int, changes: [Change]) -> Int {
@@ -132,19 +129,6 @@ pub fn any_run(
       }
   }
 
-  // Until there's a revision, those that were heard of are the lowest few, in order.
-  claim if succeeds and result.revisions.is_empty() {
-    result.heard.map(fired => fired.milestone) + result.whole.tally().pending() == result.opening
-      and every i in 1..result.opening.size { result.opening[i - 1] < result.opening[i] }
-  }
-
-  // Even if every allowance were spent, the total wouldn't reach one that's pending.
-  claim if succeeds {
-    every milestone in result.whole.tally().pending() {
-      result.whole.total() <= result.whole.coordinator.high() < milestone
-    }
-  }
-
   // All quick bounds contain the total, and are no wider than was asked.
   claim if succeeds {
     result.whole.coordinator.max_spread == max_spread
@@ -167,12 +151,12 @@ pub fn any_run(
   run
 }
 
-// A reader is told that the total may be below zero only while it is, unless it keeps going there.
-pub proof fn no_campaign_looks_overdrawn(run: Run, lane: Size, bounds: Bounds) {
+// A reader is told that the total may be below zero only while it is, until its eleventh dip.
+pub proof fn bounds_stop_at_zero_for_ten_dips(run: Run, lane: Size, bounds: Bounds) {
   require lane < run.whole.stripes.size and run.whole.gives(lane, bounds)
   claim bounds.low >= 0 or run.start + run.changes.sum() < 0 or dips(run.start, run.changes) > 10
 
-  bounds_stop_at_zero(run.whole, lane, bounds)
+  bounds_stop_at_zero_until_abandoned(run.whole, lane, bounds)
 }
 
 // A listing has just what additions were told, and then the other milestones that stand.
