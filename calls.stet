@@ -178,7 +178,7 @@ pub fn last_try_is_last(
   take pauses: List<List<Step>>,
 ) -> (Outcome, Call) {
   claim result.0 is :changed(_, _, none)
-    or (result.0 is :unchanged and result.1.coordinator().overflows(request.change()))
+    or (result.0 is :unchanged and result.1.coordinator().overflows(request.change))
 
   var call = Call.begin(run, pauses)
   call.hold_and_gather()

@@ -137,9 +137,9 @@ pub fn Coordinator.would_give_window(self, lane: u8, reads: u8) -> Bool {
 pub inline fn Coordinator.submit(edit self, request: Request, has_handed_in: Bool) -> ChangeAnswer
     fails Overflow {
   claim if fails {
-    @keeps_books(old self) and (old self).overflows(request.change())
+    @keeps_books(old self) and (old self).overflows(request.change)
   } else {
-    @has_answered(old self, request.change(), result)
+    @has_answered(old self, request.change, result)
   }
 
   claim @keeps_gather(old self) and @holds == old @holds and if succeeds { @holds_back(result) }
@@ -149,11 +149,11 @@ pub inline fn Coordinator.submit(edit self, request: Request, has_handed_in: Boo
     @fence.dips_at(total) <= (old @fence).dips_at(total)
   }
 
-  claim if has_handed_in and request.change() != 0 and (old self).is_sharing_distance() {
+  claim if has_handed_in and request.change != 0 and (old self).is_sharing_distance() {
     succeeds and @has_recalled_all(result)
   }
 
-  (lane, change) = (request.receipt.lane, request.change())
+  (lane, change) = (request.receipt.lane, request.change)
   @busy.visits += 1
   @fence.note_range(@bounds(), @max_spread)
   @fence.note_change(@bounds(), change, @budget())
@@ -174,7 +174,7 @@ pub inline fn Coordinator.submit(edit self, request: Request, has_handed_in: Boo
 fn Coordinator.visit_for(self, request: Request, has_handed_in: Bool) -> Visit {
   match request.errand {
     // A change of nothing fits any allowance, so it comes only because its stripe was sealed.
-    :change(change) => if has_handed_in and change != 0 { :run_out } else { :change }
+    :change => if has_handed_in and request.change != 0 { :run_out } else { :change }
     :read => if has_handed_in and @may_deal() { :trade } else { :read }
   }
 }
@@ -191,12 +191,13 @@ inline fn Coordinator.can_top_up(self, lane: u8, change: Change) -> Bool {
 // Gathers every stripe if an allowance has run out near a milestone with nothing in reserve, or the
 // change may reach one or cross zero. Otherwise it recalls just those whose windows the change
 // would leave. If there are any, or this thread is short, it recalls the idle ones too.
-fn Coordinator.consider(edit self, request: Request, visit: Visit) -> ChangeAnswer fails Overflow {
+inline fn Coordinator.consider(edit self, request: Request, visit: Visit) -> ChangeAnswer
+    fails Overflow {
   proved require @has_fresh_ticket()
   claim if fails {
-    @keeps_books(old self) and (old self).overflows(request.change())
+    @keeps_books(old self) and (old self).overflows(request.change)
   } else {
-    @has_answered(old self, request.change(), result)
+    @has_answered(old self, request.change, result)
   }
 
   claim @keeps_gather(old self) and @holds == old @holds and if succeeds { @holds_back(result) }
@@ -206,7 +207,7 @@ fn Coordinator.consider(edit self, request: Request, visit: Visit) -> ChangeAnsw
     succeeds and @has_recalled_all(result)
   }
 
-  change = request.change()
+  change = request.change
   @busy.traffic.note_size(change)
   if @is_exact() {
     if @patience == 0 { @end_gather() }
@@ -241,9 +242,9 @@ fn Coordinator.wants_sweep(self, lane: u8) -> Bool {
 // Brings a change again, once the receipts that were asked for have been settled.
 pub fn Coordinator.resubmit(edit self, request: Request) -> ChangeAnswer fails Overflow {
   claim if fails {
-    @keeps_books(old self) and (old self).overflows(request.change())
+    @keeps_books(old self) and (old self).overflows(request.change)
   } else {
-    @has_answered(old self, request.change(), result)
+    @has_answered(old self, request.change, result)
   }
 
   claim @keeps_gather(old self) and @holds == old @holds and if succeeds { @holds_back(result) }
@@ -252,7 +253,7 @@ pub fn Coordinator.resubmit(edit self, request: Request) -> ChangeAnswer fails O
   @busy.visits += 1
   if @is_exact() {
     @end_gather()
-  } else if not @slack().covers(request.change()) {
+  } else if not @slack().covers(request.change) {
     return :recall(@start_gather())
   }
 
@@ -363,12 +364,12 @@ fn Coordinator.offers(self, is_wanted: fn(Seat) -> Bool) -> List<Offer> {
 
 // Makes a change that no allowance or window stands in the way of.
 fn Coordinator.make(edit self, request: Request, visit: Visit) -> ChangeAnswer fails Overflow {
-  proved require @is_exact() or @slack().covers(request.change())
+  proved require @is_exact() or @slack().covers(request.change)
   proved require @has_fresh_ticket()
   claim if fails {
-    @keeps_books(old self) and (old self).overflows(request.change())
+    @keeps_books(old self) and (old self).overflows(request.change)
   } else {
-    @has_answered(old self, request.change(), result)
+    @has_answered(old self, request.change, result)
   }
 
   claim @gathered_total == old @gathered_total and @holds == old @holds
@@ -380,19 +381,20 @@ fn Coordinator.make(edit self, request: Request, visit: Visit) -> ChangeAnswer f
       and if old @patience is some(left) { @patience == max(left - 1, 0) }
   }
 
+  change = request.change
   var crossing: Crossing? = none
-  if @busy.ledger.room(@ceiling).covers(request.change()) {
-    @busy.ledger.shift(request.change())
+  if @busy.ledger.room(@ceiling).covers(change) {
+    @busy.ledger.shift(change)
   } else {
     @tally.move_to(@busy.ledger.low)
-    crossing = @tally.change(request.change())
+    crossing = @tally.change(change)
     @busy.ledger = Ledger.exactly(@tally.total)
     @ceiling = @tally.ceiling()
     @reserve.note_milestone()
   }
 
   if @patience is some(left) { @patience = left.saturating_sub(1) }
-  prove @has_offered(old self, request.change(), none)
+  prove @has_offered(old self, change, none)
   stays_exact = visit is :read and @is_exact()
   if stays_exact or not @outlook().is_worth_dealing() { return :made(Changed { crossing }) }
   :made(Changed { crossing, offer: @plan_and_deal(request) })
@@ -402,11 +404,11 @@ fn Coordinator.plan_and_deal(edit self, request: Request) -> Offer? {
   proved require @has_fresh_ticket()
   claim @has_dealt(old self, result) and if not @may_deal() { result is none }
 
-  lane = request.receipt.lane
+  (lane, change) = (request.receipt.lane, request.change)
   if lane >= @threads { panic("a counter has a seat for each lane") }
 
   if @seats.is_empty() {
-    activity = @busy.traffic.newcomer(request.change(), @busy.ledger.low, @threads)
+    activity = @busy.traffic.newcomer(change, @busy.ledger.low, @threads)
     @seats = List.filled(@threads, Seat { activity })
   }
 
@@ -414,13 +416,13 @@ fn Coordinator.plan_and_deal(edit self, request: Request) -> Offer? {
   is_refused = @seats[lane].is_holding() or not @may_deal()
   outlook = @outlook()
   edit seat = @seats[lane]
-  @busy.traffic.record(edit seat.activity, request.change(), outlook.budget)
+  @busy.traffic.record(edit seat.activity, change, outlook.budget)
   proposal =
     outlook.propose(@busy.traffic, edit seat.activity, seat.plan, request.reads, is_refused)
   seat.plan = proposal.plan
   seat.top_ups_left = proposal.top_ups
   seat.was_short = proposal.is_short
-  if is_refused { none } else { @deal(lane, request.change()) }
+  if is_refused { none } else { @deal(lane, change) }
 }
 
 // Deals as much of its plan as is free, to a thread that has just made this change.
@@ -428,15 +430,17 @@ inline fn Coordinator.deal(edit self, lane: u8, change: Change) -> Offer? {
   proved require lane < @seats.size and not @seats[lane].is_holding() and @has_fresh_ticket()
   claim @has_dealt(old self, result)
 
-  outlook = @outlook()
+  (budget, free) = (@budget(), @free())
   var slack = @slack()
-  if outlook.is_close_to_zero() {
-    slack = slack.at_most(outlook.share_to_zero(@seats[lane].plan, change, @room_to_zero()))
+  if @busy.ledger.low < budget {
+    is_below = @busy.ledger.low < 0
+    part = policy.share_to_zero(@seats[lane].plan, @room_to_zero(), change, is_below, @threads)
+    slack = slack.at_most(part)
   }
 
   edit seat = @seats[lane]
   edit ledger = @busy.ledger
-  allowance = seat.plan.allowance(outlook.budget).at_most(slack).cut_to(outlook.free)
+  allowance = seat.plan.allowance(budget).at_most(slack).cut_to(free)
   if allowance == Allowance {} { return none }
 
   seat.ticket = @busy.visits
@@ -445,7 +449,7 @@ inline fn Coordinator.deal(edit self, lane: u8, change: Change) -> Offer? {
   var offer = Offer { lane, ticket: seat.ticket, allowance }
   if seat.plan.has_window() {
     spare = min(@max_spread - ledger.width(), ledger.room(@ceiling).down)
-    wanted = outlook.margin(seat.plan, spare)
+    wanted = policy.margin(seat.plan, free, spare)
     margin = @fence.fit_margin(wanted, ledger.range(), @max_spread) else return offer
     window = ledger.hold_window(margin)
     seat.window = window
@@ -461,7 +465,7 @@ inline fn Coordinator.outlook(self) -> Outlook {
     threads: @threads,
     low: @busy.ledger.low,
     budget: @budget(),
-    free: max(@budget() - @busy.ledger.width(), 0),
+    free: @free(),
     is_near: @is_near(),
     has_windows: @busy.ledger.has_windows(),
     reserve: @reserve,
@@ -490,6 +494,8 @@ fn Coordinator.distance(self) -> Amount { @ceiling.saturating_sub(@busy.ledger.l
 // Allowances to withdraw come out of the same budget as those to add, so that quick bounds close in
 // from both sides as a milestone nears.
 fn Coordinator.budget(self) -> Amount { min(@distance(), @max_spread) }
+
+fn Coordinator.free(self) -> Amount { max(@budget() - @busy.ledger.width(), 0) }
 
 // Whether it's the distance to a milestone that limits the allowances, and not `max_spread`.
 fn Coordinator.is_near(self) -> Bool { @distance() <= @max_spread }

@@ -46,12 +46,12 @@ fn lanes_in(answer: ChangeAnswer) -> List<u8> {
 fn Coordinator.ask(edit self, lane: u8, change: Change, own: Receipt? = none) -> ChangeAnswer {
   receipt = own else Receipt { lane }
   has_handed_in = @settle(receipt)
-  @submit(Request { receipt, errand: :change(change) }, has_handed_in)
+  @submit(Request { receipt, change }, has_handed_in)
 }
 
 fn Coordinator.ask_again(edit self, lane: u8, change: Change, receipts: [Receipt]) -> ChangeAnswer {
   for receipt in receipts { _ = @settle(receipt) }
-  @resubmit(Request { receipt: Receipt { lane }, errand: :change(change) })
+  @resubmit(Request { receipt: Receipt { lane }, change })
 }
 
 fn Coordinator.hand_in(edit self, receipts: [Receipt]) -> Int {
@@ -265,7 +265,7 @@ test "a counter stays exact until every hold has been released" {
 fn start_with_windows(max_spread: Amount) -> (Coordinator, List<Offer>) {
   var coordinator = Coordinator.new(Tally.new([], 1_000_000), max_spread, 2), offers = List<Offer>()
   for lane in [u8(0), 1] {
-    request = Request { receipt: Receipt { lane }, errand: :change(0), reads: 4 }
+    request = Request { receipt: Receipt { lane }, change: 0, reads: 4 }
     offers.push(offer_in(coordinator.submit(request, false)))
   }
 

@@ -32,8 +32,10 @@ pub type State =
 // This is enough for a brief stay at zero, and few enough that 19 changes in 20 are still local.
 pub fn Fence.new(threads: Threads) -> Fence { Fence { most_delays: u16(80 + threads) } }
 
+fn Fence.is_standing(self) -> Bool { @delays < @most_delays }
+
 pub fn Fence.state(self) -> State {
-  if @delays < @most_delays {
+  if @is_standing() {
     if @dips <= most_dips { :up } else { :failing }
   } else {
     if @dips <= most_dips { :down } else { :abandoned }
@@ -72,10 +74,9 @@ pub fn Fence.note_change(edit self, range: Bounds, change: Change, budget: Amoun
 
 // Returns how far the range can move or grow each way before it meets the fence.
 pub fn Fence.room(self, range: Bounds) -> Allowance {
-  is_standing = @state() is :up | :failing
   Allowance {
-    up: if is_standing and range.high < 0 { -1 - range.high } else { Int.max_value() },
-    down: if is_standing and range.low >= 0 { range.low } else { Int.max_value() },
+    up: if @is_standing() and range.high < 0 { -1 - range.high } else { Int.max_value() },
+    down: if @is_standing() and range.low >= 0 { range.low } else { Int.max_value() },
   }
 }
 

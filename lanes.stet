@@ -80,20 +80,17 @@ pub Lane is Counters {
       match result {
         none => Stripe.spend returned true
         some(request) => Stripe.spend never returned true
-          and request.errand == :change(change)
+          and request.errand is :change
+          and request.change == change
           and request.receipt.lane == lane
       }
     }
 
     if origin != @origin { fail Foreign {} }
     edit stripe = @stripes.get(key)
-      else return Request { receipt: Receipt { lane: thread_lane(lane) }, errand: :change(change) }
+      else return Request { receipt: Receipt { lane: thread_lane(lane) }, change }
     if stripe.spend(change) { return none }
-    Request {
-      receipt: stripe.receipt(thread_lane(lane)),
-      errand: :change(change),
-      reads: stripe.reads,
-    }
+    Request { receipt: stripe.receipt(thread_lane(lane)), change, reads: stripe.reads }
   }
 
   fn stripe_bounds(edit self, _lane: Int, key: Key, origin: Origin) -> (Bounds?, u8)

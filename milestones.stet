@@ -155,7 +155,7 @@ pub fn Counter.bounds(self, thread: Thread) -> Bounds fails Closed uses Counters
 // exact total at that moment. If any number is at fault, none of the revision is made.
 //
 // Like `total`, this takes a gather unless the counter is exact already.
-pub fn Counter.revise(self, announce: [Int] = [], drop: [Int] = []) -> Int
+pub inline fn Counter.revise(self, announce: [Int] = [], drop: [Int] = []) -> Int
     fails Closed | BadRevision uses Counters {
   // The caller's revision is made once if this succeeds, and otherwise not at all.
   claim before Counters.revise(revision: brought) {

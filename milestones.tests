@@ -203,7 +203,7 @@ test "a place is used again and again, even if a thread skips some of its counte
 test "an offer that arrives after its counter has closed does nothing"
     with Counters = for_threads(1, id: tasks.Notify.new()) {
   ended = open([], 1000)
-  request = Request { receipt: Receipt { lane: 0 }, errand: :change(5) }
+  request = Request { receipt: Receipt { lane: 0 }, change: 5 }
   :made(changed) = Counters.submit(ended.home(), ended.key, request) else panic("it was recalled")
   late = changed.offer else panic("there's no offer")
   expect ended.close() == 5
@@ -419,7 +419,7 @@ data Outcome { added: Int = 0, fired: List<Int> = [], final_total: Int? = none }
 // Makes a large addition as if it were on its last try.
 fn add_somehow(counter: Counter, thread: u8, amount: Amount) -> Crossing? {
   if amount < 100 { return counter.add(thread, amount) }
-  request = Request { receipt: Receipt { lane: thread }, errand: :change(amount) }
+  request = Request { receipt: Receipt { lane: thread }, change: amount }
   counter.last_try(
     receipts => Counters.resubmit(counter.home(), counter.key, request, receipts)
   ).crossing

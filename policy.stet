@@ -94,16 +94,19 @@ fn Outlook.share(self, earned: F32, has_window: Bool) -> F32 {
   if has_window or @has_windows { earned / 2.0 } else { earned }
 }
 
-// Whether an allowance could take the total to zero, or it's below that already.
-pub fn Outlook.is_close_to_zero(self) -> Bool { @low < @budget }
-
 // Returns a thread's part of the room to zero. If it took all, the next would have to gather.
 //
 // That room can be so much less than a budget that the plans never learn who uses it. So a thread
 // that's heading there gets two even shares. Much more would be stranded when a burst ends.
-pub fn Outlook.share_to_zero(self, plan: Plan, change: Change, room: Allowance) -> Allowance {
-  is_heading_there = if @low < 0 { change > 0 } else { change < 0 }
-  part: F32 = if is_heading_there { min(2.0 / F32(@threads), 0.5) } else { 0.0 }
+pub fn share_to_zero(
+  plan: Plan,
+  room: Allowance,
+  change: Change,
+  is_below: Bool,
+  threads: Threads,
+) -> Allowance {
+  is_heading_there = if is_below { change > 0 } else { change < 0 }
+  part: F32 = if is_heading_there { min(2.0 / F32(threads), 0.5) } else { 0.0 }
   plan.share_of(room, at_least: part)
 }
 
@@ -111,10 +114,10 @@ pub fn Outlook.share_to_zero(self, plan: Plan, change: Change, room: Allowance) 
 //
 // Near a milestone, each allowance to withdraw adds to the next thread's budget. So the later ones
 // can need up to twice what's free, and one that's cut to nothing soon starts a gather.
-pub fn Outlook.margin(self, plan: Plan, spare: Amount) -> Amount {
+pub fn margin(plan: Plan, free: Amount, spare: Amount) -> Amount {
   claim result <= spare
 
-  plan.margin_of(min(@free.saturating_add(@free), spare))
+  plan.margin_of(min(free.saturating_add(free), spare))
 }
 
 // Whether to look for idle threads on behalf of one that was short. That reads every seat.

@@ -132,7 +132,7 @@ pub fn Whole.take_step(edit self, step: Step) -> Outcome {
   // An exact counter takes any change whose result fits in an Int.
   claim if step is :submit(request, _) | :resubmit(request) and (old @coordinator).is_exact() {
     (result is :changed(_, _, _))
-      == (Int.min_value() <= (old self).total() + request.change() <= Int.max_value())
+      == (Int.min_value() <= (old self).total() + request.change <= Int.max_value())
   }
 
   // It stays exact until it's brought a change, however late a reader's visit comes.
@@ -237,11 +237,11 @@ fn Whole.apply(edit self, step: Step) -> Outcome {
     :settle(receipt) => _ = @coordinator.settle(receipt)
     :submit(request, has_handed_in) => {
       answer = @coordinator.submit(request, has_handed_in) catch _ { return :unchanged }
-      return outcome(request.change(), answer)
+      return outcome(request.change, answer)
     }
     :resubmit(request) => {
       answer = @coordinator.resubmit(request) catch _ { return :unchanged }
-      return outcome(request.change(), answer)
+      return outcome(request.change, answer)
     }
     :revise(revision) => {
       answer = @coordinator.revise(revision) catch refusal { return :refused(refusal) }

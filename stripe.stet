@@ -119,19 +119,13 @@ pub fn Stripe.receipt(self, lane: u8) -> Receipt {
 }
 
 // A reader comes to trade its allowance for one with a window, and to keep the fence up.
-pub type Errand = change(Change) | read
+pub type Errand = change | read
 
-// What a thread brings to the coordinator when its stripe can't help.
+// What a thread brings to the coordinator when its stripe can't help. The change is kept beside the
+// errand and not inside it, so that a visit needn't keep unpacking it.
 pub data Request {
   receipt: Receipt,
-  errand: Errand,
+  errand: Errand = :change,
+  change: Change = 0,
   reads: u8 = 0,  // How much its stripe's bounds have been read lately, whatever its errand is.
-}
-
-// Returns how far it would move the total.
-pub fn Request.change(self) -> Change {
-  match @errand {
-    :change(change) => change
-    :read => 0
-  }
-}
+} where errand is :change or change == 0

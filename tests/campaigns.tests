@@ -42,5 +42,5 @@ pub fn Campaign.cost(self) -> Int {
 
 // Returns how many changes have visited a coordinator. A report also counts readers and retries.
 pub fn changes_that_visited() -> Int {
-  Counters.submit.calls.count(call => call.args.request.errand is :change(_))
+  Counters.submit.calls.count(call => call.args.request.errand is :change)
 }

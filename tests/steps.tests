@@ -27,7 +27,7 @@ fn World.step(edit self, revises: Bool, edit rng: random.Rng) {
   lane = u8(rng.below(@stripes.size))
   change = if rng.below(30) == 0 { rng.between(-300, 300) } else { rng.between(-8, 20) }
   receipt = pick(@receipts, edit rng) else Receipt { lane }
-  request = Request { receipt, errand: :change(change), reads: u8(100 * rng.below(3)) }
+  request = Request { receipt, change, reads: u8(100 * rng.below(3)) }
   match rng.below(if revises { 42 } else { 40 }) {
     0 => _ = @coordinator.start_gather()
     1 => {
