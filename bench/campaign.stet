@@ -3,11 +3,11 @@
 // With no arguments it runs every case. `campaign THREADS DOLLARS` runs one, with that max_spread.
 // A last argument of `all-goals` has the quiet counters pass their milestones too.
 
-import cores
 import milestones { Amount, Counter, Counters, Threads }
 import random
 import tasks
 import unicode
+import ../test/helpers { on_threads }
 
 const counter_count = 1000
 const goal_count = 40
@@ -45,10 +45,7 @@ fn run(threads: Threads, max_spread: Amount, gap: Int) -> Text {
       milestones.open(goals, max_spread)
     })
 
-    records = with Records = Filed {} {
-      cores.each(threads, thread => Records.file(work(counters, thread, change_count / threads)))
-      Records.all()
-    }
+    records = on_threads(threads, thread => work(counters, thread, change_count / threads))
 
     if counters[0].report().next_milestone is not none { panic("a milestone didn't fire") }
     if records.sum(record => record.fired) < goal_count { panic("a milestone wasn't announced") }
@@ -60,14 +57,6 @@ fn run(threads: Threads, max_spread: Amount, gap: Int) -> Text {
 
   "{(Clock.monotonic() - start).float_seconds().to_fixed(2)} s"
 }
-
-locked port Records = Filed { file, all }
-
-type Filed { records: List<Record> = [] }
-
-fn Filed.file(edit self, record: Record) { @records.push(record) }
-
-fn Filed.all(self) -> List<Record> { @records }
 
 fn work(counters: [Counter], thread: Size, changes: Size) -> Record {
   var rng = random.new(thread), record = Record {}

@@ -7,6 +7,7 @@ import cores
 import milestones { Amount, Bounds, Counter, Counters, Threads }
 import random
 import tasks
+import ./helpers { insist }
 
 const rounds = 20
 
@@ -99,8 +100,4 @@ fn checked_bounds(counter: Counter, thread: Size) -> Bounds {
   possible = possible_since(before)
   insist(bounds.low <= possible.high and possible.low <= bounds.high, "bounds contain the total")
   bounds
-}
-
-fn insist(holds: Bool, rule: Str) {
-  if not holds { panic("broken: {rule}") }
 }

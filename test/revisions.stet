@@ -4,6 +4,7 @@ import cores
 import milestones { Amount, BadRevision, Counter, Counters, Fired, Threads }
 import random
 import tasks
+import ./helpers { insist, on_threads }
 
 // What one thread did and was told.
 data Record {
@@ -82,10 +83,7 @@ fn pile_up(step: Int) {
 fn race(threads: Threads, changes: Size, max_spread: Amount) {
   with Counters = milestones.for_threads(threads, id: tasks.Notify.new()) {
     counter = milestones.open([], max_spread)
-    records = with Records = Filed {} {
-      cores.each(threads, thread => Records.file(work(counter, thread, changes)))
-      Records.all()
-    }
+    records = on_threads(threads, thread => work(counter, thread, changes))
 
     listing = counter.listing()
     total = counter.close()
@@ -105,14 +103,6 @@ fn race(threads: Threads, changes: Size, max_spread: Amount) {
     Console.print("{threads} threads announced {ends.size} milestones, and fired {fired.size}")
   }
 }
-
-locked port Records = Filed { file, all }
-
-type Filed { records: List<Record> = [] }
-
-fn Filed.file(edit self, take record: Record) { @records.push(record) }
-
-fn Filed.all(self) -> List<Record> { @records }
 
 fn work(counter: Counter, thread: Size, changes: Size) -> Record {
   var rng = random.new(thread), record = Record {}
@@ -139,8 +129,4 @@ fn work(counter: Counter, thread: Size, changes: Size) -> Record {
 
 fn fired_in(records: [Record]) -> List<Fired> {
   records.flat_map(record => record.fired).sorted_by(fired => fired.milestone)
-}
-
-fn insist(holds: Bool, rule: Str) {
-  if not holds { panic("broken: {rule}") }
 }

@@ -1,9 +1,9 @@
 // Races real threads through one counter, which the simulated tests can't do.
 
-import cores
 import milestones { Amount, Counter, Counters, Threads }
 import random
 import tasks
+import ./helpers { insist, on_threads }
 
 const goal_gap = 5003
 
@@ -17,21 +17,12 @@ fn main() {
   race(threads: 256, lanes: 256, changes: 2000, max_spread: 1_000_000)
 }
 
-locked port Records = Filed { file, all }
-
-type Filed { records: List<Record> = [] }
-
-fn Filed.file(edit self, take record: Record) { @records.push(record) }
-
-fn Filed.all(self) -> List<Record> { @records }
-
 fn race(threads: Threads, lanes: Threads, changes: Size, max_spread: Amount) {
   goals = List.filled_by(1000, i => (i + 1) * goal_gap * (i / 100 + 1))
-  with Counters = milestones.for_threads(lanes, id: tasks.Notify.new()), Records = Filed {} {
+  with Counters = milestones.for_threads(lanes, id: tasks.Notify.new()) {
     counter = milestones.open(goals, max_spread)
-    cores.each(threads, thread => Records.file(work(counter, thread, changes, max_spread)))
+    records = on_threads(threads, thread => work(counter, thread, changes, max_spread))
 
-    records = Records.all()
     total = counter.total()
     fired = records.flat_map(record => record.fired).sorted()
     insist(total == records.sum(record => record.net), "the total has every change")
@@ -76,8 +67,4 @@ fn work(counter: Counter, thread: Size, changes: Size, max_spread: Amount) -> Re
   }
 
   record
-}
-
-fn insist(holds: Bool, rule: Str) {
-  if not holds { panic("broken: {rule}") }
 }

@@ -3,6 +3,7 @@
 import cores
 import milestones { Counter, Counters }
 import tasks
+import ./helpers { insist }
 
 const pledges = 100_000
 const pledge = 7
@@ -38,8 +39,4 @@ fn watch(counter: Counter) {
     insist(0 <= bounds.low <= 3 * pledge, "the low end is from 0 to the most that's pledged")
     insist(bounds.low <= bounds.high <= bounds.low + 10_000, "bounds keep to max_spread")
   }
-}
-
-fn insist(holds: Bool, rule: Str) {
-  if not holds { panic("broken: {rule}") }
 }
