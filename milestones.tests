@@ -1,5 +1,6 @@
 import cores
 import sim
+import ./tests/campaigns { add_ones }
 
 test "only the addition that reaches a milestone is told"
     with Counters = for_threads(2, id: tasks.Notify.new()) {
@@ -347,13 +348,6 @@ test "a counter's answers stay right after a thread stops on its last try"
   expect counter.add(1, 20) is none and counter.close() == 1010
 }
 
-// Has two threads add 1,000 in all, and returns how often they visited the coordinator.
-fn visits_for_1000(counter: Counter) -> Int {
-  visits = counter.report().visits
-  for step in 0..1000 { expect counter.add(step % 2, 1) is none }
-  counter.report().visits - visits
-}
-
 test "a revision that another thread keeps getting ahead of is made or refused after a few retries"
     with Counters = for_threads(2, id: tasks.Notify.new()) {
   counter = open([1_000_000], 10_000)
@@ -368,7 +362,7 @@ test "a revision that another thread keeps getting ahead of is made or refused a
     }
   }
 
-  expect visits_for_1000(counter) < 10
+  expect add_ones(counter, 1000, threads: 2) < 10
 }
 
 test "a thread that stops in the middle of a revision's gather leaves it unmade, and slows nobody"
@@ -380,7 +374,7 @@ test "a thread that stops in the middle of a revision's gather leaves it unmade,
   _ = counter.seal(recalls[..each(0..=3)])
 
   if each(true, false) { expect counter.revise() == 3 }
-  expect visits_for_1000(counter) < 25
+  expect add_ones(counter, 1000, threads: 2) < 25
   expect counter.total() == 1003 and counter.listing().pending == [5_000_000]
 }
 
@@ -410,7 +404,7 @@ test "of two revisions whose last tries race to move a milestone, just one is ma
 
   expect are_made[0] != are_made[1]
   expect counter.listing().pending == [if are_made[0] { 60_000 } else { 60_001 }]
-  expect visits_for_1000(counter) < 10
+  expect add_ones(counter, 1000, threads: 2) < 10
 }
 
 // What one thread added, and what it was told.

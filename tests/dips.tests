@@ -5,22 +5,14 @@ import random
 import tasks
 import ./campaigns { Campaign }
 
-// The threads take turns to pledge, and each reads after its own.
-fn Campaign.rise(edit self, pledges: Size) {
-  for turn in 0..pledges {
-    @change(turn, 10)
-    _ = @read(turn)
-  }
-}
-
 test "one dip doesn't spoil the low end, after refunds that nobody read"
     with Counters = milestones.for_threads(4, id: tasks.Notify.new()) {
   var campaign = Campaign.open()
-  campaign.pass_back(each(100, 1000))
+  campaign.hover(each(100, 1000), pairs: 1)
   campaign.change(1, -10)
   expect campaign.counter.total() == -10
   campaign.change(0, 10)
-  campaign.rise(1000)
+  campaign.take_turns(10, 1000, readers: :its_own_thread)
   expect campaign.counter.total() == 10_000
 }
 
@@ -29,14 +21,14 @@ test "nor does a deep one, or a negative start"
   (start, pledges, total) = each((0, 10_000, 95_000), (-50_000, 20_000, 150_000))
   var campaign = Campaign.open(10_000_000, 100_000, start)
   if start == 0 { campaign.change(0, -5000) }
-  campaign.rise(pledges)
+  campaign.take_turns(10, pledges, readers: :its_own_thread)
   expect campaign.counter.total() == total
 }
 
 // The total goes this far from zero, and stays for some pledges and their refunds.
 data Stay { distance: u8, pledges: u8, is_read: Bool }
 
-fn Campaign.play(edit self, stay: Stay, edit rng: random.Rng, is_below: Bool) {
+fn Campaign.stay(edit self, stay: Stay, edit rng: random.Rng, is_below: Bool) {
   level = if is_below { -20 - 10 * Int(stay.distance) } else { 10 * Int(stay.distance) }
   var changes = List.filled((level - @total).abs() / 10, if level < @total { -10 } else { 10 })
   for _ in 0..stay.pledges { changes.extend([10, -10]) }
@@ -57,10 +49,10 @@ test "nor do ten dips, however long the total stays on either side, and whenever
   with Counters = milestones.for_threads(threads, id: tasks.Notify.new()) {
     var campaign = Campaign.open(max_spread: each(10_000, 2_000_000)), rng = random.new(seed)
     for (above, below) in stays[..dips] {
-      campaign.play(above, edit rng, is_below: false)
-      campaign.play(below, edit rng, is_below: true)
+      campaign.stay(above, edit rng, is_below: false)
+      campaign.stay(below, edit rng, is_below: true)
     }
 
-    campaign.rise(1000)
+    campaign.take_turns(10, 1000, readers: :its_own_thread)
   }
 }

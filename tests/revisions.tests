@@ -4,6 +4,7 @@ import cores
 import milestones { Counter, Counters, Crossing, Fired, Listing }
 import sim
 import tasks
+import ./campaigns { add_ones }
 
 with Counters = milestones.for_threads(4, id: tasks.Notify.new())
 
@@ -96,17 +97,6 @@ test "a milestone that's moved as it's reached either fires or moves" {
   }
 }
 
-// Has the threads take turns to add 1, and returns how often that visited the coordinator.
-fn add_ones(raised: Counter, count: Size, lists: Bool = false) -> Int {
-  visits = raised.report().visits
-  for step in 0..count {
-    expect raised.add(step, 1) is none
-    if lists { _ = raised.listing() }
-  }
-
-  raised.report().visits - visits
-}
-
 test "additions are local again once the milestone just ahead is dropped" {
   has_refusal = each(false, true)
   gathers = [false, true].map(lists => {
@@ -114,7 +104,7 @@ test "additions are local again once the milestone just ahead is dropped" {
     _ = raised.add(0, 999)
     _ = raised.revise(drop: [1000])
     if has_refusal { expect raised.revise(drop: [1000]) fails :not_pending(1000) }
-    expect add_ones(raised, 100_000, lists) < 5000
+    expect add_ones(raised, 100_000, threads: 4, lists) < 5000
     raised.report().gathers
   })
 
@@ -123,19 +113,19 @@ test "additions are local again once the milestone just ahead is dropped" {
 
 test "the first addition after a refused revision is dealt an allowance" {
   raised = campaign([])
-  _ = add_ones(raised, 4)
+  _ = add_ones(raised, 4, threads: 4)
   expect raised.revise(announce: [4]) fails :reached(4)
-  expect add_ones(raised, 1000) == 4
+  expect add_ones(raised, 1000, threads: 4) == 4
 }
 
 test "allowances shrink to fit a milestone that's announced, and grow when it's dropped" {
   raised = campaign([])
-  _ = add_ones(raised, 4)
+  _ = add_ones(raised, 4, threads: 4)
   _ = raised.revise(announce: [1000])
-  _ = add_ones(raised, 4)
+  _ = add_ones(raised, 4, threads: 4)
   expect 500 < raised.report().allowances.sum(allowance => allowance.up) < 1000 - 8
 
   _ = raised.revise(drop: [1000])
-  _ = add_ones(raised, 4)
+  _ = add_ones(raised, 4, threads: 4)
   expect raised.report().allowances.sum(allowance => allowance.up) > 5000
 }

@@ -6,22 +6,6 @@ import ./campaigns { Campaign }
 
 const threads = 4
 
-// The threads take turns to make a change, and every thread reads after each.
-fn Campaign.take_turns(edit self, amount: Int, changes: Size) {
-  for turn in 0..changes {
-    @change(turn, amount)
-    for reader in 0..threads { _ = @read(reader) }
-  }
-}
-
-// One thread pledges and the next refunds it, with no reads.
-fn Campaign.hover(edit self, pledges: Size) {
-  for turn in 0..pledges {
-    @change(2 * turn, 10)
-    @change(2 * turn + 1, -10)
-  }
-}
-
 with Counters = milestones.for_threads(threads, id: tasks.Notify.new())
 
 test "bounds stop at zero from the moment that a counter is opened" {
@@ -85,9 +69,9 @@ test "so are those of a thread that only reads, which take no gather however lat
 
 test "a total that hovers at zero stays local if nobody reads it, and its next read is good" {
   var campaign = Campaign.open(goal: each(5000, 1_000_000), max_spread: 100_000)
-  campaign.hover(1000)
+  campaign.hover(1000, pairs: 2)
   cost = campaign.cost()
-  campaign.hover(1000)
+  campaign.hover(1000, pairs: 2)
   expect campaign.cost() - cost < 200
 
   // One gather puts the fence back up.
@@ -99,7 +83,7 @@ test "while a total that hovers at zero is being read, no read takes a gather" {
   // Under the narrow spread, no reader is given a window.
   var campaign = Campaign.open(max_spread: each(500, 10_000))
   for _ in 0..1000 {
-    campaign.hover(1)
+    campaign.hover(1, pairs: 1)
     _ = campaign.read(3)
   }
 
@@ -136,7 +120,7 @@ test "refunds near a milestone don't count against a total that was once below z
   var campaign = Campaign.open(goal: 1000, max_spread: 1_000_000, start: -10)
   _ = campaign.counter.revise(announce: [1_000_000])
   campaign.take_turns(10, 99)
-  campaign.hover(500)
+  campaign.hover(500, pairs: 2)
   campaign.take_turns(10, 100)
 }
 
@@ -146,8 +130,7 @@ test "a total that keeps crossing zero stays local, and is fenced again once it 
     cost = campaign.cost()
     for turn in 0..20_000 {
       campaign.change(turn, if turn % 2 == 0 { 10 } else { -10 })
-      bounds = campaign.counter.bounds(turn)
-      expect bounds.low <= campaign.total <= bounds.high <= bounds.low + campaign.max_spread
+      _ = campaign.read_across_zero(turn)
     }
 
     expect campaign.cost() - cost < 1000
@@ -161,7 +144,7 @@ test "a total that keeps crossing zero stays local, and is fenced again once it 
 
 test "reads stay exact after a total or a revision, however many refunds came before" {
   var campaign = Campaign.open()
-  campaign.pass_back(each(50, 100, 1000))
+  campaign.hover(each(50, 100, 1000), pairs: 1)
   expect each(campaign.counter.total(), campaign.counter.revise()) == 0
   for reader in 0..threads {
     for _ in 0..100 { expect campaign.read(reader) == Bounds { low: 0, high: 0 } }
