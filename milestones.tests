@@ -242,7 +242,7 @@ test "two threads that read the bounds after every change read them locally"
 
 type WideShare = Int where 70 <= it <= 1000
 
-test "so does any thread whose share covers 70 changes, however often it reads" (share: WideShare) {
+test "a thread whose share covers 70 changes reads locally, however often" (share: WideShare) {
   threads: Threads = each(1, 2, 3, 8)
   (changes_between, reads) = each((10, 1), (1, 1), (1, 3))
   with Counters = for_threads(threads, id: tasks.Notify.new()) {

@@ -70,7 +70,7 @@ test "how many changes stay local depends on how many each thread makes between 
   expect visits_in_100(threads, changes, gap, max_spread: gap) <= most_visits
 }
 
-test "far from a milestone, it depends on how many of each thread's max_spread covers" {
+test "far from a milestone, how many changes stay local depends on how many max_spread covers" {
   threads: Threads = each(4, 16, 64, 256)
   (changes_each, most_visits) = each((2, 45), (10, 12), (20, 7), (100, 4), (500, 2))
   max_spread = threads * changes_each * typical_pledge

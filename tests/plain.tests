@@ -247,7 +247,7 @@ fn request_that_moves_far() -> Request {
   }
 }
 
-test "so do threads that give their own bounds, while others move the total out of them" {
+test "some order explains a race in which threads give their own bounds, as the total leaves them" {
   plain = Plain { total: 3, pending: [each(700, 5000)], max_spread: 400 }
   with Counters = milestones.for_threads(each(2, 3), id: tasks.Notify.new()) {
     counter = milestones.open(plain.pending, plain.max_spread)
@@ -316,7 +316,7 @@ fn request_among_revisions() -> Request {
   }
 }
 
-test "so do threads that revise the milestones, while others change, read or close the counter" {
+test "some order explains a race of revisions with changes, reads and closing" {
   plain = Plain { total: 0, pending: [each(8, 70), 75, 300], max_spread: 200 }
   with Counters = milestones.for_threads(each(2, 3), id: tasks.Notify.new()) {
     race(plain, milestones.open(plain.pending, plain.max_spread), request_among_revisions)
@@ -340,8 +340,8 @@ test "threads open, share and close counters at the same time"
   expect common.close() == 6
 }
 
-type Campaign = Int where 0 <= it < 2
-data Step { campaign: Campaign, is_stray: Bool, thread: u8, request: Request }
+type Which = Int where 0 <= it < 2
+data Step { counter: Which, is_stray: Bool, thread: u8, request: Request }
 
 fn open_all(models: [Plain]) -> List<Counter> {
   models.map(model => milestones.open(model.pending, model.max_spread, model.total))
@@ -351,7 +351,7 @@ fn open_all(models: [Plain]) -> List<Counter> {
 // call.
 fn take_steps(edit models: [Plain], own: [Counter], strays: [Counter], steps: [Step]) {
   for step in steps {
-    (i, request) = (step.campaign, step.request)
+    (i, request) = (step.counter, step.request)
     if step.is_stray {
       expect tasks.isolated(() => ask(strays[i], step.thread, request)) fails tasks.StopReport(_)
     } else {

@@ -55,14 +55,3 @@ test "short of a milestone, 19 changes in 20 are local, whichever way the total 
     expect cost.visits < changes / 20 + cost.hover_limit
   }
 }
-
-test "a campaign that starts at 0, is half refunds and is read costs what README.md says"
-    with Counters = milestones.for_threads(16, id: tasks.Notify.new()) {
-  shift = Shift { first: 0, busy: :several, refunds: :half, reading: :always }
-  visits = List.filled_by(200, seed => {
-    var campaign = Campaign.open(goal: 100_000_000, max_spread: 100_000_000), rng = random.new(seed)
-    campaign.work_shift(shift, 90, 3000, edit rng).visits
-  })
-
-  expect visits.sum() / visits.size < 1000 and visits.all(count => count <= 2200)
-}

@@ -18,7 +18,7 @@ test "a pledge under the wrong `with` isn't credited to the campaign that's ther
   }
 }
 
-test "every other call is refused there too, and that campaign stays open" {
+test "every other call is refused under the wrong `with`, and the campaign there stays open" {
   sim.allow_panics(8)
   stray = with Counters = milestones.for_threads(each(4, 3), id: tasks.Notify.new()) {
     milestones.open([1000], 100)
