@@ -432,6 +432,8 @@ inline fn Coordinator.deal(edit self, lane: u8, change: Change) -> Offer? {
 
   (budget, free) = (@budget(), @free())
   var slack = @slack()
+
+  // Close to zero, a thread gets only its share of the way there.
   if @busy.ledger.low < budget {
     is_below = @busy.ledger.low < 0
     part = policy.share_to_zero(@seats[lane].plan, @room_to_zero(), change, is_below, @threads)

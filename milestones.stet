@@ -138,8 +138,11 @@ pub fn Counter.total(self) -> Int fails Closed uses Counters {
 //
 // The low end is below zero only while the total is, unless that has gone there over ten times.
 pub fn Counter.bounds(self, thread: Thread) -> Bounds fails Closed uses Counters {
-  claim before Counters.submit(_, _, request) { request.errand is :read }
-  claim before Counters.resubmit(_, _, request, _) { request.errand is :read }
+  claim before Counters.submit(_, _, request) { request.change == 0 and request.errand is :read }
+  claim before Counters.resubmit(_, _, request, _) {
+    request.change == 0 and request.errand is :read
+  }
+
   claim if succeeds {
     Counters.stripe_bounds returned (some(result), _)
       or Counters.peek returned (some(result), _)
@@ -318,8 +321,7 @@ fn Counter.last_try<Made: Owned, E>(self, ask: fn([Receipt]) -> Answer<Made> fai
   made
 }
 
-// Whether a try that follows this many retries is made under a hold and after its gather, if it's
-// the last.
+// Whether a try is either an ordinary one, or is made under a hold and after that hold's gather.
 spec fn is_held_if_last(retries: Int) -> Bool {
   (retries < most_retries and Counters.hold never called)
     or (Counters.hold returned _ and Counter.total returned _ and Counters.release never called)

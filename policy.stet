@@ -1,8 +1,8 @@
 // The coordinator's guesses about speed: when dealing pays, what each thread should get, and which
 // threads have gone idle.
 //
-// Nothing here can reach the coordinator's books. It cuts whatever is proposed down to what's
-// really free, so a bad guess costs only time.
+// Nothing here can reach the books. The coordinator cuts whatever is proposed down to what's really
+// free, so a bad guess costs only time.
 
 must only panic explicitly
 
