@@ -20,28 +20,23 @@
 10. Reading never makes an exact counter's bounds wider.
 
 ## Other rules that a user would notice
-- `open` takes milestones in any order. It fails with `BadMilestone` if one is listed twice or isn't
-  above the starting total, since no addition could be the first to reach it.
-- A revision takes a gather unless the counter is exact already, even if it's empty or refused.
-  `report` counts that gather, but neither a revision nor a listing counts as a visit.
 - Reaching a milestone means a total at or above it. One addition may reach several, and is given
   them lowest first.
-- A change that would take the exact total outside an Int fails with `Overflow`, and changes nothing.
-- A total may go below zero, so a site that refunds only what was pledged has to check that itself.
-- An amount can't be negative. Passing one is the caller's mistake, and panics.
 - Two threads may act on their milestones out of order, since each does so after its `add` returns.
-- A counter is also exact when it's new, or just after `total` or a revision, until its next change,
-  and while `max_spread` covers fewer than about six recent changes, which can take a thousand or two
+- A change that would take the exact total outside an Int fails with `Overflow`, and changes nothing.
+- An amount can't be negative. Passing one is the caller's mistake, and panics.
+- `open` names the lowest milestone that isn't above `start`, and only then the lowest repeated one.
+- A revision takes a gather unless the counter is exact already, even if it's empty or refused.
+  `report` counts that gather, but neither a revision nor a listing counts as a visit.
+- A counter is exact until its first change, during a last try, and while it's being closed. It's also
+  exact while `max_spread` covers fewer than about six recent changes, which can take a thousand or two
   to notice.
-- A counter is exact while a change or a revision makes its last try, or while it's being closed.
+- A thread holds an allowance only once it has changed or read the counter, so `report` shows nothing
+  for the others. Within `max_spread` of zero, its allowance toward zero is only a part of the way
+  there, so `report` may show none to withdraw early in a campaign.
 - When traffic moves to other threads, up to a fifth of the changes may visit the coordinator until
   the old shares have faded. An idle thread's allowance is taken back soon after others need it.
-- If 64 or more threads only read while the total falls, there are spells in which as many as two
-  fifths of their reads ask the coordinator.
 - Far from a milestone, a thread that only reads keeps asking the coordinator unless `max_spread`
-  covers about 200 changes in all.
-- A thread holds an allowance only once it has changed or read the counter, so `report` shows nothing
-  for the others. A gather takes every allowance back.
-- Within `max_spread` of zero, a thread's allowance toward zero is only a part of the way
-  there, so `report` may show no allowance to withdraw early in a campaign.
+  covers about 200 changes in all. If 64 or more threads only read while the total falls, there are
+  spells in which as many as two fifths of their reads ask it.
 - Quick bounds may be the whole `max_spread` wide, even if only one thread uses the counter.

@@ -1,6 +1,6 @@
 #!/bin/sh
-# Adds the package to a new program that grants it nothing. README.md's example has to run there,
-# and mustn't build without its id.
+# Adds the package to a new program that grants it nothing. README.md's example has to print there
+# what the page says, and mustn't build without its id.
 set -eu
 
 package=$PWD
@@ -16,17 +16,14 @@ broken() {
   exit 1
 }
 
-sed -n '/^```stet$/,/^```$/p' "$package/README.md" | grep -v '^```' > example
+# Prints what's in README.md's code block of this kind.
+block() { sed -n "/^\`\`\`$1\$/,/^\`\`\`\$/p" "$package/README.md" | grep -v '^```'; }
+
+block stet > example
+block text > expected
 cp example src/main.stet
 stet run src/main.stet > printed
-
-# The two milestones may be printed in either order.
-[ "$(sed '$d' printed | sort)" = "$(printf 'reached 100000\nreached 50000')" ] ||
-  broken "each milestone is printed once"
-tail -n 1 printed | {
-  read -r total _ _ low _ high
-  [ $((total == 120000 && low <= total && total <= high && high - low <= 10000)) = 1 ]
-} || broken "the total is 120000, between bounds that keep to max_spread"
+cmp -s expected printed || broken "the example prints what README.md shows"
 
 for instead in '' ', id: none' ', none'; do
   sed "s/, id: tasks.Notify.new()/$instead/" example > src/main.stet
